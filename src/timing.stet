@@ -1,0 +1,59 @@
+// When a byte is needed, and how long a listener has to wait so that none is late.
+//
+// All of the arithmetic is on whole numbers, so a delay is exact, and is the same on every machine.
+
+// How fast a file plays or a volume downloads, in bits per second.
+pub type Rate = Int where it >= 1
+
+// The longest Duration, which is about 36,000 years. It's the deadline of what nobody needs.
+pub const end_of_time = 1 << 60
+
+// A time in microseconds. Deadlines count from the start of playing.
+pub type Micros = Int where 0 <= it <= end_of_time
+
+// The first `bytes` of the volume have to be in by `deadline`.
+pub data Demand { bytes: Size, deadline: Micros }
+
+// The microseconds that one byte takes, at one bit per second.
+const micros_per_byte = 8_000_000
+
+// Returns when the byte at `offset` is played, or none if that's not before the end of time. It
+// rounds down, since a deadline may be early but never late.
+pub fn playing_time(start: Micros, rate: Rate, offset: Size) -> Micros? {
+  claim (result is none) == (offset * 8 * 1_000_000 >= (end_of_time - start) * rate)
+  claim if result is some(time) {
+    (time - start) * rate <= offset * 8 * 1_000_000 < (time + 1 - start) * rate
+  }
+
+  time = start + i128(offset) * micros_per_byte / rate
+  if time < end_of_time { Int(time) } else { none }
+}
+
+// Whether a download meets a demand, if playing starts `delay` microseconds after it does.
+pub spec fn is_met(demand: Demand, speed: Int, delay: Int) -> Bool {
+  demand.bytes * 8 * 1_000_000 <= (delay + demand.deadline) * speed
+}
+
+// Returns the shortest delay that meets every demand, or none if no Duration is long enough.
+pub fn shortest_delay(demands: [Demand], speed: Rate) -> Micros? {
+  claim if result is some(delay) { demands.all(demand => is_met(demand, speed, delay)) }
+  claim if result is some(delay) and delay > 0 {
+    demands.any(demand => not is_met(demand, speed, delay - 1))
+  }
+
+  claim if result is none {
+    demands.any(demand => not is_met(demand, speed, end_of_time))
+  }
+
+  // Times are multiplied by the speed here, so that there's only one division, at the end.
+  var worst = i128(0)
+  for demand in demands { worst = max(worst, scaled_lateness(demand, speed)) }
+
+  delay = (worst + speed - 1) / speed
+  if delay <= end_of_time { Int(delay) } else { none }
+}
+
+// How late a demand would be with no delay, in microseconds, times the speed.
+fn scaled_lateness(demand: Demand, speed: Rate) -> i128 {
+  i128(demand.bytes) * micros_per_byte - i128(demand.deadline) * speed
+}
