@@ -2,10 +2,13 @@
 
 pub module
 
-// No download may crash a player, so each index and sum in the package has to be proved safe.
-must only panic explicitly
-
+import ./src/catalog
 import ./src/timing
 
 // How fast a file plays or a volume downloads, in bits per second.
 pub type Rate = timing.Rate
+
+// A file to put in a volume, and when it's played.
+pub type File = catalog.File
+
+pub type PlanError = catalog.PlanError

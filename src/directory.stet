@@ -1,5 +1,7 @@
 // The record that lists one folder. FORMAT.md describes its bytes.
 
+must not panic
+
 import cursor { Cursor }
 import leb128
 

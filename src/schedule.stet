@@ -31,7 +31,7 @@ pub inline fn each_need(tracks: [Track], block_size: Size, visit: fn(Need)) {
     need = top
     visit(need)
 
-    track = tracks.get(need.file) else panic("each need comes from a track")
+    track = tracks[need.file]
     offset = need.offset + block_size
     if offset < track.size {
       deadline = track.deadline(offset) else panic("each track finishes before the end of time")

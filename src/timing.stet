@@ -2,6 +2,8 @@
 //
 // All of the arithmetic is on whole numbers, so a delay is exact, and is the same on every machine.
 
+must not panic
+
 // How fast a file plays or a volume downloads, in bits per second.
 pub type Rate = Int where it >= 1
 
