@@ -1,5 +1,33 @@
 # The format
-A *varint* is an unsigned LEB128 number.
+A volume is a row of blocks of one size. Each *index block* is followed by the data blocks that its map describes, and then comes the next index block. The first block is an index block that starts with the header.
+
+    | header, index | data | data | … | index | index | data | data | … |
+
+Numbers of a fixed size are little-endian, a *varint* is an unsigned LEB128 number, and checksums are CRC-32C.
+
+## The header
+| Field | Size | |
+|-|-|-|
+| magic | 4 | `ARRV` |
+| version | 4 | 1 |
+| block size | 4 | from 64 to 65,536 |
+| block count | 4 | at least 1 |
+| checksum | 4 | of the 16 bytes above |
+
+## Index blocks
+| Field | Size | |
+|-|-|-|
+| records' size | 2 | |
+| map's entries | 2 | The writer puts at most 512 in a block |
+| records | that many bytes | the next piece of the volume's records |
+| map | 8 for each entry | a file's number, and the checksum of a data block |
+| padding | | zeros |
+| checksum | the block's last 4 | of the fields above, continuing from the previous index's checksum, or the header's |
+
+Entry *n* of the map describes the *n*th block after the index block, which is the next block of that file. The file's directory has to end in this index block or an earlier one. A file's last block is padded with zeros, which its checksum covers.
+
+## Records
+Joined end to end, the index blocks' pieces make a series of records, each of which is a varint for its size and then that many bytes. So a record can span index blocks, and many can share one. Each record is a directory.
 
 ## Directories
 A directory lists one whole folder. It's the folder's number, as a varint, and then its entries, in rising order of their names' bytes.

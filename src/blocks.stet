@@ -1,0 +1,116 @@
+// The header, and the index blocks that carry records and maps. FORMAT.md describes their bytes.
+
+must not panic
+
+import crc
+
+import ./read_error { ReadError }
+
+// The smallest has room for the header and a short map. The largest has sizes that fit in 16 bits.
+pub type BlockSize = Int where 64 <= it <= 65_536
+
+pub const header_size = 20
+pub const map_entry_size = 8
+
+// This bounds what a writer has to hold while it works out a map's checksums.
+pub const max_map_entries = 512
+
+const magic = "ARRV"
+const version = 1
+
+// An index starts with two 16-bit sizes, and ends with a checksum.
+const sizes_size = 4
+const checksum_size = 4
+
+pub data Header { block_size: BlockSize, block_count: u32 }
+
+// Returns where a block's index starts, since the first block has the header too.
+pub fn index_start(block: Size) -> Size {
+  if block == 0 { header_size } else { 0 }
+}
+
+// Returns how many bytes of records and map entries an index block holds.
+pub fn index_room(block: Size, block_size: BlockSize) -> Size {
+  block_size - index_start(block) - sizes_size - checksum_size
+}
+
+pub fn data_checksum(block: [u8]) -> u32 { crc.crc32c(0, block) }
+
+// Returns the header's checksum, which the first index's continues.
+pub fn write_header(edit block: [u8], header: Header) -> u32 {
+  require block.size >= header_size
+
+  block[..4].copy_from(magic)
+  block.store_le32(4, version)
+  block.store_le32(8, u32(header.block_size))
+  block.store_le32(12, header.block_count)
+  checksum = crc.crc32c(0, block[..16])
+  block.store_le32(16, checksum)
+  checksum
+}
+
+// Returns the header and its checksum.
+pub fn read_header(bytes: [u8; header_size]) -> (Header, u32) fails ReadError {
+  if not bytes.starts_with(magic) { fail :not_a_volume }
+
+  checksum = bytes.load_le32(16)
+  if crc.crc32c(0, bytes[..16]) != checksum { fail :damaged(0) }
+  if bytes.load_le32(4) != version { fail :unknown_version(bytes.load_le32(4)) }
+
+  block_size = BlockSize.of(bytes.load_le32(8)) else fail :malformed(0)
+  block_count = bytes.load_le32(12)
+  if block_count == 0 { fail :malformed(0) }
+  (Header { block_size, block_count }, checksum)
+}
+
+// Says which file a data block is the next block of.
+pub data MapEntry { file: u32, checksum: u32 }
+
+// `records` is the next piece of the volume's records, and `map` has an entry for each of the data
+// blocks that follow the index block.
+pub data Index { records: [u8], map: List<MapEntry> }
+
+// Fills `space`, and returns its checksum. That continues `previous`, so an index from another
+// volume, or from elsewhere in this one, doesn't pass.
+pub fn write_index(edit space: [u8], index: Index, previous: u32) -> u32 {
+  require space.size <= 65_536
+  require sizes_size + index.records.size + index.map.size * map_entry_size + checksum_size
+    <= space.size
+
+  map_start = sizes_size + index.records.size
+  end = space.size - checksum_size
+  space.fill(0)
+  space.store_le16(0, u16(index.records.size))
+  space.store_le16(2, u16(index.map.size))
+  space[sizes_size..map_start].copy_from(index.records)
+  for i, entry in index.map {
+    space.store_le32(map_start + i * map_entry_size, entry.file)
+    space.store_le32(map_start + i * map_entry_size + 4, entry.checksum)
+  }
+
+  checksum = crc.crc32c(previous, space[..end])
+  space.store_le32(end, checksum)
+  checksum
+}
+
+// Returns the index and its checksum. `offset` is where its block starts, for a failure to name.
+pub fn read_index(space: [u8], previous: u32, offset: Size) -> (Index, u32) fails ReadError {
+  require space.size >= sizes_size + checksum_size
+
+  end = space.size - checksum_size
+  checksum = space.load_le32(end)
+  if crc.crc32c(previous, space[..end]) != checksum { fail :damaged(offset) }
+
+  map_start = sizes_size + Int(space.load_le16(0))
+  entry_count = Int(space.load_le16(2))
+  if map_start + entry_count * map_entry_size > end { fail :malformed(offset) }
+
+  var map = List<MapEntry>()
+  map.reserve(entry_count)
+  for i in 0..entry_count {
+    at = map_start + i * map_entry_size
+    map.push(MapEntry { file: space.load_le32(at), checksum: space.load_le32(at + 4) })
+  }
+
+  (Index { records: space[sizes_size..map_start], map }, checksum)
+}

@@ -1,0 +1,21 @@
+// Why a volume couldn't be mounted or read.
+
+// The two offsets are where the bad block starts in the volume.
+pub type ReadError =
+  | not_ready  // The answer hasn't arrived yet. Ask again when more has.
+  | not_a_volume
+  | unknown_version(u32)
+  | damaged(Size)    // A block fails its checksum. Downloading it again may mend it.
+  | malformed(Size)  // A block passes its checksum, but was written wrongly.
+
+ReadError is Shown {
+  fn text(self) -> Text {
+    match self {
+      :not_ready => "that hasn't arrived yet"
+      :not_a_volume => "this isn't a volume"
+      :unknown_version(version) => "the volume is in version {version} of the format, not version 1"
+      :damaged(offset) => "the block at byte {offset} is damaged"
+      :malformed(offset) => "the block at byte {offset} breaks a rule of the format"
+    }
+  }
+}
