@@ -12,5 +12,6 @@
 3. No data block comes before the records that find it, so I can read whatever has arrived.
 4. If I wait for the calculated delay and the speed holds, playing never stalls.
 5. I'm never told to wait longer than that layout needs.
-6. What's needed sooner is sent sooner, and a directory or a map is sent no sooner than it must be.
+6. What's needed sooner is sent sooner, and nothing waits behind a block of directories or maps that
+   could have come later.
 7. A damaged or hostile download can't crash my player.

@@ -4,8 +4,7 @@
 import cursor
 
 import ./directory { Directory, Entry }
-import ./schedule { Track }
-import ./timing { Micros, Rate }
+import ./timing { Micros, Rate, Track }
 
 pub data File {
   path: Text,  // Names joined by slashes, as in "part 1/chapter 1.opus".

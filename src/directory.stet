@@ -5,8 +5,7 @@ must not panic
 import cursor { Cursor }
 import leb128
 
-import ./schedule { Track }
-import ./timing { Micros, Rate }
+import ./timing { Micros, Rate, Track }
 
 // The root is folder 0, and the others are numbered in the order that directories list them. The
 // entries are sorted by name.

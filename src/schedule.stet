@@ -1,15 +1,6 @@
 // Puts the blocks of all the files in order of their deadlines.
 
-import ./timing { Micros, Rate }
-
-// A file, as far as timing goes. One with no rate is needed all at once.
-pub data Track { size: Size, first_needed: Micros, rate: Rate? }
-
-// Returns when the byte at `offset` is needed, or none if that's not before the end of time.
-pub fn Track.deadline(self, offset: Size) -> Micros? {
-  if @rate is some(rate) { return timing.playing_time(@first_needed, rate, offset) }
-  if @first_needed < timing.end_of_time { @first_needed } else { none }
-}
+import ./timing { Micros, Track }
 
 // The block that starts at `offset` in a file is needed at `deadline`. An empty file has one of
 // these too, since its name is needed.

@@ -19,9 +19,18 @@ pub data Demand { bytes: Size, deadline: Micros }
 // The microseconds that one byte takes, at one bit per second.
 const micros_per_byte = 8_000_000
 
+// A file, as far as timing goes. One with no rate is needed all at once.
+pub data Track { size: Size, first_needed: Micros, rate: Rate? }
+
+// Returns when the byte at `offset` is needed, or none if that's not before the end of time.
+pub fn Track.deadline(self, offset: Size) -> Micros? {
+  if @rate is some(rate) { return playing_time(@first_needed, rate, offset) }
+  if @first_needed < end_of_time { @first_needed } else { none }
+}
+
 // Returns when the byte at `offset` is played, or none if that's not before the end of time. It
 // rounds down, since a deadline may be early but never late.
-pub fn playing_time(start: Micros, rate: Rate, offset: Size) -> Micros? {
+fn playing_time(start: Micros, rate: Rate, offset: Size) -> Micros? {
   claim (result is none) == (offset * 8 * 1_000_000 >= (end_of_time - start) * rate)
   claim if result is some(time) {
     (time - start) * rate <= offset * 8 * 1_000_000 < (time + 1 - start) * rate
