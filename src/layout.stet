@@ -1,6 +1,8 @@
 // Decides what goes in each block of a volume, and when each block is due.
 
-import ./blocks { BlockSize }
+part writing
+
+import ./blocks { BlockSize, Header, Index, MapEntry }
 import ./catalog { Catalog, File, PlanError }
 import ./schedule
 import ./timing { Demand, Micros, Rate }

@@ -1,3 +1,5 @@
+import crc
+
 // Draws an index block as #, and a data block as its file's position in the list.
 fn Layout.picture(self) -> Text {
   var picture = "", next = 0
@@ -68,4 +70,47 @@ test "the starting delay, worked by hand" {
 test "a volume with too many blocks is refused at once" {
   huge = File { path: "a", size: each(64 * 0xffff_ffff, 1 << 56), first_needed: 0s, rate: none }
   expect plan([huge], [], 64) fails :too_large
+}
+
+test "a volume, worked by hand" {
+  layout = plan([File { path: "a", size: 66, first_needed: 0s, rate: 8 }], [], 64)
+  contents = List.filled_by(66, i => u8(i + 1))
+  volume = layout.write([contents])
+  expect volume.size == 3 * 64 and volume.load_le32(12) == 3
+
+  // There are 8 bytes of records, which are the root's directory, and then 2 map entries.
+  expect volume[20..32] == [8, 0, 2, 0, 7, 0, 1, 'a', 1, 66, 0, 8]
+  expect volume.load_le32(32) == 0 and volume.load_le32(36) == crc.crc32c(0, volume[64..128])
+  expect volume.load_le32(40) == 0 and volume.load_le32(44) == crc.crc32c(0, volume[128..])
+  expect volume.load_le32(60) == crc.crc32c(volume.load_le32(16), volume[20..60])
+  expect volume[64..130] == contents and volume[130..].all(byte => byte == 0)
+}
+
+test "each file is fetched once, in order, in runs as long as the layout allows" {
+  layout = plan([chapter("b", 2, 4s), File { ..chapter("a", 4, 0s), size: 250 }], [], 64)
+  var fetches = List<(Int, Int, Int)>(), volume = List<u8>()
+  layout.write_with(
+    (file, at, edit into) => {
+      fetches.push((file, at, into.size))
+      into.fill(0xff)
+    },
+    bytes => volume.extend(bytes),
+  )
+
+  expect fetches == [(1, 0, 64), (1, 64, 186), (0, 0, 128)]
+
+  // The padding has nothing left over from the blocks that were written before it.
+  expect volume[6 * 64 - 7..6 * 64] == [0xff, 0, 0, 0, 0, 0, 0]
+}
+
+type DiskFull {}
+
+test "the caller's failure stops the writing" {
+  layout = plan([chapter("a", 40, 0s)], [], 64)
+  var fetch_count = 0
+  expect layout.write_with(
+    (_, _, edit _into) => { fetch_count += 1 },
+    _ => fail DiskFull {},
+  ) fails DiskFull {}
+  expect fetch_count == 1
 }
