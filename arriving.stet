@@ -5,7 +5,9 @@ pub module
 import ./src/blocks
 import ./src/catalog
 import ./src/layout
+import ./src/read_error
 import ./src/timing
+import ./src/volume
 
 // How fast a file plays or a volume downloads, in bits per second.
 pub type Rate = timing.Rate
@@ -26,4 +28,27 @@ pub type PlanError = catalog.PlanError
 pub fn plan(files: [File], empty_folders: [Str] = [], block_size: BlockSize = 4_096) -> Layout
     fails PlanError {
   layout.plan(files, empty_folders, block_size)
+}
+
+// The part of a volume that has arrived, as a file system.
+pub type Volume = volume.Volume
+
+pub type Entry = volume.Entry
+pub type Kind = volume.Kind
+pub type FileStatus = volume.FileStatus
+pub type ByteRange = volume.ByteRange
+pub type ReadError = read_error.ReadError
+
+// Mounts the leading bytes of a volume. It fails with `not_ready` until the 20-byte header is in,
+// and ignores a block that has only partly arrived.
+pub fn mount(prefix: [u8]) -> Volume fails ReadError {
+  mount_with(prefix.size, (at, edit into) => volume.fetch_from(prefix, at, edit into))
+}
+
+// The same, for a prefix of `size` bytes that's kept elsewhere, as in a file.
+//
+// `fetch(at, edit into)` has to fill `into` from offset `at` of the volume, or else fail. It's only
+// asked for the header and the index blocks.
+pub fn mount_with<E>(size: Size, fetch: fn(Size, edit [u8]) fails E) -> Volume fails E | ReadError {
+  volume.mount_with(size, fetch)
 }

@@ -3,6 +3,9 @@
 // The two offsets are where the bad block starts in the volume.
 pub type ReadError =
   | not_ready  // The answer hasn't arrived yet. Ask again when more has.
+  | missing    // There's no such path, and more of the download won't change that.
+  | not_folder
+  | is_folder
   | not_a_volume
   | unknown_version(u32)
   | damaged(Size)    // A block fails its checksum. Downloading it again may mend it.
@@ -12,6 +15,9 @@ ReadError is Shown {
   fn text(self) -> Text {
     match self {
       :not_ready => "that hasn't arrived yet"
+      :missing => "there's no such file or folder"
+      :not_folder => "that's a file, and not a folder"
+      :is_folder => "that's a folder, and not a file"
       :not_a_volume => "this isn't a volume"
       :unknown_version(version) => "the volume is in version {version} of the format, not version 1"
       :damaged(offset) => "the block at byte {offset} is damaged"

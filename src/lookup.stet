@@ -1,0 +1,74 @@
+// Finds files and folders by their paths, and says how much of each file is ready.
+
+part of volume
+
+pub data Entry { name: Text, kind: Kind }
+pub type Kind = folder | file(FileStatus)
+pub data FileStatus { size: Size, first_needed: Duration, rate: Rate?, ready: ByteRange }
+
+// The bytes from `start` up to `end`, which isn't included.
+pub data ByteRange { start: Size, end: Size }
+
+// Returns all of a folder's entries, in order of their names' bytes. The root's path is "".
+pub fn Volume.list(self, path: Str) -> List<Entry> fails ReadError {
+  @tree.children(@tree.find(path))
+    .map(child => Entry { name: child.name, kind: @kind_of(child.node) })
+}
+
+pub fn Volume.stat(self, path: Str) -> Kind fails ReadError { @kind_of(@tree.find(path)) }
+
+// Returns the bytes of a file that can be read now. A file's blocks are sent in order, so that's
+// always one range, which starts at 0.
+pub fn Volume.ready(self, path: Str) -> ByteRange fails ReadError {
+  @ready_range(@tree.find_file(path))
+}
+
+fn Volume.ready_range(self, file: MappedFile) -> ByteRange {
+  blocks_in = file.places.partition_point(place => place.block < @blocks_in)
+  ByteRange { start: 0, end: Int(min(i128(blocks_in) * @header.block_size, file.track.size)) }
+}
+
+fn Volume.kind_of(self, node: Node) -> Kind {
+  proved require exists(node, @tree.folders.size, @tree.files.size)
+
+  :file(number) = node else return :folder
+  file = @tree.files[number]
+  :file(FileStatus {
+    size: file.track.size,
+    first_needed: file.track.first_needed * 1us,
+    rate: file.track.rate,
+    ready: @ready_range(file),
+  })
+}
+
+fn Tree.find(self, path: Str) -> Node fails ReadError {
+  claim if succeeds { exists(result, @folders.size, @files.size) }
+
+  var node = Node.folder(0)
+  if path.is_empty() { return node }
+
+  for name in path.split('/') {
+    invariant exists(node, @folders.size, @files.size)
+
+    children = @children(node)
+    child = children.get(children.partition_point(each => each.name < name)) else fail :missing
+    if child.name != name { fail :missing }
+    node = child.node
+  }
+
+  node
+}
+
+fn Tree.find_file(self, path: Str) -> read MappedFile fails ReadError {
+  from self
+
+  :file(number) = @find(path) else fail :is_folder
+  @files[number]
+}
+
+fn Tree.children(self, node: Node) -> [Child] fails ReadError {
+  proved require exists(node, @folders.size, @files.size)
+
+  :folder(number) = node else fail :not_folder
+  @folders[number] else fail :not_ready
+}

@@ -1,0 +1,191 @@
+// Mounts the part of a volume that has arrived. A Volume keeps the directories and maps, and the
+// caller keeps the bytes.
+
+part lookup
+
+must not panic
+
+import cursor
+
+import ./blocks { BlockSize, Header, Index, MapEntry }
+import ./directory
+import ./read_error { ReadError }
+import ./timing { Rate, Track }
+
+pub type Volume {
+  header: Header,
+  blocks_in: Size = 0,
+  next_index: Size = 0,           // The first index block that hasn't been read.
+  checksum: u32,                  // The one that the next index's continues.
+  unread_records: List<u8> = [],  // The start of a record whose end hasn't arrived.
+  tree: Tree = Tree {},
+
+  // A malformed index may have been added in part, so it mustn't be tried again.
+  is_malformed: Bool = false,
+}
+  claim @blocks_in <= @header.block_count
+
+// Folders and files are at their numbers. A folder is none until its directory arrives.
+type Tree { folders: List<List<Child>?> = [none], files: List<MappedFile> = [] }
+  claim @folders.size > 0
+  claim every folder in @folders {
+    if folder is some(children) {
+      every child in children { exists(child.node, @folders.size, @files.size) }
+    }
+  }
+
+type Child { name: Text, node: Node }
+type Node = folder(Size) | file(Size)
+
+spec fn exists(node: Node, folder_count: Int, file_count: Int) -> Bool {
+  match node {
+    :folder(number) => number < folder_count
+    :file(number) => number < file_count
+  }
+}
+
+// `places` has the file's blocks that have been mapped, in order. The last few may not be in yet.
+type MappedFile { track: Track, places: List<Place> = [] }
+type Place { block: u32, checksum: u32 }
+
+pub fn mount_with<E>(size: Size, fetch: fn(Size, edit [u8]) fails E) -> Volume fails E | ReadError {
+  if size < blocks.header_size { fail ReadError.not_ready }
+
+  var bytes = [u8(0); blocks.header_size]
+  fetch(0, edit bytes)
+  (header, checksum) = blocks.read_header(bytes)
+
+  var volume = Volume { header, checksum }
+  volume.catch_up_with(size, fetch)
+  volume
+}
+
+// A `fetch` for a prefix that's in memory.
+pub fn fetch_from(prefix: [u8], at: Size, edit into: [u8]) fails ReadError {
+  into.copy_from(prefix.slice(at, at + into.size) else fail :not_ready)
+}
+
+// Takes in what has arrived since the last call. `prefix` is all that has arrived so far.
+pub fn Volume.catch_up(edit self, prefix: [u8]) fails ReadError {
+  @catch_up_with(prefix.size, (at, edit into) => fetch_from(prefix, at, edit into))
+}
+
+// The same, for a prefix of `size` bytes that's kept elsewhere. Only new index blocks are fetched.
+//
+// If it fails at a block, all that's before that block stays readable. A smaller size than last
+// time is allowed, for a download that was cut back to mend some damage.
+pub fn Volume.catch_up_with<E>(edit self, size: Size, fetch: fn(Size, edit [u8]) fails E)
+    fails E | ReadError {
+  claim if succeeds { @bytes_in() == min(size - size % @block_size(), @size()) }
+
+  whole_blocks = min(size / @header.block_size, Int(@header.block_count))
+  while @next_index < whole_blocks {
+    @blocks_in = @next_index
+    @read_next_index(fetch)
+  }
+
+  @blocks_in = whole_blocks
+}
+
+pub fn Volume.block_size(self) -> Size { @header.block_size }
+
+// The size of the whole volume, in bytes.
+pub fn Volume.size(self) -> Int { @header.block_count * @header.block_size }
+
+// How much of the volume is mounted, which is a whole number of blocks.
+pub fn Volume.bytes_in(self) -> Int { @blocks_in * @header.block_size }
+
+pub fn Volume.is_complete(self) -> Bool { @blocks_in == @header.block_count }
+
+fn Volume.read_next_index<E>(edit self, fetch: fn(Size, edit [u8]) fails E) fails E | ReadError {
+  require @next_index < @header.block_count
+  claim @header == old @header
+  claim if succeeds { @next_index > old @next_index }
+
+  offset = @next_index * @header.block_size
+  if @is_malformed { fail ReadError.malformed(offset) }
+
+  var block = List.filled(@header.block_size, u8(0))
+  fetch(offset, edit block)
+  (index, checksum) = blocks.read_index(block[blocks.index_start(@next_index)..], @checksum, offset)
+  if not @add_index(index) {
+    @is_malformed = true
+    fail ReadError.malformed(offset)
+  }
+
+  @checksum = checksum
+  @next_index += 1 + index.map.size
+}
+
+// This and the other functions that add to a volume return false if the format's rules are broken.
+fn Volume.add_index(edit self, index: Index) -> Bool {
+  claim if result { @next_index + 1 + index.map.size <= @header.block_count }
+
+  first_data_block = @next_index + 1
+  end = first_data_block + index.map.size
+  if end > @header.block_count or not @add_records(index.records) { return false }
+
+  for i, entry in index.map {
+    if not @tree.add_place(entry, u32(first_data_block + i), @header.block_size) { return false }
+  }
+
+  // If anything is missing after the last index, a player would wait for it forever.
+  end < @header.block_count or (@unread_records.is_empty() and @tree.is_whole(@header.block_size))
+}
+
+fn Volume.add_records(edit self, piece: [u8]) -> Bool {
+  @unread_records.extend(piece)
+  var input = cursor.new(@unread_records)
+  while not input.is_at_end() {
+    record = input.length_prefixed() catch e {
+      if e.kind is :truncated { break }
+      return false
+    }
+
+    if not @tree.add_directory(record) { return false }
+  }
+
+  @unread_records.remove_range(0, @unread_records.size - input.remaining())
+  true
+}
+
+fn Tree.add_directory(edit self, record: [u8]) -> Bool {
+  decoded = directory.decode(record) else return false
+
+  // Each folder is named once and then listed once, so the tree can't have a cycle.
+  if decoded.folder >= @folders.size or @folders[decoded.folder] is not none { return false }
+
+  var children = List<Child>()
+  for entry in decoded.entries {
+    match entry.kind {
+      :folder => {
+        children.push(Child { name: entry.name, node: :folder(@folders.size) })
+        @folders.push(none)
+      }
+      :file(track) => {
+        children.push(Child { name: entry.name, node: :file(@files.size) })
+        @files.push(MappedFile { track })
+      }
+    }
+  }
+
+  @folders[decoded.folder] = children
+  true
+}
+
+fn Tree.add_place(edit self, entry: MapEntry, block: u32, block_size: BlockSize) -> Bool {
+  edit file = @files.get(entry.file) else return false
+  if file.is_fully_mapped(block_size) { return false }
+
+  file.places.push(Place { block, checksum: entry.checksum })
+  true
+}
+
+fn Tree.is_whole(self, block_size: BlockSize) -> Bool {
+  @folders.all(folder => folder is not none)
+    and @files.all(file => file.is_fully_mapped(block_size))
+}
+
+fn MappedFile.is_fully_mapped(self, block_size: BlockSize) -> Bool {
+  i128(@places.size) * block_size >= @track.size
+}

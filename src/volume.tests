@@ -1,0 +1,157 @@
+import ./catalog { File }
+import ./directory { Directory }
+import ./layout
+
+fn mount(prefix: [u8]) -> Volume {
+  mount_with(prefix.size, (at, edit into) => fetch_from(prefix, at, edit into))
+}
+
+const long_name = "n".repeat(100)
+
+fn sample_bytes(size: Size) -> List<u8> { List.filled_by(size, i => u8.wrap(i * 7 + size)) }
+
+// In blocks of 64 bytes, this is an index, two blocks of a, two indexes, and z's one file.
+fn sample() -> List<u8> {
+  files = [
+    File { path: "a", size: 100, first_needed: 0s, rate: 512 },
+    File { path: "z/{long_name}", size: 10, first_needed: 9s, rate: none },
+  ]
+
+  layout.plan(files, [], 64).write([sample_bytes(100), sample_bytes(10)])
+}
+
+test "nothing mounts until the header is in" {
+  expect mount(sample()[..each(0, 19)]) fails :not_ready
+
+  volume = mount(sample()[..each(20, 63)])
+  expect volume.size() == 6 * 64 and volume.block_size() == 64 and volume.bytes_in() == 0
+  expect volume.list("") fails :not_ready
+}
+
+test "the first block lists the root" {
+  volume = mount(sample()[..64])
+  status = FileStatus {
+    size: 100,
+    first_needed: 0s,
+    rate: 512,
+    ready: ByteRange { start: 0, end: 0 },
+  }
+
+  expect volume.list("")
+    == [Entry { name: "a", kind: :file(status) }, Entry { name: "z", kind: :folder }]
+  expect volume.stat("a") == :file(status)
+  expect volume.stat("") == :folder and volume.stat("z") == :folder
+}
+
+test "only whole blocks are ready" {
+  bytes = sample()
+  var volume = mount(bytes[..64])
+  for (size, ready) in [(127, 0), (128, 64), (191, 64), (192, 100), (384, 100)] {
+    volume.catch_up(bytes[..size])
+    expect volume.ready("a") == ByteRange { start: 0, end: ready }
+    expect volume.is_complete() == (size == 384)
+  }
+}
+
+test "a name isn't called missing until its folder's whole directory is in" {
+  bytes = sample()
+  var volume = mount(bytes[..4 * 64])
+  expect volume.stat("b") fails :missing
+  expect volume.list("z") fails :not_ready
+  expect volume.stat("z/b") fails :not_ready
+
+  volume.catch_up(bytes[..5 * 64])
+  expect volume.stat(each("z/b", "z/x", "z/", "/a", "z/../a")) fails :missing
+  expect volume.list("z").map(entry => entry.name) == [long_name]
+}
+
+test "a file isn't a folder, and a folder isn't a file" {
+  volume = mount(sample())
+  expect volume.list("a") fails :not_folder
+  expect volume.stat("a/b") fails :not_folder
+  expect volume.ready(each("", "z")) fails :is_folder
+}
+
+test "bytes after the volume's end are ignored" {
+  volume = mount(sample() + List.filled(200, u8(0xff)))
+  expect volume.is_complete() and volume.bytes_in() == volume.size()
+}
+
+test "a damaged index leaves what's before it, and can be downloaded again" {
+  bytes = sample()
+  var damaged = copy bytes, volume = mount(bytes[..64])
+  damaged[4 * 64 + 9] ^= 1
+  expect volume.catch_up(damaged) fails :damaged(256)
+  expect volume.bytes_in() == 256 and volume.ready("a").end == 100
+
+  volume.catch_up(bytes[..128])
+  expect volume.ready("a").end == 64
+
+  volume.catch_up(bytes)
+  expect volume.ready("z/{long_name}").end == 10
+}
+
+test "catching up fetches each index block once, and no data" {
+  bytes = sample()
+  var volume = mount(bytes[..64]), offsets = List<Int>()
+  for size in 64..=bytes.size {
+    volume.catch_up_with(size, (at, edit into) => {
+      offsets.push(at)
+      fetch_from(bytes[..size], at, edit into)
+    })
+  }
+
+  expect offsets == [3 * 64, 4 * 64]
+}
+
+// Returns a volume's first block with the right checksums, whatever it holds.
+fn forged(block_count: u32, records: [u8], mapped_files: [u32]) -> List<u8> {
+  var block = List.filled(256, u8(0))
+  checksum = blocks.write_header(edit block, Header { block_size: 256, block_count })
+  map = mapped_files.map(file => MapEntry { file, checksum: 0 })
+  _ = blocks.write_index(edit block[blocks.header_size..], Index { records, map }, checksum)
+  block
+}
+
+// Returns the record of a folder that has one entry.
+fn record_of(folder: Size, kind: directory.Kind) -> List<u8> {
+  var record = List<u8>()
+  entries: List<directory.Entry> = [directory.Entry { name: "a", kind }]
+  cursor.put_length_prefixed(edit record, directory.encode(Directory { folder, entries }))
+  record
+}
+
+const one_block_file = directory.Kind.file(Track { size: 256, first_needed: 0, rate: none })
+
+test "a map can't name an unknown file, or run past its file or the volume" {
+  root = record_of(0, one_block_file)
+  expect mount(forged(2, root, [0])) succeeds
+  expect mount(forged(9, root, [1])) fails :malformed(0)
+  expect mount(forged(9, root, [0, 0])) fails :malformed(0)
+  expect mount(forged(1, root, [0])) fails :malformed(0)
+}
+
+test "a directory has to be of a folder that's been named and not yet listed" {
+  root = record_of(0, :folder)
+  expect mount(forged(9, root + record_of(1, :folder), [])) succeeds
+  expect mount(forged(9, root + record_of(each(0, 2), :folder), [])) fails :malformed(0)
+}
+
+test "a record has to have a possible size and contents" {
+  expect mount(forged(9, [2, 0, 0], [])) fails :malformed(0)
+  expect mount(forged(9, [u8(0xff); 11], [])) fails :malformed(0)
+}
+
+test "a volume can't end with a folder, a file or a record unfinished" {
+  expect mount(forged(1, [1, 0], [])) succeeds
+  expect mount(forged(1, record_of(0, :folder), [])) fails :malformed(0)
+  expect mount(forged(1, record_of(0, one_block_file), [])) fails :malformed(0)
+  expect mount(forged(1, [1, 0, 5], [])) fails :malformed(0)
+}
+
+test "a malformed index stays refused" {
+  bad = forged(9, record_of(0, one_block_file), [1])
+  var volume = mount(bad[..20])
+  expect volume.catch_up(bad) fails :malformed(0)
+  expect volume.catch_up(forged(9, [], [0])) fails :malformed(0)
+}
