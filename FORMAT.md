@@ -37,8 +37,8 @@ A directory lists one whole folder. It's the folder's number, as a varint, and t
 | name's length | varint | |
 | name | that many bytes | UTF-8. Not empty, `.` or `..`, and with no `/` or NUL |
 | kind | 1 | 0 for a folder, whose entry ends here, or 1 for a file |
-| size | varint | in bytes |
-| first needed | varint | in microseconds from the start of playing |
+| size | varint | in bytes, at most 2^48 |
+| first needed | varint | in microseconds from the start of playing, at most 2^60 |
 | rate | varint | in bits per second, or 0 if the file is needed all at once |
 
 The root is folder 0. Other folders are numbered from 1, and files from 0, in the order that the volume's directories list them. A folder's directory comes after its parent's.

@@ -39,6 +39,7 @@ pub fn build(files: [File], empty_folders: [Str]) -> Catalog fails PlanError {
   var tree = Tree { folders: [Folder { parent: root, number: 0 }] }
   var tracks = List<Track>(), homes = List<Size>()
   for index, file in files {
+    if file.size > timing.max_file_size { fail :too_large }
     homes.push(tree.add_file(file.path, index))
     tracks.push(track_of(file) else fail :bad_time(file.path))
   }

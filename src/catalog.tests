@@ -44,8 +44,10 @@ test "a file is played between the start and the end of time" {
   expect build([file_at("a", -1us)], []) fails :bad_time("a")
   expect build([file_at("a", timing.end_of_time * 1us - 10s)], []) fails :bad_time("a")
   expect build([file_at("a", timing.end_of_time * 1us - 11s)], []) succeeds
-  expect build([File { ..file_at("a"), size: 1 << 50 }], []) fails :bad_time("a")
+  expect build([File { ..file_at("a"), size: 1 << 48 }], []) fails :bad_time("a")
 }
+
+expect build([File { ..file_at("a"), size: (1 << 48) + 1 }], []) fails :too_large
 
 test "a very deep path needs no deep stack" {
   catalog = build([file_at("d/".repeat(50_000) + "file")], [])

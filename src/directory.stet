@@ -5,7 +5,7 @@ must not panic
 import cursor { Cursor }
 import leb128
 
-import ./timing { Micros, Rate, Track }
+import ./timing { FileSize, Micros, Rate, Track }
 
 // The root is folder 0, and the others are numbered in the order that directories list them. The
 // entries are sorted by name.
@@ -74,7 +74,7 @@ fn read_entry(edit input: Cursor) -> Entry? fails cursor.Error {
 fn read_track(edit input: Cursor) -> Track? fails cursor.Error {
   claim input.remaining() <= old input.remaining()
 
-  size = input.varint_size()
+  size = try FileSize.of(input.varint_size())
   first_needed = try Micros.of(try Int.of(input.varint()))
   rate = try Int.of(input.varint())
   Track { size, first_needed, rate: Rate.of(rate) }

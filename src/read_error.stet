@@ -6,6 +6,7 @@ pub type ReadError =
   | missing    // There's no such path, and more of the download won't change that.
   | not_folder
   | is_folder
+  | past_end
   | not_a_volume
   | unknown_version(u32)
   | damaged(Size)    // A block fails its checksum. Downloading it again may mend it.
@@ -18,6 +19,7 @@ ReadError is Shown {
       :missing => "there's no such file or folder"
       :not_folder => "that's a file, and not a folder"
       :is_folder => "that's a folder, and not a file"
+      :past_end => "that's past the end of the file"
       :not_a_volume => "this isn't a volume"
       :unknown_version(version) => "the volume is in version {version} of the format, not version 1"
       :damaged(offset) => "the block at byte {offset} is damaged"

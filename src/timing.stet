@@ -19,8 +19,13 @@ pub data Demand { bytes: Size, deadline: Micros }
 // The microseconds that one byte takes, at one bit per second.
 const micros_per_byte = 8_000_000
 
+// No volume is as large as this, since it has under 2^32 blocks of at most 2^16 bytes.
+pub const max_file_size = 1 << 48
+
+pub type FileSize = Int where 0 <= it <= max_file_size
+
 // A file, as far as timing goes. One with no rate is needed all at once.
-pub data Track { size: Size, first_needed: Micros, rate: Rate? }
+pub data Track { size: FileSize, first_needed: Micros, rate: Rate? }
 
 // Returns when the byte at `offset` is needed, or none if that's not before the end of time.
 pub fn Track.deadline(self, offset: Size) -> Micros? {

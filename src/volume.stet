@@ -1,7 +1,7 @@
 // Mounts the part of a volume that has arrived. A Volume keeps the directories and maps, and the
 // caller keeps the bytes.
 
-part lookup
+part lookup, reading
 
 must not panic
 

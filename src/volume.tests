@@ -104,6 +104,50 @@ test "catching up fetches each index block once, and no data" {
   expect offsets == [3 * 64, 4 * 64]
 }
 
+test "every range of a file reads back" {
+  bytes = sample()
+  volume = mount(bytes)
+  for at in 0..=100 {
+    for end in at..=100 {
+      expect volume.read(bytes, "a", at, end - at) == sample_bytes(100)[at..end]
+    }
+  }
+}
+
+test "a read is all or nothing" {
+  bytes = sample()
+  volume = mount(bytes[..128])
+  expect volume.read(bytes, "a", 60, 4) == sample_bytes(100)[60..64]
+  expect volume.read(bytes, "a", 60, 5) fails :not_ready
+  expect volume.read(bytes, "a", 60, 41) fails :past_end
+  expect volume.read(bytes, "a", 101, 0) fails :past_end
+  expect volume.read(bytes, "a", 100, 0) == []
+  expect volume.read(bytes, "z", 0, 0) fails :is_folder
+  expect volume.read(bytes[..127], "a", 0, 1) fails :not_ready
+}
+
+test "a damaged data block is named, and its neighbors still read" {
+  var bytes = sample()
+  bytes[each(128..192)] ^= 0x80
+  volume = mount(bytes)
+  expect volume.read(bytes, "a", 0, 65) fails :damaged(128)
+  expect volume.read(bytes, "a", 0, 64) == sample_bytes(100)[..64]
+}
+
+test "neighboring blocks are fetched together" {
+  file = File { path: "a", size: 5 * 64, first_needed: 0s, rate: none }
+  bytes = layout.plan([file], [], 64).write([sample_bytes(file.size)])
+  var fetches = List<(Int, Int)>()
+  got = mount(bytes).read_with("a", 1, 300, (at, edit into) => {
+    fetches.push((at, into.size))
+    fetch_from(bytes, at, edit into)
+  })
+
+  // The first index maps three blocks, and the second comes between those and the last two.
+  expect fetches == [(64, 3 * 64), (5 * 64, 2 * 64)]
+  expect got == sample_bytes(file.size)[1..301]
+}
+
 // Returns a volume's first block with the right checksums, whatever it holds.
 fn forged(block_count: u32, records: [u8], mapped_files: [u32]) -> List<u8> {
   var block = List.filled(256, u8(0))
@@ -154,4 +198,9 @@ test "a malformed index stays refused" {
   var volume = mount(bad[..20])
   expect volume.catch_up(bad) fails :malformed(0)
   expect volume.catch_up(forged(9, [], [0])) fails :malformed(0)
+}
+
+test "a file that's said to be huge takes no memory" {
+  bytes = forged(9, record_of(0, :file(Track { size: 1 << 48, first_needed: 0, rate: none })), [0])
+  expect mount(bytes).read(bytes, "a", 0, 1 << 48) fails :not_ready
 }
