@@ -1,0 +1,177 @@
+// Tries the rules in NOTES.md on generated trees, through the calls that a user has. What's
+// expected is worked out here in a plain way, from the list of files and from FORMAT.md.
+
+import arriving { File, Volume }
+
+import ./samples { Recipe, Sample }
+
+// Returns each folder's path, with the names that it should list.
+fn expected_listings(sample: Sample) -> Map<Text, Set<Text>> {
+  var listings = Map<Text, Set<Text>>()
+  for path in [""] + sample.empty_folders { listings[path] = Set() }
+  for path in sample.files.map(file => file.path) + sample.empty_folders {
+    var folder = ""
+    for name in path.split('/') {
+      listings.get_or_insert(folder, Set()).add(name)
+      folder = if folder.is_empty() { name } else { "{folder}/{name}" }
+    }
+  }
+
+  listings
+}
+
+test "every prefix mounts, and gives only right listings and right bytes" (recipe: Recipe) {
+  sample = samples.make(recipe)
+  listings = expected_listings(sample)
+  for block_count in 1..=sample.layout.block_count() {
+    prefix = sample.prefix(block_count)
+    volume = arriving.mount(prefix)
+    expect volume.is_complete() == (prefix.size == sample.bytes.size)
+
+    for folder, names in listings {
+      listed = volume.list(folder) catch :not_ready {
+        expect not volume.is_complete()
+        continue
+      }
+
+      expect listed.map(entry => entry.name) == names.keys().sorted()
+    }
+
+    for i, file in sample.files { expect_right_file(volume, prefix, file, sample.contents[i]) }
+  }
+}
+
+fn expect_right_file(volume: Volume, prefix: [u8], file: File, contents: [u8]) {
+  ready = samples.ready_size(volume, file.path)
+  if volume.is_complete() { expect ready == file.size }
+  end = ready else return
+
+  expect volume.stat(file.path) is :file(status)
+    and (status.size, status.first_needed, status.rate) == (file.size, file.first_needed, file.rate)
+    and (status.ready.start, status.ready.end) == (0, end)
+
+  expect volume.read(prefix, file.path, 0, end) == contents[..end]
+  expect volume.read(prefix, file.path, end / 3, end / 2) == contents[end / 3..end / 3 + end / 2]
+  if end < file.size {
+    expect volume.read(prefix, file.path, end, 1) fails :not_ready
+  }
+}
+
+// Follows the chain of index blocks, and returns each one's position and unused bytes.
+fn index_blocks(sample: Sample) -> Map<Int, Int> {
+  block_size = sample.layout.block_size
+  var unused = Map<Int, Int>(), block = 0
+  while block * block_size < sample.bytes.size {
+    start = if block == 0 { 20 } else { block * block_size }
+    records_size = Int(sample.bytes.load_le16(start))
+    entry_count = Int(sample.bytes.load_le16(start + 2))
+    unused[block] = (block + 1) * block_size - start - 8 - records_size - 8 * entry_count
+    block += 1 + entry_count
+  }
+
+  unused
+}
+
+// When the byte at `offset` is played, in whole microseconds.
+fn played_at(file: File, offset: Int) -> Int {
+  file.first_needed.micros() + if file.rate is some(rate) { offset * 8_000_000 / rate } else { 0 }
+}
+
+test "data blocks come by earliest deadline, and each is ready once it's in" (recipe: Recipe) {
+  sample = samples.make(recipe)
+  var expected = List<(Int, Int, Int)>()
+  for i, file in sample.files {
+    for offset in 0..file.size by recipe.block_size {
+      expected.push((played_at(file, offset), i, min(offset + recipe.block_size, file.size)))
+    }
+  }
+
+  expected.sort()
+  indexes = index_blocks(sample)
+  data_blocks = List
+    .filled_by(sample.layout.block_count(), block => block)
+    .filter(block => not indexes.has(block))
+  expect data_blocks.size == expected.size
+
+  readiness = sample.readiness()
+  for n, (deadline, file, end) in expected {
+    block = data_blocks[n]
+    expect readiness[block + 1][file] == end and readiness[block][file] != end
+    expect sample.layout.deadline(block) == deadline * 1us
+  }
+}
+
+test "an index block is started only when the one before has no room for an entry" (
+  recipe: Recipe,
+) {
+  unused = index_blocks(samples.make(recipe)).values()
+  expect unused[..unused.size - 1].all(size => 0 <= size < 8)
+}
+
+// Plays every byte of every file, and returns whether one isn't ready in time. An empty file only
+// has to be found.
+fn stalls(sample: Sample, speed: Int, delay: Int) -> Bool {
+  readiness = sample.readiness()
+  for i, file in sample.files {
+    for offset in 0..max(file.size, 1) {
+      bytes_in = i128(delay + played_at(file, offset)) * speed / 8_000_000
+      blocks_in = Int(min(bytes_in / sample.layout.block_size, sample.layout.block_count()))
+      ready = readiness[blocks_in][i] else return true
+      if ready <= offset and file.size > 0 { return true }
+    }
+  }
+
+  false
+}
+
+type Speed = Int where 1 <= it <= 20_000
+
+test "playing never stalls after the delay, and would a microsecond sooner" (
+  recipe: Recipe,
+  speed: Speed,
+) {
+  sample = samples.make(recipe)
+  delay = (try sample.layout.starting_delay(speed)).micros()
+  expect not stalls(sample, speed, delay)
+  if delay > 0 { expect stalls(sample, speed, delay - 1) }
+}
+
+// Reads each block of each file that it can, and returns whether any was refused.
+fn refuses_something(sample: Sample, download: [u8]) -> Bool {
+  var volume = arriving.mount(sample.bytes[..20]), has_refused = false
+  volume.catch_up(download) catch :damaged(_) { has_refused = true }
+  for i, file in sample.files {
+    for at in 0..(samples.ready_size(volume, file.path) else 0) by sample.layout.block_size {
+      size = min(sample.layout.block_size, file.size - at)
+      bytes = volume.read(download, file.path, at, size) catch :damaged(_) {
+        has_refused = true
+        continue
+      }
+
+      expect bytes == sample.contents[i][at..at + size]
+    }
+  }
+
+  has_refused
+}
+
+test "a flipped bit is noticed, and gives no wrong byte" (recipe: Recipe, position: u16, bit: u8) {
+  sample = samples.make(recipe)
+  expect not refuses_something(sample, sample.bytes)
+
+  var download = copy sample.bytes
+  download[20 + Int(position) % (download.size - 20)] ^= u8(1) << (bit % 8)
+  expect refuses_something(sample, download)
+}
+
+test "a download that's resumed from another edition gives none of that one's bytes" {
+  file = samples.FileRecipe { folder: 1, name_size: 9, size: 900, start: 0, rate: 2 }
+  recipe = Recipe { files: [file, file], has_empty_folders: false, block_size: 64 }
+  (first, second) = (samples.make(recipe, seed: 1), samples.make(recipe, seed: 2))
+
+  // The first map is in the second block, and until then the editions are the same.
+  for block_count in 2..first.layout.block_count() {
+    prefix = first.prefix(block_count)
+    expect refuses_something(first, prefix + second.bytes[prefix.size..])
+  }
+}

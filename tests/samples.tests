@@ -1,0 +1,78 @@
+// Generated folder trees, and what each prefix of their volumes makes ready.
+
+import random
+
+import arriving { File, Layout }
+
+// Few folders, starts and rates are possible, so that sharing and ties are common. The ranges are
+// small enough to try every prefix, and large enough for directories and maps to span blocks.
+pub data Recipe { files: FileRecipes, has_empty_folders: Bool, block_size: SmallBlockSize }
+
+pub data FileRecipe {
+  folder: Choice,
+  name_size: NameSize,
+  size: SmallSize,
+  start: Choice,
+  rate: Choice,
+}
+
+pub type FileRecipes = List<FileRecipe> where it.size <= 10
+pub type SmallBlockSize = Int where 64 <= it <= 160
+pub type SmallSize = Int where 0 <= it <= 900
+pub type NameSize = Int where 0 <= it <= 90
+pub type Choice = Int where 0 <= it <= 5
+
+const folders = ["", "part/", "part/b/", "part/b/c/", "part b/", "é/deep/"]
+const starts = [0s, 1us, 1s, 1s + 1us, 2.5s, 40s]
+const rates: [Int?; 6] = [none, 7, 512, 1_024, 3_001, 1_000_000_007]
+
+pub data Sample {
+  files: List<File>,
+  empty_folders: List<Text>,
+  contents: List<List<u8>>,
+  layout: Layout,
+  bytes: List<u8>,
+}
+
+pub fn make(recipe: Recipe, seed: Int = 1) -> Sample {
+  var files = List<File>(), rng = random.new(seed)
+  for i, file in recipe.files {
+    // The numbers count down, so that the list's order isn't the names' order.
+    path = "{folders[file.folder]}{20 - i}{"x".repeat(file.name_size)}"
+    files.push(File {
+      path,
+      size: file.size,
+      first_needed: starts[file.start],
+      rate: rates[file.rate],
+    })
+  }
+
+  empty_folders: List<Text> = if recipe.has_empty_folders { ["part/none", "spare/a/b"] } else { [] }
+  contents = files.map(file => rng.bytes(file.size))
+  layout = arriving.plan(files, empty_folders.map(path => path[..]), recipe.block_size)
+  bytes = layout.write(contents)
+  Sample { files, empty_folders, contents, layout, bytes }
+}
+
+pub fn Sample.prefix(self, block_count: Size) -> [u8] { @bytes[..block_count * @layout.block_size] }
+
+// For each number of leading blocks, how many bytes of each file are ready. That's none if the file
+// can't be found yet.
+pub fn Sample.readiness(self) -> List<List<Int?>> {
+  var volume = arriving.mount(@prefix(1)), rows = List<List<Int?>>()
+  for block_count in 0..=@layout.block_count() {
+    if block_count == 0 {
+      rows.push(@files.map(_ => none))
+      continue
+    }
+
+    volume.catch_up(@prefix(block_count))
+    rows.push(@files.map(file => ready_size(volume, file.path)))
+  }
+
+  rows
+}
+
+pub fn ready_size(volume: arriving.Volume, path: Str) -> Int? {
+  volume.ready(path).end catch :not_ready { none }
+}
