@@ -27,7 +27,14 @@ Numbers of a fixed size are little-endian, a *varint* is an unsigned LEB128 numb
 Entry *n* of the map describes the *n*th block after the index block, which is the next block of that file. The file's directory has to end in this index block or an earlier one. A file's last block is padded with zeros, which its checksum covers.
 
 ## Records
-Joined end to end, the index blocks' pieces make a series of records, each of which is a varint for its size and then that many bytes. So a record can span index blocks, and many can share one. Each record is a directory.
+Joined end to end, the index blocks' pieces make a series of records, each of which is a varint for its size and then that many bytes. So a record can span index blocks, and many can share one. The first record is the delay curve, and the rest are directories.
+
+## The delay curve
+This is one or more *corners*, and then any number of zeros as padding. A corner is two varints, which say that the volume's first `bytes` (at least 1) are due `deadline` microseconds (at most 2^60) after playing starts. They're the upper convex hull of that pair for every block, so at `speed` bits per second, the shortest starting delay in microseconds is the largest
+
+    ceil(bytes × 8,000,000 / speed) − deadline
+
+of any corner, or 0 if that's negative. A block that nobody needs has the deadline 2^60.
 
 ## Directories
 A directory lists one whole folder. It's the folder's number, as a varint, and then its entries, in rising order of their names' bytes.

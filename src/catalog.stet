@@ -67,6 +67,16 @@ pub fn build(files: [File], empty_folders: [Str]) -> Catalog fails PlanError {
   catalog
 }
 
+// Returns the catalog with one more record, ahead of its directories.
+pub fn Catalog.with_first_record(self, record: [u8]) -> Catalog {
+  var records = List<u8>()
+  cursor.put_length_prefixed(edit records, record)
+  listings =
+    @listings.map(listing => Listing { ..listing, records_end: records.size + listing.records_end })
+  records.extend(@records)
+  Catalog { tracks: @tracks, listings, records }
+}
+
 // Returns none unless all of the file is played between the start and the end of time.
 fn track_of(file: File) -> Track? {
   first_needed = try Micros.of(file.first_needed.micros())

@@ -4,6 +4,7 @@ part writing
 
 import ./blocks { BlockSize, Header, Index, MapEntry }
 import ./catalog { Catalog, File, PlanError }
+import ./curve
 import ./schedule
 import ./timing { Demand, Micros, Rate }
 
@@ -23,9 +24,23 @@ pub fn plan(files: [File], empty_folders: [Str], block_size: BlockSize) -> Layou
   data_blocks = files.sum(file => i128(file.size.ceil_div(block_size)))
   if data_blocks >= u32.max_value() { fail :too_large }
 
-  layout = pack(catalog.build(files, empty_folders), block_size)
-  if layout.block_count() > u32.max_value() { fail :too_large }
-  layout
+  // The curve describes the layout and is also part of it, so its size can move the blocks. Room is
+  // kept for it, and grown until it fits. That's usually at the second try.
+  directories = catalog.build(files, empty_folders)
+  var curve_room: Size = 0
+  loop {
+    var layout = pack(directories.with_first_record(List.filled(curve_room, u8(0))), block_size)
+    if layout.block_count() > u32.max_value() { fail :too_large }
+
+    var record = curve.encode(curve.corners(layout.demands()))
+    if record.size <= curve_room {
+      record.grow_to(curve_room, 0)
+      layout.catalog = directories.with_first_record(record)
+      return layout
+    }
+
+    curve_room = record.size + record.size / 8
+  }
 }
 
 pub fn Layout.block_count(self) -> Size { @deadlines.size }

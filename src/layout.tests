@@ -23,9 +23,14 @@ fn chapter(path: Str, block_count: Size, first_needed: Duration) -> File {
   File { path, size: block_count * 64, first_needed, rate: block_a_second }
 }
 
+// Lays out 64-byte blocks with no delay curve, whose size would be hard to follow by hand.
+fn packed(files: [File], empty_folders: [Str] = []) -> Layout {
+  pack(catalog.build(files, empty_folders), 64)
+}
+
 test "a map is just ahead of its blocks, and is due with the first of them" {
   // The root's directory takes 21 of the first index's 36 bytes, which leaves room for one entry.
-  layout = plan([chapter("b", 2, 4s), chapter("a", 4, 0s)], [], 64)
+  layout = packed([chapter("b", 2, 4s), chapter("a", 4, 0s)])
   expect layout.picture() == "#1#11100"
   expect layout.all_deadlines() == [0s, 0s, 1s, 1s, 2s, 3s, 4s, 5s]
   expect layout.size() == 8 * 64
@@ -33,14 +38,14 @@ test "a map is just ahead of its blocks, and is due with the first of them" {
 
 test "a long directory waits until its first file is needed" {
   // Its 111 bytes fill the first index's last 7, and with a map entry, two more indexes of 56.
-  layout = plan([chapter("a", 2, 0s), chapter("z/" + "n".repeat(100), 1, 9s)], [], 64)
+  layout = packed([chapter("a", 2, 0s), chapter("z/" + "n".repeat(100), 1, 9s)])
   expect layout.picture() == "#00##1"
   expect layout.all_deadlines() == [0s, 0s, 1s, 9s, 9s, 9s]
 }
 
 test "an empty file's directory has a deadline, and an empty folder's doesn't" {
   long_name = "n".repeat(50)
-  layout = plan([chapter("a", 1, 0s), chapter("b/{long_name}", 0, 5s)], ["c/{long_name}"], 64)
+  layout = packed([chapter("a", 1, 0s), chapter("b/{long_name}", 0, 5s)], ["c/{long_name}"])
   expect layout.picture() == "#0##"
   expect layout.all_deadlines() == [0s, 0s, 5s, none]
 }
@@ -58,7 +63,7 @@ test "a map has at most 512 entries, however large its block is" {
 }
 
 test "the starting delay, worked by hand" {
-  layout = plan([chapter("b", 2, 4s), chapter("a", 4, 0s)], [], 64)
+  layout = packed([chapter("b", 2, 4s), chapter("a", 4, 0s)])
 
   // On a fast link, the wait is for the first two blocks.
   expect layout.starting_delay(4 * block_a_second) == 500ms
@@ -78,16 +83,22 @@ test "a volume, worked by hand" {
   volume = layout.write([contents])
   expect volume.size == 3 * 64 and volume.load_le32(12) == 3
 
-  // There are 8 bytes of records, which are the root's directory, and then 2 map entries.
-  expect volume[20..32] == [8, 0, 2, 0, 7, 0, 1, 'a', 1, 66, 0, 8]
-  expect volume.load_le32(32) == 0 and volume.load_le32(36) == crc.crc32c(0, volume[64..128])
-  expect volume.load_le32(40) == 0 and volume.load_le32(44) == crc.crc32c(0, volume[128..])
+  // There are 19 bytes of records, and 2 map entries.
+  expect volume[20..24] == [19, 0, 2, 0]
+
+  // The curve has 128 bytes due at once, 192 due after 64,000,000 microseconds, and some padding.
+  expect volume[24..35] == [10, 0x80, 1, 0, 0xc0, 1, 0x80, 0xa0, 0xc2, 0x1e, 0]
+
+  // Then come the root's directory and the map.
+  expect volume[35..43] == [7, 0, 1, 'a', 1, 66, 0, 8]
+  expect volume.load_le32(43) == 0 and volume.load_le32(47) == crc.crc32c(0, volume[64..128])
+  expect volume.load_le32(51) == 0 and volume.load_le32(55) == crc.crc32c(0, volume[128..])
   expect volume.load_le32(60) == crc.crc32c(volume.load_le32(16), volume[20..60])
   expect volume[64..130] == contents and volume[130..].all(byte => byte == 0)
 }
 
 test "each file is fetched once, in order, in runs as long as the layout allows" {
-  layout = plan([chapter("b", 2, 4s), File { ..chapter("a", 4, 0s), size: 250 }], [], 64)
+  layout = packed([chapter("b", 2, 4s), File { ..chapter("a", 4, 0s), size: 250 }])
   var fetches = List<(Int, Int, Int)>(), volume = List<u8>()
   layout.write_with(
     (file, at, edit into) => {
@@ -106,7 +117,7 @@ test "each file is fetched once, in order, in runs as long as the layout allows"
 type DiskFull {}
 
 test "the caller's failure stops the writing" {
-  layout = plan([chapter("a", 40, 0s)], [], 64)
+  layout = packed([chapter("a", 40, 0s)])
   var fetch_count = 0
   expect layout.write_with(
     (_, _, edit _into) => { fetch_count += 1 },

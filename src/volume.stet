@@ -8,9 +8,10 @@ must not panic
 import cursor
 
 import ./blocks { BlockSize, Header, Index, MapEntry }
+import ./curve
 import ./directory
 import ./read_error { ReadError }
-import ./timing { Rate, Track }
+import ./timing { Demand, Rate, Track }
 
 pub type Volume {
   header: Header,
@@ -18,6 +19,7 @@ pub type Volume {
   next_index: Size = 0,           // The first index block that hasn't been read.
   checksum: u32,                  // The one that the next index's continues.
   unread_records: List<u8> = [],  // The start of a record whose end hasn't arrived.
+  corners: List<Demand>? = none,  // The delay curve, once it has arrived.
   tree: Tree = Tree {},
 
   // A malformed index may have been added in part, so it mustn't be tried again.
@@ -97,6 +99,13 @@ pub fn Volume.bytes_in(self) -> Int { @blocks_in * @header.block_size }
 
 pub fn Volume.is_complete(self) -> Bool { @blocks_in == @header.block_count }
 
+// Returns what `Layout.starting_delay` does. It's known before any folder is listed, which is
+// usually from the first block.
+pub fn Volume.starting_delay(self, speed: Rate) -> Duration? fails ReadError {
+  corners = @corners else fail :not_ready
+  (try timing.shortest_delay(corners, speed)) * 1us
+}
+
 fn Volume.read_next_index<E>(edit self, fetch: fn(Size, edit [u8]) fails E) fails E | ReadError {
   require @next_index < @header.block_count
   claim @header == old @header
@@ -142,7 +151,11 @@ fn Volume.add_records(edit self, piece: [u8]) -> Bool {
       return false
     }
 
-    if not @tree.add_directory(record) { return false }
+    if @corners is none {
+      @corners = curve.decode(record) else return false
+    } else if not @tree.add_directory(record) {
+      return false
+    }
   }
 
   @unread_records.remove_range(0, @unread_records.size - input.remaining())

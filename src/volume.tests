@@ -6,15 +6,15 @@ fn mount(prefix: [u8]) -> Volume {
   mount_with(prefix.size, (at, edit into) => fetch_from(prefix, at, edit into))
 }
 
-const long_name = "n".repeat(100)
+const long_name = "n".repeat(99)
 
 fn sample_bytes(size: Size) -> List<u8> { List.filled_by(size, i => u8.wrap(i * 7 + size)) }
 
 // In blocks of 64 bytes, this is an index, two blocks of a, two indexes, and z's one file.
 fn sample() -> List<u8> {
   files = [
-    File { path: "a", size: 100, first_needed: 0s, rate: 512 },
-    File { path: "z/{long_name}", size: 10, first_needed: 9s, rate: none },
+    File { path: "a", size: 100, first_needed: 0s, rate: none },
+    File { path: "z/{long_name}", size: 10, first_needed: 1us, rate: none },
   ]
 
   layout.plan(files, [], 64).write([sample_bytes(100), sample_bytes(10)])
@@ -26,6 +26,7 @@ test "nothing mounts until the header is in" {
   volume = mount(sample()[..each(20, 63)])
   expect volume.size() == 6 * 64 and volume.block_size() == 64 and volume.bytes_in() == 0
   expect volume.list("") fails :not_ready
+  expect volume.starting_delay(512) fails :not_ready
 }
 
 test "the first block lists the root" {
@@ -33,7 +34,7 @@ test "the first block lists the root" {
   status = FileStatus {
     size: 100,
     first_needed: 0s,
-    rate: 512,
+    rate: none,
     ready: ByteRange { start: 0, end: 0 },
   }
 
@@ -143,13 +144,18 @@ test "neighboring blocks are fetched together" {
     fetch_from(bytes, at, edit into)
   })
 
-  // The first index maps three blocks, and the second comes between those and the last two.
-  expect fetches == [(64, 3 * 64), (5 * 64, 2 * 64)]
+  // The first index maps two blocks, and the second comes between those and the last three.
+  expect fetches == [(64, 2 * 64), (4 * 64, 3 * 64)]
   expect got == sample_bytes(file.size)[1..301]
 }
 
+// Returns a volume's first block with a possible curve, and then whatever it's given.
+fn forged(block_count: u32, directories: [u8], mapped_files: [u32]) -> List<u8> {
+  sealed(block_count, concat([[2, 64, 0], directories]), mapped_files)
+}
+
 // Returns a volume's first block with the right checksums, whatever it holds.
-fn forged(block_count: u32, records: [u8], mapped_files: [u32]) -> List<u8> {
+fn sealed(block_count: u32, records: [u8], mapped_files: [u32]) -> List<u8> {
   var block = List.filled(256, u8(0))
   checksum = blocks.write_header(edit block, Header { block_size: 256, block_count })
   map = mapped_files.map(file => MapEntry { file, checksum: 0 })
@@ -182,6 +188,7 @@ test "a directory has to be of a folder that's been named and not yet listed" {
 }
 
 test "a record has to have a possible size and contents" {
+  expect mount(sealed(9, [1, 64], [])) fails :malformed(0)
   expect mount(forged(9, [2, 0, 0], [])) fails :malformed(0)
   expect mount(forged(9, [u8(0xff); 11], [])) fails :malformed(0)
 }
@@ -197,7 +204,7 @@ test "a malformed index stays refused" {
   bad = forged(9, record_of(0, one_block_file), [1])
   var volume = mount(bad[..20])
   expect volume.catch_up(bad) fails :malformed(0)
-  expect volume.catch_up(forged(9, [], [0])) fails :malformed(0)
+  expect volume.catch_up(sealed(9, [], [0])) fails :malformed(0)
 }
 
 test "a file that's said to be huge takes no memory" {

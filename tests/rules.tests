@@ -136,6 +136,43 @@ test "playing never stalls after the delay, and would a microsecond sooner" (
   if delay > 0 { expect stalls(sample, speed, delay - 1) }
 }
 
+test "the reader gives the layout's delay, by the time that it lists the root" (
+  recipe: Recipe,
+  speed: Speed,
+  any_speed: arriving.Rate,
+) {
+  sample = samples.make(recipe)
+  for block_count in 1..=sample.layout.block_count() {
+    volume = arriving.mount(sample.prefix(block_count))
+    delay = volume.starting_delay(speed) catch :not_ready {
+      expect volume.list("") fails :not_ready
+      continue
+    }
+
+    expect delay == sample.layout.starting_delay(speed)
+    expect volume.starting_delay(any_speed) == sample.layout.starting_delay(any_speed)
+  }
+}
+
+test "a curve with many corners can span blocks" {
+  // Each file is needed after a longer gap than the one before, so each is a corner.
+  files = List.filled_by(60, i => File {
+    path: "{i}/a",
+    size: 6_400,
+    first_needed: i * i * 1s,
+    rate: none,
+  })
+
+  layout = arriving.plan(files, block_size: 64)
+  bytes = layout.write(files.map(file => List.filled(file.size, u8(1))))
+  expect arriving.mount(bytes[..5 * 64]).starting_delay(1) fails :not_ready
+
+  volume = arriving.mount(bytes[..10 * 64])
+  for speed in 1..60_000 by 97 {
+    expect volume.starting_delay(speed) == layout.starting_delay(speed)
+  }
+}
+
 // Reads each block of each file that it can, and returns whether any was refused.
 fn refuses_something(sample: Sample, download: [u8]) -> Bool {
   var volume = arriving.mount(sample.bytes[..20]), has_refused = false
