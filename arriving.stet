@@ -42,6 +42,9 @@ pub type ReadError = read_error.ReadError
 // Mounts the leading bytes of a volume. It fails with `not_ready` until the 20-byte header is in,
 // and ignores a block that has only partly arrived.
 pub fn mount(prefix: [u8]) -> Volume fails ReadError {
+  claim never panics
+  claim terminates
+
   mount_with(prefix.size, (at, edit into) => volume.fetch_from(prefix, at, edit into))
 }
 

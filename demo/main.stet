@@ -27,6 +27,7 @@ fn print_tree(volume: Volume, folder: Str) {
   for entry in entries {
     path = if folder.is_empty() { entry.name } else { "{folder}/{entry.name}" }
     match entry.kind {
+      // allow(may-not-terminate): each call goes one folder down, and this book is two deep.
       :folder => print_tree(volume, path)
       :file(status) => {
         bar = "#".repeat(20 * status.ready.end / status.size).pad_end(20, '.')

@@ -11,15 +11,26 @@ pub data ByteRange { start: Size, end: Size }
 
 // Returns all of a folder's entries, in order of their names' bytes. The root's path is "".
 pub fn Volume.list(self, path: Str) -> List<Entry> fails ReadError {
+  claim never panics
+  claim terminates
+
   @tree.children(@tree.find(path))
     .map(child => Entry { name: child.name, kind: @kind_of(child.node) })
 }
 
-pub fn Volume.stat(self, path: Str) -> Kind fails ReadError { @kind_of(@tree.find(path)) }
+pub fn Volume.stat(self, path: Str) -> Kind fails ReadError {
+  claim never panics
+  claim terminates
+
+  @kind_of(@tree.find(path))
+}
 
 // Returns the bytes of a file that can be read now. A file's blocks are sent in order, so that's
 // always one range, which starts at 0.
 pub fn Volume.ready(self, path: Str) -> ByteRange fails ReadError {
+  claim never panics
+  claim terminates
+
   @ready_range(@tree.find_file(path))
 }
 

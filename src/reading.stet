@@ -5,6 +5,10 @@ part of volume
 // Returns exactly `size` bytes of a file, from offset `at`. `prefix` is all that has arrived.
 pub fn Volume.read(self, prefix: [u8], path: Str, at: Size, size: Size) -> List<u8>
     fails ReadError {
+  claim never panics
+  claim terminates
+  claim if succeeds { result.size == size }
+
   @read_with(path, at, size, (offset, edit into) => fetch_from(prefix, offset, edit into))
 }
 
@@ -58,7 +62,6 @@ fn fetch_blocks<E>(
   for i, place in places {
     if places.get(i + 1) is some(next) and next.block == Int(place.block) + 1 { continue }
 
-    // Each run is checked as soon as it's fetched, while it's still in the processor's cache.
     edit run = bytes[run_start * block_size..(i + 1) * block_size]
     fetch(places[run_start].block * block_size, edit run)
     check_blocks(run, places[run_start..i + 1], block_size)

@@ -3,7 +3,9 @@
 
 part lookup, reading
 
-must not panic
+// `must not panic` would cover a caller's `fetch` too, and refuse their program unless they proved
+// it. So the calls that take a prefix in memory claim that for themselves.
+must only panic explicitly
 
 import cursor
 
@@ -69,6 +71,9 @@ pub fn fetch_from(prefix: [u8], at: Size, edit into: [u8]) fails ReadError {
 
 // Takes in what has arrived since the last call. `prefix` is all that has arrived so far.
 pub fn Volume.catch_up(edit self, prefix: [u8]) fails ReadError {
+  claim never panics
+  claim terminates
+
   @catch_up_with(prefix.size, (at, edit into) => fetch_from(prefix, at, edit into))
 }
 
@@ -102,6 +107,9 @@ pub fn Volume.is_complete(self) -> Bool { @blocks_in == @header.block_count }
 // Returns what `Layout.starting_delay` does. It's known before any folder is listed, which is
 // usually from the first block.
 pub fn Volume.starting_delay(self, speed: Rate) -> Duration? fails ReadError {
+  claim never panics
+  claim terminates
+
   corners = @corners else fail :not_ready
   (try timing.shortest_delay(corners, speed)) * 1us
 }
