@@ -22,6 +22,7 @@ pub type File = catalog.File
 pub type Layout = layout.Layout
 
 pub type PlanError = catalog.PlanError
+pub type WrongSize = layout.WrongSize
 
 // Lays out a folder tree by earliest deadline, without reading any file. The folders on each path
 // are implied, so only one that has no file needs to be in `empty_folders`.

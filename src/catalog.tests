@@ -42,6 +42,9 @@ test "a path can't be used twice" {
 
 test "a file is played between the start and the end of time" {
   expect build([file_at("a", -1us)], []) fails :bad_time("a")
+  expect build([File { ..file_at("a", timing.end_of_time * 1us), rate: none }], []) fails :bad_time(
+    "a"
+  )
   expect build([file_at("a", timing.end_of_time * 1us - 10s)], []) fails :bad_time("a")
   expect build([file_at("a", timing.end_of_time * 1us - 11s)], []) succeeds
   expect build([File { ..file_at("a"), size: 1 << 48 }], []) fails :bad_time("a")

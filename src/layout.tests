@@ -114,6 +114,11 @@ test "each file is fetched once, in order, in runs as long as the layout allows"
   expect volume[6 * 64 - 7..6 * 64] == [0xff, 0, 0, 0, 0, 0, 0]
 }
 
+test "contents of the wrong size are refused" {
+  layout = plan([chapter("a", 0, 0s), chapter("b", 1, 0s)], [], 64)
+  expect layout.write([[], List.filled(each(63, 65), u8(0))]) fails WrongSize { file: 1 }
+}
+
 type DiskFull {}
 
 test "the caller's failure stops the writing" {

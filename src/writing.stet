@@ -2,10 +2,20 @@
 
 part of layout
 
+// The contents of the file at this position in the list aren't the size that was planned.
+pub data WrongSize { file: Size }
+
+WrongSize is Shown {
+  fn text(self) -> Text { "file {@file} isn't the size that was planned" }
+}
+
 // Returns the whole volume. `contents` has each file's bytes, in the order given to `plan`.
-pub fn Layout.write(self, contents: [List<u8>]) -> List<u8> {
+pub fn Layout.write(self, contents: [List<u8>]) -> List<u8> fails WrongSize {
   require contents.size == @catalog.tracks.size
-  require every file in 0..contents.size { contents[file].size == @catalog.tracks[file].size }
+
+  for file, track in @catalog.tracks {
+    if contents[file].size != track.size { fail WrongSize { file } }
+  }
 
   var volume = List<u8>()
   volume.reserve(@size())
