@@ -15,3 +15,20 @@
 6. What's needed sooner is sent sooner, and nothing waits behind a block of directories or maps that
    could have come later.
 7. A damaged or hostile download can't crash my player.
+
+## Other rules
+- A deadline is rounded down to a microsecond, and a delay is rounded up. A delay is never negative.
+- The delay is for listening from the start, at a steady download speed. Seeking ahead means waiting
+  for the download to get there.
+- Blocks with the same deadline go in the order that their files were given.
+- A folder is listed whole or not at all. Its directory is due with the first file below it, even an
+  empty file. A folder with no file below it comes last, and has no deadline.
+- A file's ready bytes are always one range from its start, and only whole blocks count.
+- Ready means arrived. Damage to a data block is found when it's read, and other blocks still read.
+- If `catch_up` fails at an index block, what's before it stays readable. `mount` just fails, and the
+  prefix up to the offset that it names can be mounted. A malformed block stays refused.
+- Bytes after the end of a volume are ignored.
+- A path is names joined by `/`. A name can't be empty, `.` or `..`, or have a NUL, and names are
+  compared by their bytes. `plan` refuses other paths, and the reader doesn't find them.
+- A file can't be needed before playing starts, or play past the longest Duration (36,000 years).
+- A block is 64 to 65,536 bytes, and a volume has fewer than 2^32. Files don't share blocks.

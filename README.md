@@ -1,2 +1,97 @@
 # arriving
-A read-only volume layout in which every downloaded prefix is a working file system.
+A read-only volume layout in which every downloaded prefix is a working file system, so that a listener can start an audiobook long before all of it has downloaded.
+
+You give it a folder tree, with each file's playing rate and the time that it's first needed. It lays out the blocks by earliest deadline, with directories and maps just ahead of what they describe. The reader mounts any prefix, says which bytes are ready, and calculates the shortest starting delay at a given download speed. The package does no input or output itself.
+
+Add it to a program with `stet add PATH/TO/THIS/FOLDER you/arriving`.
+
+```stet
+import you/arriving { File }
+
+fn main() {
+  // The publisher's side. Rates are in bits per second, and a file with none is needed all at once.
+  files = [
+    File { path: "cover.jpg", size: 20_000, first_needed: 0s, rate: none },
+    File { path: "part 1/one.opus", size: 480_000, first_needed: 0s, rate: 64_000 },
+    File { path: "part 1/two.opus", size: 480_000, first_needed: 1m, rate: 64_000 },
+  ]
+
+  layout = arriving.plan(files)
+  title = layout.write(files.map(file => List.filled(file.size, u8(7))))
+
+  // The listener's side, with one block in, and then with a tenth of the title.
+  var volume = arriving.mount(title[..4_096])
+  if volume.starting_delay(128_000) is some(delay) { Console.print("wait {delay}") }  // wait 1.792s
+
+  arrived = title[..100_000]
+  volume.catch_up(arrived)
+  ready = volume.ready("part 1/one.opus")
+  sound = volume.read(arrived, "part 1/one.opus", ready.start, ready.end - ready.start)
+  Console.print("{sound.size} bytes can be played")  // 73728 bytes can be played
+}
+```
+
+demo/main.stet follows a download over a slow link: `stet build demo/main.stet -o tmp/demo && tmp/demo`. FORMAT.md describes the bytes.
+
+## The calls
+| Call | What it does |
+|-|-|
+| `plan(files, empty_folders = [], block_size = 4096)` | Returns a Layout, or fails with a PlanError. |
+| `layout.write(contents)` | Returns the volume's bytes, or fails with WrongSize. |
+| `layout.starting_delay(speed)`, `volume.starting_delay(speed)` | The shortest wait, from the start of the download, with which no block is late. It's none if that's over 36,000 years. |
+| `layout.size()`, `.block_count()`, `.deadline(block)` | Describe the layout. |
+| `mount(prefix)`, `volume.catch_up(prefix)` | Mount what has arrived, and take in more. |
+| `volume.list(path)`, `.stat(path)` | A folder's entries, or one of them. A file's has its size, timing and ready range. The root is `""`. |
+| `volume.ready(path)` | The range of a file's bytes that can be read now. |
+| `volume.read(prefix, path, at, size)` | Exactly those bytes. |
+| `volume.size()`, `.bytes_in()`, `.block_size()`, `.is_complete()` | Describe the download. |
+
+The reader fails with a ReadError. `:not_ready` means "ask again when more has arrived", while `:missing` is final. `:damaged(offset)` names a block to download again. Its checksums catch accidents, and not forgery.
+
+## Titles that don't fit in memory
+`write_with`, `mount_with`, `catch_up_with` and `read_with` take a function that fills a buffer from wherever you keep the bytes. Its failures pass through to you.
+
+```stet
+import io
+
+import you/arriving { File }
+
+fn fill(file: io.File, at: Size, edit into: [u8]) {
+  if file.read_at(at, edit into) < into.size { fail file.error(:changed) }
+}
+
+fn publish(folder: Path, files: [File], title: Path) {
+  layout = arriving.plan(files)
+  sources = io.Folder.open_to_read(folder)
+  io.save_with(title, add => {
+    layout.write_with((n, at, edit into) => fill(sources.open(files[n].path), at, edit into), add)
+  })
+}
+
+// Returns what's ready of a file, from a download that's still being appended to.
+fn read_ready(download: io.File, path: Str) -> List<u8> {
+  volume = arriving.mount_with(download.size(), (at, edit into) => fill(download, at, edit into))
+  volume.read_with(path, 0, volume.ready(path).end, (at, edit into) => fill(download, at, edit into))
+}
+```
+
+## Speed
+bench/main.stet times a 40-hour book of 1.17 GB in 360 files, to which the layout adds 0.23%. On one core, with the volume in the page cache, planning took 15 ms, writing 0.1 s apart from the disk, mounting all of it 2 ms, and reading and checking every byte 0.2 s. A Volume keeps 8 bytes for each block, and a Layout 12.
+
+## What's proved
+- With the delay that `layout.starting_delay` returns, every block of the layout arrives by its deadline at that speed, and no shorter delay would do, to the microsecond. That each block has the right deadline is only tested.
+- No prefix, however damaged or hostile, makes the reader's calls on bytes in memory panic or loop forever, short of running out of memory. The `_with` calls run the same code, and your function.
+- A read that succeeds returns exactly as many bytes as were asked for.
+
+## What's checked as it runs
+Every index block is checked against its checksum before it's used, and so is every data block at each read.
+
+## What's only tested
+These are tried on generated trees, against plain versions of the rules (tests/rules.tests):
+- Every prefix mounts, and gives only right listings and right bytes.
+- Data blocks come by earliest deadline, and each can be read as soon as it's in.
+- Playing each byte at its time never stalls after the delay, and would a microsecond sooner.
+- The reader's starting delay is the layout's.
+- A flipped bit is noticed. So, on one sample, is a download that's resumed from another edition.
+
+test/full_size.stet runs a 5 GiB file, and trees of 200,000 files.
