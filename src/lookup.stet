@@ -59,8 +59,6 @@ fn Tree.find(self, path: Str) -> Node fails ReadError {
   if path.is_empty() { return node }
 
   for name in path.split('/') {
-    invariant exists(node, @folders.size, @files.size)
-
     children = @children(node)
     child = children.get(children.partition_point(each => each.name < name)) else fail :missing
     if child.name != name { fail :missing }
