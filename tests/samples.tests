@@ -2,7 +2,7 @@
 
 import random
 
-import arriving { File, Layout }
+import arriving { BlockSize, File, Layout }
 
 // Few folders, starts and rates are possible, so that sharing and ties are common. The ranges are
 // small enough to try every prefix, and large enough for directories and maps to span blocks.
@@ -35,7 +35,7 @@ pub data Sample {
 }
 
 pub fn make(recipe: Recipe, seed: Int = 1) -> Sample {
-  var files = List<File>(), rng = random.new(seed)
+  var files = List<File>()
   for i, file in recipe.files {
     // The numbers count down, so that the list's order isn't the names' order.
     path = "{folders[file.folder]}{20 - i}{"x".repeat(file.name_size)}"
@@ -48,8 +48,19 @@ pub fn make(recipe: Recipe, seed: Int = 1) -> Sample {
   }
 
   empty_folders: List<Text> = if recipe.has_empty_folders { ["part/none", "spare/a/b"] } else { [] }
+  of_files(files, empty_folders, recipe.block_size, seed)
+}
+
+// Gives the files random contents, and writes their volume.
+pub fn of_files(
+  files: [File],
+  empty_folders: [Text],
+  block_size: BlockSize,
+  seed: Int = 1,
+) -> Sample {
+  var rng = random.new(seed)
   contents = files.map(file => rng.bytes(file.size))
-  layout = arriving.plan(files, empty_folders.map(path => path[..]), recipe.block_size)
+  layout = arriving.plan(files, empty_folders.map(path => path[..]), block_size)
   bytes = layout.write(contents)
   Sample { files, empty_folders, contents, layout, bytes }
 }
