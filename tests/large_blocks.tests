@@ -72,10 +72,8 @@ test "a tree reads back as it arrives, whatever the block size" (
   recipe: Recipe,
   block_size: BlockSize,
 ) {
-  files =
-    samples.make(recipe).files.map(file => File { ..file, size: file.size * block_size / 256 })
-  sample = samples.of_files(files, [], block_size)
-  data_blocks = files.sum(file => file.size.ceil_div(block_size))
+  sample = samples.scaled(recipe, block_size)
+  data_blocks = sample.files.sum(file => file.size.ceil_div(block_size))
   expect follow_download(sample).size == sample.layout.block_count() - data_blocks
 }
 

@@ -5,24 +5,9 @@ import arriving { File, Volume }
 
 import ./samples { Recipe, Sample }
 
-// Returns each folder's path, with the names that it should list.
-fn expected_listings(sample: Sample) -> Map<Text, Set<Text>> {
-  var listings = Map<Text, Set<Text>>()
-  for path in [""] + sample.empty_folders { listings[path] = Set() }
-  for path in sample.files.map(file => file.path) + sample.empty_folders {
-    var folder = ""
-    for name in path.split('/') {
-      listings.get_or_insert(folder, Set()).add(name)
-      folder = if folder.is_empty() { name } else { "{folder}/{name}" }
-    }
-  }
-
-  listings
-}
-
 test "every prefix mounts, and gives only right listings and right bytes" (recipe: Recipe) {
   sample = samples.make(recipe)
-  listings = expected_listings(sample)
+  listings = sample.listings()
   for block_count in 1..=sample.layout.block_count() {
     prefix = sample.prefix(block_count)
     volume = arriving.mount(prefix)
@@ -72,17 +57,14 @@ fn index_blocks(sample: Sample) -> Map<Int, Int> {
   unused
 }
 
-// When the byte at `offset` is played, in whole microseconds.
-fn played_at(file: File, offset: Int) -> Int {
-  file.first_needed.micros() + if file.rate is some(rate) { offset * 8_000_000 / rate } else { 0 }
-}
-
 test "data blocks come by earliest deadline, and each is ready once it's in" (recipe: Recipe) {
   sample = samples.make(recipe)
   var expected = List<(Int, Int, Int)>()
   for i, file in sample.files {
     for offset in 0..file.size by recipe.block_size {
-      expected.push((played_at(file, offset), i, min(offset + recipe.block_size, file.size)))
+      expected.push(
+        (samples.played_at(file, offset), i, min(offset + recipe.block_size, file.size))
+      )
     }
   }
 
@@ -108,13 +90,26 @@ test "an index block is started only when the one before has no room for an entr
   expect unused[..unused.size - 1].all(size => 0 <= size < 8)
 }
 
+test "a file doesn't wait behind a directory that's needed later, however slightly" {
+  (later, delay) = each((0.9s, 16ms), (1us, 56ms - 1us))
+  files = [
+    File { path: "b/{"n".repeat(200)}", size: 10, first_needed: later, rate: none },
+    File { path: "a/x", size: 10, first_needed: 0s, rate: none },
+  ]
+
+  // A block takes 8 ms. The second is a/x, and the seventh is the other file.
+  sample = samples.of_files(files, [], 64)
+  expect arriving.mount(sample.prefix(2)).ready("a/x").end == 10
+  expect sample.layout.starting_delay(64_000) == delay
+}
+
 // Plays every byte of every file, and returns whether one isn't ready in time. An empty file only
 // has to be found.
 fn stalls(sample: Sample, speed: Int, delay: Int) -> Bool {
   readiness = sample.readiness()
   for i, file in sample.files {
     for offset in 0..max(file.size, 1) {
-      bytes_in = i128(delay + played_at(file, offset)) * speed / 8_000_000
+      bytes_in = i128(delay + samples.played_at(file, offset)) * speed / 8_000_000
       blocks_in = Int(min(bytes_in / sample.layout.block_size, sample.layout.block_count()))
       ready = readiness[blocks_in][i] else return true
       if ready <= offset and file.size > 0 { return true }

@@ -51,6 +51,13 @@ pub fn make(recipe: Recipe, seed: Int = 1) -> Sample {
   of_files(files, empty_folders, recipe.block_size, seed)
 }
 
+// The recipe's tree in blocks of another size, with up to four of them in each file.
+pub fn scaled(recipe: Recipe, block_size: BlockSize) -> Sample {
+  small = make(recipe)
+  files = small.files.map(file => File { ..file, size: file.size * block_size / 256 })
+  of_files(files, small.empty_folders, block_size)
+}
+
 // Gives the files random contents, and writes their volume.
 pub fn of_files(
   files: [File],
@@ -66,6 +73,30 @@ pub fn of_files(
 }
 
 pub fn Sample.prefix(self, block_count: Size) -> [u8] { @bytes[..block_count * @layout.block_size] }
+
+// Returns each folder's path, with the names that it should list.
+pub fn Sample.listings(self) -> Map<Text, Set<Text>> {
+  var listings = Map<Text, Set<Text>>()
+  for path in [""] + @empty_folders { listings[path] = Set() }
+  for path in @files.map(file => file.path) + @empty_folders {
+    var folder = ""
+    for name in path.split('/') {
+      listings.get_or_insert(folder, Set()).add(name)
+      folder = join(folder, name)
+    }
+  }
+
+  listings
+}
+
+pub fn join(folder: Str, name: Str) -> Text {
+  if folder.is_empty() { name } else { "{folder}/{name}" }
+}
+
+// When the byte at `offset` is played, in whole microseconds.
+pub fn played_at(file: File, offset: Int) -> Int {
+  file.first_needed.micros() + if file.rate is some(rate) { offset * 8_000_000 / rate } else { 0 }
+}
 
 // For each number of leading blocks, how many bytes of each file are ready. That's none if the file
 // can't be found yet.
