@@ -5,7 +5,7 @@ part writing
 import ./blocks { BlockSize, Header, Index, MapEntry }
 import ./catalog { Catalog, File, PlanError }
 import ./curve
-import ./schedule
+import ./schedule { Schedule }
 import ./timing { Demand, Micros, Rate }
 
 pub type Layout {
@@ -92,7 +92,8 @@ fn Layout.demands(self) -> List<Demand> {
 // just ahead of the first thing that needs it, and shares its deadline.
 fn pack(catalog: Catalog, block_size: BlockSize) -> Layout {
   var layout = Layout { block_size, catalog }, room: Size = 0
-  schedule.each_need(catalog.tracks, block_size, need => {
+  var needs = Schedule(catalog.tracks, block_size)
+  while needs.next() is some(need) {
     if need.offset == 0 {
       layout.place_records(catalog.listings[need.file].records_end, need.deadline, edit room)
     }
@@ -100,7 +101,7 @@ fn pack(catalog: Catalog, block_size: BlockSize) -> Layout {
     if need.offset < catalog.tracks[need.file].size {
       layout.place_data(u32(need.file), need.deadline, edit room)
     }
-  })
+  }
 
   layout.place_records(catalog.records.size, timing.end_of_time, edit room)
   layout

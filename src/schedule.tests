@@ -1,6 +1,6 @@
 fn needs_of(tracks: [Track], block_size: Size) -> List<(Int, Int, Int)> {
-  var needs = List<(Int, Int, Int)>()
-  each_need(tracks, block_size, need => needs.push((need.deadline, need.file, need.offset)))
+  var schedule = Schedule(tracks, block_size), needs = List<(Int, Int, Int)>()
+  while schedule.next() is some(need) { needs.push((need.deadline, need.file, need.offset)) }
   needs
 }
 

@@ -27,8 +27,16 @@ pub type FileSize = Int where 0 <= it <= max_file_size
 // A file, as far as timing goes. One with no rate is needed all at once.
 pub data Track { size: FileSize, first_needed: Micros, rate: Rate? }
 
+// The microsecond in which the byte at `offset` is played. Claims about deadlines go by this.
+pub spec fn Track.played_at(self, offset: Int) -> Int {
+  @first_needed + if @rate is some(rate) { offset * 8 * 1_000_000 / rate } else { 0 }
+}
+
 // Returns when the byte at `offset` is needed, or none if that's not before the end of time.
 pub fn Track.deadline(self, offset: Size) -> Micros? {
+  claim if result is some(time) { time == @played_at(offset) }
+  claim (result is none) == (@played_at(offset) >= end_of_time)
+
   if @rate is some(rate) { return playing_time(@first_needed, rate, offset) }
   if @first_needed < end_of_time { @first_needed } else { none }
 }
