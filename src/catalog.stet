@@ -33,7 +33,24 @@ pub data Catalog { tracks: List<Track>, listings: List<Listing>, records: List<u
 // records are in.
 pub data Listing { number: u32, records_end: Size }
 
+pub spec fn Catalog.lists_every_file(self) -> Bool {
+  @listings.size == @tracks.size
+    and @tracks.size <= u32.max_value()
+    and every listing in @listings { listing.records_end <= @records.size }
+}
+
+pub spec fn Catalog.has_tracks_of(self, files: [File]) -> Bool {
+  @tracks.size == files.size and every index, file in files {
+    track = @tracks[index]
+    track.size == file.size
+      and track.first_needed == file.first_needed.micros()
+      and track.rate == file.rate
+  }
+}
+
 pub fn build(files: [File], empty_folders: [Str]) -> Catalog fails PlanError {
+  claim if succeeds { result.lists_every_file() and result.has_tracks_of(files) }
+
   if files.size > u32.max_value() { fail :too_large }
 
   var tree = Tree { folders: [Folder { parent: root, number: 0 }] }

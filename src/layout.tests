@@ -2,14 +2,7 @@ import crc
 
 // Draws an index block as #, and a data block as its file's position in the list.
 fn Layout.picture(self) -> Text {
-  var picture = "", next = 0
-  for segment in @segments {
-    picture.add("#")
-    for owner in @owners[next..next + segment.data_blocks] { picture.add("{owner}") }
-    next += segment.data_blocks
-  }
-
-  picture
+  @packing.owners.map(owner => if owner == packing.no_file { "#" } else { "{owner}" }).join("")
 }
 
 fn Layout.all_deadlines(self) -> List<Duration?> {
@@ -25,7 +18,8 @@ fn chapter(path: Str, block_count: Size, first_needed: Duration) -> File {
 
 // Lays out 64-byte blocks with no delay curve, whose size would be hard to follow by hand.
 fn packed(files: [File], empty_folders: [Str] = []) -> Layout {
-  pack(catalog.build(files, empty_folders), 64)
+  directories = catalog.build(files, empty_folders)
+  Layout { block_size: 64, packing: pack(directories, 64), catalog: directories }
 }
 
 test "a map is just ahead of its blocks, and is due with the first of them" {
@@ -59,7 +53,7 @@ test "an empty tree is one block, with nothing to wait for" {
 test "a map has at most 512 entries, however large its block is" {
   layout =
     plan([File { path: "a", size: 1_025 * 65_536, first_needed: 0s, rate: none }], [], 65_536)
-  expect layout.segments.map(segment => segment.data_blocks) == [512, 512, 1]
+  expect layout.packing.segments.map(segment => segment.data_blocks()) == [512, 512, 1]
 }
 
 test "the starting delay, worked by hand" {

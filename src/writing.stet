@@ -34,23 +34,25 @@ pub fn Layout.write(self, contents: [List<u8>]) -> List<u8> fails WrongSize {
 pub fn Layout.write_with<E>(self, fetch: fn(Size, Size, edit [u8]) fails E, add: fn([u8]) fails E)
     fails E {
   var buffer = List<u8>(), fetched = List<Size>.filled(@catalog.tracks.size, 0)
-  var checksum = u32(0), data_blocks_done = 0
-  for number, segment in @segments {
-    owners = @owners[data_blocks_done..data_blocks_done + segment.data_blocks]
-    data_blocks_done += owners.size
+  var checksum = u32(0)
+  for segment in @packing.segments {
+    owners = @packing.owners[segment.block + 1..segment.end]
     size = (1 + owners.size) * @block_size
     buffer.grow_to(size, 0)
 
     // The data is fetched first, since the index that goes ahead of it has its checksums.
     map = @fetch_data(owners, edit buffer[@block_size..size], edit fetched, fetch)
-    if number == 0 {
+    if segment.block == 0 {
       header = Header { block_size: @block_size, block_count: u32(@block_count()) }
       checksum = blocks.write_header(edit buffer, header)
     }
 
     index = Index { records: @catalog.records[segment.records_start..segment.records_end], map }
-    checksum =
-      blocks.write_index(edit buffer[blocks.index_start(number)..@block_size], index, checksum)
+    checksum = blocks.write_index(
+      edit buffer[blocks.index_start(segment.block)..@block_size],
+      index,
+      checksum,
+    )
     add(buffer[..size])
   }
 }
