@@ -58,6 +58,17 @@ pub spec fn is_met(demand: Demand, speed: Int, delay: Int) -> Bool {
   demand.bytes * 8 * 1_000_000 <= (delay + demand.deadline) * speed
 }
 
+pub spec fn are_met(demands: [Demand], speed: Int, delay: Int) -> Bool {
+  every demand in demands { is_met(demand, speed, delay) }
+}
+
+// Whether the downloads that meet one list are just those that meet the other.
+pub spec fn ask_the_same(a: [Demand], b: [Demand]) -> Bool {
+  every speed: Rate {
+    every delay: Micros { are_met(a, speed, delay) == are_met(b, speed, delay) }
+  }
+}
+
 // Returns the shortest delay that meets every demand, or none if no Duration is long enough.
 pub fn shortest_delay(demands: [Demand], speed: Rate) -> Micros? {
   claim if result is some(delay) { demands.all(demand => is_met(demand, speed, delay)) }
@@ -75,6 +86,11 @@ pub fn shortest_delay(demands: [Demand], speed: Rate) -> Micros? {
 
   delay = (worst + speed - 1) / speed
   if delay <= end_of_time { Int(delay) } else { none }
+}
+
+pub proof fn same_delay(a: [Demand], b: [Demand], speed: Rate) {
+  require ask_the_same(a, b)
+  claim shortest_delay(a, speed) == shortest_delay(b, speed)
 }
 
 // How late a demand would be with no delay, in microseconds, times the speed.
