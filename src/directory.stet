@@ -23,10 +23,40 @@ pub fn is_name(name: Str) -> Bool {
   not (name.is_empty() or name == "." or name == ".." or name.has('/') or name.has(0))
 }
 
+// Whether the names are allowed, and are in rising order.
+pub spec fn Directory.is_valid(self) -> Bool {
+  every later, entry in @entries {
+    is_name(entry.name) and every i in 0..later { @entries[i].name < entry.name }
+  }
+}
+
+pub spec fn Directory.bytes(self) -> List<u8> {
+  leb128.encoding(@folder) + @entries.flat_map(entry_bytes)
+}
+
+spec fn entry_bytes(entry: Entry) -> List<u8> {
+  leb128.encoding(entry.name.size) + entry.name.bytes + kind_bytes(entry.kind)
+}
+
+spec fn kind_bytes(kind: Kind) -> List<u8> {
+  if kind is :file(track) { [u8(1)] + track_bytes(track) } else { [u8(0)] }
+}
+
+spec fn track_bytes(track: Track) -> List<u8> {
+  leb128.encoding(track.size)
+    + leb128.encoding(track.first_needed)
+    + leb128.encoding(if track.rate is some(rate) { rate } else { 0 })
+}
+
 pub fn encode(directory: Directory) -> List<u8> {
+  claim result == directory.bytes()
+
   var record = List<u8>()
   leb128.put(edit record, u64(directory.folder))
-  for entry in directory.entries {
+  for done, entry in directory.entries {
+    invariant record
+      == leb128.encoding(directory.folder) + directory.entries[..done].flat_map(entry_bytes)
+
     cursor.put_length_prefixed(edit record, entry.name)
     match entry.kind {
       :folder => record.push(folder_tag)
@@ -45,10 +75,21 @@ pub fn encode(directory: Directory) -> List<u8> {
 // Returns none if the record breaks a rule of the format.
 pub fn decode(record: [u8]) -> Directory? {
   claim if result is some(directory) { directory.entries.all(entry => is_name(entry.name)) }
+  claim every written: Directory {
+    if written.is_valid() and record == written.bytes() { result == written }
+  }
 
   var input = cursor.new(record), entries = List<Entry>()
   folder = input.varint_size() catch _ { return none }
   while not input.is_at_end() {
+    invariant every written: Directory {
+      if written.is_valid() and record == written.bytes() {
+        folder == written.folder
+          and entries.is_prefix_of(written.entries)
+          and input.rest == written.entries[entries.size..].flat_map(entry_bytes)
+      }
+    }
+
     entry = try (read_entry(edit input) catch _ { return none })
     if not is_name(entry.name) { return none }
 
@@ -62,6 +103,11 @@ pub fn decode(record: [u8]) -> Directory? {
 
 fn read_entry(edit input: Cursor) -> Entry? fails cursor.Error {
   claim if succeeds { input.remaining() < old input.remaining() }
+  claim every entry: Entry {
+    if (old input.rest).starts_with(entry_bytes(entry)) {
+      succeeds and result == entry and old input.rest == entry_bytes(entry) + input.rest
+    }
+  }
 
   name = try input.length_prefixed().utf8()
   match input.u8() {
@@ -73,6 +119,11 @@ fn read_entry(edit input: Cursor) -> Entry? fails cursor.Error {
 
 fn read_track(edit input: Cursor) -> Track? fails cursor.Error {
   claim input.remaining() <= old input.remaining()
+  claim every track: Track {
+    if (old input.rest).starts_with(track_bytes(track)) {
+      succeeds and result == track and old input.rest == track_bytes(track) + input.rest
+    }
+  }
 
   size = try FileSize.of(input.varint_size())
   first_needed = try Micros.of(try Int.of(input.varint()))
