@@ -36,9 +36,19 @@ pub fn index_room(block: Size, block_size: BlockSize) -> Size {
 
 pub fn data_checksum(block: [u8]) -> u32 { crc.crc32c(0, block) }
 
+pub spec fn spells_header(bytes: [u8], header: Header) -> Bool {
+  bytes.size == 20
+    and bytes[..4] == "ARRV".bytes
+    and bytes.load_le32(4) == 1
+    and bytes.load_le32(8) == header.block_size
+    and bytes.load_le32(12) == header.block_count
+    and bytes.load_le32(16) == crc.crc32c_of(0, bytes[..16])
+}
+
 // Returns the header's checksum, which the first index's continues.
 pub fn write_header(edit block: [u8], header: Header) -> u32 {
   require block.size >= header_size
+  claim spells_header(block[..header_size], header) and result == block.load_le32(16)
 
   block[..4].copy_from(magic)
   block.store_le32(4, version)
@@ -51,6 +61,14 @@ pub fn write_header(edit block: [u8], header: Header) -> u32 {
 
 // Returns the header and its checksum.
 pub fn read_header(bytes: [u8; header_size]) -> (Header, u32) fails ReadError {
+  claim if succeeds {
+    spells_header(bytes, result.0) and result.1 == bytes.load_le32(16)
+  }
+
+  claim every header: Header {
+    if spells_header(bytes, header) and header.block_count > 0 { succeeds }
+  }
+
   if not bytes.starts_with(magic) { fail :not_a_volume }
 
   checksum = bytes.load_le32(16)
@@ -70,12 +88,38 @@ pub data MapEntry { file: u32, checksum: u32 }
 // blocks that follow the index block.
 pub data Index { records: [u8], map: List<MapEntry> }
 
+// Whether `space` holds these records and this map, and ends with a checksum of all the rest.
+pub spec fn spells_index(space: [u8], records: [u8], map: [MapEntry], previous: u32) -> Bool {
+  opaque
+
+  map_start = 4 + records.size
+  map_start + 8 * map.size + 4 <= space.size <= 65_536
+    and space.load_le16(0) == records.size
+    and space.load_le16(2) == map.size
+    and space[4..map_start] == records
+    and (every i, entry in map { has_entry(space, map_start + 8 * i, entry) })
+    and space.load_le32(space.size - 4) == crc.crc32c_of(previous, space[..space.size - 4])
+}
+
+spec fn has_entry(space: [u8], at: Int, entry: MapEntry) -> Bool {
+  0 <= at
+    and at + 8 <= space.size <= 65_536
+    and space.load_le32(at) == entry.file
+    and space.load_le32(at + 4) == entry.checksum
+}
+
+// The checksum that a header or an index ends with.
+pub spec fn final_checksum(bytes: [u8]) -> u32 {
+  if 4 <= bytes.size <= 65_536 { bytes.load_le32(bytes.size - 4) } else { 0 }
+}
+
 // Fills `space`, and returns its checksum. That continues `previous`, so an index from another
 // volume, or from elsewhere in this one, doesn't pass.
 pub fn write_index(edit space: [u8], index: Index, previous: u32) -> u32 {
   require space.size <= 65_536
   require sizes_size + index.records.size + index.map.size * map_entry_size + checksum_size
     <= space.size
+  claim spells_index(space, index.records, index.map, previous) and result == final_checksum(space)
 
   map_start = sizes_size + index.records.size
   end = space.size - checksum_size
@@ -84,6 +128,10 @@ pub fn write_index(edit space: [u8], index: Index, previous: u32) -> u32 {
   space.store_le16(2, u16(index.map.size))
   space[sizes_size..map_start].copy_from(index.records)
   for i, entry in index.map {
+    invariant space.load_le16(0) == index.records.size and space.load_le16(2) == index.map.size
+    invariant space[sizes_size..map_start] == index.records
+    invariant every n in 0..i { has_entry(space, map_start + 8 * n, index.map[n]) }
+
     space.store_le32(map_start + i * map_entry_size, entry.file)
     space.store_le32(map_start + i * map_entry_size + 4, entry.checksum)
   }
@@ -96,6 +144,18 @@ pub fn write_index(edit space: [u8], index: Index, previous: u32) -> u32 {
 // Returns the index and its checksum. `offset` is where its block starts, for a failure to name.
 pub fn read_index(space: [u8], previous: u32, offset: Size) -> (Index, u32) fails ReadError {
   require space.size >= sizes_size + checksum_size
+  claim if succeeds and space.size <= 65_536 {
+    spells_index(space, result.0.records, result.0.map, previous)
+      and result.1 == final_checksum(space)
+  }
+
+  claim every records: List<u8> {
+    every map: List<MapEntry> {
+      if spells_index(space, records, map, previous) {
+        succeeds and result.0.records == records and result.0.map == map
+      }
+    }
+  }
 
   end = space.size - checksum_size
   checksum = space.load_le32(end)
