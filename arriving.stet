@@ -5,6 +5,7 @@ pub module
 import ./src/blocks
 import ./src/catalog
 import ./src/layout
+import ./src/plan_error
 import ./src/read_error
 import ./src/timing
 import ./src/volume
@@ -21,7 +22,7 @@ pub type File = catalog.File
 // What goes in each block of a volume, and when each is due.
 pub type Layout = layout.Layout
 
-pub type PlanError = catalog.PlanError
+pub type PlanError = plan_error.PlanError
 pub type WrongSize = layout.WrongSize
 
 // Lays out a folder tree by earliest deadline, without reading any file. The folders on each path

@@ -1,9 +1,10 @@
-// Turns a list of paths into a folder tree, and writes its directories in the order that they're
-// needed.
+// Writes a folder tree's directories in the order that they're needed.
 
 import cursor
 
 import ./directory { Directory, Entry }
+import ./folders { Tree, root }
+import ./plan_error { PlanError }
 import ./timing { Micros, Rate, Track }
 
 pub data File {
@@ -11,19 +12,6 @@ pub data File {
   size: Size,
   first_needed: Duration,  // This counts from the start of playing.
   rate: Rate?,  // With no rate, all of the file is needed at once, as a cover picture is.
-}
-
-pub type PlanError = bad_path(Text) | path_taken(Text) | bad_time(Text) | too_large
-
-PlanError is Shown {
-  fn text(self) -> Text {
-    match self {
-      :bad_path(path) => "the path \"{path}\" has a NUL, or a name that's empty, . or .."
-      :path_taken(path) => "the path \"{path}\" clashes with another file or folder"
-      :bad_time(path) => "\"{path}\" is needed before playing starts, or plays for 36,000 years"
-      :too_large => "a volume can't have more than 4,294,967,295 blocks or files"
-    }
-  }
 }
 
 // `tracks` and `listings` have an item for each file, in the order that the files were given.
@@ -39,9 +27,9 @@ pub spec fn Catalog.lists_every_file(self) -> Bool {
     and every listing in @listings { listing.records_end <= @records.size }
 }
 
-pub spec fn Catalog.has_tracks_of(self, files: [File]) -> Bool {
-  @tracks.size == files.size and every index, file in files {
-    track = @tracks[index]
+pub spec fn are_tracks_of(tracks: [Track], files: [File]) -> Bool {
+  tracks.size == files.size and every index, file in files {
+    track = tracks[index]
     track.size == file.size
       and track.first_needed == file.first_needed.micros()
       and track.rate == file.rate
@@ -49,39 +37,70 @@ pub spec fn Catalog.has_tracks_of(self, files: [File]) -> Bool {
 }
 
 pub fn build(files: [File], empty_folders: [Str]) -> Catalog fails PlanError {
-  claim if succeeds { result.lists_every_file() and result.has_tracks_of(files) }
+  claim if succeeds {
+    result.lists_every_file() and are_tracks_of(result.tracks, files)
+  }
 
   if files.size > u32.max_value() { fail :too_large }
 
-  var tree = Tree { folders: [Folder { parent: root, number: 0 }] }
-  var tracks = List<Track>(), homes = List<Size>()
-  for index, file in files {
-    if file.size > timing.max_file_size { fail :too_large }
-    homes.push(tree.add_file(file.path, index))
-    tracks.push(track_of(file) else fail :bad_time(file.path))
-  }
-
-  for path in empty_folders { _ = tree.add_folders(path, path) }
+  (tree, tracks) = tree_of(files, empty_folders)
 
   // The sort is stable, so ties go the same way as in the schedule.
   var by_need = List.filled_by(files.size, index => index)
   by_need.sort_by_int(index => tracks[index].first_needed)
 
-  var catalog = Catalog {
-    tracks,
-    listings: List.filled(files.size, Listing { number: 0, records_end: 0 }),
-    records: [],
-  }
-
+  var writer = Writer(tree)
+  var listings = List.filled(files.size, Listing { number: 0, records_end: 0 })
   for index in by_need {
-    tree.write_down_to(homes[index], edit catalog)
-    catalog.listings[index].records_end = catalog.records.size
+    writer.write_down_to(tree.files[index].parent, tree, tracks)
+    number = writer.files.numbers[index] else panic("a file's directory gives it a number")
+    listings[index] = Listing { number: u32(number), records_end: writer.records.size }
   }
 
   // What's left are the folders with no file below them, which nobody needs.
-  for folder in 0..tree.folders.size { tree.write_down_to(folder, edit catalog) }
+  for folder in 0..tree.folders.size { writer.write_down_to(folder, tree, tracks) }
 
-  catalog
+  Catalog { tracks, listings, records: writer.records }
+}
+
+fn tree_of(files: [File], empty_folders: [Str]) -> (Tree, List<Track>) fails PlanError {
+  claim if succeeds {
+    is_tree_of(result.0, files, empty_folders) and are_tracks_of(result.1, files)
+  }
+
+  var tree = Tree(), tracks = List<Track>()
+  for done, file in files {
+    invariant is_tree_of(tree, files[..done], []) and are_tracks_of(tracks, files[..done])
+
+    if file.size > timing.max_file_size { fail :too_large }
+    tree.add_file(file.path)
+    tracks.push(track_of(file) else fail :bad_time(file.path))
+  }
+
+  for done, path in empty_folders {
+    invariant is_tree_of(tree, files, empty_folders[..done])
+
+    _ = tree.add_folders(path, path)
+  }
+
+  (tree, tracks)
+}
+
+// Whether a tree has all that it was given, and nothing else.
+spec fn is_tree_of(tree: Tree, files: [File], empty_folders: [Str]) -> Bool {
+  tree.files.size == files.size
+    and (every index, file in files { tree.files[index].path == file.path.parts('/') })
+    and (every path in empty_folders {
+      any folder in tree.folders { folder.position.path == path.parts('/') }
+    })
+    and every folder in tree.folders { is_given(folder.position.path, files, empty_folders) }
+}
+
+// Whether some names lead to the root, or along the path of a file or an empty folder.
+pub spec fn is_given(names: [List<u8>], files: [File], empty_folders: [Str]) -> Bool {
+  names.is_empty()
+    or (any file in files { names.is_prefix_of(file.path.parts('/')) })
+    or any path in empty_folders { names.is_prefix_of(path.parts('/')) }
 }
 
 // Returns the catalog with one more record, ahead of its directories.
@@ -102,82 +121,58 @@ fn track_of(file: File) -> Track? {
   track
 }
 
-const root = 0
+// `numbers` has an item for each folder or file of the tree, which gets its number when its
+// parent's directory is written. `order` has them by those numbers.
+type Numbering { numbers: List<Size?>, order: List<Size> = [] }
 
-// The counts are of the folders and files that have been given numbers.
-type Tree { folders: List<Folder>, folder_count: Size = 1, file_count: u32 = 0 }
-
-// A folder has its `number` once its parent's directory is written.
-type Folder {
-  parent: Size,
-  number: Size?,
-  children: Map<Text, Child> = Map(),
-  is_written: Bool = false,
+fn Numbering.add(edit self, at: Size) {
+  @numbers[at] = @order.size
+  @order.push(at)
 }
 
-// These are positions in the tree's folders, and in the caller's files.
-type Child = folder(Size) | file(Size)
+type Writer { folders: Numbering, files: Numbering, is_written: List<Bool>, records: List<u8> = [] }
 
-// Returns the folder that the file is in.
-fn Tree.add_file(edit self, path: Str, index: Size) -> Size fails PlanError {
-  (before, after) = path.cut_last('/')
-  home = if after is none { root } else { @add_folders(before, path) }
-  name = after else before
-  if not directory.is_name(name) { fail :bad_path(path) }
-  if @folders[home].children.has(name) { fail :path_taken(path) }
-
-  @folders[home].children[name] = :file(index)
-  home
-}
-
-// Adds each folder on `path` that's missing, and returns the last. A failure names `whole_path`.
-fn Tree.add_folders(edit self, path: Str, whole_path: Str) -> Size fails PlanError {
-  var at: Size = root
-  for name in path.split('/') {
-    if not directory.is_name(name) { fail :bad_path(whole_path) }
-
-    unused = @folders.size
-    :folder(next) = copy @folders[at].children.get_or_insert(name, :folder(unused))
-      else fail :path_taken(whole_path)
-
-    if next == unused { @folders.push(Folder { parent: at, number: none }) }
-    at = next
+fn Writer.new(tree: Tree) -> Writer {
+  var writer = Writer {
+    folders: Numbering { numbers: List.filled(tree.folders.size, none) },
+    files: Numbering { numbers: List.filled(tree.files.size, none) },
+    is_written: List.filled(tree.folders.size, false),
   }
 
-  at
+  writer.folders.add(root)
+  writer
 }
 
 // Writes the directories that lead to a folder and then its own, apart from those already written.
-fn Tree.write_down_to(edit self, folder: Size, edit catalog: Catalog) {
+fn Writer.write_down_to(edit self, folder: Size, tree: Tree, tracks: [Track]) {
   var unwritten = List<Size>(), at = folder
-  while not @folders[at].is_written {
-    @folders[at].is_written = true
+  while not @is_written[at] {
     unwritten.push(at)
-    at = @folders[at].parent
+    if at == root { break }
+    at = tree.folders[at].position.parent
   }
 
-  for each in reverse unwritten { @write_directory(each, edit catalog) }
+  for each in reverse unwritten { @write_directory(each, tree, tracks) }
 }
 
-fn Tree.write_directory(edit self, folder: Size, edit catalog: Catalog) {
-  var children = @folders[folder].children.entry_list(), entries = List<Entry>()
+fn Writer.write_directory(edit self, folder: Size, tree: Tree, tracks: [Track]) {
+  var children = tree.folders[folder].children.entry_list(), entries = List<Entry>()
   children.sort_by(child => child.key[..])
   for child in take children {
     match child.value {
       :folder(inner) => {
-        @folders[inner].number = @folder_count
-        @folder_count += 1
+        @folders.add(inner)
         entries.push(Entry { name: child.key, kind: :folder })
       }
       :file(index) => {
-        catalog.listings[index].number = @file_count
-        @file_count += 1
-        entries.push(Entry { name: child.key, kind: :file(catalog.tracks[index]) })
+        @files.add(index)
+        entries.push(Entry { name: child.key, kind: :file(tracks[index]) })
       }
     }
   }
 
-  number = @folders[folder].number else panic("a parent is written before its children")
+  number = @folders.numbers[folder] else panic("a parent is written before its children")
   record = directory.encode(Directory { folder: number, entries })
-  cursor.put_length_prefixed(edit catalog.records, record)
+  cursor.put_length_prefixed(edit @records, record)
+  @is_written[folder] = true
 }

@@ -3,9 +3,10 @@
 part writing
 
 import ./blocks { BlockSize, Header, Index, MapEntry }
-import ./catalog { Catalog, File, PlanError }
+import ./catalog { Catalog, File }
 import ./curve
 import ./packing { Packing, pack }
+import ./plan_error { PlanError }
 import ./timing { Demand, Rate }
 
 pub type Layout { pub readonly block_size: BlockSize, catalog: Catalog, packing: Packing }
@@ -14,7 +15,7 @@ pub type Layout { pub readonly block_size: BlockSize, catalog: Catalog, packing:
 
 pub fn plan(files: [File], empty_folders: [Str], block_size: BlockSize) -> Layout fails PlanError {
   claim if succeeds {
-    result.block_size == block_size and result.catalog.has_tracks_of(files)
+    result.block_size == block_size and catalog.are_tracks_of(result.catalog.tracks, files)
   }
 
   // This is tested first so that a huge file is refused before any memory is spent on its blocks.
