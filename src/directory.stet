@@ -74,7 +74,7 @@ pub fn encode(directory: Directory) -> List<u8> {
 
 // Returns none if the record breaks a rule of the format.
 pub fn decode(record: [u8]) -> Directory? {
-  claim if result is some(directory) { directory.entries.all(entry => is_name(entry.name)) }
+  claim if result is some(directory) { directory.is_valid() }
   claim every written: Directory {
     if written.is_valid() and record == written.bytes() { result == written }
   }
@@ -82,6 +82,7 @@ pub fn decode(record: [u8]) -> Directory? {
   var input = cursor.new(record), entries = List<Entry>()
   folder = input.varint_size() catch _ { return none }
   while not input.is_at_end() {
+    invariant Directory { folder, entries }.is_valid()
     invariant every written: Directory {
       if written.is_valid() and record == written.bytes() {
         folder == written.folder

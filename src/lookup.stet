@@ -54,18 +54,38 @@ fn Volume.kind_of(self, node: Node) -> Kind {
 
 fn Tree.find(self, path: Str) -> Node fails ReadError {
   claim if succeeds { exists(result, @folders.size, @files.size) }
+  spec answer = @outline().find(outline.names_in(path))
+  claim if answer is :found(node) { succeeds and result == node }
+  claim if answer is :refused(error) { fails error }
 
   var node = Node.folder(0)
   if path.is_empty() { return node }
 
+  spec names = path.parts('/')
+  spec var done = 0
   for name in path.split('/') {
-    children = @children(node)
-    child = children.get(children.partition_point(each => each.name < name)) else fail :missing
-    if child.name != name { fail :missing }
-    node = child.node
+    invariant 0 <= done <= names.size and _rest.remaining() == names[done..]
+    invariant @outline().find(names[..done]) == :found(node)
+
+    spec done += 1
+    prove @outline().find(names[..done]) == @outline().step(node, name)
+    proof outline.refusal_is_kept(@outline(), names, done)
+    node = @find_child(node, name)
   }
 
   node
+}
+
+fn Tree.find_child(self, parent: Node, name: Str) -> Node fails ReadError {
+  proved require exists(parent, @folders.size, @files.size)
+  claim if succeeds { exists(result, @folders.size, @files.size) }
+  claim if @outline().step(parent, name) is :found(node) { succeeds and result == node }
+  claim if @outline().step(parent, name) is :refused(error) { fails error }
+
+  children = @children(parent)
+  child = children.get(children.partition_point(each => each.name < name)) else fail :missing
+  if child.name != name { fail :missing }
+  child.node
 }
 
 fn Tree.find_file(self, path: Str) -> read MappedFile fails ReadError {

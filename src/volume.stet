@@ -11,7 +11,8 @@ import cursor
 
 import ./blocks { BlockSize, Header, Index, MapEntry }
 import ./curve
-import ./directory
+import ./directory { Directory }
+import ./outline { Child, Node, Outline, exists }
 import ./read_error { ReadError }
 import ./timing { Demand, Rate, Track }
 
@@ -34,18 +35,13 @@ type Tree { folders: List<List<Child>?> = [none], files: List<MappedFile> = [] }
   claim @folders.size > 0
   claim every folder in @folders {
     if folder is some(children) {
-      every child in children { exists(child.node, @folders.size, @files.size) }
+      outline.is_sorted(children)
+        and every child in children { exists(child.node, @folders.size, @files.size) }
     }
   }
 
-type Child { name: Text, node: Node }
-type Node = folder(Size) | file(Size)
-
-spec fn exists(node: Node, folder_count: Int, file_count: Int) -> Bool {
-  match node {
-    :folder(number) => number < folder_count
-    :file(number) => number < file_count
-  }
+spec fn Tree.outline(self) -> Outline {
+  Outline { folders: @folders, tracks: @files.map(file => file.track) }
 }
 
 // `places` has the file's blocks that have been mapped, in order. The last few may not be in yet.
@@ -161,7 +157,7 @@ fn Volume.add_records(edit self, piece: [u8]) -> Bool {
 
     if @corners is none {
       @corners = curve.decode(record) else return false
-    } else if not @tree.add_directory(record) {
+    } else if not @tree.add_directory(directory.decode(record) else return false) {
       return false
     }
   }
@@ -170,14 +166,30 @@ fn Volume.add_records(edit self, piece: [u8]) -> Bool {
   true
 }
 
-fn Tree.add_directory(edit self, record: [u8]) -> Bool {
-  decoded = directory.decode(record) else return false
+fn Tree.add_directory(edit self, added: Directory) -> Bool {
+  proved require added.is_valid()
+  claim result == (added.folder < old @folders.size and (old @folders)[added.folder] is none)
+  claim if result { outline.adds((old self).outline(), added, @outline()) }
+  claim has_same_places(old @files, @files)
 
   // Each folder is named once and then listed once, so the tree can't have a cycle.
-  if decoded.folder >= @folders.size or @folders[decoded.folder] is not none { return false }
+  if added.folder >= @folders.size or @folders[added.folder] is not none { return false }
 
   var children = List<Child>()
-  for entry in decoded.entries {
+  for done, entry in added.entries {
+    invariant outline.are_numbered(
+      children,
+      added.entries[..done],
+      old @folders.size,
+      old @files.size,
+    )
+    invariant every child in children { exists(child.node, @folders.size, @files.size) }
+    invariant @folders.size == old @folders.size + outline.folders_in(added.entries[..done])
+    invariant every number, listing in @folders { listing == (old self).outline().listing(number) }
+    invariant @files.map(file => file.track)
+      == (old self).outline().tracks + outline.tracks_in(added.entries[..done])
+    invariant has_same_places(old @files, @files)
+
     match entry.kind {
       :folder => {
         children.push(Child { name: entry.name, node: :folder(@folders.size) })
@@ -190,8 +202,14 @@ fn Tree.add_directory(edit self, record: [u8]) -> Bool {
     }
   }
 
-  @folders[decoded.folder] = children
+  @folders[added.folder] = children
   true
+}
+
+spec fn has_same_places(before: [MappedFile], after: [MappedFile]) -> Bool {
+  before.size <= after.size and every number, file in after {
+    if number < before.size { file.places == before[number].places } else { file.places.is_empty() }
+  }
 }
 
 fn Tree.add_place(edit self, entry: MapEntry, block: u32, block_size: BlockSize) -> Bool {

@@ -1,5 +1,4 @@
 import ./catalog { File }
-import ./directory { Directory }
 import ./layout
 
 fn mount(prefix: [u8]) -> Volume {
