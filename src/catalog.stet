@@ -2,8 +2,8 @@
 
 import cursor
 
-import ./directory { Directory, Entry }
-import ./folders { Tree, root }
+import ./directory_writer { Writer }
+import ./folders { Tree }
 import ./plan_error { PlanError }
 import ./timing { Micros, Rate, Track }
 
@@ -49,16 +49,16 @@ pub fn build(files: [File], empty_folders: [Str]) -> Catalog fails PlanError {
   var by_need = List.filled_by(files.size, index => index)
   by_need.sort_by_int(index => tracks[index].first_needed)
 
-  var writer = Writer(tree)
+  var writer = Writer(tree, tracks)
   var listings = List.filled(files.size, Listing { number: 0, records_end: 0 })
   for index in by_need {
-    writer.write_down_to(tree.files[index].parent, tree, tracks)
-    number = writer.files.numbers[index] else panic("a file's directory gives it a number")
+    writer.write_down_to(writer.tree.files[index].parent)
+    number = writer.numbers.files.of[index] else panic("a file's directory gives it a number")
     listings[index] = Listing { number: u32(number), records_end: writer.records.size }
   }
 
   // What's left are the folders with no file below them, which nobody needs.
-  for folder in 0..tree.folders.size { writer.write_down_to(folder, tree, tracks) }
+  for folder in 0..writer.tree.folders.size { writer.write_down_to(folder) }
 
   Catalog { tracks, listings, records: writer.records }
 }
@@ -119,60 +119,4 @@ fn track_of(file: File) -> Track? {
   track = Track { size: file.size, first_needed, rate: file.rate }
   _ = try track.deadline(file.size)
   track
-}
-
-// `numbers` has an item for each folder or file of the tree, which gets its number when its
-// parent's directory is written. `order` has them by those numbers.
-type Numbering { numbers: List<Size?>, order: List<Size> = [] }
-
-fn Numbering.add(edit self, at: Size) {
-  @numbers[at] = @order.size
-  @order.push(at)
-}
-
-type Writer { folders: Numbering, files: Numbering, is_written: List<Bool>, records: List<u8> = [] }
-
-fn Writer.new(tree: Tree) -> Writer {
-  var writer = Writer {
-    folders: Numbering { numbers: List.filled(tree.folders.size, none) },
-    files: Numbering { numbers: List.filled(tree.files.size, none) },
-    is_written: List.filled(tree.folders.size, false),
-  }
-
-  writer.folders.add(root)
-  writer
-}
-
-// Writes the directories that lead to a folder and then its own, apart from those already written.
-fn Writer.write_down_to(edit self, folder: Size, tree: Tree, tracks: [Track]) {
-  var unwritten = List<Size>(), at = folder
-  while not @is_written[at] {
-    unwritten.push(at)
-    if at == root { break }
-    at = tree.folders[at].position.parent
-  }
-
-  for each in reverse unwritten { @write_directory(each, tree, tracks) }
-}
-
-fn Writer.write_directory(edit self, folder: Size, tree: Tree, tracks: [Track]) {
-  var children = tree.folders[folder].children.entry_list(), entries = List<Entry>()
-  children.sort_by(child => child.key[..])
-  for child in take children {
-    match child.value {
-      :folder(inner) => {
-        @folders.add(inner)
-        entries.push(Entry { name: child.key, kind: :folder })
-      }
-      :file(index) => {
-        @files.add(index)
-        entries.push(Entry { name: child.key, kind: :file(tracks[index]) })
-      }
-    }
-  }
-
-  number = @folders.numbers[folder] else panic("a parent is written before its children")
-  record = directory.encode(Directory { folder: number, entries })
-  cursor.put_length_prefixed(edit @records, record)
-  @is_written[folder] = true
 }

@@ -1,3 +1,5 @@
+import ./directory
+
 fn file_at(path: Str, first_needed: Duration = 0s) -> File {
   File { path, size: 10, first_needed, rate: 8 }
 }

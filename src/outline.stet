@@ -96,12 +96,32 @@ pub spec fn are_numbered(
   file_count: Int,
 ) -> Bool {
   children.size == entries.size and every i, child in children {
-    child.name == entries[i].name and match child.node {
-      :folder(number) =>
-        entries[i].kind is :folder and number == folder_count + folders_in(entries[..i])
-      :file(number) =>
-        entries[i].kind is :file(_) and number == file_count + tracks_in(entries[..i]).size
-    }
+    child.name == entries[i].name and is_node_of(child.node, entries, i, folder_count, file_count)
+  }
+}
+
+pub spec fn is_node_of(
+  node: Node,
+  entries: [Entry],
+  i: Int,
+  folder_count: Int,
+  file_count: Int,
+) -> Bool {
+  require 0 <= i < entries.size
+
+  match node {
+    :folder(number) =>
+      entries[i].kind is :folder and number == folder_count + folders_in(entries[..i])
+    :file(number) =>
+      entries[i].kind is :file(_) and number == file_count + tracks_in(entries[..i]).size
+  }
+}
+
+pub spec fn with_listing(before: Outline, added: Directory, listing: List<Child>) -> Outline {
+  Outline {
+    folders: range_list(0, before.folders.size + folders_in(added.entries))
+      .map(number => if number == added.folder { some(listing) } else { before.listing(number) }),
+    tracks: before.tracks + tracks_in(added.entries),
   }
 }
 
@@ -141,6 +161,16 @@ pub proof fn answers_are_final(early: Outline, late: Outline, names: [List<u8>])
 // The outline once the first `end` bytes of the records are in. The first stage adds nothing.
 pub spec data Stage { added: Directory, end: Int, outline: Outline }
 
+pub spec fn first_stage() -> Stage {
+  Stage {
+    added: Directory { folder: 0, entries: [] },
+    end: 0,
+    outline: Outline { folders: [none], tracks: [] },
+  }
+}
+
+pub spec fn last_of(stages: [Stage]) -> Outline { (stages.last() else first_stage()).outline }
+
 pub spec fn has_record(records: [u8], start: Int, end: Int, record: [u8]) -> Bool {
   0 <= start < end <= records.size and records[start..end] == leb128.encoding(record.size) + record
 }
@@ -150,7 +180,7 @@ pub spec fn spells(records: [u8], stages: [Stage]) -> Bool {
   stages.size > 0
     and stages[0].end >= 0
     and stages[stages.size - 1].end == records.size
-    and stages[0].outline == Outline { folders: [none], tracks: [] }
+    and stages[0].outline == first_stage().outline
     and every n in 1..stages.size { leads_to(records, stages[n - 1], stages[n]) }
 }
 
@@ -158,6 +188,13 @@ pub spec fn leads_to(records: [u8], stage: Stage, next: Stage) -> Bool {
   next.added.is_valid()
     and has_record(records, stage.end, next.end, next.added.bytes())
     and adds(stage.outline, next.added, next.outline)
+}
+
+pub proof fn one_more_stage(records: [u8], stages: [Stage], added: Directory, outline: Outline) {
+  require spells(records, stages) and added.is_valid() and adds(last_of(stages), added, outline)
+
+  spec longer = records + leb128.encoding(added.bytes().size) + added.bytes()
+  claim spells(longer, stages + [Stage { added, end: longer.size, outline }])
 }
 
 pub proof fn stages_grow(records: [u8], stages: [Stage], early: Int, late: Int) {
