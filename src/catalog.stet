@@ -1,9 +1,13 @@
 // Writes a folder tree's directories in the order that they're needed.
 
+part catalog_rules
+
 import cursor
+import leb128
 
 import ./directory_writer { Writer }
 import ./folders { Tree }
+import ./outline { Outline, Stage }
 import ./plan_error { PlanError }
 import ./timing { Micros, Rate, Track }
 
@@ -15,52 +19,89 @@ pub data File {
 }
 
 // `tracks` and `listings` have an item for each file, in the order that the files were given.
-pub data Catalog { tracks: List<Track>, listings: List<Listing>, records: List<u8> }
+pub data Catalog {
+  tracks: List<Track>,
+  listings: List<Listing>,
+  records: List<u8>,
+  stages: ProofOnly<List<Stage>>,
+  by_number: ProofOnly<List<Size>>,  // Each file's position in those lists, at its number.
+}
 
 // Maps refer to a file by `number`. It can be found once the first `records_end` bytes of the
 // records are in.
 pub data Listing { number: u32, records_end: Size }
 
-pub spec fn Catalog.lists_every_file(self) -> Bool {
-  @listings.size == @tracks.size
-    and @tracks.size <= u32.max_value()
-    and every listing in @listings { listing.records_end <= @records.size }
-}
-
-pub spec fn are_tracks_of(tracks: [Track], files: [File]) -> Bool {
-  tracks.size == files.size and every index, file in files {
-    track = tracks[index]
-    track.size == file.size
-      and track.first_needed == file.first_needed.micros()
-      and track.rate == file.rate
-  }
-}
-
 pub fn build(files: [File], empty_folders: [Str]) -> Catalog fails PlanError {
   claim if succeeds {
-    result.lists_every_file() and are_tracks_of(result.tracks, files)
+    result.is_readable()
+      and result.describes(files, empty_folders)
+      and result.is_by_need()
+      and result.has_only_directories()
   }
 
   if files.size > u32.max_value() { fail :too_large }
 
   (tree, tracks) = tree_of(files, empty_folders)
-
-  // The sort is stable, so ties go the same way as in the schedule.
-  var by_need = List.filled_by(files.size, index => index)
-  by_need.sort_by_int(index => tracks[index].first_needed)
-
   var writer = Writer(tree, tracks)
-  var listings = List.filled(files.size, Listing { number: 0, records_end: 0 })
-  for index in by_need {
+  listings = write_by_need(edit writer)
+
+  // What's left are the folders with no file below them, which nobody needs.
+  spec needed = writer
+  for folder in 0..writer.tree.folders.size {
+    invariant writer.continues(needed) and every done in 0..folder { writer.is_written[done] }
+
+    writer.write_down_to(folder)
+  }
+
+  prove every index, listing in listings { is_listed(writer, index, listing) }
+  proof finds_what_was_given(writer, files, empty_folders, listings)
+  Catalog {
+    tracks: writer.tracks,
+    listings,
+    records: writer.records,
+    stages: proof_only(writer.stages),
+    by_number: proof_only(writer.numbers.files.order),
+  }
+}
+
+// Writes the directories that lead to each file, starting with the file that's needed first.
+fn write_by_need(edit writer: Writer) -> List<Listing> {
+  proved require writer.tracks.size <= u32.max_value()
+  claim writer.continues(old writer) and result.size == writer.tracks.size
+  claim every index, listing in result { is_listed(writer, index, listing) }
+  claim are_by_need(writer.tracks, result)
+
+  order = by_need(writer.tracks)
+  var listings = List.filled(order.size, Listing { number: 0, records_end: 0 })
+  for done, index in order {
+    invariant writer.continues(old writer)
+    invariant every later in 0..done {
+      is_listed(writer, order[later], listings[order[later]]) and every i in 0..later {
+        listings[order[i]].records_end <= listings[order[later]].records_end
+      }
+    }
+
     writer.write_down_to(writer.tree.files[index].parent)
     number = writer.numbers.files.of[index] else panic("a file's directory gives it a number")
     listings[index] = Listing { number: u32(number), records_end: writer.records.size }
   }
 
-  // What's left are the folders with no file below them, which nobody needs.
-  for folder in 0..writer.tree.folders.size { writer.write_down_to(folder) }
+  listings
+}
 
-  Catalog { tracks, listings, records: writer.records }
+// The sort is stable, so ties go the same way as in the schedule.
+fn by_need(tracks: [Track]) -> List<Size> {
+  claim result.size == tracks.size and every index in result { index < tracks.size }
+  claim every index in 0..tracks.size { result.has(index) }
+  claim every later, index in result {
+    every i in 0..later {
+      result[i] != index and tracks[result[i]].first_needed <= tracks[index].first_needed
+    }
+  }
+
+  var order = List<Size>.filled_by(tracks.size, index => index)
+  order.sort_by_int(index => tracks[index].first_needed)
+  order
 }
 
 fn tree_of(files: [File], empty_folders: [Str]) -> (Tree, List<Track>) fails PlanError {
@@ -86,31 +127,20 @@ fn tree_of(files: [File], empty_folders: [Str]) -> (Tree, List<Track>) fails Pla
   (tree, tracks)
 }
 
-// Whether a tree has all that it was given, and nothing else.
-spec fn is_tree_of(tree: Tree, files: [File], empty_folders: [Str]) -> Bool {
-  tree.files.size == files.size
-    and (every index, file in files { tree.files[index].path == file.path.parts('/') })
-    and (every path in empty_folders {
-      any folder in tree.folders { folder.position.path == path.parts('/') }
-    })
-    and every folder in tree.folders { is_given(folder.position.path, files, empty_folders) }
-}
-
-// Whether some names lead to the root, or along the path of a file or an empty folder.
-pub spec fn is_given(names: [List<u8>], files: [File], empty_folders: [Str]) -> Bool {
-  names.is_empty()
-    or (any file in files { names.is_prefix_of(file.path.parts('/')) })
-    or any path in empty_folders { names.is_prefix_of(path.parts('/')) }
-}
-
 // Returns the catalog with one more record, ahead of its directories.
 pub fn Catalog.with_first_record(self, record: [u8]) -> Catalog {
+  proved require @is_readable() and @has_only_directories()
+  spec added = leb128.encoding(record.size).size + record.size
+  claim result.is_readable() and result.starts_with(record) and result.is_moved_from(self, added)
+
   var records = List<u8>()
   cursor.put_length_prefixed(edit records, record)
   listings =
     @listings.map(listing => Listing { ..listing, records_end: records.size + listing.records_end })
+  proof outline.stages_move(records, @records, @stages)
+  spec stages = outline.moved(@stages, records.size)
   records.extend(@records)
-  Catalog { tracks: @tracks, listings, records }
+  Catalog { tracks: @tracks, listings, records, stages: proof_only(stages), by_number: @by_number }
 }
 
 // Returns none unless all of the file is played between the start and the end of time.

@@ -118,3 +118,61 @@ spec fn Numbers.have_added(
         and outline.is_node_of(node, entries, i, folder_count, file_count)
     }
 }
+
+// ## Paths in a finished outline
+
+pub spec fn Writer.is_finished(self) -> Bool {
+  every is_written in @is_written { is_written }
+}
+
+pub spec fn Writer.find(self, names: [List<u8>]) -> outline.Answer {
+  outline.last_of(@stages).find(names)
+}
+
+pub spec fn Writer.path_of(self, node: Node) -> List<List<u8>>? {
+  match node {
+    :folder(number) => (try @tree.folders.get(try @numbers.folders.order.get(number))).position.path
+    :file(number) => (try @tree.files.get(try @numbers.files.order.get(number))).path
+  }
+}
+
+pub proof fn finds_folder(writer: Writer, at: Size) {
+  require writer.is_finished() and at < writer.tree.folders.size
+  decreases at
+
+  spec position = writer.tree.folders[at].position
+  claim writer.numbers.folders.of[at] is some(number)
+    and writer.find(position.path) == :found(:folder(number))
+
+  if at != root {
+    finds_folder(writer, position.parent)
+    finds_child(writer, position.parent, position.name, :folder(at))
+  }
+}
+
+pub proof fn finds_file(writer: Writer, index: Size) {
+  require writer.is_finished() and index < writer.tree.files.size
+
+  spec position = writer.tree.files[index]
+  claim writer.numbers.files.of[index] is some(number)
+    and writer.find(position.path) == :found(:file(number))
+
+  finds_folder(writer, position.parent)
+  finds_child(writer, position.parent, position.name, :file(index))
+}
+
+proof fn finds_child(writer: Writer, parent: Size, name: Text, item: Item) {
+  require writer.is_finished() and parent < writer.tree.folders.size
+  require writer.tree.folders[parent].children.get(name) == item
+  claim writer.numbers.folders.of[parent] is some(number)
+    and writer.numbers.node_of(item) is some(node)
+    and outline.last_of(writer.stages).step(:folder(number), name) == :found(node)
+}
+
+pub proof fn finds_nothing_else(writer: Writer, names: [List<u8>]) {
+  claim if writer.find(names) is :found(node) {
+    writer.path_of(node) is some(path) and path == names
+  }
+
+  if names.size > 0 { finds_nothing_else(writer, names[..names.size - 1]) }
+}

@@ -67,6 +67,7 @@ pub spec fn grew_along(before: [Folder], after: [Folder], names: [List<u8>]) -> 
 pub fn Tree.add_file(edit self, path: Str) fails PlanError {
   claim if succeeds {
     grew_along(old @folders, @folders, path.parts('/'))
+      and not path.is_empty()
       and @files.last() is some(added)
       and added.path == path.parts('/')
       and identical(@files, old @files + [added])

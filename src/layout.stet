@@ -11,11 +11,12 @@ import ./timing { Demand, Rate }
 
 pub type Layout { pub readonly block_size: BlockSize, catalog: Catalog, packing: Packing }
   claim @packing.block_size == @block_size
+  claim @catalog.is_readable() and @catalog.is_by_need()
   claim @packing.keeps_rules(@catalog) and @packing.has_all_of(@catalog)
 
 pub fn plan(files: [File], empty_folders: [Str], block_size: BlockSize) -> Layout fails PlanError {
   claim if succeeds {
-    result.block_size == block_size and catalog.are_tracks_of(result.catalog.tracks, files)
+    result.block_size == block_size and result.catalog.describes(files, empty_folders)
   }
 
   // This is tested first so that a huge file is refused before any memory is spent on its blocks.

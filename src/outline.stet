@@ -217,3 +217,12 @@ proof fn keeps_growing(first: Outline, before: Outline, added: Directory, after:
   require first.grows_to(before) and adds(before, added, after)
   claim first.grows_to(after)
 }
+
+pub spec fn moved(stages: [Stage], distance: Int) -> List<Stage> {
+  stages.map(stage => Stage { ..stage, end: stage.end + distance })
+}
+
+pub proof fn stages_move(front: [u8], records: [u8], stages: [Stage]) {
+  require spells(records, stages)
+  claim spells(front + records, moved(stages, front.size))
+}
