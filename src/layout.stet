@@ -7,12 +7,26 @@ import ./catalog { Catalog, File }
 import ./curve
 import ./packing { Packing, pack }
 import ./plan_error { PlanError }
-import ./timing { Demand, Rate }
+import ./timing { Demand, Micros, Rate }
 
-pub type Layout { pub readonly block_size: BlockSize, catalog: Catalog, packing: Packing }
-  claim @packing.block_size == @block_size
+pub type Layout {
+  pub readonly block_size: BlockSize,
+  catalog: Catalog,
+  packing: Packing,
+  corners: ProofOnly<List<Demand>> = proof_only([]),
+  curve_record: ProofOnly<List<u8>> = proof_only([]),
+}
+  claim @packing.block_size == @block_size and 0 < @packing.deadlines.size <= u32.max_value()
   claim @catalog.is_readable() and @catalog.is_by_need()
   claim @packing.keeps_rules(@catalog) and @packing.has_all_of(@catalog)
+
+  // The first record is a curve that asks for just what the blocks do.
+  claim @catalog.starts_with(@curve_record) and curve.spells(@curve_record, @corners)
+  claim every speed: Rate {
+    every delay: Micros {
+      timing.are_met(@corners, speed, delay) == @packing.is_all_on_time(speed, delay)
+    }
+  }
 
 pub fn plan(files: [File], empty_folders: [Str], block_size: BlockSize) -> Layout fails PlanError {
   claim if succeeds {
@@ -31,10 +45,17 @@ pub fn plan(files: [File], empty_folders: [Str], block_size: BlockSize) -> Layou
     packing = pack(directories.with_first_record(List.filled(curve_room, u8(0))), block_size)
     if packing.deadlines.size > u32.max_value() { fail :too_large }
 
-    var record = curve.encode(curve.corners(demands_of(packing)))
+    corners = curve.corners(demands_of(packing))
+    var record = curve.encode(corners)
     if record.size <= curve_room {
       record.grow_to(curve_room, 0)
-      return Layout { block_size, catalog: directories.with_first_record(record), packing }
+      return Layout {
+        block_size,
+        catalog: directories.with_first_record(record),
+        packing,
+        corners: proof_only(corners),
+        curve_record: proof_only(record),
+      }
     }
 
     curve_room = record.size + record.size / 8
@@ -62,27 +83,28 @@ pub fn Layout.deadline(self, block: Size) -> Duration? {
 // block arrives by its deadline. It's none if that's over 36,000 years.
 pub fn Layout.starting_delay(self, speed: Rate) -> Duration? {
   claim if result is some(delay) {
-    delay >= 0s and every block in 0..@block_count() { @is_on_time(block, speed, delay.micros()) }
+    delay >= 0s
+      and every block in 0..@block_count() { @packing.is_on_time(block, speed, delay.micros()) }
   }
 
   claim if result is some(delay) and delay > 0s {
-    any block in 0..@block_count() { not @is_on_time(block, speed, delay.micros() - 1) }
+    any block in 0..@block_count() { not @packing.is_on_time(block, speed, delay.micros() - 1) }
   }
 
   claim if result is none {
-    any block in 0..@block_count() { not @is_on_time(block, speed, timing.end_of_time) }
+    any block in 0..@block_count() { not @packing.is_on_time(block, speed, timing.end_of_time) }
   }
 
   (try timing.shortest_delay(demands_of(@packing), speed)) * 1us
 }
 
-// Whether all of the bits up to a block's end can be downloaded by the time that it's due.
-spec fn Layout.is_on_time(self, block: Int, speed: Int, delay: Int) -> Bool {
-  0 <= block < @packing.deadlines.size
-    and (block + 1) * @block_size * 8 * 1_000_000 <= (delay + @packing.deadlines[block]) * speed
-}
-
 fn demands_of(packing: Packing) -> List<Demand> {
+  claim every speed: Rate {
+    every delay: Micros {
+      timing.are_met(result, speed, delay) == packing.is_all_on_time(speed, delay)
+    }
+  }
+
   List.filled_by(packing.deadlines.size, block => Demand {
     bytes: (block + 1) * packing.block_size,
     deadline: packing.deadlines[block],

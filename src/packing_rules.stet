@@ -20,6 +20,16 @@ pub spec fn Packing.has_all_of(self, catalog: Catalog) -> Bool {
   }
 }
 
+// Whether all of the bits up to a block's end can be downloaded by the time that it's due.
+pub spec fn Packing.is_on_time(self, block: Int, speed: Int, delay: Int) -> Bool {
+  0 <= block < @deadlines.size
+    and (block + 1) * @block_size * 8 * 1_000_000 <= (delay + @deadlines[block]) * speed
+}
+
+pub spec fn Packing.is_all_on_time(self, speed: Int, delay: Int) -> Bool {
+  every block in 0..@deadlines.size { @is_on_time(block, speed, delay) }
+}
+
 pub spec fn Packing.blocks_of(self, file: Int) -> Int { @owners.count(owner => owner == file) }
 
 // How many of a file's blocks are among the volume's first `count`.
