@@ -34,6 +34,25 @@ pub fn index_room(block: Size, block_size: BlockSize) -> Size {
   block_size - index_start(block) - sizes_size - checksum_size
 }
 
+pub spec fn blocks_between(bytes: [u8], block_size: Int, first: Int, end: Int) -> [u8] {
+  if 0 <= first * block_size <= end * block_size <= bytes.size {
+    bytes[first * block_size..end * block_size]
+  } else {
+    []
+  }
+}
+
+pub spec fn block_at(bytes: [u8], block_size: Int, block: Int) -> [u8] {
+  blocks_between(bytes, block_size, block, block + 1)
+}
+
+pub proof fn block_of_run(bytes: [u8], block_size: Int, first: Int, end: Int, block: Int) {
+  require block_size > 0 and 0 <= first <= block < end and end * block_size <= bytes.size
+  claim block_at(blocks_between(bytes, block_size, first, end), block_size, block - first)
+    == block_at(bytes, block_size, block)
+  claim block_at(bytes, block_size, block).size == block_size
+}
+
 pub fn data_checksum(block: [u8]) -> u32 { crc.crc32c(0, block) }
 
 pub spec fn spells_header(bytes: [u8], header: Header) -> Bool {

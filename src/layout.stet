@@ -1,11 +1,13 @@
 // Plans a volume, and calculates its starting delay.
 
-part writing
+part writing, writing_rules
 
-import ./blocks { BlockSize, Header, Index, MapEntry }
+import crc
+
+import ./blocks { BlockSize, Header, Index, MapEntry, block_at, blocks_between }
 import ./catalog { Catalog, File }
 import ./curve
-import ./packing { Packing, pack }
+import ./packing { Packing, Segment, blocks_among, no_file, pack }
 import ./plan_error { PlanError }
 import ./timing { Demand, Micros, Rate }
 

@@ -30,6 +30,9 @@ pub spec fn Packing.is_all_on_time(self, speed: Int, delay: Int) -> Bool {
   every block in 0..@deadlines.size { @is_on_time(block, speed, delay) }
 }
 
+// How many blocks the first `count` segments have.
+pub spec fn Packing.blocks_before(self, count: Int) -> Int { @segments.get(count - 1)?.end else 0 }
+
 pub spec fn Packing.blocks_of(self, file: Int) -> Int { @owners.count(owner => owner == file) }
 
 // How many of a file's blocks are among the volume's first `count`.
