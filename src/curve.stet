@@ -15,7 +15,9 @@ import ./timing { Demand, Micros, Rate, ask_the_same, is_met }
 pub fn corners(demands: [Demand]) -> List<Demand> {
   proved require is_rising(demands)
   claim ask_the_same(result, demands)
-  claim result.is_empty() == demands.is_empty() and is_rising(result)
+  claim result.is_empty() == demands.is_empty()
+    and result.size <= demands.size
+    and is_rising(result)
 
   var hull = List<Demand>()
   for done, demand in demands {

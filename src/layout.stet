@@ -13,10 +13,10 @@ import ./timing { Demand, Micros, Rate }
 
 pub type Layout {
   pub readonly block_size: BlockSize,
-  catalog: Catalog,
-  packing: Packing,
-  corners: ProofOnly<List<Demand>> = proof_only([]),
-  curve_record: ProofOnly<List<u8>> = proof_only([]),
+  internal readonly catalog: Catalog,
+  internal readonly packing: Packing,
+  internal readonly corners: ProofOnly<List<Demand>> = proof_only([]),
+  internal readonly curve_record: ProofOnly<List<u8>> = proof_only([]),
 }
   claim @packing.block_size == @block_size and 0 < @packing.deadlines.size <= u32.max_value()
   claim @catalog.is_readable() and @catalog.is_by_need()
@@ -24,6 +24,7 @@ pub type Layout {
 
   // The first record is a curve that asks for just what the blocks do.
   claim @catalog.starts_with(@curve_record) and curve.spells(@curve_record, @corners)
+  claim @corners.size <= @packing.deadlines.size
   claim every speed: Rate {
     every delay: Micros {
       timing.are_met(@corners, speed, delay) == @packing.is_all_on_time(speed, delay)

@@ -172,8 +172,10 @@ pub spec fn first_stage() -> Stage {
 pub spec fn last_of(stages: [Stage]) -> Outline { (stages.last() else first_stage()).outline }
 
 pub spec fn has_record(records: [u8], start: Int, end: Int, record: [u8]) -> Bool {
-  0 <= start < end <= records.size and records[start..end] == leb128.encoding(record.size) + record
+  0 <= start < end <= records.size and records[start..end] == with_size(record)
 }
+
+pub spec fn with_size(record: [u8]) -> List<u8> { leb128.encoding(record.size) + record }
 
 // Whether the records end with the directories of these stages.
 pub spec fn spells(records: [u8], stages: [Stage]) -> Bool {

@@ -33,11 +33,23 @@ pub spec fn Packing.is_all_on_time(self, speed: Int, delay: Int) -> Bool {
 // How many blocks the first `count` segments have.
 pub spec fn Packing.blocks_before(self, count: Int) -> Int { @segments.get(count - 1)?.end else 0 }
 
+// How many bytes of the records they have.
+pub spec fn Packing.records_before(self, count: Int) -> Int {
+  @segments.get(count - 1)?.records_end else 0
+}
+
 pub spec fn Packing.blocks_of(self, file: Int) -> Int { @owners.count(owner => owner == file) }
 
 // How many of a file's blocks are among the volume's first `count`.
 pub spec fn blocks_among(owners: [u32], count: Int, file: Int) -> Int {
   owners[..count.clamp(0, owners.size)].count(owner => owner == file)
+}
+
+pub proof fn counts_rise(owners: [u32], block: Int, later: Int, file: Int) {
+  require 0 <= block < owners.size and block < later
+  claim blocks_among(owners, block + 1, file)
+    == blocks_among(owners, block, file) + Int(owners[block] == file)
+  claim blocks_among(owners, block + 1, file) <= blocks_among(owners, later, file)
 }
 
 // The segments cover the blocks and the records with no gap, and each index fits in its block.

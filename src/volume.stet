@@ -1,13 +1,13 @@
 // Mounts the part of a volume that has arrived. A Volume keeps the directories and maps, and the
 // caller keeps the bytes.
 
-part lookup, reading
+part lookup, reading, volume_rules
 
 // `must not panic` would cover a caller's `fetch` too, and refuse their program unless they proved
 // it. So the calls that take a prefix in memory claim that for themselves.
 must only panic explicitly
 
-import cursor
+import cursor { Cursor }
 
 import ./blocks { BlockSize, Header, Index, MapEntry }
 import ./curve
@@ -15,6 +15,7 @@ import ./directory { Directory }
 import ./outline { Child, Node, Outline, exists }
 import ./read_error { ReadError }
 import ./timing { Demand, Rate, Track }
+import ./title as titles { Title }
 
 pub type Volume {
   header: Header,
@@ -27,8 +28,12 @@ pub type Volume {
 
   // A malformed index may have been added in part, so it mustn't be tried again.
   is_malformed: Bool = false,
+  progress: ProofOnly<Progress> = proof_only(Progress { indexes: 0, records: 0 }),
 }
   claim @blocks_in <= @header.block_count
+
+// How many index blocks and whole records have been read.
+spec data Progress { indexes: Int, records: Int }
 
 // Folders and files are at their numbers. A folder is none until its directory arrives.
 type Tree { folders: List<List<Child>?> = [none], files: List<MappedFile> = [] }
@@ -147,23 +152,98 @@ fn Volume.add_index(edit self, index: Index) -> Bool {
 }
 
 fn Volume.add_records(edit self, piece: [u8]) -> Bool {
-  @unread_records.extend(piece)
-  var input = cursor.new(@unread_records)
-  while not input.is_at_end() {
-    record = input.length_prefixed() catch e {
-      if e.kind is :truncated { break }
-      return false
-    }
-
-    if @corners is none {
-      @corners = curve.decode(record) else return false
-    } else if not @tree.add_directory(directory.decode(record) else return false) {
-      return false
+  claim has_same_places(old @tree.files, @tree.files) and @progress.indexes == old @progress.indexes
+  claim every title: Title {
+    if (old self).is_next_piece(piece, title) {
+      result and @has_received(title, (old self).received(title) + piece.size)
     }
   }
 
-  @unread_records.remove_range(0, @unread_records.size - input.remaining())
+  var unread = replace(edit @unread_records, [])
+  unread.extend(piece)
+  var input = cursor.new(unread)
+  loop {
+    decreases input.remaining()
+    invariant has_same_places(old @tree.files, @tree.files)
+      and @progress.indexes == old @progress.indexes
+    invariant unread.ends_with(input.rest)
+    invariant every title: Title {
+      if (old self).is_next_piece(piece, title) {
+        @has_read_records(title)
+          and title.is_unread(
+            input.rest,
+            @progress.records,
+            (old self).received(title) + piece.size,
+          )
+      }
+    }
+
+    proof titles.next_record_comes_first(input.rest, @progress.records)
+    record = (next_record(edit input) catch _ { return false }) else break
+    if not @add_record(record) { return false }
+  }
+
+  unread.remove_range(0, unread.size - input.remaining())
+  @unread_records = unread
   true
+}
+
+// Returns none if the record's end hasn't arrived.
+fn next_record(edit input: Cursor) -> [u8]? fails cursor.Error {
+  from input
+  claim if (old input.rest).is_empty() { succeeds and result is none }
+  claim if succeeds {
+    if result is none {
+      input.rest == old input.rest
+    } else {
+      input.remaining() < old input.remaining() and (old input.rest).ends_with(input.rest)
+    }
+  }
+
+  claim every record: List<u8> {
+    whole = outline.with_size(record)
+    if (old input.rest).starts_with(whole) {
+      succeeds and result == record and old input.rest == whole + input.rest
+    } else if whole.starts_with(old input.rest) {
+      succeeds and result is none
+    } else {
+      true
+    }
+  }
+
+  input.length_prefixed() catch e {
+    if e.kind is :truncated { none } else { fail e }
+  }
+}
+
+fn Volume.add_record(edit self, record: [u8]) -> Bool {
+  claim has_same_places(old @tree.files, @tree.files)
+  claim @progress == Progress { ..old @progress, records: old @progress.records + 1 }
+  claim every title: Title {
+    if (old self).has_read_records(title)
+        and old @progress.records < title.layout.catalog.stages.size
+        and record == title.record(old @progress.records) {
+      result and @has_read_records(title)
+    }
+  }
+
+  @progress = proof_only(Progress { ..@progress, records: @progress.records + 1 })
+  if @corners is none {
+    @corners = curve.decode(record) else return false
+    return true
+  }
+
+  added = directory.decode(record) else return false
+  is_added = @tree.add_directory(added)
+  prove every expected: Outline {
+    if outline.adds((old @tree).outline(), added, expected) {
+      is_added and @tree.outline() == expected
+    }
+  } by {
+    outline.adds_one_way((old @tree).outline(), added, @tree.outline(), expected)
+  }
+
+  is_added
 }
 
 fn Tree.add_directory(edit self, added: Directory) -> Bool {

@@ -1,0 +1,92 @@
+// A volume as it was published, for proofs about the reader.
+
+import ./blocks { block_at }
+import ./layout { Layout }
+import ./outline { Outline }
+import ./packing { blocks_among }
+
+pub spec data Title { layout: Layout, contents: List<List<u8>>, bytes: List<u8> }
+
+pub spec fn Title.is_written(self) -> Bool { @layout.is_written(@bytes, @contents) }
+
+pub spec fn Title.block(self, block: Int) -> [u8] { block_at(@bytes, @layout.block_size, block) }
+
+// How many of a file's blocks are among the first `count`.
+pub spec fn Title.blocks_of(self, file: Int, count: Int) -> Int {
+  blocks_among(@layout.packing.owners, count, file)
+}
+
+// How many bytes the first `count` records have.
+pub spec fn Title.records_end(self, count: Int) -> Int {
+  @layout.catalog.stages.get(count - 1)?.end else 0
+}
+
+pub spec fn Title.record(self, number: Int) -> List<u8> {
+  if number == 0 { return @layout.curve_record }
+  (@layout.catalog.stages.get(number) else outline.first_stage()).added.bytes()
+}
+
+// What the first `count` records say. The first of them is the curve.
+pub spec fn Title.outline_after(self, count: Int) -> Outline {
+  (@layout.catalog.stages.get(count - 1) else outline.first_stage()).outline
+}
+
+// Whether the first `size` bytes of the records hold just `count` whole ones.
+pub spec fn Title.has_records_in(self, size: Int, count: Int) -> Bool {
+  stages = @layout.catalog.stages
+  0 <= count <= stages.size
+    and 0 <= @records_end(count) <= size <= @layout.catalog.records.size
+    and (count == stages.size or size < stages[count].end)
+}
+
+// Whether `rest` is what follows the first `count` records, in the first `size` bytes of them.
+pub spec fn Title.is_unread(self, rest: [u8], count: Int, size: Int) -> Bool {
+  records = @layout.catalog.records
+  0 <= count <= @layout.catalog.stages.size
+    and 0 <= @records_end(count) <= size <= records.size
+    and rest == records[@records_end(count)..size]
+}
+
+pub proof fn next_record_comes_first(rest: [u8], count: Int) {
+  claim every title: Title {
+    (size, next) = (title.records_end(count) + rest.size, outline.with_size(title.record(count)))
+    if not title.is_unread(rest, count, size) {
+      true
+    } else if count == title.layout.catalog.stages.size {
+      rest.is_empty()
+    } else {
+      title.records_end(count + 1) == title.records_end(count) + next.size
+        and next.size <= title.layout.catalog.records.size
+        and (rest.starts_with(next) or next.starts_with(rest))
+    }
+  }
+}
+
+// The records that are in list each file that should be listed by then.
+pub proof fn lists_enough(title: Title, size: Int, count: Int) {
+  require title.has_records_in(size, count)
+
+  spec catalog = title.layout.catalog
+  claim title.outline_after(count).grows_to(catalog.outline())
+  claim every listing in catalog.listings {
+    listing.records_end > size or listing.number < title.outline_after(count).tracks.size
+  }
+
+  claim size < catalog.records.size or count == catalog.stages.size
+
+  last = catalog.stages.size - 1
+  outline.stages_grow(catalog.records, catalog.stages, max(count - 1, 0), last)
+  if count <= last {
+    outline.stages_grow(catalog.records, catalog.stages, count, last)
+  }
+
+  prove every n, stage in catalog.stages {
+    stage.end > size or stage.outline.tracks.size <= title.outline_after(count).tracks.size
+  } by {
+    if n < count {
+      outline.stages_grow(catalog.records, catalog.stages, n, count - 1)
+    } else {
+      outline.stages_grow(catalog.records, catalog.stages, count, n)
+    }
+  }
+}
