@@ -47,7 +47,7 @@ pub fn mount(prefix: [u8]) -> Volume fails ReadError {
   claim never panics
   claim terminates
 
-  mount_with(prefix.size, (at, edit into) => volume.fetch_from(prefix, at, edit into))
+  volume.mount(prefix)
 }
 
 // The same, for a prefix of `size` bytes that's kept elsewhere, as in a file.

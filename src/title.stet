@@ -3,7 +3,7 @@
 import ./blocks { block_at }
 import ./layout { Layout }
 import ./outline { Outline }
-import ./packing { blocks_among }
+import ./packing { Segment, blocks_among }
 
 pub spec data Title { layout: Layout, contents: List<List<u8>>, bytes: List<u8> }
 
@@ -87,6 +87,54 @@ pub proof fn lists_enough(title: Title, size: Int, count: Int) {
       outline.stages_grow(catalog.records, catalog.stages, n, count - 1)
     } else {
       outline.stages_grow(catalog.records, catalog.stages, count, n)
+    }
+  }
+}
+
+pub proof fn starts_with_header() {
+  claim every title: Title {
+    if title.is_written() {
+      title.bytes.size >= 64 and blocks.spells_header(title.bytes[..20], title.layout.header())
+    }
+  }
+}
+
+pub proof fn has_index(number: Int) {
+  claim every title: Title {
+    if title.is_written() and title.layout.packing.segments.get(number) is some(segment) {
+      title.has_index_of(segment, number)
+    }
+  }
+}
+
+pub spec fn Title.has_index_of(self, segment: Segment, number: Int) -> Bool {
+  if @block(segment.block).size != @layout.block_size { return false }
+
+  space = @block(segment.block)[if segment.block == 0 { 20 } else { 0 }..]
+  blocks.spells_index(
+    space,
+    @layout.records_of(segment),
+    @layout.map(segment, @contents),
+    @layout.checksum_before(@bytes, number),
+  ) and blocks.final_checksum(space) == @layout.checksum_before(@bytes, number + 1)
+}
+
+// A block adds one to its own file's count, which wasn't complete without it.
+pub proof fn counts_block(block: Size) {
+  claim every title: Title {
+    if title.layout.packing.owners.get(block) is some(owner) {
+      every file, track in title.layout.catalog.tracks {
+        title.blocks_of(file, block + 1) == title.blocks_of(file, block) + Int(owner == file)
+          and (owner != file or title.blocks_of(file, block) * title.layout.block_size < track.size)
+      }
+    }
+  } by {
+    owners = title.layout.packing.owners
+    prove every file in 0..title.layout.catalog.tracks.size {
+      title.blocks_of(file, block) + Int(owners[block] == file) == title.blocks_of(file, block + 1)
+        and title.blocks_of(file, block + 1) <= title.layout.packing.blocks_of(file)
+    } by {
+      packing.counts_rise(owners, block, owners.size, file)
     }
   }
 }

@@ -53,20 +53,58 @@ spec fn Tree.outline(self) -> Outline {
 type MappedFile { track: Track, places: List<Place> = [] }
 type Place { block: u32, checksum: u32 }
 
+pub fn mount(prefix: [u8]) -> Volume fails ReadError {
+  claim is_fetched_from(prefix)
+  claim if succeeds { result.has_just(prefix.size) }
+  claim every title: Title {
+    if title.is_written() and prefix.size >= 20 and title.bytes.starts_with(prefix) {
+      succeeds and result.follows(title)
+    }
+  }
+
+  mount_with(prefix.size, (at, edit into) => fetch_from(prefix, at, edit into))
+}
+
 pub fn mount_with<E>(size: Size, fetch: fn(Size, edit [u8]) fails E) -> Volume fails E | ReadError {
+  claim if succeeds { result.has_just(size) }
+  claim every title: Title {
+    every prefix: List<u8> {
+      if title.is_written()
+          and size >= 20
+          and prefix.size == size
+          and title.bytes.starts_with(prefix)
+          and is_fetched_from(prefix) {
+        succeeds and result.follows(title)
+      }
+    }
+  }
+
   if size < blocks.header_size { fail ReadError.not_ready }
 
   var bytes = [u8(0); blocks.header_size]
-  fetch(0, edit bytes)
-  (header, checksum) = blocks.read_header(bytes)
-
-  var volume = Volume { header, checksum }
+  call_fetch(0, edit bytes, fetch)
+  var volume = of_header(bytes)
   volume.catch_up_with(size, fetch)
   volume
 }
 
+fn of_header(bytes: [u8; blocks.header_size]) -> Volume fails ReadError {
+  claim every title: Title {
+    if title.is_written() and title.bytes.starts_with(bytes) { succeeds and result.follows(title) }
+  }
+
+  proof titles.starts_with_header()
+  (header, checksum) = blocks.read_header(bytes)
+  Volume { header, checksum }
+}
+
+// `fetch` is only called here, so that claims can name its calls.
+fn call_fetch<E>(at: Size, edit into: [u8], fetch: fn(Size, edit [u8]) fails E) fails E {
+  fetch(at, edit into)
+}
+
 // A `fetch` for a prefix that's in memory.
-pub fn fetch_from(prefix: [u8], at: Size, edit into: [u8]) fails ReadError {
+fn fetch_from(prefix: [u8], at: Size, edit into: [u8]) fails ReadError {
   into.copy_from(prefix.slice(at, at + into.size) else fail :not_ready)
 }
 
@@ -74,6 +112,13 @@ pub fn fetch_from(prefix: [u8], at: Size, edit into: [u8]) fails ReadError {
 pub fn Volume.catch_up(edit self, prefix: [u8]) fails ReadError {
   claim never panics
   claim terminates
+  claim is_fetched_from(prefix)
+  claim if succeeds { @has_just(prefix.size) }
+  claim every title: Title {
+    if (old self).follows(title) and title.bytes.starts_with(prefix) {
+      succeeds and @follows(title)
+    }
+  }
 
   @catch_up_with(prefix.size, (at, edit into) => fetch_from(prefix, at, edit into))
 }
@@ -85,11 +130,38 @@ pub fn Volume.catch_up(edit self, prefix: [u8]) fails ReadError {
 pub fn Volume.catch_up_with<E>(edit self, size: Size, fetch: fn(Size, edit [u8]) fails E)
     fails E | ReadError {
   claim if succeeds { @bytes_in() == min(size - size % @block_size(), @size()) }
+  claim if succeeds { @has_just(size) }
+  claim every title: Title {
+    every prefix: List<u8> {
+      if (old self).follows(title)
+          and prefix.size == size
+          and title.bytes.starts_with(prefix)
+          and is_fetched_from(prefix) {
+        succeeds and @follows(title)
+      }
+    }
+  }
 
   whole_blocks = min(size / @header.block_size, Int(@header.block_count))
   while @next_index < whole_blocks {
+    invariant every title: Title {
+      every prefix: List<u8> {
+        if (old self).follows(title)
+            and prefix.size == size
+            and title.bytes.starts_with(prefix)
+            and is_fetched_from(prefix) {
+          @follows(title)
+        }
+      }
+    }
+
     @blocks_in = @next_index
-    @read_next_index(fetch)
+    offset = @next_index * @header.block_size
+    if @is_malformed { fail ReadError.malformed(offset) }
+
+    var block = List.filled(@header.block_size, u8(0))
+    call_fetch(offset, edit block, fetch)
+    @read_next_index(block)
   }
 
   @blocks_in = whole_blocks
@@ -115,16 +187,18 @@ pub fn Volume.starting_delay(self, speed: Rate) -> Duration? fails ReadError {
   (try timing.shortest_delay(corners, speed)) * 1us
 }
 
-fn Volume.read_next_index<E>(edit self, fetch: fn(Size, edit [u8]) fails E) fails E | ReadError {
-  require @next_index < @header.block_count
+fn Volume.read_next_index(edit self, block: [u8]) fails ReadError {
+  require @next_index < @header.block_count and block.size == @header.block_size
   claim @header == old @header
   claim if succeeds { @next_index > old @next_index }
+  claim every title: Title {
+    if (old self).follows(title) and block == title.block(old @next_index) {
+      succeeds and @follows(title)
+    }
+  }
 
+  proof titles.has_index(@progress.indexes)
   offset = @next_index * @header.block_size
-  if @is_malformed { fail ReadError.malformed(offset) }
-
-  var block = List.filled(@header.block_size, u8(0))
-  fetch(offset, edit block)
   (index, checksum) = blocks.read_index(block[blocks.index_start(@next_index)..], @checksum, offset)
   if not @add_index(index) {
     @is_malformed = true
@@ -133,22 +207,48 @@ fn Volume.read_next_index<E>(edit self, fetch: fn(Size, edit [u8]) fails E) fail
 
   @checksum = checksum
   @next_index += 1 + index.map.size
+  @progress = proof_only(Progress { ..@progress, indexes: @progress.indexes + 1 })
 }
 
 // This and the other functions that add to a volume return false if the format's rules are broken.
 fn Volume.add_index(edit self, index: Index) -> Bool {
   claim if result { @next_index + 1 + index.map.size <= @header.block_count }
+  claim @progress.indexes == old @progress.indexes
+  claim every title: Title {
+    if (old self).follows(title) and (old self).is_next_index(index, title) {
+      result
+        and @has_received(title, title.layout.packing.records_before(@progress.indexes + 1))
+        and has_places(@tree.files, title, @next_index + 1 + index.map.size)
+    }
+  }
 
   first_data_block = @next_index + 1
   end = first_data_block + index.map.size
+  proof next_index_fits(self, index)
   if end > @header.block_count or not @add_records(index.records) { return false }
 
-  for i, entry in index.map {
-    if not @tree.add_place(entry, u32(first_data_block + i), @header.block_size) { return false }
+  prove every title: Title {
+    if (old self).follows(title) and (old self).is_next_index(index, title) {
+      @tree.is_next_map(index.map, title, first_data_block)
+    }
+  } by {
+    map_can_follow(old self, self, index, title)
+  }
+
+  if not @tree.add_places(index.map, first_data_block, @header.block_size) { return false }
+  if end < @header.block_count { return true }
+
+  prove every title: Title {
+    if @has_received(title, title.layout.catalog.records.size)
+        and has_places(@tree.files, title, title.layout.packing.owners.size) {
+      @unread_records.is_empty() and @tree.is_whole(title.layout.block_size)
+    }
+  } by {
+    ends_whole(self, title)
   }
 
   // If anything is missing after the last index, a player would wait for it forever.
-  end < @header.block_count or (@unread_records.is_empty() and @tree.is_whole(@header.block_size))
+  @unread_records.is_empty() and @tree.is_whole(@header.block_size)
 }
 
 fn Volume.add_records(edit self, piece: [u8]) -> Bool {
@@ -292,7 +392,40 @@ spec fn has_same_places(before: [MappedFile], after: [MappedFile]) -> Bool {
   }
 }
 
+fn Tree.add_places(edit self, map: [MapEntry], first: Size, block_size: BlockSize) -> Bool {
+  require first + map.size <= u32.max_value()
+  claim @outline() == (old self).outline()
+  claim every title: Title {
+    if block_size == title.layout.block_size and (old self).is_next_map(map, title, first) {
+      result and has_places(@files, title, first + map.size)
+    }
+  }
+
+  for i, entry in map {
+    invariant @outline() == (old self).outline()
+    invariant every title: Title {
+      if block_size == title.layout.block_size and (old self).is_next_map(map, title, first) {
+        has_places(@files, title, first + i)
+      }
+    }
+
+    if not @add_place(entry, u32(first + i), block_size) { return false }
+  }
+
+  true
+}
+
 fn Tree.add_place(edit self, entry: MapEntry, block: u32, block_size: BlockSize) -> Bool {
+  claim @outline() == (old self).outline()
+  claim every title: Title {
+    if block_size == title.layout.block_size
+        and has_places(old @files, title, block)
+        and is_entry(entry, (old self).outline().tracks, title, block) {
+      result and has_places(@files, title, block + 1)
+    }
+  }
+
+  proof titles.counts_block(block)
   edit file = @files.get(entry.file) else return false
   if file.is_fully_mapped(block_size) { return false }
 

@@ -1,10 +1,6 @@
 import ./catalog { File }
 import ./layout
 
-fn mount(prefix: [u8]) -> Volume {
-  mount_with(prefix.size, (at, edit into) => fetch_from(prefix, at, edit into))
-}
-
 const long_name = "n".repeat(99)
 
 fn sample_bytes(size: Size) -> List<u8> { List.filled_by(size, i => u8.wrap(i * 7 + size)) }

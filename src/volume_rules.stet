@@ -2,6 +2,20 @@
 
 part of volume
 
+// Whether this is what mounting some of the title gives.
+internal spec fn Volume.follows(self, title: Title) -> Bool {
+  (layout, count) = (title.layout, @progress.indexes)
+  title.is_written()
+    and @header == layout.header()
+    and not @is_malformed
+    and 0 <= count <= layout.packing.segments.size
+    and @blocks_in <= @next_index
+    and @next_index == layout.packing.blocks_before(count)
+    and @checksum == layout.checksum_before(title.bytes, count)
+    and @has_received(title, layout.packing.records_before(count))
+    and has_places(@tree.files, title, @next_index)
+}
+
 // Whether it has taken in the first `size` bytes of the records.
 spec fn Volume.has_received(self, title: Title, size: Int) -> Bool {
   title.has_records_in(size, @progress.records)
@@ -22,4 +36,88 @@ spec fn Volume.has_read_records(self, title: Title) -> Bool {
   0 <= @progress.records <= title.layout.catalog.stages.size
     and @tree.outline() == title.outline_after(@progress.records)
     and if @progress.records == 0 { @corners is none } else { @corners == title.layout.corners }
+}
+
+// Whether each file has the places of just those of its blocks that are among the first `count`.
+spec fn has_places(files: [MappedFile], title: Title, count: Int) -> Bool {
+  opaque
+
+  every number, file in title.layout.catalog.by_number {
+    places = files.get(number)?.places else []
+    places.size == title.blocks_of(file, count)
+      and every n, place in places { is_place(place, title, file, n) }
+  }
+}
+
+// Whether this is the place of a file's block `n`.
+spec fn is_place(place: Place, title: Title, file: Int, n: Int) -> Bool {
+  title.layout.packing.owners.get(place.block) is some(owner)
+    and owner == file
+    and title.blocks_of(file, place.block) == n
+    and place.checksum == title.layout.map_entry(place.block, title.contents).checksum
+}
+
+spec fn Volume.is_next_index(self, index: Index, title: Title) -> Bool {
+  title.layout.packing.segments.get(@progress.indexes) is some(segment)
+    and index.records == title.layout.records_of(segment)
+    and index.map == title.layout.map(segment, title.contents)
+}
+
+// Whether this is the entry of a data block, whose file has been listed.
+spec fn is_entry(entry: MapEntry, tracks: [Track], title: Title, block: Int) -> Bool {
+  title.layout.packing.owners.get(block) is some(file)
+    and title.layout.catalog.tracks.get(file) is some(track)
+    and entry == title.layout.map_entry(block, title.contents)
+    and tracks.get(entry.file) == track
+}
+
+// Whether each fetch so far gave what's in `prefix`, or failed because it went past the end.
+pub spec fn is_fetched_from(prefix: [u8]) -> Bool {
+  (every call_fetch(at, into, _) returned _ { appears_at(prefix, into, at) })
+    and every call_fetch(at, into, _) failed _ { at + into.size > prefix.size }
+}
+
+// Whether just the whole blocks among the volume's first `size` bytes are mounted.
+internal spec fn Volume.has_just(self, size: Int) -> Bool {
+  @blocks_in == min(size / @header.block_size, Int(@header.block_count))
+}
+
+spec fn Tree.is_next_map(self, map: [MapEntry], title: Title, first: Int) -> Bool {
+  has_places(@files, title, first)
+    and every i, entry in map { is_entry(entry, @outline().tracks, title, first + i) }
+}
+
+proof fn next_index_fits(volume: Volume, index: Index) {
+  claim every title: Title {
+    if volume.follows(title) and volume.is_next_index(index, title) {
+      (packing, count) = (title.layout.packing, volume.progress.indexes + 1)
+      volume.is_next_piece(index.records, title)
+        and volume.received(title) + index.records.size == packing.records_before(count)
+        and volume.next_index + 1 + index.map.size == packing.blocks_before(count)
+        and packing.blocks_before(count) <= volume.header.block_count
+        and (packing.blocks_before(count) < volume.header.block_count
+          or packing.records_before(count) == title.layout.catalog.records.size)
+    }
+  }
+}
+
+// Once an index's records are in, each file that its map names has been listed.
+proof fn map_can_follow(before: Volume, volume: Volume, index: Index, title: Title) {
+  spec size = title.layout.packing.records_before(before.progress.indexes + 1)
+
+  require before.follows(title) and before.is_next_index(index, title)
+  require volume.has_received(title, size) and has_same_places(before.tree.files, volume.tree.files)
+
+  claim volume.tree.is_next_map(index.map, title, before.next_index + 1)
+
+  titles.lists_enough(title, size, volume.progress.records)
+  titles.counts_block(before.next_index)
+}
+
+proof fn ends_whole(volume: Volume, title: Title) {
+  require volume.has_received(title, title.layout.catalog.records.size)
+  require has_places(volume.tree.files, title, title.layout.packing.owners.size)
+  claim volume.unread_records.is_empty() and volume.tree.is_whole(title.layout.block_size)
+
+  titles.lists_enough(title, title.layout.catalog.records.size, volume.progress.records)
 }

@@ -2,13 +2,13 @@
 
 part of layout
 
-pub spec fn Layout.is_written(self, volume: [u8], contents: [List<u8>]) -> Bool {
+internal spec fn Layout.is_written(self, volume: [u8], contents: [List<u8>]) -> Bool {
   @has_sizes_of(contents)
     and volume.size == @packing.owners.size * @block_size
     and every number in 0..@packing.segments.size { @has_segment(volume, number, contents) }
 }
 
-pub spec fn Layout.has_sizes_of(self, contents: [List<u8>]) -> Bool {
+internal spec fn Layout.has_sizes_of(self, contents: [List<u8>]) -> Bool {
   contents.size == @catalog.tracks.size
     and every file, track in @catalog.tracks { contents[file].size == track.size }
 }
