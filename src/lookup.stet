@@ -31,11 +31,58 @@ pub fn Volume.ready(self, path: Str) -> ByteRange fails ReadError {
   claim never panics
   claim terminates
 
-  @ready_range(@tree.find_file(path))
+  // Just what has arrived of a file is ready.
+  claim every title: Title {
+    every file: Size {
+      if @follows(title) and title.has_file_at(path, file) {
+        if succeeds {
+          result.start == 0 and result.end == title.bytes_of(file, @blocks_in)
+        } else {
+          fails :not_ready and @has_nothing_of(title, file)
+        }
+      }
+    }
+  }
+
+  @ready_range(@find_file(path))
+}
+
+fn Volume.find_file(self, path: Str) -> read MappedFile fails ReadError {
+  from self
+  claim every title: Title {
+    every file: Size {
+      if @follows(title) and title.has_file_at(path, file) {
+        if succeeds {
+          @is_mapping_of(result, title, file)
+        } else {
+          fails :not_ready and @has_nothing_of(title, file)
+        }
+      }
+    }
+  } by {
+    finds_file(self, title, path, file)
+  }
+
+  :file(number) = @tree.find(path) else fail :is_folder
+  @tree.files[number]
 }
 
 fn Volume.ready_range(self, file: MappedFile) -> ByteRange {
+  claim every title: Title {
+    every index: Size {
+      if @is_mapping_of(file, title, index) { result.end == title.bytes_of(index, @blocks_in) }
+    }
+  }
+
   blocks_in = file.places.partition_point(place => place.block < @blocks_in)
+  prove every title: Title {
+    every index: Size {
+      if @is_mapping_of(file, title, index) { blocks_in == title.blocks_of(index, @blocks_in) }
+    }
+  } by {
+    counts_places(self, file, title, index, blocks_in)
+  }
+
   ByteRange { start: 0, end: Int(min(i128(blocks_in) * @header.block_size, file.track.size)) }
 }
 
@@ -86,13 +133,6 @@ fn Tree.find_child(self, parent: Node, name: Str) -> Node fails ReadError {
   child = children.get(children.partition_point(each => each.name < name)) else fail :missing
   if child.name != name { fail :missing }
   child.node
-}
-
-fn Tree.find_file(self, path: Str) -> read MappedFile fails ReadError {
-  from self
-
-  :file(number) = @find(path) else fail :is_folder
-  @files[number]
 }
 
 fn Tree.children(self, node: Node) -> [Child] fails ReadError {

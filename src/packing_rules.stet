@@ -46,10 +46,11 @@ pub spec fn blocks_among(owners: [u32], count: Int, file: Int) -> Int {
 }
 
 pub proof fn counts_rise(owners: [u32], block: Int, later: Int, file: Int) {
-  require 0 <= block < owners.size and block < later
-  claim blocks_among(owners, block + 1, file)
-    == blocks_among(owners, block, file) + Int(owners[block] == file)
-  claim blocks_among(owners, block + 1, file) <= blocks_among(owners, later, file)
+  require 0 <= block <= later
+
+  spec own = Int(block < owners.size and owners[block] == file)
+  claim blocks_among(owners, block + 1, file) == blocks_among(owners, block, file) + own
+  claim block == later or blocks_among(owners, block + 1, file) <= blocks_among(owners, later, file)
 }
 
 // The segments cover the blocks and the records with no gap, and each index fits in its block.

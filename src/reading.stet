@@ -42,7 +42,7 @@ fn Volume.places_of(self, path: Str, at: Size, size: Size) -> [Place] fails Read
     result.size * @header.block_size >= at % @header.block_size + size
   }
 
-  file = @tree.find_file(path)
+  file = @find_file(path)
   if at + size > file.track.size { fail :past_end }
   if size == 0 { return file.places[..0] }
   if at + size > @ready_range(file).end { fail :not_ready }

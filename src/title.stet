@@ -16,6 +16,25 @@ pub spec fn Title.blocks_of(self, file: Int, count: Int) -> Int {
   blocks_among(@layout.packing.owners, count, file)
 }
 
+// Whether this is the path of the file at that position in the publisher's list.
+pub spec fn Title.has_file_at(self, path: Str, file: Int) -> Bool {
+  @layout.catalog.listings.get(file) is some(listing)
+    and @layout.catalog.outline().find(outline.names_in(path)) == :found(:file(listing.number))
+}
+
+// How many of a file's bytes are in the first `count` blocks.
+pub spec fn Title.bytes_of(self, file: Int, count: Int) -> Int {
+  min(@blocks_of(file, count) * @layout.block_size, @layout.catalog.tracks.get(file)?.size else 0)
+}
+
+// Whether each index block that has records which lead to a file is among the first `count` blocks.
+pub spec fn Title.lists_in(self, file: Int, count: Int) -> Bool {
+  @layout.catalog.listings.get(file) is some(listing)
+    and every segment in @layout.packing.segments {
+      segment.records_start >= listing.records_end or segment.block < count
+    }
+}
+
 // How many bytes the first `count` records have.
 pub spec fn Title.records_end(self, count: Int) -> Int {
   @layout.catalog.stages.get(count - 1)?.end else 0

@@ -9,10 +9,11 @@ must only panic explicitly
 
 import cursor { Cursor }
 
-import ./blocks { BlockSize, Header, Index, MapEntry }
+import ./blocks { BlockSize, Header, Index, MapEntry, block_at }
 import ./curve
 import ./directory { Directory }
 import ./outline { Child, Node, Outline, exists }
+import ./packing
 import ./read_error { ReadError }
 import ./timing { Demand, Rate, Track }
 import ./title as titles { Title }

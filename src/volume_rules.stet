@@ -57,6 +57,19 @@ spec fn is_place(place: Place, title: Title, file: Int, n: Int) -> Bool {
     and place.checksum == title.layout.map_entry(place.block, title.contents).checksum
 }
 
+spec fn Volume.is_mapping_of(self, mapped: MappedFile, title: Title, file: Int) -> Bool {
+  @blocks_in <= @next_index
+    and @header.block_size == title.layout.block_size
+    and title.layout.catalog.tracks.get(file) == mapped.track
+    and mapped.places.size == title.blocks_of(file, @next_index)
+    and every n, place in mapped.places { is_place(place, title, file, n) }
+}
+
+// Whether a file's records haven't all arrived, and nor has any of its data.
+internal spec fn Volume.has_nothing_of(self, title: Title, file: Int) -> Bool {
+  not title.lists_in(file, @blocks_in) and title.blocks_of(file, @blocks_in) == 0
+}
+
 spec fn Volume.is_next_index(self, index: Index, title: Title) -> Bool {
   title.layout.packing.segments.get(@progress.indexes) is some(segment)
     and index.records == title.layout.records_of(segment)
@@ -120,4 +133,42 @@ proof fn ends_whole(volume: Volume, title: Title) {
   claim volume.unread_records.is_empty() and volume.tree.is_whole(title.layout.block_size)
 
   titles.lists_enough(title, title.layout.catalog.records.size, volume.progress.records)
+}
+
+proof fn finds_file(volume: Volume, title: Title, path: Str, file: Size) {
+  require volume.follows(title) and title.has_file_at(path, file)
+
+  spec number = title.layout.catalog.listings[file].number
+  spec answer = volume.tree.outline().find(outline.names_in(path))
+  claim if volume.tree.files.get(number) is some(mapped) {
+    answer == :found(:file(number)) and volume.is_mapping_of(mapped, title, file)
+  } else {
+    answer == :refused(:not_ready) and volume.has_nothing_of(title, file)
+  }
+
+  size = title.layout.packing.records_before(volume.progress.indexes)
+  titles.lists_enough(title, size, volume.progress.records)
+  outline.answers_are_final(
+    volume.tree.outline(),
+    title.layout.catalog.outline(),
+    outline.names_in(path),
+  )
+  packing.counts_rise(title.layout.packing.owners, volume.blocks_in, volume.next_index, file)
+}
+
+proof fn counts_places(volume: Volume, mapped: MappedFile, title: Title, file: Int, count: Int) {
+  require volume.is_mapping_of(mapped, title, file) and 0 <= count <= mapped.places.size
+  require count == 0 or mapped.places[count - 1].block < volume.blocks_in
+  require count == mapped.places.size or mapped.places[count].block >= volume.blocks_in
+  claim count == title.blocks_of(file, volume.blocks_in)
+
+  owners = title.layout.packing.owners
+  packing.counts_rise(owners, volume.blocks_in, volume.next_index, file)
+  if mapped.places.get(count - 1) is some(last) {
+    packing.counts_rise(owners, last.block, volume.blocks_in, file)
+  }
+
+  if mapped.places.get(count) is some(next) {
+    packing.counts_rise(owners, volume.blocks_in, next.block, file)
+  }
 }
