@@ -9,7 +9,24 @@ pub fn Volume.read(self, prefix: [u8], path: Str, at: Size, size: Size) -> List<
   claim terminates
   claim if succeeds { result.size == size }
 
-  @read_with(path, at, size, (offset, edit into) => fetch_from(prefix, offset, edit into))
+  // A title's files give only their own bytes, and all of those that have arrived.
+  claim every title: Title {
+    every file: Size {
+      if @is_reading(title, prefix, path, file) {
+        if succeeds {
+          appears_at(title.contents[file], result, at)
+        } else {
+          not @has_arrived(title, prefix, file, at, size)
+        }
+      }
+    }
+  }
+
+  places = @places_of(path, at, size)
+  if size == 0 { return [] }
+
+  proof places_hold_file(self, places, at / @header.block_size)
+  trim(copy_blocks(prefix, places, @header.block_size), @header.block_size, at, size)
 }
 
 // The same, for a prefix that's kept elsewhere. `fetch` is asked once for each run of neighboring
@@ -22,12 +39,41 @@ pub fn Volume.read_with<E>(
   fetch: fn(Size, edit [u8]) fails E,
 ) -> List<u8> fails E | ReadError {
   claim if succeeds { result.size == size }
+  claim every title: Title {
+    every file: Size {
+      every prefix: List<u8> {
+        if @is_reading(title, prefix, path, file) and is_fetched_from(prefix) {
+          if succeeds {
+            appears_at(title.contents[file], result, at)
+          } else {
+            not @has_arrived(title, prefix, file, at, size)
+          }
+        }
+      }
+    }
+  }
 
   places = @places_of(path, at, size)
   if size == 0 { return [] }
 
-  var bytes = fetch_blocks(places, @header.block_size, fetch)
-  skipped = at % @header.block_size
+  proof places_hold_file(self, places, at / @header.block_size)
+  trim(fetch_blocks(places, @header.block_size, fetch), @header.block_size, at, size)
+}
+
+// Cuts whole blocks down to the range of a file that they were read for.
+fn trim(take bytes: List<u8>, block_size: BlockSize, at: Size, size: Size) -> List<u8> {
+  require at % block_size + size <= bytes.size
+  claim result.size == size
+  claim every contents: List<u8> {
+    if at + size <= contents.size
+        and are_blocks_from(old bytes, block_size, contents, at / block_size) {
+      appears_at(contents, result, at)
+    }
+  } by {
+    blocks_join(old bytes, block_size, contents, at / block_size, old bytes.size / block_size)
+  }
+
+  skipped = at % block_size
   bytes.truncate(skipped + size)
   bytes.remove_range(0, skipped)
   bytes
@@ -42,6 +88,19 @@ fn Volume.places_of(self, path: Str, at: Size, size: Size) -> [Place] fails Read
     result.size * @header.block_size >= at % @header.block_size + size
   }
 
+  claim every title: Title {
+    every index: Size {
+      if @follows(title) and title.has_file_at(path, index) {
+        if succeeds {
+          at + size <= title.contents[index].size
+            and @are_places(result, title, index, at / @header.block_size)
+        } else {
+          size == 0 or at + size > title.bytes_of(index, @blocks_in)
+        }
+      }
+    }
+  }
+
   file = @find_file(path)
   if at + size > file.track.size { fail :past_end }
   if size == 0 { return file.places[..0] }
@@ -50,29 +109,106 @@ fn Volume.places_of(self, path: Str, at: Size, size: Size) -> [Place] fails Read
 }
 
 // Returns whole blocks, and only if each has its checksum.
+fn copy_blocks(prefix: [u8], places: [Place], block_size: BlockSize) -> List<u8> fails ReadError {
+  require places.size * block_size <= 2 * timing.max_file_size
+  claim succeeds == are_intact(prefix, places, block_size)
+  claim if succeeds {
+    result.size == places.size * block_size and are_blocks_of(prefix, result, places, block_size)
+  }
+
+  var bytes = List<u8>()
+  bytes.reserve(places.size * block_size)
+  for i, place in places {
+    invariant bytes.size == i * block_size and are_blocks_of(prefix, bytes, places[..i], block_size)
+    invariant are_intact(prefix, places[..i], block_size)
+
+    spec before = bytes
+    start = place.block * block_size
+    block = prefix.slice(start, start + block_size) else fail :not_ready
+    if blocks.data_checksum(block) != place.checksum { fail :damaged(start) }
+    bytes.extend(block)
+    proof one_more_run(before, bytes, block_size, i, i + 1)
+  }
+
+  bytes
+}
+
+// The same, for a prefix that's kept elsewhere.
 fn fetch_blocks<E>(
   places: [Place],
   block_size: BlockSize,
   fetch: fn(Size, edit [u8]) fails E,
 ) -> List<u8> fails E | ReadError {
   require places.size * block_size <= 2 * timing.max_file_size
-  claim if succeeds { result.size == places.size * block_size }
+  claim if succeeds {
+    result.size == places.size * block_size and have_checksums(result, places, block_size)
+  }
+
+  claim every prefix: List<u8> {
+    if is_fetched_from(prefix) {
+      if succeeds {
+        are_blocks_of(prefix, result, places, block_size)
+      } else {
+        not are_intact(prefix, places, block_size)
+      }
+    }
+  }
 
   var bytes = List.filled(places.size * block_size, u8(0)), run_start = 0
   for i, place in places {
+    invariant 0 <= run_start <= i and (i < places.size or run_start == i)
+    invariant are_neighbors(places[run_start..min(i + 1, places.size)])
+    invariant have_checksums(bytes, places[..run_start], block_size)
+    invariant every prefix: List<u8> {
+      if is_fetched_from(prefix) {
+        are_blocks_of(prefix, bytes, places[..run_start], block_size)
+      }
+    }
+
     if places.get(i + 1) is some(next) and next.block == Int(place.block) + 1 { continue }
 
-    edit run = bytes[run_start * block_size..(i + 1) * block_size]
-    fetch(places[run_start].block * block_size, edit run)
-    check_blocks(run, places[run_start..i + 1], block_size)
+    spec before = bytes
+    fetch_run(
+      places[run_start..i + 1],
+      block_size,
+      edit bytes[run_start * block_size..(i + 1) * block_size],
+      fetch,
+    )
+    proof one_more_run(before, bytes, block_size, run_start, i + 1)
     run_start = i + 1
   }
 
   bytes
 }
 
+fn fetch_run<E>(
+  places: [Place],
+  block_size: BlockSize,
+  edit run: [u8],
+  fetch: fn(Size, edit [u8]) fails E,
+) fails E | ReadError {
+  require places.size > 0 and run.size == places.size * block_size
+  proved require are_neighbors(places)
+  claim if succeeds { have_checksums(run, places, block_size) }
+  claim every prefix: List<u8> {
+    if is_fetched_from(prefix) {
+      if succeeds {
+        are_blocks_of(prefix, run, places, block_size)
+      } else {
+        not are_intact(prefix, places, block_size)
+      }
+    }
+  }
+
+  prove (places[places.size - 1].block + 1) * block_size == places[0].block * block_size + run.size
+  call_fetch(places[0].block * block_size, edit run, fetch)
+  proof run_has_blocks(run, places, block_size)
+  check_blocks(run, places, block_size)
+}
+
 fn check_blocks(bytes: [u8], places: [Place], block_size: BlockSize) fails ReadError {
   require bytes.size == places.size * block_size
+  claim succeeds == have_checksums(bytes, places, block_size)
 
   for i, place in places {
     checksum = blocks.data_checksum(bytes[i * block_size..(i + 1) * block_size])

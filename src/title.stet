@@ -157,3 +157,18 @@ pub proof fn counts_block(block: Size) {
     }
   }
 }
+
+pub proof fn has_data(title: Title, block: Int) {
+  require title.is_written()
+    and title.layout.packing.owners.get(block) is some(owner)
+    and owner != packing.no_file
+  claim title.block(block) == title.layout.data_block(block, title.contents)
+
+  layout.has_data(
+    title.layout,
+    title.bytes,
+    title.contents,
+    block,
+    title.layout.packing.segments.size - 1,
+  )
+}

@@ -1,7 +1,7 @@
 // Mounts the part of a volume that has arrived. A Volume keeps the directories and maps, and the
 // caller keeps the bytes.
 
-part lookup, reading, volume_rules
+part lookup, reading, reading_rules, volume_rules
 
 // `must not panic` would cover a caller's `fetch` too, and refuse their program unless they proved
 // it. So the calls that take a prefix in memory claim that for themselves.
@@ -12,6 +12,7 @@ import cursor { Cursor }
 import ./blocks { BlockSize, Header, Index, MapEntry, block_at }
 import ./curve
 import ./directory { Directory }
+import ./layout { padded }
 import ./outline { Child, Node, Outline, exists }
 import ./packing
 import ./read_error { ReadError }

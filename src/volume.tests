@@ -1,5 +1,4 @@
 import ./catalog { File }
-import ./layout
 
 const long_name = "n".repeat(99)
 

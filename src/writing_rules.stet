@@ -226,3 +226,25 @@ proof fn one_more_segment(
     blocks.final_checksum(space[..layout.block_size]),
   )
 }
+
+// This goes back through the segments from `number`, to the one that has the block.
+pub proof fn has_data(layout: Layout, volume: [u8], contents: [List<u8>], block: Int, number: Int) {
+  require layout.is_written(volume, contents) and 0 <= number < layout.packing.segments.size
+  require 0 <= block < layout.packing.segments[number].end
+    and layout.packing.owners[block] != no_file
+  decreases number
+  claim block_at(volume, layout.block_size, block) == layout.data_block(block, contents)
+
+  segment = layout.packing.segments[number]
+  if block < segment.block {
+    has_data(layout, volume, contents, block, number - 1)
+  } else {
+    prove layout.has_segment(volume, number, contents)
+    prove layout.is_data_of(
+      blocks_between(volume, layout.block_size, segment.block + 1, segment.end),
+      number,
+      contents,
+    )
+    blocks.block_of_run(volume, layout.block_size, segment.block + 1, segment.end, block)
+  }
+}

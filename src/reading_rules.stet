@@ -1,0 +1,142 @@
+// Why a read gives a file's own bytes.
+
+part of volume
+
+import crc
+
+internal spec fn Volume.is_reading(self, title: Title, prefix: [u8], path: Str, file: Int) -> Bool {
+  @follows(title) and title.bytes.starts_with(prefix) and title.has_file_at(path, file)
+}
+
+// Whether a range of a file is all in mounted blocks, and the caller still has those.
+internal spec fn Volume.has_arrived(
+  self,
+  title: Title,
+  prefix: [u8],
+  file: Int,
+  at: Int,
+  size: Int,
+) -> Bool {
+  size > 0
+    and at + size <= title.bytes_of(file, @blocks_in)
+    and prefix.size >= @blocks_in * @header.block_size
+}
+
+// Whether these are the places of a file's blocks from its block `first` on, and are all mounted.
+spec fn Volume.are_places(self, places: [Place], title: Title, file: Int, first: Int) -> Bool {
+  every i, place in places {
+    is_place(place, title, file, first + i) and first + i < title.blocks_of(file, @blocks_in)
+  }
+}
+
+// Each checksum is of a whole block.
+spec fn have_checksums(bytes: [u8], places: [Place], block_size: Int) -> Bool {
+  every i, place in places {
+    crc.crc32c_of(0, block_at(bytes, block_size, i)) == place.checksum
+  }
+}
+
+spec fn are_blocks_of(prefix: [u8], bytes: [u8], places: [Place], block_size: Int) -> Bool {
+  every i, place in places {
+    (place.block + 1) * block_size <= prefix.size
+      and block_at(bytes, block_size, i) == block_at(prefix, block_size, place.block)
+  }
+}
+
+spec fn are_intact(prefix: [u8], places: [Place], block_size: Int) -> Bool {
+  every place in places {
+    (place.block + 1) * block_size <= prefix.size
+      and crc.crc32c_of(0, block_at(prefix, block_size, place.block)) == place.checksum
+  }
+}
+
+// Whether these are whole blocks of a file, from its block `first` on.
+spec fn are_blocks_from(bytes: [u8], block_size: BlockSize, contents: [u8], first: Int) -> Bool {
+  bytes.size % block_size == 0 and every i in 0..bytes.size / block_size {
+    block_at(bytes, block_size, i) == padded(contents, (first + i) * block_size, block_size)
+  }
+}
+
+spec fn are_neighbors(places: [Place]) -> Bool {
+  every i, place in places { place.block == places[0].block + i }
+}
+
+proof fn run_has_blocks(run: [u8], places: [Place], block_size: BlockSize) {
+  require places.size > 0 and are_neighbors(places) and run.size == places.size * block_size
+
+  spec first = places[0].block
+  claim every prefix: List<u8> {
+    if appears_at(prefix, run, first * block_size) {
+      are_blocks_of(prefix, run, places, block_size)
+    }
+  } by {
+    prove run == blocks.blocks_between(prefix, block_size, first, first + places.size)
+    prove every i, place in places {
+      block_at(run, block_size, i) == block_at(prefix, block_size, place.block)
+    } by {
+      blocks.block_of_run(prefix, block_size, first, first + places.size, place.block)
+    }
+  }
+}
+
+proof fn one_more_run(before: [u8], bytes: [u8], block_size: BlockSize, first: Int, end: Int) {
+  require 0 <= first < end and end * block_size <= bytes.size and first * block_size <= before.size
+  require before[..first * block_size] == bytes[..first * block_size]
+  claim every i in 0..first {
+    block_at(bytes, block_size, i) == block_at(before, block_size, i)
+  }
+
+  claim every i in first..end {
+    block_at(bytes, block_size, i)
+      == block_at(bytes[first * block_size..end * block_size], block_size, i - first)
+  } by {
+    blocks.block_of_run(bytes, block_size, first, end, i)
+  }
+}
+
+proof fn places_hold_file(volume: Volume, places: [Place], first: Int) {
+  claim every title: Title {
+    every file: Size {
+      every prefix: List<u8> {
+        if volume.follows(title)
+            and title.bytes.starts_with(prefix)
+            and file < title.contents.size
+            and volume.are_places(places, title, file, first) {
+          every i, place in places {
+            place.block < volume.blocks_in
+              and holds(prefix, place, volume.header.block_size, title.contents[file], first + i)
+          }
+        }
+      }
+    }
+  } by {
+    prove every i, place in places {
+      place.block < volume.blocks_in
+        and holds(prefix, place, volume.header.block_size, title.contents[file], first + i)
+    } by {
+      titles.has_data(title, place.block)
+      if volume.blocks_in <= place.block {
+        packing.counts_rise(title.layout.packing.owners, volume.blocks_in, place.block, file)
+      }
+    }
+  }
+}
+
+// Whether a place has the checksum of a file's block `n`, and that block too if it has arrived.
+spec fn holds(prefix: [u8], place: Place, block_size: Int, contents: [u8], n: Int) -> Bool {
+  block = padded(contents, n * block_size, block_size)
+  place.checksum == crc.crc32c_of(0, block)
+    and ((place.block + 1) * block_size > prefix.size
+      or block_at(prefix, block_size, place.block) == block)
+}
+
+proof fn blocks_join(bytes: [u8], block_size: BlockSize, contents: [u8], first: Int, count: Size) {
+  require count * block_size <= bytes.size
+  require every i in 0..count {
+    block_at(bytes, block_size, i) == padded(contents, (first + i) * block_size, block_size)
+  }
+
+  claim bytes[..count * block_size] == padded(contents, first * block_size, count * block_size)
+
+  if count > 0 { blocks_join(bytes, block_size, contents, first, count - 1) }
+}
