@@ -39,19 +39,32 @@ pub spec fn Catalog.describes(self, files: [File], empty_folders: [Str]) -> Bool
     and has_paths(@outline(), @listings.map(listing => listing.number), files, empty_folders)
 }
 
+// The names in a path. As a spec type, it covers paths of any length.
+pub spec data Route { names: List<List<u8>> }
+
 pub spec fn has_paths(whole: Outline, numbers: [u32], files: [File], empty_folders: [Str]) -> Bool {
   numbers.size == files.size
     and (every index, file in files {
       whole.find(outline.names_in(file.path)) == :found(:file(numbers[index]))
     })
-    and (every names: List<List<u8>> {
-      (whole.find(names) is :found(_)) == is_given(names, files, empty_folders)
+    and (every route: Route {
+      (whole.find(route.names) is :found(_)) == is_given(route.names, files, empty_folders)
     })
-    and every names: List<List<u8>> {
-      if whole.find(names) is :found(:file(_)) {
-        any file in files { names == file.path.parts('/') }
+    and every route: Route {
+      if whole.find(route.names) is :found(:file(_)) {
+        any file in files { route.names == file.path.parts('/') }
       }
     }
+}
+
+pub proof fn has_route(catalog: Catalog, files: [File], empty_folders: [Str], route: Route) {
+  require catalog.describes(files, empty_folders)
+
+  spec answer = catalog.outline().find(route.names)
+  claim (answer is :found(_)) == is_given(route.names, files, empty_folders)
+  claim if answer is :found(:file(_)) {
+    any file in files { route.names == file.path.parts('/') }
+  }
 }
 
 pub spec fn are_tracks_of(tracks: [Track], files: [File]) -> Bool {
@@ -150,25 +163,25 @@ proof fn finds_what_was_given(
     directory_writer.finds_folder(writer, at)
   }
 
-  prove every names: List<List<u8>> {
-    if is_given(names, files, empty_folders) { writer.find(names) is :found(_) }
+  prove every route: Route {
+    if is_given(route.names, files, empty_folders) { writer.find(route.names) is :found(_) }
   } by {
     whole = outline.last_of(writer.stages)
-    if files.first_where(file => names.is_prefix_of(file.path.parts('/'))) is some(file) {
-      outline.refusal_is_kept(whole, file.path.parts('/'), names.size)
+    if files.first_where(file => route.names.is_prefix_of(file.path.parts('/'))) is some(file) {
+      outline.refusal_is_kept(whole, file.path.parts('/'), route.names.size)
     }
 
-    if empty_folders.first_where(path => names.is_prefix_of(path.parts('/'))) is some(path) {
-      outline.refusal_is_kept(whole, path.parts('/'), names.size)
+    if empty_folders.first_where(path => route.names.is_prefix_of(path.parts('/'))) is some(path) {
+      outline.refusal_is_kept(whole, path.parts('/'), route.names.size)
     }
   }
 
-  prove every names: List<List<u8>> {
-    if writer.find(names) is :found(node) {
-      is_given(names, files, empty_folders)
-        and (node is :folder(_) or any file in files { names == file.path.parts('/') })
+  prove every route: Route {
+    if writer.find(route.names) is :found(node) {
+      is_given(route.names, files, empty_folders)
+        and (node is :folder(_) or any file in files { route.names == file.path.parts('/') })
     }
   } by {
-    directory_writer.finds_nothing_else(writer, names)
+    directory_writer.finds_nothing_else(writer, route.names)
   }
 }

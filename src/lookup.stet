@@ -13,6 +13,18 @@ pub data ByteRange { start: Size, end: Size }
 pub fn Volume.list(self, path: Str) -> List<Entry> fails ReadError {
   claim never panics
   claim terminates
+  claim every name: Text {
+    if succeeds {
+      result.any(entry => entry.name == name)
+        == (@answer(outline.names_in(path) + [name.bytes]) is :found(_))
+    }
+  }
+
+  claim every name: Text {
+    if succeeds {
+      @answer(outline.names_in(path) + [name.bytes]) != :refused(:not_ready)
+    }
+  }
 
   @tree.children(@tree.find(path))
     .map(child => Entry { name: child.name, kind: @kind_of(child.node) })
@@ -21,6 +33,11 @@ pub fn Volume.list(self, path: Str) -> List<Entry> fails ReadError {
 pub fn Volume.stat(self, path: Str) -> Kind fails ReadError {
   claim never panics
   claim terminates
+  claim match @answer(outline.names_in(path)) {
+    :found(:folder(_)) => succeeds and result is :folder
+    :found(:file(_)) => succeeds and result is :file(_)
+    :refused(error) => fails error
+  }
 
   @kind_of(@tree.find(path))
 }

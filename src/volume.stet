@@ -56,7 +56,6 @@ type MappedFile { track: Track, places: List<Place> = [] }
 type Place { block: u32, checksum: u32 }
 
 pub fn mount(prefix: [u8]) -> Volume fails ReadError {
-  claim is_fetched_from(prefix)
   claim if succeeds { result.has_just(prefix.size) }
   claim every title: Title {
     if title.is_written() and prefix.size >= 20 and title.bytes.starts_with(prefix) {
@@ -64,7 +63,11 @@ pub fn mount(prefix: [u8]) -> Volume fails ReadError {
     }
   }
 
-  mount_with(prefix.size, (at, edit into) => fetch_from(prefix, at, edit into))
+  var bytes = [u8(0); blocks.header_size]
+  bytes.copy_from(prefix.slice(0, blocks.header_size) else fail :not_ready)
+  var volume = of_header(bytes)
+  volume.catch_up(prefix)
+  volume
 }
 
 pub fn mount_with<E>(size: Size, fetch: fn(Size, edit [u8]) fails E) -> Volume fails E | ReadError {
@@ -105,16 +108,10 @@ fn call_fetch<E>(at: Size, edit into: [u8], fetch: fn(Size, edit [u8]) fails E) 
   fetch(at, edit into)
 }
 
-// A `fetch` for a prefix that's in memory.
-fn fetch_from(prefix: [u8], at: Size, edit into: [u8]) fails ReadError {
-  into.copy_from(prefix.slice(at, at + into.size) else fail :not_ready)
-}
-
 // Takes in what has arrived since the last call. `prefix` is all that has arrived so far.
 pub fn Volume.catch_up(edit self, prefix: [u8]) fails ReadError {
   claim never panics
   claim terminates
-  claim is_fetched_from(prefix)
   claim if succeeds { @has_just(prefix.size) }
   claim every title: Title {
     if (old self).follows(title) and title.bytes.starts_with(prefix) {
@@ -122,7 +119,17 @@ pub fn Volume.catch_up(edit self, prefix: [u8]) fails ReadError {
     }
   }
 
-  @catch_up_with(prefix.size, (at, edit into) => fetch_from(prefix, at, edit into))
+  whole_blocks = @whole_blocks_in(prefix.size)
+  while @next_index < whole_blocks {
+    invariant every title: Title {
+      if (old self).follows(title) and title.bytes.starts_with(prefix) { @follows(title) }
+    }
+
+    offset = @reach_next_index()
+    @read_next_index(prefix[offset..offset + @header.block_size])
+  }
+
+  @blocks_in = whole_blocks
 }
 
 // The same, for a prefix of `size` bytes that's kept elsewhere. Only new index blocks are fetched.
@@ -144,7 +151,7 @@ pub fn Volume.catch_up_with<E>(edit self, size: Size, fetch: fn(Size, edit [u8])
     }
   }
 
-  whole_blocks = min(size / @header.block_size, Int(@header.block_count))
+  whole_blocks = @whole_blocks_in(size)
   while @next_index < whole_blocks {
     invariant every title: Title {
       every prefix: List<u8> {
@@ -157,10 +164,7 @@ pub fn Volume.catch_up_with<E>(edit self, size: Size, fetch: fn(Size, edit [u8])
       }
     }
 
-    @blocks_in = @next_index
-    offset = @next_index * @header.block_size
-    if @is_malformed { fail ReadError.malformed(offset) }
-
+    offset = @reach_next_index()
     var block = List.filled(@header.block_size, u8(0))
     call_fetch(offset, edit block, fetch)
     @read_next_index(block)
@@ -187,6 +191,20 @@ pub fn Volume.starting_delay(self, speed: Rate) -> Duration? fails ReadError {
 
   corners = @corners else fail :not_ready
   (try timing.shortest_delay(corners, speed)) * 1us
+}
+
+fn Volume.whole_blocks_in(self, size: Size) -> Size {
+  min(size / @header.block_size, Int(@header.block_count))
+}
+
+// Mounts all that's before the next index block, and returns where that starts.
+fn Volume.reach_next_index(edit self) -> Size fails ReadError {
+  require @next_index < @header.block_count
+
+  @blocks_in = @next_index
+  offset = @next_index * @header.block_size
+  if @is_malformed { fail :malformed(offset) }
+  offset
 }
 
 fn Volume.read_next_index(edit self, block: [u8]) fails ReadError {

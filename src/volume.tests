@@ -1,5 +1,10 @@
 import ./catalog { File }
 
+// A `fetch` for a prefix that's in memory.
+fn fetch_from(prefix: [u8], at: Size, edit into: [u8]) fails ReadError {
+  into.copy_from(prefix.slice(at, at + into.size) else fail :not_ready)
+}
+
 const long_name = "n".repeat(99)
 
 fn sample_bytes(size: Size) -> List<u8> { List.filled_by(size, i => u8.wrap(i * 7 + size)) }

@@ -16,6 +16,11 @@ internal spec fn Volume.follows(self, title: Title) -> Bool {
     and has_places(@tree.files, title, @next_index)
 }
 
+// What the directories that have arrived say of a path.
+internal spec fn Volume.answer(self, names: [List<u8>]) -> outline.Answer {
+  @tree.outline().find(names)
+}
+
 // Whether it has taken in the first `size` bytes of the records.
 spec fn Volume.has_received(self, title: Title, size: Int) -> Bool {
   title.has_records_in(size, @progress.records)
@@ -171,4 +176,15 @@ proof fn counts_places(volume: Volume, mapped: MappedFile, title: Title, file: I
   if mapped.places.get(count) is some(next) {
     packing.counts_rise(owners, volume.blocks_in, next.block, file)
   }
+}
+
+pub proof fn answer_is_final(volume: Volume, title: Title, names: [List<u8>]) {
+  require volume.follows(title)
+
+  spec answer = volume.answer(names)
+  claim answer == title.layout.catalog.outline().find(names) or answer == :refused(:not_ready)
+
+  size = title.layout.packing.records_before(volume.progress.indexes)
+  titles.lists_enough(title, size, volume.progress.records)
+  outline.answers_are_final(volume.tree.outline(), title.layout.catalog.outline(), names)
 }
