@@ -101,6 +101,13 @@ pub fn Layout.starting_delay(self, speed: Rate) -> Duration? {
   (try timing.shortest_delay(demands_of(@packing), speed)) * 1us
 }
 
+pub proof fn curve_gives_delay(layout: Layout, speed: Rate) {
+  claim layout.starting_delay(speed)
+    == timing.shortest_delay(layout.corners, speed).map(delay => delay * 1us)
+
+  timing.same_delay(layout.corners, demands_of(layout.packing), speed)
+}
+
 fn demands_of(packing: Packing) -> List<Demand> {
   claim every speed: Rate {
     every delay: Micros {

@@ -135,7 +135,53 @@ spec fn can_wait(catalog: Catalog, start: Int, time: Int) -> Bool {
   }
 }
 
-// The rest describe a packing that isn't finished.
+// ## What follows from those rules
+
+// Whether each block that's due by `time` is among the first `count`.
+pub spec fn Packing.has_due_blocks_in(self, count: Int, time: Int) -> Bool {
+  every block, deadline in @deadlines { block < count or deadline > time }
+}
+
+pub proof fn due_blocks_are_in(packing: Packing, speed: Int, delay: Int, time: Int, size: Size) {
+  require speed > 0 and packing.is_all_on_time(speed, delay)
+  require size == packing.deadlines.size * packing.block_size
+    or size >= (delay + time) * speed / (8 * 1_000_000)
+  claim packing.has_due_blocks_in(size / packing.block_size, time)
+
+  prove every block, deadline in packing.deadlines {
+    if deadline <= time { (block + 1) * packing.block_size <= size }
+  } by {
+    prove packing.is_on_time(block, speed, delay)
+    prove (delay + deadline) * speed <= (delay + time) * speed
+  }
+}
+
+// If the byte weren't in, the file's next block would be due already.
+pub proof fn played_byte_is_in(
+  packing: Packing,
+  catalog: Catalog,
+  file: Size,
+  at: Size,
+  count: Int,
+) {
+  require packing.keeps_rules(catalog) and packing.has_all_of(catalog)
+  require file < catalog.tracks.size and at < catalog.tracks[file].size and count >= 0
+  require packing.has_due_blocks_in(count, catalog.tracks[file].played_at(at))
+  decreases max(packing.owners.size - count, 0)
+  claim at < blocks_among(packing.owners, count, file) * packing.block_size
+
+  if count < packing.owners.size {
+    played_byte_is_in(packing, catalog, file, at, count + 1)
+    counts_rise(packing.owners, count, count + 1, file)
+    timing.plays_in_order(
+      catalog.tracks[file],
+      blocks_among(packing.owners, count, file) * packing.block_size,
+      at,
+    )
+  }
+}
+
+// ## A packing that isn't finished
 
 spec fn Packing.can_place(self, catalog: Catalog, deadline: Int) -> Bool {
   @keeps_rules(catalog)

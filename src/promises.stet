@@ -3,7 +3,9 @@
 
 import ../arriving { BlockSize, File, Rate, Volume }
 import ./catalog
+import ./layout
 import ./outline { names_in }
+import ./packing
 import ./title as titles { Title }
 import ./volume as volumes
 
@@ -131,4 +133,78 @@ pub proof fn what_has_arrived_can_be_read(
 
   prove volume.is_reading(title, prefix, book.files[file].path, file)
   prove volume.has_arrived(title, prefix, file, at, size)
+}
+
+// ## At the stated speed and the calculated delay, every block arrives by its deadline
+
+// `Layout.starting_delay` claims that its delay is long enough for each block, and is the shortest.
+pub proof fn reader_has_the_layouts_delay(title: Title, volume: Volume, prefix: [u8], speed: Rate) {
+  require is_mounted(volume, title, prefix)
+  claim if volume.starting_delay(speed) returns delay {
+    delay == title.layout.starting_delay(speed)
+  }
+
+  claim if volume.list("") succeeds { volume.starting_delay(speed) succeeds }
+
+  layout.curve_gives_delay(title.layout, speed)
+}
+
+// Whether a download has at least the whole bytes that `speed` brings in `micros`.
+pub spec fn has_kept_up(prefix: [u8], title: Title, speed: Int, micros: Int) -> Bool {
+  prefix.size == title.bytes.size or prefix.size >= micros * speed / (8 * 1_000_000)
+}
+
+// The microsecond in which a file's byte is played, counted from the start of playing.
+pub spec fn playing_time(file: File, at: Int) -> Int {
+  file.first_needed.micros() + if file.rate is some(rate) { at * 8 * 1_000_000 / rate } else { 0 }
+}
+
+// A listener who waits for the delay can read each byte by the time that it's played.
+pub proof fn playing_never_stalls(
+  book: Book,
+  title: Title,
+  volume: Volume,
+  prefix: [u8],
+  speed: Rate,
+  delay: Duration,
+  file: Size,
+  at: Size,
+) {
+  require is_published(book, title) and is_mounted(volume, title, prefix)
+  require file < book.files.size and at < book.files[file].size
+  require title.layout.starting_delay(speed) == delay
+  require has_kept_up(prefix, title, speed, delay.micros() + playing_time(book.files[file], at))
+  claim volume.read(prefix, book.files[file].path, at, 1) == [title.contents[file][at]]
+
+  (packed, count) = (title.layout.packing, prefix.size / title.layout.block_size)
+  packing.due_blocks_are_in(
+    packed,
+    speed,
+    delay.micros(),
+    playing_time(book.files[file], at),
+    prefix.size,
+  )
+  packing.played_byte_is_in(packed, title.layout.catalog, file, at, count)
+  what_has_arrived_can_be_read(book, title, volume, prefix, file, at, 1)
+}
+
+// And each file can be found by the time that it's first needed, even if it's empty.
+pub proof fn files_are_found_in_time(
+  book: Book,
+  title: Title,
+  volume: Volume,
+  prefix: [u8],
+  speed: Rate,
+  delay: Duration,
+  file: Size,
+) {
+  require is_published(book, title) and is_mounted(volume, title, prefix) and file < book.files.size
+  require title.layout.starting_delay(speed) == delay
+  require has_kept_up(prefix, title, speed, delay.micros() + book.files[file].first_needed.micros())
+  claim volume.ready(book.files[file].path) succeeds
+
+  needed = book.files[file].first_needed.micros()
+  packing.due_blocks_are_in(title.layout.packing, speed, delay.micros(), needed, prefix.size)
+  prove title.has_file_at(book.files[file].path, file)
+  prove title.lists_in(file, prefix.size / title.layout.block_size)
 }

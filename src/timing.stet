@@ -32,6 +32,10 @@ pub spec fn Track.played_at(self, offset: Int) -> Int {
   @first_needed + if @rate is some(rate) { offset * 8 * 1_000_000 / rate } else { 0 }
 }
 
+pub proof fn plays_in_order(track: Track, offset: Int, later: Int) {
+  claim if 0 <= offset <= later { track.played_at(offset) <= track.played_at(later) }
+}
+
 // Returns when the byte at `offset` is needed, or none if that's not before the end of time.
 pub fn Track.deadline(self, offset: Size) -> Micros? {
   claim if result is some(time) { time == @played_at(offset) }
