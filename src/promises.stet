@@ -69,6 +69,25 @@ pub proof fn bytes_are_right(
   prove volume.is_reading(title, prefix, book.files[file].path, file)
 }
 
+// If the bytes are damaged after that, a wrong one takes a whole block with the same CRC-32C.
+pub proof fn damage_gives_no_wrong_byte(
+  book: Book,
+  title: Title,
+  volume: Volume,
+  download: [u8],
+  file: Size,
+  at: Size,
+  size: Size,
+) {
+  require is_published(book, title) and volume.follows(title) and file < book.files.size
+  require title.shows_damage_in(download)
+  claim if volume.read(download, book.files[file].path, at, size) returns bytes {
+    bytes == title.contents[file][at..at + size]
+  }
+
+  prove volume.is_reading(title, download, book.files[file].path, file)
+}
+
 pub proof fn listings_are_right(
   book: Book,
   title: Title,

@@ -5,10 +5,10 @@ part of volume
 import crc
 
 internal spec fn Volume.is_reading(self, title: Title, prefix: [u8], path: Str, file: Int) -> Bool {
-  @follows(title) and title.bytes.starts_with(prefix) and title.has_file_at(path, file)
+  @follows(title) and title.shows_damage_in(prefix) and title.has_file_at(path, file)
 }
 
-// Whether a range of a file is all in mounted blocks, and the caller still has those.
+// Whether a range of a file is all in mounted blocks, and the caller has those undamaged.
 internal spec fn Volume.has_arrived(
   self,
   title: Title,
@@ -19,6 +19,7 @@ internal spec fn Volume.has_arrived(
 ) -> Bool {
   size > 0
     and at + size <= title.bytes_of(file, @blocks_in)
+    and title.bytes.starts_with(prefix)
     and prefix.size >= @blocks_in * @header.block_size
 }
 
@@ -97,22 +98,17 @@ proof fn one_more_run(before: [u8], bytes: [u8], block_size: BlockSize, first: I
 proof fn places_hold_file(volume: Volume, places: [Place], first: Int) {
   claim every title: Title {
     every file: Size {
-      every prefix: List<u8> {
-        if volume.follows(title)
-            and title.bytes.starts_with(prefix)
-            and file < title.contents.size
-            and volume.are_places(places, title, file, first) {
-          every i, place in places {
-            place.block < volume.blocks_in
-              and holds(prefix, place, volume.header.block_size, title.contents[file], first + i)
-          }
+      if volume.follows(title)
+          and file < title.contents.size
+          and volume.are_places(places, title, file, first) {
+        every i, place in places {
+          place.block < volume.blocks_in and holds(title, place, file, first + i)
         }
       }
     }
   } by {
     prove every i, place in places {
-      place.block < volume.blocks_in
-        and holds(prefix, place, volume.header.block_size, title.contents[file], first + i)
+      place.block < volume.blocks_in and holds(title, place, file, first + i)
     } by {
       titles.has_data(title, place.block)
       if volume.blocks_in <= place.block {
@@ -122,12 +118,11 @@ proof fn places_hold_file(volume: Volume, places: [Place], first: Int) {
   }
 }
 
-// Whether a place has the checksum of a file's block `n`, and that block too if it has arrived.
-spec fn holds(prefix: [u8], place: Place, block_size: Int, contents: [u8], n: Int) -> Bool {
-  block = padded(contents, n * block_size, block_size)
-  place.checksum == crc.crc32c_of(0, block)
-    and ((place.block + 1) * block_size > prefix.size
-      or block_at(prefix, block_size, place.block) == block)
+// Whether a place has a file's block `n`, and its checksum.
+spec fn holds(title: Title, place: Place, file: Int, n: Int) -> Bool {
+  block =
+    padded(title.contents.get(file) else [], n * title.layout.block_size, title.layout.block_size)
+  title.block(place.block) == block and place.checksum == crc.crc32c_of(0, block)
 }
 
 proof fn blocks_join(bytes: [u8], block_size: BlockSize, contents: [u8], first: Int, count: Size) {

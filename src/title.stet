@@ -1,5 +1,7 @@
 // A volume as it was published, for proofs about the reader.
 
+import crc
+
 import ./blocks { block_at }
 import ./layout { Layout }
 import ./outline { Outline }
@@ -10,6 +12,16 @@ pub spec data Title { layout: Layout, contents: List<List<u8>>, bytes: List<u8> 
 pub spec fn Title.is_written(self) -> Bool { @layout.is_written(@bytes, @contents) }
 
 pub spec fn Title.block(self, block: Int) -> [u8] { block_at(@bytes, @layout.block_size, block) }
+
+// Whether each block of a download is either right, or has a different checksum from the right one.
+pub spec fn Title.shows_damage_in(self, download: [u8]) -> Bool {
+  every block: u32 {
+    found = block_at(download, @layout.block_size, block)
+    (block + 1) * @layout.block_size > download.size
+      or found == @block(block)
+      or crc.crc32c_of(0, found) != crc.crc32c_of(0, @block(block))
+  }
+}
 
 // How many of a file's blocks are among the first `count`.
 pub spec fn Title.blocks_of(self, file: Int, count: Int) -> Int {
