@@ -21,7 +21,7 @@ pub fn Layout.write(self, contents: [List<u8>]) -> List<u8> fails WrongSize {
 
   var volume = List<u8>(), fetched = List<Size>.filled(contents.size, 0), checksum = u32(0)
   volume.reserve(@size())
-  for number in 0..@packing.segments.size {
+  for number, segment in @packing.segments {
     invariant volume.size == @packing.blocks_before(number) * @block_size
     invariant @has_fetched(fetched, @packing.blocks_before(number))
     invariant @has_segments(volume, number, contents, checksum)
@@ -30,7 +30,8 @@ pub fn Layout.write(self, contents: [List<u8>]) -> List<u8> fails WrongSize {
     start = volume.size
     volume.grow_by(@block_size, 0)
     @append_data(number, contents, edit volume, edit fetched)
-    checksum = @seal(number, edit volume[start..], checksum)
+    map = @map_of(segment.block + 1, segment.end, volume[start + @block_size..])
+    checksum = @fill_index(number, map, edit volume[start..start + @block_size], checksum)
     proof segments_stay(self, before, volume, number, contents, previous)
     proof one_more_segment(self, volume, volume[start..], number, contents, previous)
   }
@@ -73,8 +74,10 @@ pub fn Layout.write_with<E>(self, fetch: fn(Size, Size, edit [u8]) fails E, add:
     size = (segment.end - segment.block) * @block_size
     buffer.grow_to(size, 0)
     edit space = buffer[..size]
-    @fetch_data(number, edit space[@block_size..], edit fetched, fetch)
-    checksum = @seal(number, edit space, checksum)
+
+    // The data is fetched first, since the index that goes ahead of it has its checksums.
+    map = @fetch_data(number, edit space[@block_size..], edit fetched, fetch)
+    checksum = @fill_index(number, map, edit space[..@block_size], checksum)
     call_add(space, edit added, add)
     prove every contents: List<List<u8>> {
       every volume: List<u8> {
@@ -122,48 +125,32 @@ fn Layout.append_data(
   }
 }
 
-// Fills in the index block that `space` starts with, for the data blocks that follow it. The data
-// has to be there first, since the index has its checksums. Returns the index's own checksum.
-fn Layout.seal(self, number: Size, edit space: [u8], previous: u32) -> u32 {
-  proved require number < @packing.segments.size and space.size >= @block_size
-  claim result == blocks.final_checksum(space[..@block_size])
-  claim every contents: List<List<u8>> {
-    if @is_data(
-      (old space)[@block_size..],
-      @packing.segments[number].block + 1,
-      @packing.segments[number].end,
-      contents,
-    ) {
-      @is_segment(space, number, contents, previous)
-    }
-  }
-
-  map = @map_of(number, space[@block_size..])
-  @fill_index(number, map, edit space[..@block_size], previous)
-}
-
-// Fills `data` with a segment's data blocks.
+// Fills `data` with a segment's data blocks, and returns their map. Each run's checksums are worked
+// out as soon as it's fetched, while it's still in the cache.
 fn Layout.fetch_data<E>(
   self,
   number: Size,
   edit data: [u8],
   edit fetched: [Size],
   fetch: fn(Size, Size, edit [u8]) fails E,
-) fails E {
+) -> List<MapEntry> fails E {
   proved require @can_start(number, fetched)
     and data.size == @packing.segments[number].data_blocks() * @block_size
   claim if succeeds { @has_fetched(fetched, @packing.blocks_before(number + 1)) }
   claim every contents: List<List<u8>> {
-    if succeeds and @is_fetched_from(contents) { @is_data_of(data, number, contents) }
+    if succeeds and @is_fetched_from(contents) {
+      @is_data_of(data, number, contents) and result == @map(@packing.segments[number], contents)
+    }
   }
 
   (first, end) = (@packing.segments[number].block + 1, @packing.segments[number].end)
-  var block = first
+  var map = List<MapEntry>(), block = first
   while block < end {
     invariant first <= block <= end and @has_fetched(fetched, block)
     invariant every contents: List<List<u8>> {
       if @is_fetched_from(contents) {
         @is_data(data[..(block - first) * @block_size], first, block, contents)
+          and map == @map_between(first, block, contents)
       }
     }
 
@@ -171,9 +158,12 @@ fn Layout.fetch_data<E>(
     next = block + (owners.find_where(owner => owner != owners[0]) else owners.size)
     (start, stop) = ((block - first) * @block_size, (next - first) * @block_size)
     @fetch_run(block, next, edit data[start..stop], edit fetched, fetch)
+    map.append(@map_of(block, next, data[start..stop]))
     proof data_joins(self, data[..start], data[start..stop], first, block, next)
     block = next
   }
+
+  map
 }
 
 // Fetches the blocks from `first` up to `end`, which are all of one file.
@@ -223,22 +213,14 @@ fn call_add<E>(bytes: [u8], edit added: Size, add: fn([u8]) fails E) fails E {
   added += bytes.size
 }
 
-fn Layout.map_of(self, number: Size, data: [u8]) -> List<MapEntry> {
-  proved require number < @packing.segments.size
+// Returns the entries of the data blocks from `first` up to `end`.
+fn Layout.map_of(self, first: Size, end: Size, data: [u8]) -> List<MapEntry> {
   claim every contents: List<List<u8>> {
-    if @is_data(
-      data,
-      @packing.segments[number].block + 1,
-      @packing.segments[number].end,
-      contents,
-    ) {
-      result == @map(@packing.segments[number], contents)
-    }
+    if @is_data(data, first, end, contents) { result == @map_between(first, end, contents) }
   }
 
-  segment = @packing.segments[number]
-  List.filled_by(segment.data_blocks(), i => MapEntry {
-    file: @catalog.listings[@packing.owners[segment.block + 1 + i]].number,
+  List.filled_by(end - first, i => MapEntry {
+    file: @catalog.listings[@packing.owners[first + i]].number,
     checksum: blocks.data_checksum(data[i * @block_size..(i + 1) * @block_size]),
   })
 }

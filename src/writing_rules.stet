@@ -72,7 +72,11 @@ internal spec fn Layout.records_of(self, segment: Segment) -> [u8] {
 }
 
 internal spec fn Layout.map(self, segment: Segment, contents: [List<u8>]) -> List<MapEntry> {
-  range_list(segment.block + 1, segment.end).map(block => @map_entry(block, contents))
+  @map_between(segment.block + 1, segment.end, contents)
+}
+
+spec fn Layout.map_between(self, first: Int, end: Int, contents: [List<u8>]) -> List<MapEntry> {
+  range_list(first, end).map(block => @map_entry(block, contents))
 }
 
 internal spec fn Layout.map_entry(self, block: Int, contents: [List<u8>]) -> MapEntry {
