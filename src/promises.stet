@@ -1,7 +1,7 @@
 // The spec's promises, from a publisher's files to a listener's calls. Each is proved for every
 // tree, block size, prefix and speed.
 
-import ../arriving { BlockSize, File, Rate, Volume }
+import ../arriving { BlockSize, File, Rate, ReadError, Volume }
 import ./catalog
 import ./layout
 import ./outline { names_in }
@@ -226,4 +226,28 @@ pub proof fn files_are_found_in_time(
   packing.due_blocks_are_in(title.layout.packing, speed, delay.micros(), needed, prefix.size)
   prove title.has_file_at(book.files[file].path, file)
   prove title.lists_in(file, prefix.size / title.layout.block_size)
+}
+
+// ## No download crashes the reader
+
+// The calls on bytes in memory claim this for themselves. The `_with` calls can't, since that would
+// ask it of every caller's `fetch`, so it's proved here for one that can't panic or hang.
+pub fn stream_from(
+  download: [u8],
+  mounted: Size,
+  arrived: Size,
+  path: Str,
+  start: Size,
+  size: Size,
+) -> List<u8> {
+  claim never panics
+  claim terminates
+
+  var volume = arriving.mount_with(mounted, (at, edit into) => fetch_from(download, at, edit into))
+  volume.catch_up_with(arrived, (at, edit into) => fetch_from(download, at, edit into)) catch _ {}
+  volume.read_with(path, start, size, (at, edit into) => fetch_from(download, at, edit into))
+}
+
+fn fetch_from(download: [u8], at: Size, edit into: [u8]) fails ReadError {
+  into.copy_from(download.slice(at, at + into.size) else fail :not_ready)
 }
