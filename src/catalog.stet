@@ -128,7 +128,7 @@ fn tree_of(files: [File], empty_folders: [Str]) -> (Tree, List<Track>) fails Pla
 }
 
 // Returns the catalog with one more record, ahead of its directories.
-pub fn Catalog.with_first_record(self, record: [u8]) -> Catalog {
+internal fn Catalog.with_first_record(self, record: [u8]) -> Catalog {
   proved require @is_readable() and @has_only_directories()
   spec added = leb128.encoding(record.size).size + record.size
   claim result.is_readable() and result.starts_with(record) and result.is_moved_from(self, added)

@@ -12,7 +12,7 @@ import leb128
 import ./timing { Demand, Micros, Rate, ask_the_same, is_met }
 
 // Returns the hull's corners. The demands have to be in the order of the volume's blocks.
-pub fn corners(demands: [Demand]) -> List<Demand> {
+internal fn corners(demands: [Demand]) -> List<Demand> {
   proved require is_rising(demands)
   claim ask_the_same(result, demands)
   claim result.is_empty() == demands.is_empty()

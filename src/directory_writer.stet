@@ -28,7 +28,7 @@ pub data Numbers { folders: Numbering, files: Numbering }
 // `of` goes from a position in the tree to its number, and `order` goes back.
 pub data Numbering { of: List<Size?>, order: List<Size> = [] }
 
-pub fn Writer.new(take tree: Tree, take tracks: List<Track>) -> Writer {
+internal fn Writer.new(take tree: Tree, take tracks: List<Track>) -> Writer {
   proved require tracks.size == tree.files.size
   claim identical(result.tree, tree) and result.tracks == tracks
 
@@ -43,7 +43,7 @@ pub fn Writer.new(take tree: Tree, take tracks: List<Track>) -> Writer {
 }
 
 // Writes the directories that lead to a folder and then its own, apart from those already written.
-pub fn Writer.write_down_to(edit self, folder: Size) {
+internal fn Writer.write_down_to(edit self, folder: Size) {
   proved require folder < @tree.folders.size
   claim @continues(old self) and @is_written[folder]
 

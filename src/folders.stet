@@ -130,6 +130,8 @@ fn Tree.position_in(self, parent: Size, name: Str) -> Position {
 }
 
 proof fn last_name(path: Str) {
+  require path.size <= Size.max_items()
+
   spec cut = path.cut_last('/')
   claim path.parts('/')
     == if cut.1 is some(name) { cut.0.parts('/') + [name.bytes] } else { [path.bytes] }

@@ -26,7 +26,7 @@ pub data Segment { block: Size, end: Size, records_start: Size, records_end: Siz
 // Places the data blocks in order of need. The records and the map entry that find each one go in
 // the latest index block, and a new one is started only when that's full. So an index block comes
 // just ahead of the first thing that needs it, and shares its deadline.
-pub fn pack(catalog: Catalog, block_size: BlockSize) -> Packing {
+internal fn pack(catalog: Catalog, block_size: BlockSize) -> Packing {
   proved require catalog.lists_every_file()
   claim result.block_size == block_size
   claim result.keeps_rules(catalog) and result.has_all_of(catalog)

@@ -140,9 +140,8 @@ fn fetch_blocks<E>(
   fetch: fn(Size, edit [u8]) fails E,
 ) -> List<u8> fails E | ReadError {
   require places.size * block_size <= 2 * timing.max_file_size
-  claim if succeeds {
-    result.size == places.size * block_size and have_checksums(result, places, block_size)
-  }
+  claim if succeeds { result.size == places.size * block_size }
+  claim if succeeds { have_checksums(result, places, block_size) }
 
   claim every prefix: List<u8> {
     if is_fetched_from(prefix) {

@@ -127,27 +127,19 @@ pub proof fn starts_with_header() {
     if title.is_written() {
       title.bytes.size >= 64 and blocks.spells_header(title.bytes[..20], title.layout.header())
     }
+  } by {
+    layout.has_header(title.layout, title.bytes, title.contents)
   }
 }
 
 pub proof fn has_index(number: Int) {
   claim every title: Title {
-    if title.is_written() and title.layout.packing.segments.get(number) is some(segment) {
-      title.has_index_of(segment, number)
+    if title.is_written() and 0 <= number < title.layout.packing.segments.size {
+      title.layout.has_index_of(title.bytes, number, title.contents)
     }
+  } by {
+    layout.has_index(title.layout, title.bytes, title.contents, number)
   }
-}
-
-pub spec fn Title.has_index_of(self, segment: Segment, number: Int) -> Bool {
-  if @block(segment.block).size != @layout.block_size { return false }
-
-  space = @block(segment.block)[if segment.block == 0 { 20 } else { 0 }..]
-  blocks.spells_index(
-    space,
-    @layout.records_of(segment),
-    @layout.map(segment, @contents),
-    @layout.checksum_before(@bytes, number),
-  ) and blocks.final_checksum(space) == @layout.checksum_before(@bytes, number + 1)
 }
 
 // A block adds one to its own file's count, which wasn't complete without it.

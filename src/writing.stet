@@ -21,7 +21,7 @@ pub fn Layout.write(self, contents: [List<u8>]) -> List<u8> fails WrongSize {
 
   var volume = List<u8>(), fetched = List<Size>.filled(contents.size, 0), checksum = u32(0)
   volume.reserve(@size())
-  for number, segment in @packing.segments {
+  for number in 0..@packing.segments.size {
     invariant volume.size == @packing.blocks_before(number) * @block_size
     invariant @has_fetched(fetched, @packing.blocks_before(number))
     invariant @has_segments(volume, number, contents, checksum)
@@ -30,8 +30,7 @@ pub fn Layout.write(self, contents: [List<u8>]) -> List<u8> fails WrongSize {
     start = volume.size
     volume.grow_by(@block_size, 0)
     @append_data(number, contents, edit volume, edit fetched)
-    map = @map_of(segment.block + 1, segment.end, volume[start + @block_size..])
-    checksum = @fill_index(number, map, edit volume[start..start + @block_size], checksum)
+    checksum = @seal(number, edit volume[start..], checksum)
     proof segments_stay(self, before, volume, number, contents, previous)
     proof one_more_segment(self, volume, volume[start..], number, contents, previous)
   }
@@ -123,6 +122,21 @@ fn Layout.append_data(
     proof data_joins(self, data, added, first, block, block + 1)
     spec data += added
   }
+}
+
+// Fills in the index block that `space` starts with, for the data blocks that follow it.
+fn Layout.seal(self, number: Size, edit space: [u8], previous: u32) -> u32 {
+  proved require number < @packing.segments.size and space.size >= @block_size
+  claim result == blocks.final_checksum(space[..@block_size])
+  claim every contents: List<List<u8>> {
+    if @is_data_of((old space)[@block_size..], number, contents) {
+      @is_segment(space, number, contents, previous)
+    }
+  }
+
+  segment = @packing.segments[number]
+  map = @map_of(segment.block + 1, segment.end, space[@block_size..])
+  @fill_index(number, map, edit space[..@block_size], previous)
 }
 
 // Fills `data` with a segment's data blocks, and returns their map. Each run's checksums are worked

@@ -231,6 +231,64 @@ proof fn one_more_segment(
   )
 }
 
+// ## What a reader finds in it
+
+proof fn has_index_block(layout: Layout, volume: [u8], contents: [List<u8>], number: Int) {
+  require layout.is_written(volume, contents) and 0 <= number < layout.packing.segments.size
+
+  spec segment = layout.packing.segments[number]
+  spec block = block_at(volume, layout.block_size, segment.block)
+  claim block.size == layout.block_size
+  claim layout.is_index(
+    block,
+    segment,
+    layout.map(segment, contents),
+    layout.checksum_before(volume, number),
+  )
+
+  prove layout.has_segment(volume, number, contents)
+  blocks.block_of_run(volume, layout.block_size, segment.block, segment.end, segment.block)
+  prove block
+    == blocks_between(volume, layout.block_size, segment.block, segment.end)[..layout.block_size]
+}
+
+pub proof fn has_header(layout: Layout, volume: [u8], contents: [List<u8>]) {
+  require layout.is_written(volume, contents)
+  claim volume.size >= 64 and blocks.spells_header(volume[..20], layout.header())
+
+  has_index_block(layout, volume, contents, 0)
+  prove block_at(volume, layout.block_size, 0)[..20] == volume[..20]
+}
+
+internal spec fn Layout.has_index_of(
+  self,
+  volume: [u8],
+  number: Int,
+  contents: [List<u8>],
+) -> Bool {
+  segment = @packing.segments.get(number) else return false
+  block = block_at(volume, @block_size, segment.block)
+  if block.size != @block_size { return false }
+
+  space = block[if segment.block == 0 { 20 } else { 0 }..]
+  previous = @checksum_before(volume, number)
+  blocks.spells_index(space, @records_of(segment), @map(segment, contents), previous)
+    and blocks.final_checksum(space) == @checksum_before(volume, number + 1)
+}
+
+pub proof fn has_index(layout: Layout, volume: [u8], contents: [List<u8>], number: Int) {
+  require layout.is_written(volume, contents) and 0 <= number < layout.packing.segments.size
+  claim layout.has_index_of(volume, number, contents)
+
+  has_index_block(layout, volume, contents, number)
+  prove (layout.packing.segments[number].block == 0) == (number == 0)
+  if number == 0 {
+    block = block_at(volume, layout.block_size, 0)
+    prove block[..20] == volume[..20]
+    prove blocks.final_checksum(block[20..]) == blocks.final_checksum(block)
+  }
+}
+
 // This goes back through the segments from `number`, to the one that has the block.
 pub proof fn has_data(layout: Layout, volume: [u8], contents: [List<u8>], block: Int, number: Int) {
   require layout.is_written(volume, contents) and 0 <= number < layout.packing.segments.size
