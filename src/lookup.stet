@@ -39,6 +39,22 @@ pub fn Volume.stat(self, path: Str) -> Kind fails ReadError {
     :refused(error) => fails error
   }
 
+  claim every title: Title {
+    every file: Size {
+      if succeeds and @follows(title) and title.has_file_at(path, file) {
+        track = title.layout.catalog.tracks[file]
+        result is :file(status)
+          and status.size == track.size
+          and status.first_needed.micros() == track.first_needed
+          and status.rate == track.rate
+          and status.ready.start == 0
+          and status.ready.end == title.bytes_of(file, @blocks_in)
+      }
+    }
+  } by {
+    finds_file(self, title, path, file)
+  }
+
   @kind_of(@tree.find(path))
 }
 

@@ -105,6 +105,30 @@ pub proof fn listings_are_right(
   answers_by_book(book, title, volume, names_in(folder) + [name.bytes])
 }
 
+// The ready range is exactly the bytes whose blocks have arrived.
+pub proof fn statuses_are_right(
+  book: Book,
+  title: Title,
+  volume: Volume,
+  prefix: [u8],
+  file: Size,
+) {
+  require is_published(book, title) and is_mounted(volume, title, prefix) and file < book.files.size
+
+  spec given = book.files[file]
+  spec arrived = title.bytes_of(file, prefix.size / title.layout.block_size)
+  claim if volume.ready(given.path) returns ready { ready.start == 0 and ready.end == arrived }
+  claim if volume.stat(given.path) returns kind {
+    kind is :file(status)
+      and (status.size, status.first_needed, status.rate)
+        == (given.size, given.first_needed, given.rate)
+      and status.ready.start == 0
+      and status.ready.end == arrived
+  }
+
+  prove title.has_file_at(given.path, file)
+}
+
 // A path is only called missing if it is, and only called a file if it's one of the book's.
 pub proof fn paths_are_right(book: Book, title: Title, volume: Volume, prefix: [u8], path: Str) {
   require is_published(book, title) and is_mounted(volume, title, prefix)

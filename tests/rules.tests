@@ -20,6 +20,9 @@ test "every prefix mounts, and gives only right listings and right bytes" (recip
       }
 
       expect listed.map(entry => entry.name) == names.keys().sorted()
+      for entry in listed {
+        expect entry.kind == volume.stat(samples.join(folder, entry.name))
+      }
     }
 
     for i, file in sample.files { expect_right_file(volume, prefix, file, sample.contents[i]) }
