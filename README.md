@@ -79,19 +79,33 @@ fn read_ready(download: io.File, path: Str) -> List<u8> {
 bench/main.stet times a 40-hour book of 1.17 GB in 360 files, to which the layout adds 0.23%. On one core, with the volume in the page cache, planning took 15 ms, writing 0.1 s apart from the disk, mounting all of it 2 ms, and reading and checking every byte 0.2 s. A Volume keeps 8 bytes for each block, and a Layout 12.
 
 ## What's proved
-- With the delay that `layout.starting_delay` returns, every block of the layout arrives by its deadline at that speed, and no shorter delay would do, to the microsecond. That each block has the right deadline is only tested.
-- No prefix, however damaged or hostile, makes the reader's calls on bytes in memory panic or loop forever, short of running out of memory. The `_with` calls run the same code, and your function.
-- A read that succeeds returns exactly as many bytes as were asked for.
+These hold for every book that `plan` accepts, at every block size and speed. src/promises.stet states them, from the publisher's `plan` and `write` to the listener's calls.
+- **Every prefix mounts** once the header is in, and `catch_up` takes a volume to any other prefix, even a shorter one.
+- **It gives only right answers.** A read returns exactly that range of the file. A listing has just the names that were given for that folder, and a path that was given is never called missing. `stat` gives a file's own size and timing.
+- **No data block precedes the records that find it.** A file's ready range is exactly the bytes whose blocks have arrived, and reading those succeeds.
+- **With the calculated delay, every block arrives by its deadline,** and no shorter delay would do, to the microsecond. `volume.starting_delay` gives the same answer as `layout.starting_delay`, and has it by the time that the root can be listed.
+- **So playing never stalls.** While the download keeps up with that speed, each file can be found when it's first needed, and each byte can be read when it's played.
+
+These are claimed beside the code that keeps them:
+- Blocks come in order of their deadlines. A data block is due when its first byte is played, and an index block when something first needs it. An index block is only started when the last can't map another block, and no file needs more of the directories than one that's needed later.
+- If a mounted volume's data is damaged, a read gives a wrong byte only if a whole block has the same CRC-32C as the right one.
+- No prefix, however damaged or hostile, makes the reader panic or loop forever, short of running out of memory. A read that succeeds returns exactly as many bytes as were asked for.
+
+### Where the proofs stop
+- They start from a `plan` and a `write` that returned. That `plan` accepts a good book is only tested, and so is that neither panics or hangs.
+- `write_with`, `mount_with`, `catch_up_with` and `read_with` are proved to write the same format and read the right bytes, provided that each fetch gives the right bytes. Stet proves that for the functions that this repository passes them, and not for yours. That they never panic or hang is proved only of the reader's three, with a fetch from memory.
+- Once a header or an index block is damaged or forged, only the last rule above is proved.
+- The proofs assume the claims of Stet's own libraries, such as its CRC, varints, heap and sorts.
 
 ## What's checked as it runs
-Every index block is checked against its checksum before it's used, and so is every data block at each read.
+Every index block is checked against its checksum before it's used, and so is every data block at each read. The planner and the writer keep Stet's ordinary guards on their indexes and arithmetic.
 
 ## What's only tested
-These are tried on generated trees, against plain versions of the rules (tests/rules.tests):
-- Every prefix mounts, and gives only right listings and right bytes.
-- Data blocks come by earliest deadline, and each can be read as soon as it's in.
-- Playing each byte at its time never stalls after the delay, and would a microsecond sooner.
-- The reader's starting delay is the layout's.
-- A flipped bit is noticed. So, on one sample, is a download that's resumed from another edition.
+The tests in tests/ try the proved rules too, on generated trees with blocks of 64 to 65,536 bytes, and on full maps. These have tests alone:
+- The volume's bytes, and what `layout.deadline` returns, are those of a plain writer that follows FORMAT.md. That covers the order of ties, the zeros that pad an index, and that no directory is sent before it's needed. The plain writer borrows the real curve.
+- The curve is small. What's proved is that it gives the right delay.
+- Each entry of a listing has the kind and status that `stat` gives, the entries are in order, and a complete volume lists every folder.
+- A flipped bit is noticed, and a damaged index leaves what's before it readable. On one sample, a download that's resumed from another edition is noticed too.
+- The `_with` calls give the same answers and failures as the calls on bytes in memory.
 
-test/full_size.stet runs a 5 GiB file, and trees of 200,000 files.
+test/full_size.stet runs a 5 GiB file, and trees of 200,000 files. test/importing.sh adds the package to a new program, and runs this page's examples there.
