@@ -53,7 +53,6 @@ pub fn build(files: [File], empty_folders: [Str]) -> Catalog fails PlanError {
     writer.write_down_to(folder)
   }
 
-  prove every index, listing in listings { is_listed(writer, index, listing) }
   proof finds_what_was_given(writer, files, empty_folders, listings)
   Catalog {
     tracks: writer.tracks,

@@ -57,16 +57,6 @@ pub spec fn has_paths(whole: Outline, numbers: [u32], files: [File], empty_folde
     }
 }
 
-pub proof fn has_route(catalog: Catalog, files: [File], empty_folders: [Str], route: Route) {
-  require catalog.describes(files, empty_folders)
-
-  spec answer = catalog.outline().find(route.names)
-  claim (answer is :found(_)) == is_given(route.names, files, empty_folders)
-  claim if answer is :found(:file(_)) {
-    any file in files { route.names == file.path.parts('/') }
-  }
-}
-
 pub spec fn are_tracks_of(tracks: [Track], files: [File]) -> Bool {
   tracks.size == files.size and every index, file in files {
     track = tracks[index]

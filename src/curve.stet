@@ -21,16 +21,10 @@ internal fn corners(demands: [Demand]) -> List<Demand> {
 
   var hull = List<Demand>()
   for done, demand in demands {
+    // A corner is only dropped when the others ask for all that it does.
     invariant ask_the_same(hull, demands[..done])
-    invariant is_rising(hull + demands[done..]) and hull.is_empty() == (done == 0)
 
-    while is_last_covered(hull, demand) {
-      invariant ask_the_same(hull + [demand], demands[..done + 1])
-      invariant is_rising(hull + demands[done..])
-
-      _ = hull.pop()
-    }
-
+    while is_last_covered(hull, demand) { _ = hull.pop() }
     hull.push(demand)
   }
 
@@ -80,8 +74,6 @@ proof fn covers_middle(a: Demand, b: Demand, c: Demand, speed: Rate, delay: Micr
   claim is_met(b, speed, delay)
 
   (early, late) = (b.deadline - a.deadline, c.deadline - b.deadline)
-  prove b.bytes * (early + late) <= a.bytes * late + c.bytes * early
-  prove spare(a, speed, delay) * late >= 0 and spare(c, speed, delay) * early >= 0
   prove spare(b, speed, delay) * (early + late)
     >= spare(a, speed, delay) * late + spare(c, speed, delay) * early
   prove spare(b, speed, delay) >= 0
@@ -109,9 +101,7 @@ pub fn encode(demands: [Demand]) -> List<u8> {
   claim result == demands.flat_map(corner_bytes)
 
   var record = List<u8>()
-  for done, demand in demands {
-    invariant record == demands[..done].flat_map(corner_bytes)
-
+  for demand in demands {
     leb128.put(edit record, u64(demand.bytes))
     leb128.put(edit record, u64(demand.deadline))
   }

@@ -97,7 +97,6 @@ pub fn Tree.add_folders(edit self, path: Str, whole_path: Str) -> Size fails Pla
   for name in path.split('/') {
     invariant at < @folders.size
       and @folders[at].position.path + _rest.remaining() == path.parts('/')
-    invariant grew_along(old @folders, @folders, path.parts('/'))
 
     if not directory.is_name(name) { fail :bad_path(whole_path) }
     at = @add_folder(at, name) else fail :path_taken(whole_path)
@@ -135,11 +134,4 @@ proof fn last_name(path: Str) {
   spec cut = path.cut_last('/')
   claim path.parts('/')
     == if cut.1 is some(name) { cut.0.parts('/') + [name.bytes] } else { [path.bytes] }
-
-  if cut.1 is some(name) {
-    prove path.bytes == cut.0.bytes + ['/'] + name.bytes and not name.bytes.has('/')
-    parts_join(cut.0, '/', name)
-  } else {
-    parts_one(path, '/')
-  }
 }

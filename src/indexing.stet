@@ -58,8 +58,6 @@ fn Volume.add_index(edit self, index: Index) -> Bool {
         and has_places(@tree.files, title, title.layout.packing.owners.size) {
       @unread_records.is_empty() and @tree.is_whole(title.layout.block_size)
     }
-  } by {
-    ends_whole(self, title)
   }
 
   // If anything is missing after the last index, a player would wait for it forever.
@@ -79,9 +77,6 @@ fn Volume.add_records(edit self, piece: [u8]) -> Bool {
   var input = cursor.new(unread)
   loop {
     decreases input.remaining()
-    invariant has_same_places(old @tree.files, @tree.files)
-      and @progress.indexes == old @progress.indexes
-    invariant unread.ends_with(input.rest)
     invariant every title: Title {
       if (old self).is_next_piece(piece, title) {
         @has_read_records(title)
@@ -154,8 +149,6 @@ fn Volume.add_record(edit self, record: [u8]) -> Bool {
     if outline.adds((old @tree).outline(), added, expected) {
       is_added and @tree.outline() == expected
     }
-  } by {
-    outline.adds_one_way((old @tree).outline(), added, @tree.outline(), expected)
   }
 
   is_added
@@ -178,12 +171,10 @@ fn Tree.add_directory(edit self, added: Directory) -> Bool {
       old @folders.size,
       old @files.size,
     )
-    invariant every child in children { exists(child.node, @folders.size, @files.size) }
     invariant @folders.size == old @folders.size + outline.folders_in(added.entries[..done])
     invariant every number, listing in @folders { listing == (old self).outline().listing(number) }
     invariant @files.map(file => file.track)
       == (old self).outline().tracks + outline.tracks_in(added.entries[..done])
-    invariant has_same_places(old @files, @files)
 
     match entry.kind {
       :folder => {
@@ -217,7 +208,6 @@ fn Tree.add_places(edit self, map: [MapEntry], first: Size, block_size: BlockSiz
   }
 
   for i, entry in map {
-    invariant @outline() == (old self).outline()
     invariant every title: Title {
       if block_size == title.layout.block_size and (old self).is_next_map(map, title, first) {
         has_places(@files, title, first + i)

@@ -148,7 +148,6 @@ fn Tree.find(self, path: Str) -> Node fails ReadError {
     invariant @outline().find(names[..done]) == :found(node)
 
     spec done += 1
-    prove @outline().find(names[..done]) == @outline().step(node, name)
     proof outline.refusal_is_kept(@outline(), names, done)
     node = @find_child(node, name)
   }

@@ -125,11 +125,6 @@ pub spec fn with_listing(before: Outline, added: Directory, listing: List<Child>
   }
 }
 
-pub proof fn adds_one_way(before: Outline, added: Directory, a: Outline, b: Outline) {
-  require adds(before, added, a) and adds(before, added, b)
-  claim a == b
-}
-
 // Whether a later outline keeps all that this one has, and only lists new things in new places.
 pub spec fn Outline.grows_to(self, later: Outline) -> Bool {
   @folders.size <= later.folders.size

@@ -33,8 +33,6 @@ internal fn pack(catalog: Catalog, block_size: BlockSize) -> Packing {
 
   var packing = Packing { block_size }, needs = Schedule(catalog.tracks, block_size)
   while needs.next() is some(need) {
-    invariant needs.tracks == catalog.tracks
-    invariant needs.block_size == block_size and packing.block_size == block_size
     invariant packing.keeps_rules(catalog)
     invariant every file, offset in needs.offsets { packing.has_reached(catalog, file, offset) }
 
@@ -66,9 +64,6 @@ fn Packing.place_records(edit self, end: Size, deadline: Micros, catalog: ProofO
   while @records_placed() < end {
     invariant @can_place(catalog, deadline)
     invariant old @records_placed() <= @records_placed() <= max(end, old @records_placed())
-    invariant every file in 0..catalog.tracks.size {
-      @blocks_of(file) == (old self).blocks_of(file)
-    }
 
     if @room() == 0 { @start_index(deadline) }
     @latest_segment().records_end = min(end, @records_placed() + @room())

@@ -147,13 +147,6 @@ pub proof fn due_blocks_are_in(packing: Packing, speed: Int, delay: Int, time: I
   require size == packing.deadlines.size * packing.block_size
     or size >= (delay + time) * speed / (8 * 1_000_000)
   claim packing.has_due_blocks_in(size / packing.block_size, time)
-
-  prove every block, deadline in packing.deadlines {
-    if deadline <= time { (block + 1) * packing.block_size <= size }
-  } by {
-    prove packing.is_on_time(block, speed, delay)
-    prove (delay + deadline) * speed <= (delay + time) * speed
-  }
 }
 
 // If the byte weren't in, the file's next block would be due already.
@@ -172,7 +165,6 @@ pub proof fn played_byte_is_in(
 
   if count < packing.owners.size {
     played_byte_is_in(packing, catalog, file, at, count + 1)
-    counts_rise(packing.owners, count, count + 1, file)
     timing.plays_in_order(
       catalog.tracks[file],
       blocks_among(packing.owners, count, file) * packing.block_size,

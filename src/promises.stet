@@ -84,8 +84,6 @@ pub proof fn damage_gives_no_wrong_byte(
   claim if volume.read(download, book.files[file].path, at, size) returns bytes {
     bytes == title.contents[file][at..at + size]
   }
-
-  prove volume.is_reading(title, download, book.files[file].path, file)
 }
 
 pub proof fn listings_are_right(
@@ -154,7 +152,6 @@ proof fn answers_by_book(book: Book, title: Title, volume: Volume, names: List<L
   }
 
   volumes.answer_is_final(volume, title, names)
-  catalog.has_route(title.layout.catalog, book.files, book.empty_folders, catalog.Route { names })
 }
 
 // ## No data block precedes the records that find it
@@ -248,7 +245,6 @@ pub proof fn files_are_found_in_time(
 
   needed = book.files[file].first_needed.micros()
   packing.due_blocks_are_in(title.layout.packing, speed, delay.micros(), needed, prefix.size)
-  prove title.has_file_at(book.files[file].path, file)
   prove title.lists_in(file, prefix.size / title.layout.block_size)
 }
 

@@ -120,14 +120,11 @@ fn copy_blocks(prefix: [u8], places: [Place], block_size: BlockSize) -> List<u8>
   bytes.reserve(places.size * block_size)
   for i, place in places {
     invariant bytes.size == i * block_size and are_blocks_of(prefix, bytes, places[..i], block_size)
-    invariant are_intact(prefix, places[..i], block_size)
 
-    spec before = bytes
     start = place.block * block_size
     block = prefix.slice(start, start + block_size) else fail :not_ready
     if blocks.data_checksum(block) != place.checksum { fail :damaged(start) }
     bytes.extend(block)
-    proof one_more_run(before, bytes, block_size, i, i + 1)
   }
 
   bytes
@@ -201,7 +198,6 @@ fn fetch_run<E>(
 
   prove (places[places.size - 1].block + 1) * block_size == places[0].block * block_size + run.size
   call_fetch(places[0].block * block_size, edit run, fetch)
-  proof run_has_blocks(run, places, block_size)
   check_blocks(run, places, block_size)
 }
 

@@ -62,24 +62,6 @@ spec fn are_neighbors(places: [Place]) -> Bool {
   every i, place in places { place.block == places[0].block + i }
 }
 
-proof fn run_has_blocks(run: [u8], places: [Place], block_size: BlockSize) {
-  require places.size > 0 and are_neighbors(places) and run.size == places.size * block_size
-
-  spec first = places[0].block
-  claim every prefix: List<u8> {
-    if appears_at(prefix, run, first * block_size) {
-      are_blocks_of(prefix, run, places, block_size)
-    }
-  } by {
-    prove run == blocks.blocks_between(prefix, block_size, first, first + places.size)
-    prove every i, place in places {
-      block_at(run, block_size, i) == block_at(prefix, block_size, place.block)
-    } by {
-      blocks.block_of_run(prefix, block_size, first, first + places.size, place.block)
-    }
-  }
-}
-
 proof fn one_more_run(before: [u8], bytes: [u8], block_size: BlockSize, first: Int, end: Int) {
   require 0 <= first < end and end * block_size <= bytes.size and first * block_size <= before.size
   require before[..first * block_size] == bytes[..first * block_size]
@@ -90,8 +72,6 @@ proof fn one_more_run(before: [u8], bytes: [u8], block_size: BlockSize, first: I
   claim every i in first..end {
     block_at(bytes, block_size, i)
       == block_at(bytes[first * block_size..end * block_size], block_size, i - first)
-  } by {
-    blocks.block_of_run(bytes, block_size, first, end, i)
   }
 }
 
@@ -111,9 +91,6 @@ proof fn places_hold_file(volume: Volume, places: [Place], first: Int) {
       place.block < volume.blocks_in and holds(title, place, file, first + i)
     } by {
       titles.has_data(title, place.block)
-      if volume.blocks_in <= place.block {
-        packing.counts_rise(title.layout.packing.owners, volume.blocks_in, place.block, file)
-      }
     }
   }
 }

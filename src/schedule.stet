@@ -35,13 +35,8 @@ pub fn Schedule.new(tracks: [Track], block_size: Size) -> Schedule {
 
   var waiting = Heap<Need>()
   for file, track in tracks {
-    invariant is_heap(waiting.items(), is_sooner)
     invariant every need in waiting.items() {
       need.file < file and need.offset == 0 and need.deadline == tracks[need.file].first_needed
-    }
-
-    invariant every each in 0..tracks.size {
-      waiting.items().count(need => need.file == each) == if each < file { 1 } else { 0 }
     }
 
     waiting.push(Need { deadline: track.first_needed, file, offset: 0 }, is_sooner)

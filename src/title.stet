@@ -107,9 +107,6 @@ pub proof fn lists_enough(title: Title, size: Int, count: Int) {
 
   last = catalog.stages.size - 1
   outline.stages_grow(catalog.records, catalog.stages, max(count - 1, 0), last)
-  if count <= last {
-    outline.stages_grow(catalog.records, catalog.stages, count, last)
-  }
 
   prove every n, stage in catalog.stages {
     stage.end > size or stage.outline.tracks.size <= title.outline_after(count).tracks.size
@@ -156,8 +153,6 @@ pub proof fn counts_block(block: Size) {
     prove every file in 0..title.layout.catalog.tracks.size {
       title.blocks_of(file, block) + Int(owners[block] == file) == title.blocks_of(file, block + 1)
         and title.blocks_of(file, block + 1) <= title.layout.packing.blocks_of(file)
-    } by {
-      packing.counts_rise(owners, block, owners.size, file)
     }
   }
 }

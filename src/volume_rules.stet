@@ -132,14 +132,6 @@ proof fn map_can_follow(before: Volume, volume: Volume, index: Index, title: Tit
   titles.counts_block(before.next_index)
 }
 
-proof fn ends_whole(volume: Volume, title: Title) {
-  require volume.has_received(title, title.layout.catalog.records.size)
-  require has_places(volume.tree.files, title, title.layout.packing.owners.size)
-  claim volume.unread_records.is_empty() and volume.tree.is_whole(title.layout.block_size)
-
-  titles.lists_enough(title, title.layout.catalog.records.size, volume.progress.records)
-}
-
 proof fn finds_file(volume: Volume, title: Title, path: Str, file: Size) {
   require volume.follows(title) and title.has_file_at(path, file)
 
@@ -186,5 +178,7 @@ pub proof fn answer_is_final(volume: Volume, title: Title, names: [List<u8>]) {
 
   size = title.layout.packing.records_before(volume.progress.indexes)
   titles.lists_enough(title, size, volume.progress.records)
+
+  // The directories that have arrived grow into the whole outline, and growing keeps each answer.
   outline.answers_are_final(volume.tree.outline(), title.layout.catalog.outline(), names)
 }

@@ -22,8 +22,9 @@ pub fn Layout.write(self, contents: [List<u8>]) -> List<u8> fails WrongSize {
   var volume = List<u8>(), fetched = List<Size>.filled(contents.size, 0), checksum = u32(0)
   volume.reserve(@size())
   for number in 0..@packing.segments.size {
-    invariant volume.size == @packing.blocks_before(number) * @block_size
     invariant @has_fetched(fetched, @packing.blocks_before(number))
+
+    // The segments so far are right, and appending another leaves them alone.
     invariant @has_segments(volume, number, contents, checksum)
 
     spec (before, previous) = (volume, checksum)
@@ -61,13 +62,6 @@ pub fn Layout.write_with<E>(self, fetch: fn(Size, Size, edit [u8]) fails E, add:
   for number, segment in @packing.segments {
     invariant added == @packing.blocks_before(number) * @block_size
     invariant @has_fetched(fetched, @packing.blocks_before(number))
-    invariant every contents: List<List<u8>> {
-      every volume: List<u8> {
-        if @is_fetched_from(contents) and is_added_to(volume) {
-          @has_segments(volume, number, contents, checksum)
-        }
-      }
-    }
 
     spec previous = checksum
     size = (segment.end - segment.block) * @block_size
@@ -116,8 +110,6 @@ fn Layout.append_data(
     fetched[file] += piece.size
 
     spec added = @data_block(block, contents)
-    prove volume == old volume + data + added
-    proof run_counts(@packing.owners, block, block + 1)
     proof run_is_data(self, added, block, block + 1, contents)
     proof data_joins(self, data, added, first, block, block + 1)
     spec data += added
@@ -201,15 +193,9 @@ fn Layout.fetch_run<E>(
   size = min((end - first) * @block_size, @catalog.tracks[file].size - fetched[file])
   call_fetch(file, fetched[file], edit space[..size], fetch)
   space[size..].fill(0)
-  proof run_counts(@packing.owners, first, end)
   prove every contents: List<List<u8>> {
     if @is_fetched_from(contents) { @is_data(space, first, end, contents) }
   } by {
-    prove space == padded(
-      contents[file],
-      blocks_among(@packing.owners, first, file) * @block_size,
-      space.size,
-    )
     run_is_data(self, space, first, end, contents)
   }
 

@@ -247,9 +247,6 @@ proof fn has_index_block(layout: Layout, volume: [u8], contents: [List<u8>], num
   )
 
   prove layout.has_segment(volume, number, contents)
-  blocks.block_of_run(volume, layout.block_size, segment.block, segment.end, segment.block)
-  prove block
-    == blocks_between(volume, layout.block_size, segment.block, segment.end)[..layout.block_size]
 }
 
 pub proof fn has_header(layout: Layout, volume: [u8], contents: [List<u8>]) {
@@ -257,7 +254,6 @@ pub proof fn has_header(layout: Layout, volume: [u8], contents: [List<u8>]) {
   claim volume.size >= 64 and blocks.spells_header(volume[..20], layout.header())
 
   has_index_block(layout, volume, contents, 0)
-  prove block_at(volume, layout.block_size, 0)[..20] == volume[..20]
 }
 
 internal spec fn Layout.has_index_of(
@@ -281,12 +277,6 @@ pub proof fn has_index(layout: Layout, volume: [u8], contents: [List<u8>], numbe
   claim layout.has_index_of(volume, number, contents)
 
   has_index_block(layout, volume, contents, number)
-  prove (layout.packing.segments[number].block == 0) == (number == 0)
-  if number == 0 {
-    block = block_at(volume, layout.block_size, 0)
-    prove block[..20] == volume[..20]
-    prove blocks.final_checksum(block[20..]) == blocks.final_checksum(block)
-  }
 }
 
 // This goes back through the segments from `number`, to the one that has the block.
