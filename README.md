@@ -3,7 +3,7 @@ A read-only volume layout in which every downloaded prefix is a working file sys
 
 You give it a folder tree, with each file's playing rate and the time that it's first needed. It lays out the blocks by earliest deadline, with directories and maps just ahead of what they describe. The reader mounts any prefix, says which bytes are ready, and calculates the shortest starting delay at a given download speed. The package does no input or output itself.
 
-Add it to a program with `stet add PATH/TO/THIS/FOLDER you/arriving`.
+Add it to a program with `stet add PATH/TO/THIS/FOLDER you/arriving`. That proves part of it again, which takes about 40 seconds the first time.
 
 ```stet
 import you/arriving { File }
