@@ -71,7 +71,12 @@ fn publish(folder: Path, files: [File], title: Path) {
 // Returns what's ready of a file, from a download that's still being appended to.
 fn read_ready(download: io.File, path: Str) -> List<u8> {
   volume = arriving.mount_with(download.size(), (at, edit into) => fill(download, at, edit into))
-  volume.read_with(path, 0, volume.ready(path).end, (at, edit into) => fill(download, at, edit into))
+  volume.read_with(
+    path,
+    0,
+    volume.ready(path).end,
+    (at, edit into) => fill(download, at, edit into),
+  )
 }
 ```
 

@@ -22,7 +22,9 @@ stet prove
 test "$(stet run src/main.stet)" = "wait 1.792s
 73728 bytes can be played"
 
+# demo/on_disk.stet is a copy of this one, which has tests of its own.
 example 2 > src/main.stet
+sed '1,2d; s,^import arriving,import you/arriving,' "$package/demo/on_disk.stet" | diff - src/main.stet
 cat >> src/main.stet <<'END'
 
 fn main() {
