@@ -37,3 +37,7 @@ test "a folder's files are published" with scenarios {
 test "a file that's shorter than was planned isn't published" with scenarios {
   with_book(10, "short", () => { expect published() is none })
 }
+
+test "a file that's longer than was planned isn't published" with scenarios {
+  with_book(each(0, 5), "the whole chapter", () => { expect published() is none })
+}
