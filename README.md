@@ -63,8 +63,16 @@ fn fill(file: io.File, at: Size, edit into: [u8]) {
 fn publish(folder: Path, files: [File], title: Path) {
   layout = arriving.plan(files)
   sources = io.Folder.open_to_read(folder)
+  stats = files.map(file => sources.open(file.path).stat())
   io.save_with(title, add => {
     layout.write_with((n, at, edit into) => fill(sources.open(files[n].path), at, edit into), add)
+
+    // `write_with` only asks for the planned bytes, so it can't see a file grow or change.
+    for n, file in files {
+      if stats[n].size != file.size or sources.stat(file.path) != stats[n] {
+        fail sources.error(file.path, :changed)
+      }
+    }
   })
 }
 

@@ -43,6 +43,9 @@ pub fn Layout.write(self, contents: [List<u8>]) -> List<u8> fails WrongSize {
 //
 // `fetch(file, at, edit into)` has to fill `into` from offset `at` of a file, or else fail. `file`
 // is a position in the list given to `plan`. Each file is fetched once, from start to end.
+//
+// Careful: only the planned bytes are asked for, so a longer file is cut short. Check that each
+// file has the planned size and didn't change, as README.md's example does.
 pub fn Layout.write_with<E>(self, fetch: fn(Size, Size, edit [u8]) fails E, add: fn([u8]) fails E)
     fails E {
   // If each fetch gives what's in `contents`, then what's added is their volume.
