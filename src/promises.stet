@@ -69,6 +69,29 @@ pub proof fn bytes_are_right(
   prove volume.is_reading(title, prefix, book.files[file].path, file)
 }
 
+// A listener who asks too soon is told to ask again, and never that the file is missing or damaged.
+pub proof fn early_read_is_told_to_wait(
+  book: Book,
+  title: Title,
+  volume: Volume,
+  prefix: [u8],
+  file: Size,
+  at: Size,
+  size: Size,
+) {
+  require is_published(book, title) and is_mounted(volume, title, prefix) and file < book.files.size
+  require at + size <= book.files[file].size
+
+  spec path = book.files[file].path
+  claim volume.read(prefix, path, at, size) succeeds
+    or volume.read(prefix, path, at, size) fails :not_ready
+  claim volume.ready(path) succeeds or volume.ready(path) fails :not_ready
+  claim volume.stat(path) succeeds or volume.stat(path) fails :not_ready
+
+  prove volume.is_reading(title, prefix, path, file)
+  volumes.answer_is_final(volume, title, names_in(path))
+}
+
 // If the bytes are damaged after that, a wrong one takes a whole block with the same CRC-32C.
 pub proof fn damage_gives_no_wrong_byte(
   book: Book,

@@ -22,6 +22,18 @@ pub fn Volume.read(self, prefix: [u8], path: Str, at: Size, size: Size) -> List<
     }
   }
 
+  // If nothing is damaged, a range that's within a file is only refused for now.
+  claim every title: Title {
+    every file: Size {
+      if @is_reading(title, prefix, path, file)
+          and title.bytes.starts_with(prefix)
+          and @has_just(prefix.size)
+          and at + size <= title.contents[file].size {
+        succeeds or fails :not_ready
+      }
+    }
+  }
+
   places = @places_of(path, at, size)
   if size == 0 { return [] }
 
@@ -95,7 +107,8 @@ fn Volume.places_of(self, path: Str, at: Size, size: Size) -> [Place] fails Read
           at + size <= title.contents[index].size
             and @are_places(result, title, index, at / @header.block_size)
         } else {
-          size == 0 or at + size > title.bytes_of(index, @blocks_in)
+          (size == 0 or at + size > title.bytes_of(index, @blocks_in))
+            and (at + size > title.contents[index].size or fails :not_ready)
         }
       }
     }
