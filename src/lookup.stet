@@ -26,6 +26,21 @@ pub fn Volume.list(self, path: Str) -> List<Entry> fails ReadError {
     }
   }
 
+  claim if succeeds {
+    every later, entry in result {
+      every i in 0..later { result[i].name < entry.name }
+    }
+  }
+
+  // It's only refused for what would refuse any path in that folder.
+  claim every error: ReadError {
+    every name: Text {
+      if fails error {
+        @answer(outline.names_in(path) + [name.bytes]) == :refused(error)
+      }
+    }
+  }
+
   @tree.children(@tree.find(path))
     .map(child => Entry { name: child.name, kind: @kind_of(child.node) })
 }

@@ -126,6 +126,25 @@ pub proof fn listings_are_right(
   answers_by_book(book, title, volume, names_in(folder) + [name.bytes])
 }
 
+// A folder can be listed as soon as anything in it can be found, and until then it isn't ready.
+pub proof fn folders_are_listed_in_time(
+  book: Book,
+  title: Title,
+  volume: Volume,
+  prefix: [u8],
+  folder: Str,
+  name: Str,
+  path: Str,
+) {
+  require is_published(book, title) and is_mounted(volume, title, prefix)
+  require names_in(path) == names_in(folder) + [name.bytes]
+  require catalog.is_given(names_in(path), book.files, book.empty_folders)
+  claim volume.list(folder) succeeds
+    or (volume.list(folder) fails :not_ready and volume.stat(path) fails :not_ready)
+
+  answers_by_book(book, title, volume, names_in(path))
+}
+
 // The ready range is exactly the bytes whose blocks have arrived.
 pub proof fn statuses_are_right(
   book: Book,
@@ -154,6 +173,10 @@ pub proof fn statuses_are_right(
 pub proof fn paths_are_right(book: Book, title: Title, volume: Volume, prefix: [u8], path: Str) {
   require is_published(book, title) and is_mounted(volume, title, prefix)
   claim if volume.stat(path) fails :missing {
+    not catalog.is_given(names_in(path), book.files, book.empty_folders)
+  }
+
+  claim if volume.list(path) fails :missing {
     not catalog.is_given(names_in(path), book.files, book.empty_folders)
   }
 
