@@ -1,4 +1,5 @@
 import sim
+import system { FakeDisk }
 import server/scenarios { read_file_bytes, remove_file, run_command, write_file }
 
 const last_title = "the title that was published last"
@@ -72,4 +73,12 @@ test "whenever a file changes, one whole version of it is published, or nothing"
     // So the pauses cover the whole run.
     if operation is 1 | 50 { expect has_changed == (operation == 1) }
   })
+}
+
+test "what's ready is read from a download that stops inside a block"
+    with Fs, Disk, FileInfo, FileControl = FakeDisk.new() {
+  contents = List.filled_by(10_000, i => u8.wrap(i * 7))
+  file = File { path: "a", size: contents.size, first_needed: 0s, rate: 64_000 }
+  Fs.write_file("download", arriving.plan([file]).write([contents])[..3 * 4_096 - 1])
+  expect read_ready(io.open("download"), "a") == contents[..4_096]
 }
