@@ -76,6 +76,8 @@ proof fn covers_middle(a: Demand, b: Demand, c: Demand, speed: Rate, delay: Micr
   (early, late) = (b.deadline - a.deadline, c.deadline - b.deadline)
   prove spare(b, speed, delay) * (early + late)
     >= spare(a, speed, delay) * late + spare(c, speed, delay) * early
+
+  // Neither end is short of bytes, so the middle isn't.
   prove spare(b, speed, delay) >= 0
 }
 
