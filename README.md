@@ -37,7 +37,7 @@ demo/main.stet follows a download over a slow link: `stet build demo/main.stet -
 | Call | What it does |
 |-|-|
 | `plan(files, empty_folders = [], block_size = 4096)` | Returns a Layout, or fails with a PlanError. |
-| `layout.write(contents)` | Returns the volume's bytes, or fails with WrongSize. |
+| `layout.write(contents)` | Returns the volume's bytes, or fails with WrongSize. It panics unless `contents` has one item for each file. |
 | `layout.starting_delay(speed)`, `volume.starting_delay(speed)` | The shortest wait, from the start of the download, with which no block is late. It's none if that's over 36,000 years. |
 | `layout.size()`, `.block_count()`, `.deadline(block)` | Describe the layout. |
 | `mount(prefix)`, `volume.catch_up(prefix)` | Mount what has arrived, and take in more. |
@@ -46,10 +46,12 @@ demo/main.stet follows a download over a slow link: `stet build demo/main.stet -
 | `volume.read(prefix, path, at, size)` | Exactly those bytes. |
 | `volume.size()`, `.bytes_in()`, `.block_size()`, `.is_complete()` | Describe the download. |
 
-The reader fails with a ReadError. `:not_ready` means "ask again when more has arrived", while `:missing` is final. `:damaged(offset)` names a block to download again. Its checksums catch accidents, and not forgery.
+The reader fails with a ReadError. `:not_ready` means "ask again when more has arrived", while `:missing` is final. `:damaged(offset)` names a block to download again. If that doesn't mend it, the title has probably been replaced. Download it from the start and `mount` it again, since a Volume keeps the directories that it has read.
+
+The checksums catch accidents, and not forgery. They also can't tell apart blocks that each end with their own CRC-32C, as in some databases or a volume that's inside a volume. So one of those in the wrong place isn't noticed.
 
 ## Titles that don't fit in memory
-`write_with`, `mount_with`, `catch_up_with` and `read_with` take a function that fills a buffer from wherever you keep the bytes. Its failures pass through to you.
+`write_with`, `mount_with`, `catch_up_with` and `read_with` take a function that fills a buffer from wherever you keep the bytes. Its failures pass through to you. `write_with` leaves it to you to check that each file has the planned size and doesn't change, as `publish` does here.
 
 ```stet
 import io
@@ -92,9 +94,10 @@ fn read_ready(download: io.File, path: Str) -> List<u8> {
 bench/main.stet times a 40-hour book of 1.17 GB in 360 files, to which the layout adds 0.23%. On one core, with the volume in the page cache, planning took 15 ms, writing 0.1 s apart from the disk, mounting all of it 2 ms, and reading and checking every byte 0.2 s. A Volume keeps 8 bytes for each block, and a Layout 12.
 
 ## What's proved
-These hold for every book that `plan` accepts, at every block size and speed. src/promises.stet states them, from the publisher's `plan` and `write` to the listener's calls.
+These hold for an undamaged download of every book that `plan` accepts, at every block size and speed. src/promises.stet states them, from the publisher's `plan` and `write` to the listener's calls.
 - **Every prefix mounts** once the header is in, and `catch_up` takes a volume to any other prefix, even a shorter one.
-- **It gives only right answers.** A read returns exactly that range of the file. A listing has just the names that were given for that folder, and a path that was given is never called missing. `stat` gives a file's own size and timing.
+- **It gives only right answers.** A read returns exactly that range of the file. A listing has just the names that were given for that folder, once each and in order. `stat` gives a file's own size and timing.
+- **What hasn't arrived is `:not_ready`.** A path that was given is never called missing, and a read that's within a file is refused for no other reason. A folder can be listed as soon as anything in it can be found.
 - **No data block precedes the records that find it.** A file's ready range is exactly the bytes whose blocks have arrived, and reading those succeeds.
 - **With the calculated delay, every block arrives by its deadline,** and no shorter delay would do, to the microsecond. `volume.starting_delay` gives the same answer as `layout.starting_delay`, and has it by the time that the root can be listed.
 - **So playing never stalls.** While the download keeps up with that speed, each file can be found when it's first needed, and each byte can be read when it's played.
@@ -107,7 +110,7 @@ These are claimed beside the code that keeps them:
 ### Where the proofs stop
 - They start from a `plan` and a `write` that returned. That `plan` accepts a good book is only tested, and so is that neither panics or hangs.
 - `write_with`, `mount_with`, `catch_up_with` and `read_with` are proved to write the same format and read the right bytes, provided that each fetch gives the right bytes. Stet proves that for the functions that this repository passes them, and not for yours. That they never panic or hang is proved only of the reader's three, with a fetch from memory.
-- Once a header or an index block is damaged or forged, only the last rule above is proved.
+- Once a header or an index block is damaged or forged, or a Volume is given another title's bytes, don't rely on any rule above but the last.
 - The proofs assume the claims of Stet's own libraries, such as its CRC, varints, heap and sorts.
 
 ## What's checked as it runs
@@ -117,8 +120,10 @@ Every index block is checked against its checksum before it's used, and so is ev
 The tests in tests/ try the proved rules too, on generated trees with blocks of 64 to 65,536 bytes, and on full maps. These have tests alone:
 - The volume's bytes, and what `layout.deadline` returns, are those of a plain writer that follows FORMAT.md. That covers the order of ties, the zeros that pad an index, and that no directory is sent before it's needed. The plain writer borrows the real curve.
 - The curve is small. What's proved is that it gives the right delay.
-- Each entry of a listing has the kind and status that `stat` gives, the entries are in order, and a complete volume lists every folder.
-- A flipped bit is noticed, and a damaged index leaves what's before it readable. On one sample, a download that's resumed from another edition is noticed too.
+- Each entry of a listing has the kind and status that `stat` gives, and a complete volume lists even its empty folders.
+- What `size`, `bytes_in` and `is_complete` return, and which paths `plan` and the reader refuse.
+- A flipped bit is noticed, `:damaged` names its block, and a damaged index leaves what's before it readable. On one sample, a download that's resumed from another edition is noticed too.
 - The `_with` calls give the same answers and failures as the calls on bytes in memory.
+- The example's `publish` saves one whole version of each file or else fails, whenever a file changes. It goes by each file's size, time and identity, so it misses a change that keeps all three.
 
 test/full_size.stet runs a 5 GiB file, and trees of 200,000 files. test/importing.sh adds the package to a new program, and runs this page's examples there.
