@@ -4,7 +4,25 @@
 - **Who calculates the starting delay?** The spec's "It also calculates" could mean the package or
   its reader. Both do, and they give the same answer, since only the listener's side knows its speed.
 - **When is a block due?** The spec doesn't say. Here the whole block is due when its first byte is
-  played, and a file plays at a steady rate. For a variable bit rate, give the peak rate.
+  played, and a file plays at a steady rate. For a variable bit rate, give the peak rate. That's
+  safe, but can be slow: 20-minute chapters that average 64 kbit/s and peak at 128 start after 202 s
+  on a 96 kbit/s link, where steady ones take 0.7 s. A table of times for each file would avoid
+  that.
+- **Is CRC-32C enough for rule 2?** Anyone can forge it. And blocks that each end with their own
+  CRC-32C share a checksum, as the first blocks of two equally long volumes do. If a title holds
+  those and a download repeats or swaps one, a read gives wrong bytes with no error. A cryptographic
+  hash would stop that, but needs a new version of the format.
+- **Should `catch_up` notice that the title was replaced?** It never looks again at what it has
+  read. Given a new edition, it fails with `damaged` for good, or calls the volume complete and
+  lists the old files. The caller has to mount again. Noticing would take one more fetch in each
+  call.
+- **Should `write_with` check the files' sizes, as `write` does?** It can't see them, so it cuts a
+  longer file short unless the caller checks. Having `fetch` return the size would change every
+  caller.
+- **Should names that are unsafe on Windows be refused?** `..\..\x` and `C:x` are allowed, so a
+  program that unpacks a volume there has to check them. Refusing them would refuse fair Unix names.
+- **Should a large folder be listed in parts?** All of it comes before its first file. At 128
+  kbit/s, 1,000 chapters in one folder start after 2.3 s, and 10,000 after 19 s.
 
 ## Rules that always hold
 1. Any whole number of leading blocks mounts, once the header is in.
@@ -26,7 +44,8 @@
 - A file's ready bytes are always one range from its start, and only whole blocks count.
 - Ready means arrived. Damage to a data block is found when it's read, and other blocks still read.
 - If `catch_up` fails at an index block, what's before it stays readable. `mount` just fails, and the
-  prefix up to the offset that it names can be mounted. A malformed block stays refused.
+  prefix up to the offset that it names can be mounted, unless that's 0. A malformed block stays
+  refused, though a folder that it listed before its fault can still be listed.
 - Bytes after the end of a volume are ignored.
 - A path is names joined by `/`. A name can't be empty, `.` or `..`, or have a NUL, and names are
   compared by their bytes. `plan` refuses other paths, and the reader doesn't find them.
