@@ -1,13 +1,6 @@
 # Notes
 
 ## Open questions
-- **Who calculates the starting delay?** The spec's "It also calculates" could mean the package or
-  its reader. Both do, and they give the same answer, since only the listener's side knows its speed.
-- **When is a block due?** The spec doesn't say. Here the whole block is due when its first byte is
-  played, and a file plays at a steady rate. For a variable bit rate, give the peak rate. That's
-  safe, but can be slow: 20-minute chapters that average 64 kbit/s and peak at 128 start after 202 s
-  on a 96 kbit/s link, where steady ones take 0.7 s. A table of times for each file would avoid
-  that.
 - **Is CRC-32C enough for rule 2?** Anyone can forge it. And blocks that each end with their own
   CRC-32C share a checksum, as the first blocks of two equally long volumes do. If a title holds
   those and a download repeats or swaps one, a read gives wrong bytes with no error. A cryptographic
@@ -16,13 +9,6 @@
   read. Given a new edition, it fails with `damaged` for good, or calls the volume complete and
   lists the old files. The caller has to mount again. Noticing would take one more fetch in each
   call.
-- **Should `write_with` check the files' sizes, as `write` does?** It can't see them, so it cuts a
-  longer file short unless the caller checks. Having `fetch` return the size would change every
-  caller.
-- **Should names that are unsafe on Windows be refused?** `..\..\x` and `C:x` are allowed, so a
-  program that unpacks a volume there has to check them. Refusing them would refuse fair Unix names.
-- **Should a large folder be listed in parts?** All of it comes before its first file. At 128
-  kbit/s, 1,000 chapters in one folder start after 2.3 s, and 10,000 after 19 s.
 
 ## Rules that always hold
 1. Any whole number of leading blocks mounts, once the header is in.
@@ -35,6 +21,9 @@
 7. A damaged or hostile download can't crash my player.
 
 ## Other rules
+- Both the layout and the reader give the starting delay, and they give the same one.
+- A whole block is due when its first byte is played, and a file has one steady rate. For a variable
+  bit rate, give the peak. That's safe, but can make the delay much longer.
 - A deadline is rounded down to a microsecond, and a delay is rounded up. A delay is never negative.
 - The delay is for listening from the start, at a steady download speed. Seeking ahead means waiting
   for the download to get there.
@@ -48,6 +37,8 @@
   refused, though a folder that it listed before its fault can still be listed.
 - Bytes after the end of a volume are ignored.
 - A path is names joined by `/`. A name can't be empty, `.` or `..`, or have a NUL, and names are
-  compared by their bytes. `plan` refuses other paths, and the reader doesn't find them.
+  compared by their bytes. `plan` refuses other paths, and the reader doesn't find them. Any other
+  name is allowed, even `C:x` or `..\x`, so a program that unpacks a volume has to check them.
+- `write` checks the files' sizes. Around `write_with`, which can't see them, that's the caller's job.
 - A file can't be needed before playing starts, or play past the longest Duration (36,000 years).
 - A block is 64 to 65,536 bytes, and a volume has fewer than 2^32. Files don't share blocks.

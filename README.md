@@ -50,6 +50,10 @@ The reader fails with a ReadError. `:not_ready` means "ask again when more has a
 
 The checksums catch accidents, and not forgery. They also can't tell apart blocks that each end with their own CRC-32C, as in some databases or a volume that's inside a volume. So one of those in the wrong place isn't noticed.
 
+A name can be anything but empty, `.` or `..`, so long as it has no `/` or NUL. That allows "Chapter 1: Loomings", and also `C:x` and `..\x`, which lead out of a folder on Windows. **A program that unpacks a volume has to check each name** against its own system's rules.
+
+A folder is listed whole, ahead of its first file, so put thousands of files in subfolders. At 128 kbit/s, 1,000 chapters in one folder start after 2.3 s, and 10,000 after 19 s.
+
 ## Titles that don't fit in memory
 `write_with`, `mount_with`, `catch_up_with` and `read_with` take a function that fills a buffer from wherever you keep the bytes. Its failures pass through to you. `write_with` leaves it to you to check that each file has the planned size and doesn't change, as `publish` does here.
 

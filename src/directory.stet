@@ -17,8 +17,8 @@ pub type Kind = folder | file(Track)
 const folder_tag = 0
 const file_tag = 1
 
-// The names that are refused would let a program that unpacks a volume write outside its folder, or
-// under another name.
+// Refuses only what can't be one name in a Unix path. Careful: `C:x` and `..\x` are allowed, so a
+// program that unpacks a volume has to check names against its own system's rules.
 pub fn is_name(name: Str) -> Bool {
   not (name.is_empty() or name == "." or name == ".." or name.has('/') or name.has(0))
 }
