@@ -1,13 +1,16 @@
 // A block in the wrong place has to be refused, even if the files hold checksums of their own.
 
 import crc
+import random
+import sha256
+import xxh
 
-import arriving { File }
+import arriving { BlockSize, File }
 
 // A volume of one file, which is needed all at once.
-fn title_of(contents: List<u8>) -> List<u8> {
+fn title_of(contents: List<u8>, block_size: BlockSize = 4_096) -> List<u8> {
   file = File { path: "notes.db", size: contents.size, first_needed: 0s, rate: none }
-  arriving.plan([file]).write([contents])
+  arriving.plan([file], [], block_size).write([contents])
 }
 
 fn page(value: u8) -> List<u8> {
@@ -39,4 +42,82 @@ test "nor can one be repeated, or come from another edition" {
   expect read_page(download, 0) == page(1)
   expect read_page(download, 1) fails :damaged(8_192)
   expect read_page(download, 2) == page(3)
+}
+
+type Checksum = crc32c | crc32 | crc64 | xxh32 | xxh64 | sha256 | short_sha256 | sum | parity
+
+fn checksum_of(kind: Checksum, bytes: [u8]) -> List<u8> {
+  match kind {
+    :crc32c => concat([crc.crc32c(0, bytes).le_bytes()])
+    :crc32 => concat([crc.crc32(0, bytes).le_bytes()])
+    :crc64 => concat([crc.crc64(0, bytes).le_bytes()])
+    :xxh32 => concat([xxh.xxh32(bytes).le_bytes()])
+    :xxh64 => concat([xxh.xxh64(bytes).le_bytes()])
+    :sha256 => concat([sha256.sha256(bytes)])
+    :short_sha256 => concat([sha256.sha256(bytes)[..4]])
+    :sum => [u8.wrap(-bytes.sum(byte => Int(byte)))]
+    :parity => {
+      var parity = u8(0)
+      for byte in bytes { parity ^= byte }
+      [parity]
+    }
+  }
+}
+
+// These are small enough to try every pair of blocks, and the first index always maps some data.
+type PageSize = Int where 96 <= it <= 128
+
+const page_count = 12
+
+// Random pages, each of which ends with its own checksum.
+fn pages(kind: Checksum, size: PageSize, seed: Int) -> List<u8> {
+  var rng = random.new(seed), bytes = List<u8>()
+  for _ in 0..page_count {
+    body = rng.bytes(size - checksum_of(kind, []).size)
+    bytes.extend(body + checksum_of(kind, body))
+  }
+
+  bytes
+}
+
+// Puts each block of both editions in each place of the first. Block 0 is left alone, since it's
+// what says which title this is.
+fn expect_misplaced_blocks_named(contents: List<u8>, revised: List<u8>, block_size: BlockSize) {
+  title = title_of(contents, block_size)
+  both = title + title_of(revised, block_size)
+  for start in block_size..title.size by block_size {
+    var download = copy title
+    for block in both.chunks(block_size) {
+      download[start..start + block_size].copy_from(block)
+      if download == title {
+        expect read_whole(download, contents.size) == contents
+      } else {
+        expect read_whole(download, contents.size) fails :damaged(offset) and offset == start
+      }
+    }
+  }
+}
+
+fn read_whole(download: [u8], size: Size) -> List<u8> {
+  arriving.mount(download).read(download, "notes.db", 0, size)
+}
+
+test "a misplaced block is named, whatever checksum the pages have" (
+  kind: Checksum,
+  size: PageSize,
+  seed: u16,
+) {
+  expect_misplaced_blocks_named(pages(kind, size, seed), pages(kind, size, Int(seed) + 1), size)
+}
+
+test "and so it is when the file is a row of volumes" (size: PageSize, seed: u16) {
+  var rng = random.new(seed)
+  row = List.filled_by(4, _ => title_of(rng.bytes(2 * size), size))
+  expect_misplaced_blocks_named(row.join([]), row.reversed().join([]), size)
+}
+
+test "or a volume that has several index blocks" (size: PageSize, seed: u16) {
+  var rng = random.new(seed)
+  inner = List.filled_by(2, _ => title_of(rng.bytes(page_count * size), size))
+  expect_misplaced_blocks_named(inner[0], inner[1], size)
 }
