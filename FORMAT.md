@@ -3,13 +3,13 @@ A volume is a row of blocks of one size. Each *index block* is followed by the d
 
     | header, index | data | data | … | index | index | data | data | … |
 
-Numbers of a fixed size are little-endian, a *varint* is an unsigned LEB128 number, and checksums are CRC-32C.
+Numbers of a fixed size are little-endian, a *varint* is an unsigned LEB128 number, and the checksums of the header and the index blocks are CRC-32C. A data block's checksum is the first 4 bytes of its SHA-256, since a file's blocks may end with a CRC of their own, and then they'd all have the same one.
 
 ## The header
 | Field | Size | |
 |-|-|-|
 | magic | 4 | `ARRV` |
-| version | 4 | 1 |
+| version | 4 | 2. A reader refuses any other |
 | block size | 4 | from 64 to 65,536 |
 | block count | 4 | at least 1 |
 | checksum | 4 | of the 16 bytes above |

@@ -1,10 +1,6 @@
 # Notes
 
 ## Open questions
-- **Is CRC-32C enough for rule 2?** Anyone can forge it. And blocks that each end with their own
-  CRC-32C share a checksum, as the first blocks of two equally long volumes do. If a title holds
-  those and a download repeats or swaps one, a read gives wrong bytes with no error. A cryptographic
-  hash would stop that, but needs a new version of the format.
 - **Should `catch_up` notice that the title was replaced?** It never looks again at what it has
   read. Given a new edition, it fails with `damaged` for good, or calls the volume complete and
   lists the old files. The caller has to mount again. Noticing would take one more fetch in each
@@ -19,6 +15,7 @@
 6. What's needed sooner is sent sooner, and nothing waits behind a block of directories or maps that
    could have come later.
 7. A damaged or hostile download can't crash my player.
+8. Whatever my files hold, a block in the wrong place gives me an error, and not wrong bytes.
 
 ## Other rules
 - Both the layout and the reader give the starting delay, and they give the same one.

@@ -48,7 +48,7 @@ demo/main.stet follows a download over a slow link: `stet build demo/main.stet -
 
 The reader fails with a ReadError. `:not_ready` means "ask again when more has arrived", while `:missing` is final. `:damaged(offset)` names a block to download again. If that doesn't mend it, the title has probably been replaced. Download it from the start and `mount` it again, since a Volume keeps the directories that it has read.
 
-The checksums catch accidents, and not forgery. They also can't tell apart blocks that each end with their own CRC-32C, as in some databases or a volume that's inside a volume. So one of those in the wrong place isn't noticed.
+The checksums catch accidents, and not forgery. Whatever the files hold, a damaged or misplaced block passes only by chance, about once in four billion. But a download that starts with another volume's index blocks is taken for that volume, as nothing else says which title it should be. This is version 2 of the format, and version 1 is refused with `:unknown_version(1)`.
 
 A name can be anything but empty, `.` or `..`, so long as it has no `/` or NUL. That allows "Chapter 1: Loomings", and also `C:x` and `..\x`, which lead out of a folder on Windows. **A program that unpacks a volume has to check each name** against its own system's rules.
 
@@ -95,7 +95,7 @@ fn read_ready(download: io.File, path: Str) -> List<u8> {
 ```
 
 ## Speed
-bench/main.stet times a 40-hour book of 1.17 GB in 360 files, to which the layout adds 0.23%. On one core, with the volume in the page cache, planning took 15 ms, writing 0.1 s apart from the disk, mounting all of it 2 ms, and reading and checking every byte 0.2 s. A Volume keeps 8 bytes for each block, and a Layout 12.
+bench/main.stet times a 40-hour book of 1.17 GB in 360 files, to which the layout adds 0.23%. On one core, with the volume in the page cache, planning took 30 ms, writing 1.5 s apart from the disk, mounting all of it 3 ms, and reading and checking every byte 1.6 s. Most of that is SHA-256, which is slower on a processor that has no instructions for it. A Volume keeps 8 bytes for each block, and a Layout 12.
 
 ## What's proved
 These hold for an undamaged download of every book that `plan` accepts, at every block size and speed. src/promises.stet states them, from the publisher's `plan` and `write` to the listener's calls.
@@ -108,14 +108,14 @@ These hold for an undamaged download of every book that `plan` accepts, at every
 
 These are claimed beside the code that keeps them:
 - Blocks come in order of their deadlines. A data block is due when its first byte is played, and an index block when something first needs it. An index block is only started when the last can't map another block, and no file needs more of the directories than one that's needed later.
-- If a mounted volume's data is damaged, a read gives a wrong byte only if a whole block has the same CRC-32C as the right one.
+- If a mounted volume's data is damaged, a read gives a wrong byte only if a whole block has the same checksum as the right one.
 - No prefix, however damaged or hostile, makes the reader panic or loop forever, short of running out of memory. A read that succeeds returns exactly as many bytes as were asked for.
 
 ### Where the proofs stop
 - They start from a `plan` and a `write` that returned. That `plan` accepts a good book is only tested, and so is that neither panics or hangs.
 - `write_with`, `mount_with`, `catch_up_with` and `read_with` are proved to write the same format and read the right bytes, provided that each fetch gives the right bytes. Stet proves that for the functions that this repository passes them, and not for yours. That they never panic or hang is proved only of the reader's three, with a fetch from memory.
 - Once a header or an index block is damaged or forged, or a Volume is given another title's bytes, don't rely on any rule above but the last.
-- The proofs assume the claims of Stet's own libraries, such as its CRC, varints, heap and sorts.
+- The proofs assume the claims of Stet's own libraries, such as its CRC, SHA-256, varints, heap and sorts.
 
 ## What's checked as it runs
 Every index block is checked against its checksum before it's used, and so is every data block at each read. The planner and the writer keep Stet's ordinary guards on their indexes and arithmetic.
@@ -127,6 +127,7 @@ The tests in tests/ try the proved rules too, on generated trees with blocks of 
 - Each entry of a listing has the kind and status that `stat` gives, and a complete volume lists even its empty folders.
 - What `size`, `bytes_in` and `is_complete` return, and which paths `plan` and the reader refuse.
 - A flipped bit is noticed, `:damaged` names its block, and a damaged index leaves what's before it readable. On one sample, a download that's resumed from another edition is noticed too.
+- A block in the wrong place is named too, even if the file is made of volumes, or of pages with checksums of their own. How rarely one passes rests on the hashes, and isn't proved.
 - The `_with` calls give the same answers and failures as the calls on bytes in memory.
 - The example's `publish` saves one whole version of each file or else fails, whenever a file changes. It goes by each file's size, time and identity, so it misses a change that keeps all three.
 

@@ -3,6 +3,7 @@
 must not panic
 
 import crc
+import sha256
 
 import ./read_error { ReadError }
 
@@ -16,7 +17,7 @@ pub const map_entry_size = 8
 pub const max_map_entries = 512
 
 const magic = "ARRV"
-const version = 1
+const version = 2
 
 // An index starts with two 16-bit sizes, and ends with a checksum.
 const sizes_size = 4
@@ -53,12 +54,19 @@ pub proof fn block_of_run(bytes: [u8], block_size: Int, first: Int, end: Int, bl
   claim block_at(bytes, block_size, block).size == block_size
 }
 
-pub fn data_checksum(block: [u8]) -> u32 { crc.crc32c(0, block) }
+pub spec fn data_checksum_of(block: [u8]) -> u32 { sha256.sha256_of(block).load_le32(0) }
+
+// A CRC won't do here, since all blocks that end with their own CRC would share a checksum.
+pub fn data_checksum(block: [u8]) -> u32 {
+  claim result == data_checksum_of(block)
+
+  sha256.sha256(block).load_le32(0)
+}
 
 pub spec fn spells_header(bytes: [u8], header: Header) -> Bool {
   bytes.size == 20
     and bytes[..4] == "ARRV".bytes
-    and bytes.load_le32(4) == 1
+    and bytes.load_le32(4) == 2
     and bytes.load_le32(8) == header.block_size
     and bytes.load_le32(12) == header.block_count
     and bytes.load_le32(16) == crc.crc32c_of(0, bytes[..16])

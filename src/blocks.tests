@@ -14,16 +14,16 @@ fn header_with(at: Size, value: u32) -> [u8; header_size] {
 
 test "a header, worked by hand" {
   bytes = header_bytes(Header { block_size: 4_096, block_count: 258 })
-  expect bytes[..16] == ['A', 'R', 'R', 'V', 1, 0, 0, 0, 0, 16, 0, 0, 2, 1, 0, 0]
+  expect bytes[..16] == ['A', 'R', 'R', 'V', 2, 0, 0, 0, 0, 16, 0, 0, 2, 1, 0, 0]
   expect read_header(bytes) == (Header { block_size: 4_096, block_count: 258 }, bytes.load_le32(16))
 }
 
-// This is CRC-32C's published check value.
-expect data_checksum("123456789") == 0xe306_9283
+// FIPS 180-4's example of SHA-256 starts with ba 78 16 bf.
+expect data_checksum("abc") == 0xbf16_78ba
 
 test "an impossible header is refused" {
   expect read_header(header_with(0, 0)) fails :not_a_volume
-  expect read_header(header_with(4, 2)) fails :unknown_version(2)
+  expect read_header(header_with(4, 3)) fails :unknown_version(3)
   expect read_header(header_with(8, each(0, 63, 65_537))) fails :malformed(0)
   expect read_header(header_with(12, 0)) fails :malformed(0)
 }

@@ -2,8 +2,6 @@
 
 part writing, writing_rules
 
-import crc
-
 import ./blocks { BlockSize, Header, Index, MapEntry, block_at, blocks_between }
 import ./catalog { Catalog, File }
 import ./curve

@@ -1,4 +1,5 @@
 import crc
+import sha256
 
 // Draws an index block as #, and a data block as its file's position in the list.
 fn Layout.picture(self) -> Text {
@@ -85,8 +86,8 @@ test "a volume, worked by hand" {
 
   // Then come the root's directory and the map.
   expect volume[35..43] == [7, 0, 1, 'a', 1, 66, 0, 8]
-  expect volume.load_le32(43) == 0 and volume.load_le32(47) == crc.crc32c(0, volume[64..128])
-  expect volume.load_le32(51) == 0 and volume.load_le32(55) == crc.crc32c(0, volume[128..])
+  expect volume.load_le32(43) == 0 and volume[47..51] == sha256.sha256(volume[64..128])[..4]
+  expect volume.load_le32(51) == 0 and volume[55..59] == sha256.sha256(volume[128..])[..4]
   expect volume.load_le32(60) == crc.crc32c(volume.load_le32(16), volume[20..60])
   expect volume[64..130] == contents and volume[130..].all(byte => byte == 0)
 }

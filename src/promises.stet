@@ -92,7 +92,7 @@ pub proof fn early_read_is_told_to_wait(
   volumes.answer_is_final(volume, title, names_in(path))
 }
 
-// If the bytes are damaged after that, a wrong one takes a whole block with the same CRC-32C.
+// If the bytes are damaged after that, a wrong one takes a whole block with the same checksum.
 pub proof fn damage_gives_no_wrong_byte(
   book: Book,
   title: Title,

@@ -21,7 +21,7 @@ ReadError is Shown {
       :is_folder => "that's a folder, and not a file"
       :past_end => "that's past the end of the file"
       :not_a_volume => "this isn't a volume"
-      :unknown_version(version) => "the volume is in version {version} of the format, not version 1"
+      :unknown_version(version) => "the volume is in version {version} of the format, not version 2"
       :damaged(offset) => "the block at byte {offset} is damaged"
       :malformed(offset) => "the block at byte {offset} breaks a rule of the format"
     }

@@ -2,8 +2,6 @@
 
 part of volume
 
-import crc
-
 internal spec fn Volume.is_reading(self, title: Title, prefix: [u8], path: Str, file: Int) -> Bool {
   @follows(title) and title.shows_damage_in(prefix) and title.has_file_at(path, file)
 }
@@ -33,7 +31,7 @@ spec fn Volume.are_places(self, places: [Place], title: Title, file: Int, first:
 // Each checksum is of a whole block.
 spec fn have_checksums(bytes: [u8], places: [Place], block_size: Int) -> Bool {
   every i, place in places {
-    crc.crc32c_of(0, block_at(bytes, block_size, i)) == place.checksum
+    blocks.data_checksum_of(block_at(bytes, block_size, i)) == place.checksum
   }
 }
 
@@ -47,7 +45,7 @@ spec fn are_blocks_of(prefix: [u8], bytes: [u8], places: [Place], block_size: In
 spec fn are_intact(prefix: [u8], places: [Place], block_size: Int) -> Bool {
   every place in places {
     (place.block + 1) * block_size <= prefix.size
-      and crc.crc32c_of(0, block_at(prefix, block_size, place.block)) == place.checksum
+      and blocks.data_checksum_of(block_at(prefix, block_size, place.block)) == place.checksum
   }
 }
 
@@ -99,7 +97,7 @@ proof fn places_hold_file(volume: Volume, places: [Place], first: Int) {
 spec fn holds(title: Title, place: Place, file: Int, n: Int) -> Bool {
   block =
     padded(title.contents.get(file) else [], n * title.layout.block_size, title.layout.block_size)
-  title.block(place.block) == block and place.checksum == crc.crc32c_of(0, block)
+  title.block(place.block) == block and place.checksum == blocks.data_checksum_of(block)
 }
 
 proof fn blocks_join(bytes: [u8], block_size: BlockSize, contents: [u8], first: Int, count: Size) {

@@ -1,7 +1,5 @@
 // A volume as it was published, for proofs about the reader.
 
-import crc
-
 import ./blocks { block_at }
 import ./layout { Layout }
 import ./outline { Outline }
@@ -19,7 +17,7 @@ pub spec fn Title.shows_damage_in(self, download: [u8]) -> Bool {
     found = block_at(download, @layout.block_size, block)
     (block + 1) * @layout.block_size > download.size
       or found == @block(block)
-      or crc.crc32c_of(0, found) != crc.crc32c_of(0, @block(block))
+      or blocks.data_checksum_of(found) != blocks.data_checksum_of(@block(block))
   }
 }
 

@@ -1,3 +1,5 @@
+import codec
+
 import ./catalog { File }
 
 // A `fetch` for a prefix that's in memory.
@@ -26,6 +28,17 @@ test "nothing mounts until the header is in" {
   expect volume.size() == 6 * 64 and volume.block_size() == 64 and volume.bytes_in() == 0
   expect volume.list("") fails :not_ready
   expect volume.starting_delay(512) fails :not_ready
+}
+
+test "a volume that was written in version 1 is refused" {
+  index = try codec.from_hex(
+    "415252560100000040000000020000001bc2505a0c0001000380010007000161"
+      + "01050000000000007922d7fc00000000000000000000000000000000cfaf3f0b"
+  )
+
+  expect mount(concat([index, "hello", [u8(0); 59]])) fails :unknown_version(1)
+  expect "{ReadError.unknown_version(1)}"
+    == "the volume is in version 1 of the format, not version 2"
 }
 
 test "the first block lists the root" {

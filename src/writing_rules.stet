@@ -82,7 +82,7 @@ spec fn Layout.map_between(self, first: Int, end: Int, contents: [List<u8>]) -> 
 internal spec fn Layout.map_entry(self, block: Int, contents: [List<u8>]) -> MapEntry {
   MapEntry {
     file: @catalog.listings.get(@packing.owners.get(block) else no_file)?.number else 0,
-    checksum: crc.crc32c_of(0, @data_block(block, contents)),
+    checksum: blocks.data_checksum_of(@data_block(block, contents)),
   }
 }
 

@@ -3,6 +3,7 @@
 
 import crc
 import leb128
+import sha256
 
 import arriving { BlockSize, File }
 
@@ -130,7 +131,7 @@ fn groups_of(parts: [DuePart], block_size: Int) -> List<Group> {
       :record_byte(byte) => group.records.push(byte)
       :data_block(number, block) => {
         group.map.put_le32(number)
-        group.map.put_le32(crc.crc32c(0, block))
+        group.map.extend(sha256.sha256(block)[..4])
         group.blocks.extend(block)
         group.deadlines.push(due.deadline)
       }
@@ -142,7 +143,7 @@ fn groups_of(parts: [DuePart], block_size: Int) -> List<Group> {
 
 fn bytes_of(groups: [Group], block_size: Int) -> List<u8> {
   var bytes = copy "ARRV".bytes
-  for field in [1, block_size, groups.sum(group => group.deadlines.size)] {
+  for field in [2, block_size, groups.sum(group => group.deadlines.size)] {
     bytes.put_le32(u32(field))
   }
 
