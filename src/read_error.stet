@@ -11,6 +11,7 @@ pub type ReadError =
   | unknown_version(u32)
   | damaged(Size)    // A block fails its checksum. Downloading it again may mend it.
   | malformed(Size)  // A block passes its checksum, but was written wrongly.
+  | replaced  // The download is now of another title or edition, which has to be mounted afresh.
 
 ReadError is Shown {
   fn text(self) -> Text {
@@ -24,6 +25,7 @@ ReadError is Shown {
       :unknown_version(version) => "the volume is in version {version} of the format, not version 2"
       :damaged(offset) => "the block at byte {offset} is damaged"
       :malformed(offset) => "the block at byte {offset} breaks a rule of the format"
+      :replaced => "the title has been replaced"
     }
   }
 }
