@@ -1,6 +1,8 @@
 // `catch_up` has to notice that a title was replaced, and never mistake damage for that.
 
-import arriving { File }
+import arriving { File, ReadError, Volume }
+
+import ./samples { Recipe, Sample }
 
 fn title_of(path: Str, contents: List<u8>) -> List<u8> {
   arriving.plan([File { path, size: contents.size, first_needed: 0s, rate: 64_000 }])
@@ -59,4 +61,183 @@ test "a flipped bit in the first block isn't called replaced" {
 
     download[at] = title[at]
   }
+}
+
+// ## Any two editions, and any damage
+
+type Revision = one_byte | renamed | resized | retimed | removed | other_block_size
+
+// Returns an edition with one change, to the file at `position` if there are any.
+fn revised(sample: Sample, revision: Revision, position: u16) -> Sample {
+  var files = copy sample.files, contents = copy sample.contents
+  if not files.is_empty() {
+    i = Int(position) % files.size
+    match revision {
+      :one_byte => if files[i].size > 0 { contents[i][Int(position) % files[i].size] ^= 1 }
+      :renamed => files[i].path += "!"
+      :resized => {
+        files[i].size += 1 + Int(position) % 100
+        contents[i].grow_to(files[i].size, 0)
+      }
+      :retimed => files[i].first_needed += 1s
+      :removed => {
+        _ = files.remove(i)
+        _ = contents.remove(i)
+      }
+      :other_block_size => {}
+    }
+  }
+
+  block_size = sample.layout.block_size + Int(revision is :other_block_size)
+  layout = arriving.plan(files, sample.empty_folders.map(path => path[..]), block_size)
+  Sample { ..sample, bytes: layout.write(contents), files, contents, layout }
+}
+
+data Attempt { volume: Volume, error: ReadError?, fetched: List<Int> }
+
+// Catches up a copy of the volume in both ways, which have to agree.
+fn attempt(volume: Volume, download: [u8]) -> Attempt {
+  var plain = copy volume, streamed = copy volume, fetched = List<Int>()
+  error = failure_of(() => plain.catch_up(download))
+  expect error == failure_of(() => streamed.catch_up_with(download.size, (at, edit into) => {
+    fetched.push(at)
+    into.copy_from(download[at..at + into.size])
+  }))
+
+  expect streamed.bytes_in() == plain.bytes_in()
+  Attempt { volume: plain, error, fetched }
+}
+
+fn failure_of(call: fn() fails ReadError) -> ReadError? {
+  call() catch error { return error }
+  none
+}
+
+// Where each index block starts that's wholly within the title's first `size` bytes.
+fn indexes_within(title: Sample, size: Size) -> List<Int> {
+  block_size = title.layout.block_size
+  title.index_blocks().keys().map(block => block * block_size).filter(at => at + block_size <= size)
+}
+
+// Whether a prefix of `second` has a header or an index block that isn't what was read of `first`.
+fn disagrees(first: Sample, size_read: Size, second: Sample, size: Size) -> Bool {
+  if size < 20 { return false }
+  if first.bytes[..20] != second.bytes[..20] { return true }
+
+  (block_size, known) = (first.layout.block_size, indexes_within(first, size_read))
+  indexes_within(second, size).any(
+    at => known.has(at) and first.bytes[at..at + block_size] != second.bytes[at..at + block_size]
+  )
+}
+
+fn expect_whole_title(take volume: Volume, title: Sample) {
+  volume.catch_up(title.bytes)
+  expect volume.is_complete()
+  for folder, names in title.listings() {
+    expect volume.list(folder).map(entry => entry.name) == names.keys().sorted()
+  }
+
+  for i, file in title.files {
+    expect volume.read(title.bytes, file.path, 0, file.size) == title.contents[i]
+  }
+}
+
+// A size from the header's to the whole title's. A small position gives a large size.
+fn size_within(title: Sample, position: u16) -> Size {
+  title.bytes.size - Int(position) % (title.bytes.size - 19)
+}
+
+test "an undamaged download is called replaced just when it disagrees with what was read" (
+  recipe: Recipe,
+  revision: Revision,
+  positions: [u16; 3],
+) {
+  first = samples.make(recipe)
+  second = revised(first, revision, positions[0])
+  size_read = size_within(first, positions[1])
+  var volume = arriving.mount(first.bytes[..size_read])
+  volume.catch_up(first.bytes[..min(size_read, size_within(first, positions[2]))])
+
+  // This has the whole download, and others that stop at and just before the end of a block.
+  var sizes: List<Int> = [0, 19, 20]
+  for count in 1..=second.layout.block_count() {
+    sizes.extend([second.prefix(count).size - 1, second.prefix(count).size])
+  }
+
+  for size in sizes {
+    after = attempt(volume, second.bytes[..size])
+    if disagrees(first, size_read, second, size) {
+      expect after.error == :replaced and after.volume.bytes_in() == volume.bytes_in()
+      if size == second.bytes.size { expect_whole_title(after.volume, first) }
+    } else {
+      expect after.error is none and after.volume.is_complete() == (size == second.bytes.size)
+      if after.volume.is_complete() { expect_whole_title(after.volume, second) }
+
+      // Beside the new index blocks, it may fetch the header and one that it has read.
+      indexes = indexes_within(second, size)
+      new_indexes = indexes.count(at => at + volume.block_size() > size_read)
+      expect after.fetched.size <= new_indexes + 2
+      expect after.fetched.all(at => at == 0 or indexes.has(at))
+    }
+  }
+}
+
+// The download either passes, or is refused for a block that really is wrong.
+fn expect_only_damaged(volume: Volume, title: Sample, download: [u8]) {
+  after = attempt(volume, download)
+  error = after.error else return
+  :damaged(at) = error else panic("damage was reported as: {error}")
+  expect download[at..][..volume.block_size()] != title.bytes[at..][..volume.block_size()]
+  expect after.volume.bytes_in() >= min(volume.bytes_in(), at)
+}
+
+test "damage to any block isn't called replaced" (recipe: Recipe, positions: [u16; 3]) {
+  title = samples.make(recipe)
+  block_size = title.layout.block_size
+  volume = arriving.mount(title.bytes[..size_within(title, positions[0])])
+  blocks = title.bytes.chunks(block_size).list()
+  for n, block in blocks {
+    var flipped = copy block, download = copy title.bytes
+    flipped[Int(positions[1]) % block_size] ^= 1
+    zeros = List.filled(block_size, u8(0))
+    for wrong in [flipped[..], zeros[..], blocks[Int(positions[2]) % blocks.size]] {
+      download[n * block_size..][..block_size].copy_from(wrong)
+      expect_only_damaged(volume, title, download)
+    }
+  }
+}
+
+test "nor is a download that's resumed from another edition" (
+  recipe: Recipe,
+  revision: Revision,
+  positions: [u16; 2],
+) {
+  first = samples.make(recipe)
+  second = revised(first, revision, positions[0])
+  volume = arriving.mount(first.bytes[..size_within(first, positions[1])])
+  for join in 1..min(first.bytes.size, second.bytes.size) by 29 {
+    if first.bytes[..join] == second.bytes[..join] { continue }
+
+    after = attempt(volume, first.bytes[..join] + second.bytes[join..])
+    expect after.error is none | some(:damaged(_))
+  }
+}
+
+test "nor is a title whose first block is that of a volume inside it" (recipe: Recipe) {
+  inner = samples.make(recipe)
+  block_size = inner.layout.block_size
+  file = File { path: "inner", size: inner.bytes.size, first_needed: 0s, rate: none }
+  layout = arriving.plan([file], [], block_size)
+  contents: List<List<u8>> = [inner.bytes]
+  title = Sample {
+    files: [file],
+    empty_folders: [],
+    bytes: layout.write(contents),
+    contents,
+    layout,
+  }
+
+  download = inner.prefix(1) + title.bytes[block_size..]
+  expect_only_damaged(arriving.mount(title.bytes), title, download)
+  expect attempt(arriving.mount(title.prefix(1)), download).error is none | some(:damaged(_))
 }

@@ -45,21 +45,6 @@ fn expect_right_file(volume: Volume, prefix: [u8], file: File, contents: [u8]) {
   }
 }
 
-// Follows the chain of index blocks, and returns each one's position and unused bytes.
-fn index_blocks(sample: Sample) -> Map<Int, Int> {
-  block_size = sample.layout.block_size
-  var unused = Map<Int, Int>(), block = 0
-  while block * block_size < sample.bytes.size {
-    start = if block == 0 { 20 } else { block * block_size }
-    records_size = Int(sample.bytes.load_le16(start))
-    entry_count = Int(sample.bytes.load_le16(start + 2))
-    unused[block] = (block + 1) * block_size - start - 8 - records_size - 8 * entry_count
-    block += 1 + entry_count
-  }
-
-  unused
-}
-
 test "data blocks come by earliest deadline, and each is ready once it's in" (recipe: Recipe) {
   sample = samples.make(recipe)
   var expected = List<(Int, Int, Int)>()
@@ -72,7 +57,7 @@ test "data blocks come by earliest deadline, and each is ready once it's in" (re
   }
 
   expected.sort()
-  indexes = index_blocks(sample)
+  indexes = sample.index_blocks()
   data_blocks = List
     .filled_by(sample.layout.block_count(), block => block)
     .filter(block => not indexes.has(block))
@@ -89,7 +74,7 @@ test "data blocks come by earliest deadline, and each is ready once it's in" (re
 test "an index block is started only when the one before has no room for an entry" (
   recipe: Recipe,
 ) {
-  unused = index_blocks(samples.make(recipe)).values()
+  unused = samples.make(recipe).index_blocks().values()
   expect unused[..unused.size - 1].all(size => 0 <= size < 8)
 }
 

@@ -74,6 +74,21 @@ pub fn of_files(
 
 pub fn Sample.prefix(self, block_count: Size) -> [u8] { @bytes[..block_count * @layout.block_size] }
 
+// Follows the chain of index blocks, and returns each one's position and unused bytes.
+pub fn Sample.index_blocks(self) -> Map<Int, Int> {
+  block_size = @layout.block_size
+  var unused = Map<Int, Int>(), block = 0
+  while block * block_size < @bytes.size {
+    start = if block == 0 { 20 } else { block * block_size }
+    records_size = Int(@bytes.load_le16(start))
+    entry_count = Int(@bytes.load_le16(start + 2))
+    unused[block] = (block + 1) * block_size - start - 8 - records_size - 8 * entry_count
+    block += 1 + entry_count
+  }
+
+  unused
+}
+
 // Returns each folder's path, with the names that it should list.
 pub fn Sample.listings(self) -> Map<Text, Set<Text>> {
   var listings = Map<Text, Set<Text>>()
