@@ -1,10 +1,10 @@
 # Notes
 
 ## Open questions
-- **Should `catch_up` notice that the title was replaced?** It never looks again at what it has
-  read. Given a new edition, it fails with `damaged` for good, or calls the volume complete and
-  lists the old files. The caller has to mount again. Noticing would take one more fetch in each
-  call.
+- **May `catch_up` check data blocks before it says `replaced`?** It never fetches one, so it can't
+  keep rule 10 if a download's header and index blocks are all another volume's, and only its data
+  is this title's. That happens if a cache serves a short title's block 0 from another edition. It's
+  called replaced. Telling them apart could mean reading the whole download.
 
 ## Rules that always hold
 1. Any whole number of leading blocks mounts, once the header is in.
@@ -16,6 +16,9 @@
    could have come later.
 7. A damaged or hostile download can't crash my player.
 8. Whatever my files hold, a block in the wrong place gives me an error, and not wrong bytes.
+9. If `catch_up` succeeds on an undamaged download and calls it complete, I get that download's
+   listings and bytes.
+10. A title that's only damaged is never called replaced.
 
 ## Other rules
 - Both the layout and the reader give the starting delay, and they give the same one.
@@ -29,10 +32,17 @@
   empty file. A folder with no file below it comes last, and has no deadline.
 - A file's ready bytes are always one range from its start, and only whole blocks count.
 - Ready means arrived. Damage to a data block is found when it's read, and other blocks still read.
-- If `catch_up` fails at an index block, what's before it stays readable. `mount` just fails, and the
+- If `catch_up` fails at a new index block, what's before it stays readable. `mount` just fails, and the
   prefix up to the offset that it names can be mounted, unless that's 0. A malformed block stays
   refused, though a folder that it listed before its fault can still be listed.
-- Bytes after the end of a volume are ignored.
+- Damage to a header or an index block that has been read goes unnoticed, or is `damaged` and leaves
+  the Volume as it was.
+- A download that differs from what was read, and doesn't mount, is refused as `mount` would refuse
+  it, except that `not_a_volume` becomes `damaged(0)`. So a new edition may be `damaged`, `malformed`
+  or of an `unknown_version`. A malformed block counts as read, so a mended edition is `replaced`.
+- Another volume's header is `damaged(0)`, and not `replaced`, if the latest index block that was
+  read is still in its place, or if the download has blocks of this title's range past that volume's
+  end. Otherwise, bytes after the end of a volume are ignored.
 - A path is names joined by `/`. A name can't be empty, `.` or `..`, or have a NUL, and names are
   compared by their bytes. `plan` refuses other paths, and the reader doesn't find them. Any other
   name is allowed, even `C:x` or `..\x`, so a program that unpacks a volume has to check them.

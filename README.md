@@ -46,7 +46,9 @@ demo/main.stet follows a download over a slow link: `stet build demo/main.stet -
 | `volume.read(prefix, path, at, size)` | Exactly those bytes. |
 | `volume.size()`, `.bytes_in()`, `.block_size()`, `.is_complete()` | Describe the download. |
 
-The reader fails with a ReadError. `:not_ready` means "ask again when more has arrived", while `:missing` is final. `:damaged(offset)` names a block to download again. If that doesn't mend it, the title has probably been replaced. Download it from the start and `mount` it again, since a Volume keeps the directories that it has read.
+The reader fails with a ReadError. `:not_ready` means "ask again when more has arrived", while `:missing` is final. `:damaged(offset)` names a block to download again. If that doesn't mend it, the download probably joins two editions, as when it was resumed after the title was reissued. Throw it away, download the title from the start, and `mount` that.
+
+`catch_up` fails with `:replaced` if the download is now an undamaged start of another title or edition, whose header or index blocks aren't the ones that the Volume read. `mount` the new download to go on with it. The old Volume is left as it was, and still works with its own title's bytes. Editions that only differ further on aren't told apart until the download gets there. Damage isn't called `:replaced`, with one limit: `catch_up` never looks at a data block, so another volume's header and index blocks, with this title's data between them, can pass for that volume.
 
 The checksums catch accidents, and not forgery. Whatever the files hold, a damaged or misplaced block passes only by chance, about once in four billion. But a download that starts with another volume's index blocks is taken for that volume, as nothing else says which title it should be. This is version 2 of the format, and version 1 is refused with `:unknown_version(1)`.
 
@@ -55,7 +57,7 @@ A name can be anything but empty, `.` or `..`, so long as it has no `/` or NUL. 
 A folder is listed whole, ahead of its first file, so put thousands of files in subfolders. At 128 kbit/s, 1,000 chapters in one folder start after 2.3 s, and 10,000 after 19 s.
 
 ## Titles that don't fit in memory
-`write_with`, `mount_with`, `catch_up_with` and `read_with` take a function that fills a buffer from wherever you keep the bytes. Its failures pass through to you. `write_with` leaves it to you to check that each file has the planned size and doesn't change, as `publish` does here.
+`write_with`, `mount_with`, `catch_up_with` and `read_with` take a function that fills a buffer from wherever you keep the bytes. Its failures pass through to you. `catch_up_with` fetches the header, one index block that it has already read, and any new ones. If either of the first two has changed, it may fetch all of the download's index blocks. `write_with` leaves it to you to check that each file has the planned size and doesn't change, as `publish` does here.
 
 ```stet
 import io
@@ -95,7 +97,7 @@ fn read_ready(download: io.File, path: Str) -> List<u8> {
 ```
 
 ## Speed
-bench/main.stet times a 40-hour book of 1.17 GB in 360 files, to which the layout adds 0.23%. On one core, with the volume in the page cache, planning took 30 ms, writing 1.5 s apart from the disk, mounting all of it 3 ms, and reading and checking every byte 1.6 s. Most of that is SHA-256, which is slower on a processor that has no instructions for it. A Volume keeps 8 bytes for each block, and a Layout 12.
+bench/main.stet times a 40-hour book of 1.17 GB in 360 files, to which the layout adds 0.23%. On one core, with the volume in the page cache, planning took 30 ms, writing 1.5 s apart from the disk, mounting all of it 3 ms, and reading and checking every byte 1.6 s. Most of that is SHA-256, which is slower on a processor that has no instructions for it. A `catch_up_with` that finds nothing new takes 1.3 µs. A Volume keeps 8 bytes for each block, and a Layout 12.
 
 ## What's proved
 These hold for an undamaged download of every book that `plan` accepts, at every block size and speed. src/promises.stet states them, from the publisher's `plan` and `write` to the listener's calls.
@@ -128,6 +130,7 @@ The tests in tests/ try the proved rules too, on generated trees with blocks of 
 - What `size`, `bytes_in` and `is_complete` return, and which paths `plan` and the reader refuse.
 - A flipped bit is noticed, `:damaged` names its block, and a damaged index leaves what's before it readable. On one sample, a download that's resumed from another edition is noticed too.
 - A block in the wrong place is named too, even if the file is made of volumes, or of pages with checksums of their own. How rarely one passes rests on the hashes, and isn't proved.
+- Another edition is called `:replaced` just when it disagrees with what was read, and otherwise a complete volume gives that edition's listings and bytes. Flipped, zeroed and misplaced blocks aren't called `:replaced`, and nor is a download that's resumed from another edition. `catch_up_with` fetches no more than is said above.
 - The `_with` calls give the same answers and failures as the calls on bytes in memory.
 - The example's `publish` saves one whole version of each file or else fails, whenever a file changes. It goes by each file's size, time and identity, so it misses a change that keeps all three.
 

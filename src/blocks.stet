@@ -140,6 +140,13 @@ pub spec fn final_checksum(bytes: [u8]) -> u32 {
   if 4 <= bytes.size <= 65_536 { bytes.load_le32(bytes.size - 4) } else { 0 }
 }
 
+// Returns the checksum that an index block ends with, whether or not it's right.
+pub fn index_checksum(block: [u8]) -> u32 {
+  require block.size >= checksum_size
+
+  block.load_le32(block.size - checksum_size)
+}
+
 // Fills `space`, and returns its checksum. That continues `previous`, so an index from another
 // volume, or from elsewhere in this one, doesn't pass.
 pub fn write_index(edit space: [u8], index: Index, previous: u32) -> u32 {

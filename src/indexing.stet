@@ -12,27 +12,29 @@ fn Volume.read_next_index(edit self, block: [u8]) fails ReadError {
     }
   }
 
-  proof titles.has_index(@progress.indexes)
+  proof titles.has_index(@indexes.size)
   offset = @next_index * @header.block_size
   (index, checksum) = blocks.read_index(block[blocks.index_start(@next_index)..], @checksum, offset)
-  if not @add_index(index) {
+  is_added = @add_index(index)
+
+  // A malformed one is kept too, so that a title that's reissued to mend it is called replaced.
+  @indexes.push(Place { block: u32(@next_index), checksum })
+  if not is_added {
     @is_malformed = true
     fail ReadError.malformed(offset)
   }
 
   @checksum = checksum
   @next_index += 1 + index.map.size
-  @progress = proof_only(Progress { ..@progress, indexes: @progress.indexes + 1 })
 }
 
 // This and the other functions that add to a volume return false if the format's rules are broken.
 fn Volume.add_index(edit self, index: Index) -> Bool {
   claim if result { @next_index + 1 + index.map.size <= @header.block_count }
-  claim @progress.indexes == old @progress.indexes
   claim every title: Title {
     if (old self).follows(title) and (old self).is_next_index(index, title) {
       result
-        and @has_received(title, title.layout.packing.records_before(@progress.indexes + 1))
+        and @has_received(title, title.layout.packing.records_before(@indexes.size + 1))
         and has_places(@tree.files, title, @next_index + 1 + index.map.size)
     }
   }
@@ -65,7 +67,7 @@ fn Volume.add_index(edit self, index: Index) -> Bool {
 }
 
 fn Volume.add_records(edit self, piece: [u8]) -> Bool {
-  claim has_same_places(old @tree.files, @tree.files) and @progress.indexes == old @progress.indexes
+  claim has_same_places(old @tree.files, @tree.files)
   claim every title: Title {
     if (old self).is_next_piece(piece, title) {
       result and @has_received(title, (old self).received(title) + piece.size)
@@ -128,7 +130,7 @@ fn next_record(edit input: Cursor) -> [u8]? fails cursor.Error {
 
 fn Volume.add_record(edit self, record: [u8]) -> Bool {
   claim has_same_places(old @tree.files, @tree.files)
-  claim @progress == Progress { ..old @progress, records: old @progress.records + 1 }
+  claim @progress.records == old @progress.records + 1
   claim every title: Title {
     if (old self).has_read_records(title)
         and old @progress.records < title.layout.catalog.stages.size
@@ -137,7 +139,7 @@ fn Volume.add_record(edit self, record: [u8]) -> Bool {
     }
   }
 
-  @progress = proof_only(Progress { ..@progress, records: @progress.records + 1 })
+  @progress = proof_only(Progress { records: @progress.records + 1 })
   if @corners is none {
     @corners = curve.decode(record) else return false
     return true

@@ -9,9 +9,9 @@ pub type ReadError =
   | past_end
   | not_a_volume
   | unknown_version(u32)
+  | replaced         // The download is now of another title or edition. Mount it afresh.
   | damaged(Size)    // A block fails its checksum. Downloading it again may mend it.
   | malformed(Size)  // A block passes its checksum, but was written wrongly.
-  | replaced  // The download is now of another title or edition, which has to be mounted afresh.
 
 ReadError is Shown {
   fn text(self) -> Text {
@@ -23,9 +23,9 @@ ReadError is Shown {
       :past_end => "that's past the end of the file"
       :not_a_volume => "this isn't a volume"
       :unknown_version(version) => "the volume is in version {version} of the format, not version 2"
+      :replaced => "the title has been replaced"
       :damaged(offset) => "the block at byte {offset} is damaged"
       :malformed(offset) => "the block at byte {offset} breaks a rule of the format"
-      :replaced => "the title has been replaced"
     }
   }
 }

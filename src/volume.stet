@@ -1,7 +1,7 @@
 // Mounts the part of a volume that has arrived. A Volume keeps the directories and maps, and the
 // caller keeps the bytes.
 
-part indexing, lookup, reading, reading_rules, volume_rules
+part comparing, indexing, lookup, reading, reading_rules, volume_rules
 
 // `must not panic` would cover a caller's `fetch` too, and refuse their program unless they proved
 // it. So the calls that take a prefix in memory claim that for themselves.
@@ -24,18 +24,19 @@ pub type Volume {
   blocks_in: Size = 0,
   next_index: Size = 0,           // The first index block that hasn't been read.
   checksum: u32,                  // The one that the next index's continues.
+  indexes: List<Place> = [],      // Each index block that has been read, in order.
   unread_records: List<u8> = [],  // The start of a record whose end hasn't arrived.
   corners: List<Demand>? = none,  // The delay curve, once it has arrived.
   tree: Tree = Tree {},
 
   // A malformed index may have been added in part, so it mustn't be tried again.
   is_malformed: Bool = false,
-  progress: ProofOnly<Progress> = proof_only(Progress { indexes: 0, records: 0 }),
+  progress: ProofOnly<Progress> = proof_only(Progress { records: 0 }),
 }
   claim @blocks_in <= @header.block_count
 
-// How many index blocks and whole records have been read.
-spec data Progress { indexes: Int, records: Int }
+// How many whole records have been read.
+spec data Progress { records: Int }
 
 // Folders and files are at their numbers. A folder is none until its directory arrives.
 type Tree { folders: List<List<Child>?> = [none], files: List<MappedFile> = [] }
@@ -66,7 +67,7 @@ pub fn mount(prefix: [u8]) -> Volume fails ReadError {
   var bytes = [u8(0); blocks.header_size]
   bytes.copy_from(prefix.slice(0, blocks.header_size) else fail :not_ready)
   var volume = of_header(bytes)
-  volume.catch_up(prefix)
+  volume.take_in(prefix)
   volume
 }
 
@@ -89,7 +90,7 @@ pub fn mount_with<E>(size: Size, fetch: fn(Size, edit [u8]) fails E) -> Volume f
   var bytes = [u8(0); blocks.header_size]
   call_fetch(0, edit bytes, fetch)
   var volume = of_header(bytes)
-  volume.catch_up_with(size, fetch)
+  volume.take_in_with(size, fetch)
   volume
 }
 
@@ -109,9 +110,23 @@ fn call_fetch<E>(at: Size, edit into: [u8], fetch: fn(Size, edit [u8]) fails E) 
 }
 
 // Takes in what has arrived since the last call. `prefix` is all that has arrived so far.
+//
+// If it's now of another title, this fails with `replaced`, and leaves the volume as it was.
 pub fn Volume.catch_up(edit self, prefix: [u8]) fails ReadError {
   claim never panics
   claim terminates
+  claim if succeeds { @has_just(prefix.size) }
+  claim every title: Title {
+    if (old self).follows(title) and title.bytes.starts_with(prefix) {
+      succeeds and @follows(title)
+    }
+  }
+
+  @check_title(prefix)
+  @take_in(prefix)
+}
+
+fn Volume.take_in(edit self, prefix: [u8]) fails ReadError {
   claim if succeeds { @has_just(prefix.size) }
   claim every title: Title {
     if (old self).follows(title) and title.bytes.starts_with(prefix) {
@@ -132,13 +147,32 @@ pub fn Volume.catch_up(edit self, prefix: [u8]) fails ReadError {
   @blocks_in = whole_blocks
 }
 
-// The same, for a prefix of `size` bytes that's kept elsewhere. Only new index blocks are fetched.
+// The same, for a prefix of `size` bytes that's kept elsewhere. It fetches the header, one index
+// block that it has read, and the new ones. If those first two have changed, it fetches them all.
 //
-// If it fails at a block, all that's before that block stays readable. A smaller size than last
+// If it fails at a new block, all that's before that block stays readable. A smaller size than last
 // time is allowed, for a download that was cut back to mend some damage.
 pub fn Volume.catch_up_with<E>(edit self, size: Size, fetch: fn(Size, edit [u8]) fails E)
     fails E | ReadError {
   claim if succeeds { @bytes_in() == min(size - size % @block_size(), @size()) }
+  claim if succeeds { @has_just(size) }
+  claim every title: Title {
+    every prefix: List<u8> {
+      if (old self).follows(title)
+          and prefix.size == size
+          and title.bytes.starts_with(prefix)
+          and is_fetched_from(prefix) {
+        succeeds and @follows(title)
+      }
+    }
+  }
+
+  @check_title_with(size, fetch)
+  @take_in_with(size, fetch)
+}
+
+fn Volume.take_in_with<E>(edit self, size: Size, fetch: fn(Size, edit [u8]) fails E)
+    fails E | ReadError {
   claim if succeeds { @has_just(size) }
   claim every title: Title {
     every prefix: List<u8> {

@@ -1,4 +1,5 @@
 import codec
+import crc
 
 import ./catalog { File }
 
@@ -104,17 +105,26 @@ test "a damaged index leaves what's before it, and can be downloaded again" {
   expect volume.ready("z/{long_name}").end == 10
 }
 
-test "catching up fetches each index block once, and no data" {
+test "catching up fetches the header, the latest index that was read, and each new one" {
   bytes = sample()
-  var volume = mount(bytes[..64]), offsets = List<Int>()
+  var volume = mount(bytes[..64])
   for size in 64..=bytes.size {
+    var fetches = List<(Int, Int)>()
     volume.catch_up_with(size, (at, edit into) => {
-      offsets.push(at)
+      fetches.push((at, into.size))
       fetch_from(bytes[..size], at, edit into)
     })
-  }
 
-  expect offsets == [3 * 64, 4 * 64]
+    offsets: List<Int> = match size {
+      0..256 => [0]
+      256 => [0, 192]
+      257..320 => [192]
+      320 => [192, 256]
+      else => [256]
+    }
+
+    expect fetches == [(0, 20)] + offsets.map(at => (at, 64))
+  }
 }
 
 test "every range of a file reads back" {
@@ -217,6 +227,20 @@ test "a malformed index stays refused" {
   var volume = mount(bad[..20])
   expect volume.catch_up(bad) fails :malformed(0)
   expect volume.catch_up(sealed(9, [], [0])) fails :malformed(0)
+}
+
+test "a title that's reissued without its malformed index is called replaced" {
+  bad = forged(9, record_of(0, one_block_file), [1])
+  var volume = mount(bad[..20])
+  expect volume.catch_up(bad) fails :malformed(0)
+  expect volume.catch_up(forged(9, record_of(0, one_block_file), [0])) fails :replaced
+}
+
+test "a title that's reissued in an unknown version is refused as that" {
+  var volume = mount(sample()), header = copy sample()[..20]
+  header.store_le32(4, 3)
+  header.store_le32(16, crc.crc32c(0, header[..16]))
+  expect volume.catch_up(header) fails :unknown_version(3)
 }
 
 test "a file that's said to be huge takes no memory" {

@@ -4,16 +4,25 @@ part of volume
 
 // Whether this is what mounting some of the title gives.
 internal spec fn Volume.follows(self, title: Title) -> Bool {
-  (layout, count) = (title.layout, @progress.indexes)
+  (layout, count) = (title.layout, @indexes.size)
   title.is_written()
     and @header == layout.header()
     and not @is_malformed
-    and 0 <= count <= layout.packing.segments.size
+    and count <= layout.packing.segments.size
+    and are_indexes_of(@indexes, title)
     and @blocks_in <= @next_index
     and @next_index == layout.packing.blocks_before(count)
     and @checksum == layout.checksum_before(title.bytes, count)
     and @has_received(title, layout.packing.records_before(count))
     and has_places(@tree.files, title, @next_index)
+}
+
+// Whether these are the places of the title's leading index blocks.
+spec fn are_indexes_of(indexes: [Place], title: Title) -> Bool {
+  every n, index in indexes {
+    title.layout.packing.segments.get(n)?.block == Int(index.block)
+      and index.checksum == blocks.final_checksum(title.block(index.block))
+  }
 }
 
 // What the directories that have arrived say of a path.
@@ -76,7 +85,7 @@ internal spec fn Volume.has_nothing_of(self, title: Title, file: Int) -> Bool {
 }
 
 spec fn Volume.is_next_index(self, index: Index, title: Title) -> Bool {
-  title.layout.packing.segments.get(@progress.indexes) is some(segment)
+  title.layout.packing.segments.get(@indexes.size) is some(segment)
     and index.records == title.layout.records_of(segment)
     and index.map == title.layout.map(segment, title.contents)
 }
@@ -108,7 +117,7 @@ spec fn Tree.is_next_map(self, map: [MapEntry], title: Title, first: Int) -> Boo
 proof fn next_index_fits(volume: Volume, index: Index) {
   claim every title: Title {
     if volume.follows(title) and volume.is_next_index(index, title) {
-      (packing, count) = (title.layout.packing, volume.progress.indexes + 1)
+      (packing, count) = (title.layout.packing, volume.indexes.size + 1)
       volume.is_next_piece(index.records, title)
         and volume.received(title) + index.records.size == packing.records_before(count)
         and volume.next_index + 1 + index.map.size == packing.blocks_before(count)
@@ -121,7 +130,7 @@ proof fn next_index_fits(volume: Volume, index: Index) {
 
 // Once an index's records are in, each file that its map names has been listed.
 proof fn map_can_follow(before: Volume, volume: Volume, index: Index, title: Title) {
-  spec size = title.layout.packing.records_before(before.progress.indexes + 1)
+  spec size = title.layout.packing.records_before(before.indexes.size + 1)
 
   require before.follows(title) and before.is_next_index(index, title)
   require volume.has_received(title, size) and has_same_places(before.tree.files, volume.tree.files)
@@ -143,7 +152,7 @@ proof fn finds_file(volume: Volume, title: Title, path: Str, file: Size) {
     answer == :refused(:not_ready) and volume.has_nothing_of(title, file)
   }
 
-  size = title.layout.packing.records_before(volume.progress.indexes)
+  size = title.layout.packing.records_before(volume.indexes.size)
   titles.lists_enough(title, size, volume.progress.records)
   outline.answers_are_final(
     volume.tree.outline(),
@@ -176,7 +185,7 @@ pub proof fn answer_is_final(volume: Volume, title: Title, names: [List<u8>]) {
   spec answer = volume.answer(names)
   claim answer == title.layout.catalog.outline().find(names) or answer == :refused(:not_ready)
 
-  size = title.layout.packing.records_before(volume.progress.indexes)
+  size = title.layout.packing.records_before(volume.indexes.size)
   titles.lists_enough(title, size, volume.progress.records)
 
   // The directories that have arrived grow into the whole outline, and growing keeps each answer.

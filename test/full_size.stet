@@ -51,7 +51,7 @@ fn check_big_file() {
 }
 
 fn restore(kept: [List<u8>], at: Size, edit into: [u8]) {
-  block = kept[at / into.size]
+  block = kept[at / into.size].first_items(into.size)
   into.fill(0)
   into[..block.size].copy_from(block)
 }

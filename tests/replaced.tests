@@ -182,6 +182,21 @@ test "an undamaged download is called replaced just when it disagrees with what 
   }
 }
 
+test "a new edition's damaged index is named, so that mending it leads to the answer" (
+  recipe: Recipe,
+  position: u16,
+) {
+  first = samples.make(recipe)
+  second =
+    revised(first, if first.files.is_empty() { :other_block_size } else { :resized }, position)
+  volume = arriving.mount(first.bytes)
+  for at in indexes_within(second, second.bytes.size) {
+    var download = copy second.bytes
+    download[at + second.layout.block_size - 1] ^= 1
+    expect attempt(volume, download).error == :damaged(at)
+  }
+}
+
 // The download either passes, or is refused for a block that really is wrong.
 fn expect_only_damaged(volume: Volume, title: Sample, download: [u8]) {
   after = attempt(volume, download)
