@@ -111,6 +111,7 @@ These hold for an undamaged download of every book that `plan` accepts, at every
 These are claimed beside the code that keeps them:
 - Blocks come in order of their deadlines. A data block is due when its first byte is played, and an index block when something first needs it. An index block is only started when the last can't map another block, and no file needs more of the directories than one that's needed later.
 - If a mounted volume's data is damaged, a read gives a wrong byte only if a whole block has the same checksum as the right one.
+- `catch_up` only says `:replaced` of a download that `mount` accepts, and then leaves the Volume as it was. It never takes in a download that has another header.
 - No prefix, however damaged or hostile, makes the reader panic or loop forever, short of running out of memory. A read that succeeds returns exactly as many bytes as were asked for.
 
 ### Where the proofs stop

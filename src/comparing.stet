@@ -7,6 +7,7 @@ part of volume
 
 // Fails unless the prefix agrees with what has been read.
 fn Volume.check_title(self, prefix: [u8]) fails ReadError {
+  claim if fails :replaced { mount(prefix) succeeds }
   claim every title: Title {
     if @follows(title) and title.bytes.starts_with(prefix) { succeeds }
   }

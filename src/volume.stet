@@ -122,11 +122,19 @@ pub fn Volume.catch_up(edit self, prefix: [u8]) fails ReadError {
     }
   }
 
+  // A download is only called replaced if it's sound enough to mount, and nothing is lost by that.
+  claim if fails :replaced { mount(prefix) succeeds and identical(self, old self) }
+
+  // One that has another header is never taken in.
+  claim if succeeds and prefix.size >= 20 { blocks.spells_header(prefix[..20], @header) }
+
   @check_title(prefix)
   @take_in(prefix)
 }
 
+// Reads the prefix's new index blocks, and takes it on trust that the rest are this volume's.
 fn Volume.take_in(edit self, prefix: [u8]) fails ReadError {
+  claim never (fails :replaced)
   claim if succeeds { @has_just(prefix.size) }
   claim every title: Title {
     if (old self).follows(title) and title.bytes.starts_with(prefix) {
