@@ -132,6 +132,7 @@ fn copy_blocks(prefix: [u8], places: [Place], block_size: BlockSize) -> List<u8>
   var bytes = List<u8>()
   bytes.reserve(places.size * block_size)
   for i, place in places {
+    // The bytes so far are the prefix's own, from the places that are done.
     invariant bytes.size == i * block_size and are_blocks_of(prefix, bytes, places[..i], block_size)
 
     start = place.block * block_size
@@ -209,7 +210,6 @@ fn fetch_run<E>(
     }
   }
 
-  prove (places[places.size - 1].block + 1) * block_size == places[0].block * block_size + run.size
   call_fetch(places[0].block * block_size, edit run, fetch)
   check_blocks(run, places, block_size)
 }

@@ -134,7 +134,7 @@ pub fn Volume.catch_up(edit self, prefix: [u8]) fails ReadError {
 
 // Reads the prefix's new index blocks, and takes it on trust that the rest are this volume's.
 fn Volume.take_in(edit self, prefix: [u8]) fails ReadError {
-  claim never (fails :replaced)
+  claim never fails :replaced
   claim if succeeds { @has_just(prefix.size) }
   claim every title: Title {
     if (old self).follows(title) and title.bytes.starts_with(prefix) {

@@ -168,6 +168,7 @@ proof fn counts_places(volume: Volume, mapped: MappedFile, title: Title, file: I
   require count == mapped.places.size or mapped.places[count].block >= volume.blocks_in
   claim count == title.blocks_of(file, volume.blocks_in)
 
+  // The count is held between those at the last place that's in and at the first that isn't.
   owners = title.layout.packing.owners
   packing.counts_rise(owners, volume.blocks_in, volume.next_index, file)
   if mapped.places.get(count - 1) is some(last) {
