@@ -135,4 +135,4 @@ The tests in tests/ try the proved rules too, on generated trees with blocks of 
 - The `_with` calls give the same answers and failures as the calls on bytes in memory.
 - The example's `publish` saves one whole version of each file or else fails, whenever a file changes. It goes by each file's size, time and identity, so it misses a change that keeps all three.
 
-test/full_size.stet runs a 5 GiB file, and trees of 200,000 files. test/importing.sh adds the package to a new program, and runs this page's examples there.
+test/full_size.sh runs a 5 GiB file, and trees of 200,000 files. test/importing.sh adds the package to a new program, and runs this page's examples there.

@@ -65,15 +65,19 @@ fn check_many_files(folder_count: Size) {
     rate: 1 + n % 5_000,
   })
 
-  contents = List.filled_by(files.size, n => copy "{n}".pad_start(600).bytes)
+  var contents = List.filled_by(files.size, n => copy "{n}".pad_start(600).bytes)
   layout = arriving.plan(files, block_size: 256)
   bytes = layout.write(contents)
-  volume = arriving.mount(bytes)
+  var volume = arriving.mount(bytes)
   check(volume.list("").size == folder_count, "the root lists every folder")
   check(volume.starting_delay(9_600) == layout.starting_delay(9_600), "the delays agree")
   for n, file in files {
     check(volume.read(bytes, file.path, 0, file.size) == contents[n], "{file.path} is right")
   }
+
+  contents[0][0] ^= 1
+  volume.catch_up(layout.write(contents)) catch :replaced { return }
+  panic("expected that an edition with one other byte is called replaced")
 }
 
 fn main() {
