@@ -76,7 +76,8 @@ fn check_many_files(folder_count: Size) {
   }
 
   contents[0][0] ^= 1
-  volume.catch_up(layout.write(contents)) catch :replaced { return }
+  edition = layout.write(contents)
+  volume.catch_up(edition) catch :replaced { return }
   panic("expected that an edition with one other byte is called replaced")
 }
 
