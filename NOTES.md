@@ -32,8 +32,8 @@
   empty file. A folder with no file below it comes last, and has no deadline.
 - A file's ready bytes are always one range from its start, and only whole blocks count.
 - Ready means arrived. Damage to a data block is found when it's read, and other blocks still read.
-- If `catch_up` fails at a new index block, what's before it stays readable. `mount` just fails, and the
-  prefix up to the offset that it names can be mounted, unless that's 0. A malformed block stays
+- If `catch_up` fails at a new index block, what's before it stays readable. `mount` just fails, and
+  the prefix up to the offset that it names can be mounted, unless that's 0. A malformed block stays
   refused, though a folder that it listed before its fault can still be listed.
 - Damage to a header or an index block that has been read goes unnoticed, or is `damaged` and leaves
   the Volume as it was.
@@ -41,11 +41,12 @@
   it, except that `not_a_volume` becomes `damaged(0)`. So a new edition may be `damaged`, `malformed`
   or of an `unknown_version`. A malformed block counts as read, so a mended edition is `replaced`.
 - Another volume's header is `damaged(0)`, and not `replaced`, if the latest index block that was
-  read is still in its place, or if the download has blocks of this title's range past that volume's
-  end. Otherwise, bytes after the end of a volume are ignored.
+  read is still in its place, or if that volume is shorter than both this title and the download's
+  whole blocks.
+- Bytes after the end of a volume are otherwise ignored.
 - A path is names joined by `/`. A name can't be empty, `.` or `..`, or have a NUL, and names are
   compared by their bytes. `plan` refuses other paths, and the reader doesn't find them. Any other
   name is allowed, even `C:x` or `..\x`, so a program that unpacks a volume has to check them.
-- `write` checks the files' sizes. Around `write_with`, which can't see them, that's the caller's job.
+- `write` checks the files' sizes. `write_with` can't see them, so there it's the caller's job.
 - A file can't be needed before playing starts, or play past the longest Duration (36,000 years).
 - A block is 64 to 65,536 bytes, and a volume has fewer than 2^32. Files don't share blocks.

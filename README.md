@@ -3,7 +3,7 @@ A read-only volume layout in which every downloaded prefix is a working file sys
 
 You give it a folder tree, with each file's playing rate and the time that it's first needed. It lays out the blocks by earliest deadline, with directories and maps just ahead of what they describe. The reader mounts any prefix, says which bytes are ready, and calculates the shortest starting delay at a given download speed. The package does no input or output itself.
 
-Add it to a program with `stet add PATH/TO/THIS/FOLDER you/arriving`. That proves part of it again, which takes about 40 seconds the first time.
+Add it to a program with `stet add PATH/TO/THIS/FOLDER you/arriving`. That proves part of it again, which takes about a minute the first time.
 
 ```stet
 import you/arriving { File }
@@ -97,7 +97,7 @@ fn read_ready(download: io.File, path: Str) -> List<u8> {
 ```
 
 ## Speed
-bench/main.stet times a 40-hour book of 1.17 GB in 360 files, to which the layout adds 0.23%. On one core, with the volume in the page cache, planning took 30 ms, writing 1.5 s apart from the disk, mounting all of it 3 ms, and reading and checking every byte 1.6 s. Most of that is SHA-256, which is slower on a processor that has no instructions for it. A `catch_up_with` that finds nothing new takes 1.3 µs. A Volume keeps 8 bytes for each block, and a Layout 12.
+bench/main.stet times a 40-hour book of 1.17 GB in 360 files, to which the layout adds 0.23%. On one core, with the volume in the page cache, planning took 30 ms, writing 1.5 s apart from the disk, mounting all of it 3 ms, and reading and checking every byte 1.6 s. Most of the writing and reading is SHA-256, which is slower on a processor that has no instructions for it. A `catch_up_with` that finds nothing new takes 1.3 µs. A Volume keeps 8 bytes for each block, and a Layout 12.
 
 ## What's proved
 These hold for an undamaged download of every book that `plan` accepts, at every block size and speed. src/promises.stet states them, from the publisher's `plan` and `write` to the listener's calls.
@@ -117,11 +117,11 @@ These are claimed beside the code that keeps them:
 ### Where the proofs stop
 - They start from a `plan` and a `write` that returned. That `plan` accepts a good book is only tested, and so is that neither panics or hangs.
 - `write_with`, `mount_with`, `catch_up_with` and `read_with` are proved to write the same format and read the right bytes, provided that each fetch gives the right bytes. Stet proves that for the functions that this repository passes them, and not for yours. That they never panic or hang is proved only of the reader's three, with a fetch from memory.
-- Once a header or an index block is damaged or forged, or a Volume is given another title's bytes, don't rely on any rule above but the last.
+- Once a header or an index block is damaged or forged, or a Volume is given another title's bytes, don't rely on any rule above but the last two.
 - The proofs assume the claims of Stet's own libraries, such as its CRC, SHA-256, varints, heap and sorts.
 
 ## What's checked as it runs
-Every index block is checked against its checksum before it's used, and so is every data block at each read. The planner and the writer keep Stet's ordinary guards on their indexes and arithmetic.
+Every index block is checked against its checksum before it's used, and so is every data block at each read. Before `catch_up` says `:replaced`, it checks that the download mounts. The planner and the writer keep Stet's ordinary guards on their indexes and arithmetic.
 
 ## What's only tested
 The tests in tests/ try the proved rules too, on generated trees with blocks of 64 to 65,536 bytes, and on full maps. These have tests alone:
@@ -130,8 +130,8 @@ The tests in tests/ try the proved rules too, on generated trees with blocks of 
 - Each entry of a listing has the kind and status that `stat` gives, and a complete volume lists even its empty folders.
 - What `size`, `bytes_in` and `is_complete` return, and which paths `plan` and the reader refuse.
 - A flipped bit is noticed, `:damaged` names its block, and a damaged index leaves what's before it readable. On one sample, a download that's resumed from another edition is noticed too.
-- A block in the wrong place is named too, even if the file is made of volumes, or of pages with checksums of their own. How rarely one passes rests on the hashes, and isn't proved.
-- Another edition is called `:replaced` just when it disagrees with what was read, and otherwise a complete volume gives that edition's listings and bytes. Flipped, zeroed and misplaced blocks aren't called `:replaced`, and nor is a download that's resumed from another edition. `catch_up_with` fetches no more than is said above.
+- A wrong block in any place after the first is named too, even if the file is made of volumes, or of pages with checksums of their own. How rarely one passes rests on the hashes, and isn't proved.
+- Another edition is called `:replaced` just when it disagrees with what was read, and otherwise a complete volume gives that edition's listings and bytes. A title's flipped, zeroed or misplaced blocks aren't called `:replaced`, and nor is a download that's resumed from another edition. `catch_up_with` fetches no more than is said above.
 - The `_with` calls give the same answers and failures as the calls on bytes in memory.
 - The example's `publish` saves one whole version of each file or else fails, whenever a file changes. It goes by each file's size, time and identity, so it misses a change that keeps all three.
 
