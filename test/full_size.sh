@@ -5,5 +5,5 @@ set -eu
 folder=$(mktemp -d)
 trap 'rm -rf "$folder"' EXIT
 
-stet build test/full_size/main.stet -o "$folder/full_size"
+stet build bench/full_size.stet -o "$folder/full_size"
 "$folder/full_size"
