@@ -1,10 +1,10 @@
 # Notes
 
 ## Open questions
-- **May `catch_up` check data blocks before it says `replaced`?** It never fetches one, so it can't
-  keep rule 10 if a download's header and index blocks are all another volume's, and only its data
-  is this title's. That happens if a cache serves a short title's block 0 from another edition. It's
-  called replaced. Telling them apart could mean reading the whole download.
+- **Does a gap hide a replacement that's plain before the gap?** Say a download holds another
+  edition's block 0, then has a gap at that edition's next index block, and holds more beyond it.
+  It's called `replaced`, as block 0 alone would be, unless this title's latest index block or its
+  next one is found there. The other reading is that whatever can't be checked makes it `damaged`.
 
 ## Rules that always hold
 1. Any whole number of leading blocks mounts, once the header is in.
@@ -18,31 +18,49 @@
 8. Whatever my files hold, a block in the wrong place gives me an error, and not wrong bytes.
 9. If `catch_up` succeeds on an undamaged download and calls it complete, I get that download's
    listings and bytes.
-10. A title that's only damaged is never called replaced.
+10. A title that's only damaged is never called replaced. The limit is that catching up never checks
+    a data block, so a download can pass for another volume if the header and index blocks that can
+    be reached in it are all that volume's.
+11. If I download what's listed, wait as I'm told, and the speed holds, playing from my position
+    never stalls, and no shorter wait gets each listed block in on time.
+12. Whatever the gaps hold, I never get a wrong byte or listing, and I can read all that's in.
+13. I'm never sent for a data block that I hold or don't need.
 
 ## Other rules
 - Both the layout and the reader give the starting delay, and they give the same one.
 - A whole block is due when its first byte is played, and a file has one steady rate. For a variable
   bit rate, give the peak. That's safe, but can make the delay much longer.
 - A deadline is rounded down to a microsecond, and a delay is rounded up. A delay is never negative.
-- The delay is for listening from the start, at a steady download speed. Seeking ahead means waiting
-  for the download to get there.
+- The starting delay is for listening from the start, at a steady download speed. The wait at a
+  position is rounded in the same way, and counts from now.
 - Blocks with the same deadline go in the order that their files were given.
 - A folder is listed whole or not at all. Its directory is due with the first file below it, even an
   empty file. A folder with no file below it comes last, and has no deadline.
-- A file's ready bytes are always one range from its start, and only whole blocks count.
+- Held ranges are joined, and then only whole blocks count. A range that's empty or backward is
+  ignored, and so is any part that's past the volume's end, or past the end of the bytes in memory.
+- Each call gives all that's held. An index block that has been read stays known if it's dropped, but
+  isn't in. Nothing beyond the first unread index block is in. A gap is never fetched.
+- A file's single ready range is the one from byte 0, and may be empty. A read needs all of its bytes.
+- While an index block is unread, the list to download is just that block, even if it's held but
+  damaged, and the wait is `not_ready`. If that block was malformed, both fail as `malformed`.
+- At a position, a file with a rate needs each block whose last byte is played then or later, and
+  with any of those its first block. A file with no rate is needed whole, if it's first needed then
+  or later, or at 0. A byte's time is rounded down to a microsecond, and a position before 0 is 0.
 - Ready means arrived. Damage to a data block is found when it's read, and other blocks still read.
-- If `catch_up` fails at a new index block, what's before it stays readable. `mount` just fails, and
-  the prefix up to the offset that it names can be mounted, unless that's 0. A malformed block stays
-  refused, though a folder that it listed before its fault can still be listed.
+- If `catch_up` fails at a new index block, what's held before it is readable. `mount` just fails,
+  and the prefix up to the offset that it names can be mounted, unless that's 0. A malformed block
+  stays refused, though a folder that it listed before its fault can still be listed. One whose two
+  sizes overrun it is the exception: it doesn't count as read, and is tried again.
 - Damage to a header or an index block that has been read goes unnoticed, or is `damaged` and leaves
   the Volume as it was.
 - A download that differs from what was read, and doesn't mount, is refused as `mount` would refuse
   it, except that `not_a_volume` becomes `damaged(0)`. So a new edition may be `damaged`, `malformed`
   or of an `unknown_version`. A malformed block counts as read, so a mended edition is `replaced`.
 - Another volume's header is `damaged(0)`, and not `replaced`, if the latest index block that was
-  read is still in its place, or if that volume is shorter than both this title and the download's
-  whole blocks.
+  read and is held is still in its place, or if a whole block of this title is held past that
+  volume's end.
+- Where a gap hides whether a difference is damage or another edition, it's `damaged` at the block
+  that differs, and leaves the Volume as it was.
 - Bytes after the end of a volume are otherwise ignored.
 - A path is names joined by `/`. A name can't be empty, `.` or `..`, or have a NUL, and names are
   compared by their bytes. `plan` refuses other paths, and the reader doesn't find them. Any other
