@@ -6,6 +6,7 @@ import ./src/blocks
 import ./src/catalog
 import ./src/layout
 import ./src/plan_error
+import ./src/ranges
 import ./src/read_error
 import ./src/timing
 import ./src/volume
@@ -38,7 +39,7 @@ pub type Volume = volume.Volume
 pub type Entry = volume.Entry
 pub type Kind = volume.Kind
 pub type FileStatus = volume.FileStatus
-pub type ByteRange = volume.ByteRange
+pub type ByteRange = ranges.ByteRange
 pub type ReadError = read_error.ReadError
 
 // Mounts the leading bytes of a volume. It fails with `not_ready` until the 20-byte header is in,

@@ -23,7 +23,7 @@ fn Volume.check_title(self, prefix: [u8]) fails ReadError {
 
   proof titles.starts_with_header()
   var other = @other_title(header, is_index_same, prefix.size) else return
-  other.take_in(prefix)
+  other.take_in(prefix, ranges.of_prefix(prefix.size))
   fail :replaced
 }
 
@@ -53,7 +53,7 @@ fn Volume.check_title_with<E>(self, size: Size, fetch: fn(Size, edit [u8]) fails
 
   proof titles.starts_with_header()
   var other = @other_title(header, is_index_same, size) else return
-  other.take_in_with(size, fetch)
+  other.take_in_with(ranges.of_prefix(size), fetch)
   fail ReadError.replaced
 }
 

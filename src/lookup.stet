@@ -6,9 +6,6 @@ pub data Entry { name: Text, kind: Kind }
 pub type Kind = folder | file(FileStatus)
 pub data FileStatus { size: Size, first_needed: Duration, rate: Rate?, ready: ByteRange }
 
-// The bytes from `start` up to `end`, which isn't included.
-pub data ByteRange { start: Size, end: Size }
-
 // Returns all of a folder's entries, in order of their names' bytes. The root's path is "".
 pub fn Volume.list(self, path: Str) -> List<Entry> fails ReadError {
   claim never panics
@@ -62,8 +59,7 @@ pub fn Volume.stat(self, path: Str) -> Kind fails ReadError {
           and status.size == track.size
           and status.first_needed.micros() == track.first_needed
           and status.rate == track.rate
-          and status.ready.start == 0
-          and status.ready.end == title.bytes_of(file, @blocks_in)
+          and @is_ready_range(status.ready, title, file)
       }
     }
   } by {
@@ -73,8 +69,8 @@ pub fn Volume.stat(self, path: Str) -> Kind fails ReadError {
   @kind_of(@tree.find(path))
 }
 
-// Returns the bytes of a file that can be read now. A file's blocks are sent in order, so that's
-// always one range, which starts at 0.
+// Returns the bytes from a file's start that can be read now. A file's blocks are sent in order, so
+// in a prefix no others can.
 pub fn Volume.ready(self, path: Str) -> ByteRange fails ReadError {
   claim never panics
   claim terminates
@@ -84,7 +80,7 @@ pub fn Volume.ready(self, path: Str) -> ByteRange fails ReadError {
     every file: Size {
       if @follows(title) and title.has_file_at(path, file) {
         if succeeds {
-          result.start == 0 and result.end == title.bytes_of(file, @blocks_in)
+          @is_ready_range(result, title, file)
         } else {
           fails :not_ready and @has_nothing_of(title, file)
         }
@@ -118,20 +114,33 @@ fn Volume.find_file(self, path: Str) -> read MappedFile fails ReadError {
 fn Volume.ready_range(self, file: MappedFile) -> ByteRange {
   claim every title: Title {
     every index: Size {
-      if @is_mapping_of(file, title, index) { result.end == title.bytes_of(index, @blocks_in) }
+      if @is_mapping_of(file, title, index) { @is_ready_range(result, title, index) }
     }
   }
 
-  blocks_in = file.places.partition_point(place => place.block < @blocks_in)
-  prove every title: Title {
-    every index: Size {
-      if @is_mapping_of(file, title, index) { blocks_in == title.blocks_of(index, @blocks_in) }
-    }
-  } by {
-    counts_places(self, file, title, index, blocks_in)
+  ByteRange { start: 0, end: file.bytes_in(@count_in(file.places), @header.block_size) }
+}
+
+// Returns how many of a file's bytes are in its first `count` blocks.
+fn MappedFile.bytes_in(self, count: Size, block_size: BlockSize) -> Size {
+  Int(min(i128(count) * block_size, @track.size))
+}
+
+// Returns how many of these blocks are in, up to the first that isn't.
+fn Volume.count_in(self, places: [Place]) -> Size {
+  claim result <= places.size and (result == places.size or not @is_in(places[result].block))
+  claim if are_rising(places) {
+    every i in 0..result { @is_in(places[i].block) }
   }
 
-  ByteRange { start: 0, end: Int(min(i128(blocks_in) * @header.block_size, file.track.size)) }
+  var count = 0
+  while places.get(count) is some(first) {
+    end = @end_of_run(first.block)
+    if end == first.block { break }
+    count += 1 + places[count + 1..].partition_point(place => place.block < end)
+  }
+
+  count
 }
 
 fn Volume.kind_of(self, node: Node) -> Kind {

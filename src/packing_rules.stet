@@ -45,6 +45,12 @@ pub spec fn blocks_among(owners: [u32], count: Int, file: Int) -> Int {
   owners[..count.clamp(0, owners.size)].count(owner => owner == file)
 }
 
+// The most leading blocks, up to `count`, that have no more than `n` of a file's.
+pub spec fn position(owners: [u32], file: Int, n: Int, count: Int) -> Int {
+  if count <= 0 { return 0 }
+  if blocks_among(owners, count, file) <= n { count } else { position(owners, file, n, count - 1) }
+}
+
 pub proof fn counts_rise(owners: [u32], block: Int, later: Int, file: Int) {
   require 0 <= block <= later
 

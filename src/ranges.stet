@@ -26,6 +26,9 @@ pub spec fn are_joined(ranges: [ByteRange]) -> Bool {
   are_apart(ranges) and every range in ranges { range.start < range.end }
 }
 
+// The one range of a download that has no gaps.
+pub fn of_prefix(size: Size) -> [ByteRange; 1] { [ByteRange { start: 0, end: size }] }
+
 // Returns the bytes before `limit` that are in any of the ranges.
 pub fn join(ranges: [ByteRange], limit: Size = Size.largest()) -> List<ByteRange> {
   claim are_joined(result) and every range in result { range.end <= limit }

@@ -26,8 +26,7 @@ pub fn Volume.read(self, prefix: [u8], path: Str, at: Size, size: Size) -> List<
   claim every title: Title {
     every file: Size {
       if @is_reading(title, prefix, path, file)
-          and title.bytes.starts_with(prefix)
-          and @has_just(prefix.size)
+          and @is_undamaged_in(prefix, title)
           and at + size <= title.contents[file].size {
         succeeds or fails :not_ready
       }
@@ -107,7 +106,7 @@ fn Volume.places_of(self, path: Str, at: Size, size: Size) -> [Place] fails Read
           at + size <= title.contents[index].size
             and @are_places(result, title, index, at / @header.block_size)
         } else {
-          (size == 0 or at + size > title.bytes_of(index, @blocks_in))
+          (size == 0 or not @has_bytes(title, index, at, at + size))
             and (at + size > title.contents[index].size or fails :not_ready)
         }
       }
@@ -117,8 +116,11 @@ fn Volume.places_of(self, path: Str, at: Size, size: Size) -> [Place] fails Read
   file = @find_file(path)
   if at + size > file.track.size { fail :past_end }
   if size == 0 { return file.places[..0] }
-  if at + size > @ready_range(file).end { fail :not_ready }
-  file.places[at / @header.block_size..(at + size).ceil_div(@header.block_size)]
+
+  places = file.places.slice(at / @header.block_size, (at + size).ceil_div(@header.block_size))
+    else fail :not_ready
+  if @count_in(places) < places.size { fail :not_ready }
+  places
 }
 
 // Returns whole blocks, and only if each has its checksum.

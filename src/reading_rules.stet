@@ -15,16 +15,23 @@ internal spec fn Volume.has_arrived(
   at: Int,
   size: Int,
 ) -> Bool {
-  size > 0
-    and at + size <= title.bytes_of(file, @blocks_in)
-    and title.bytes.starts_with(prefix)
-    and prefix.size >= @blocks_in * @header.block_size
+  size > 0 and @has_bytes(title, file, at, at + size) and @is_undamaged_in(prefix, title)
+}
+
+// Whether a download has the title's own bytes in each block that's in.
+internal spec fn Volume.is_undamaged_in(self, download: [u8], title: Title) -> Bool {
+  every block in 0..@next_index {
+    if @is_in(block) {
+      (block + 1) * @header.block_size <= download.size
+        and block_at(download, @header.block_size, block) == title.block(block)
+    }
+  }
 }
 
 // Whether these are the places of a file's blocks from its block `first` on, and are all mounted.
 spec fn Volume.are_places(self, places: [Place], title: Title, file: Int, first: Int) -> Bool {
   every i, place in places {
-    is_place(place, title, file, first + i) and first + i < title.blocks_of(file, @blocks_in)
+    is_place(place, title, file, first + i) and @is_in(place.block)
   }
 }
 
@@ -80,13 +87,13 @@ proof fn places_hold_file(volume: Volume, places: [Place], first: Int) {
           and file < title.contents.size
           and volume.are_places(places, title, file, first) {
         every i, place in places {
-          place.block < volume.blocks_in and holds(title, place, file, first + i)
+          volume.is_in(place.block) and holds(title, place, file, first + i)
         }
       }
     }
   } by {
     prove every i, place in places {
-      place.block < volume.blocks_in and holds(title, place, file, first + i)
+      volume.is_in(place.block) and holds(title, place, file, first + i)
     } by {
       titles.has_data(title, place.block)
     }

@@ -4,12 +4,20 @@ import ./blocks { block_at }
 import ./layout { Layout }
 import ./outline { Outline }
 import ./packing { Segment, blocks_among }
+import ./ranges { ByteRange, covers }
 
 pub spec data Title { layout: Layout, contents: List<List<u8>>, bytes: List<u8> }
 
 pub spec fn Title.is_written(self) -> Bool { @layout.is_written(@bytes, @contents) }
 
 pub spec fn Title.block(self, block: Int) -> [u8] { block_at(@bytes, @layout.block_size, block) }
+
+// Whether a download has the title's own bytes in these ranges. It may have anything in the gaps.
+pub spec fn Title.is_held(self, download: [u8], held: [ByteRange]) -> Bool {
+  every at, byte in @bytes {
+    if covers(held, at) { download.get(at) == byte }
+  }
+}
 
 // Whether each block of a download is either right, or has a different checksum from the right one.
 pub spec fn Title.shows_damage_in(self, download: [u8]) -> Bool {
@@ -24,6 +32,11 @@ pub spec fn Title.shows_damage_in(self, download: [u8]) -> Bool {
 // How many of a file's blocks are among the first `count`.
 pub spec fn Title.blocks_of(self, file: Int, count: Int) -> Int {
   blocks_among(@layout.packing.owners, count, file)
+}
+
+// Which block of the volume is a file's block `n`. It's the block count if there's no such block.
+pub spec fn Title.block_of(self, file: Int, n: Int) -> Int {
+  packing.position(@layout.packing.owners, file, n, @layout.packing.owners.size)
 }
 
 // Whether this is the path of the file at that position in the publisher's list.

@@ -15,13 +15,14 @@ import ./directory { Directory }
 import ./layout { padded }
 import ./outline { Child, Node, Outline, exists }
 import ./packing
+import ./ranges { ByteRange, are_apart, spans }
 import ./read_error { ReadError }
 import ./timing { Demand, Rate, Track }
 import ./title as titles { Title }
 
 pub type Volume {
   header: Header,
-  blocks_in: Size = 0,
+  held: List<ByteRange> = [],     // What the caller holds. Only what's before `next_index` is in.
   next_index: Size = 0,           // The first index block that hasn't been read.
   checksum: u32,                  // The one that the next index's continues.
   indexes: List<Place> = [],      // Each index block that has been read, in order.
@@ -33,7 +34,7 @@ pub type Volume {
   is_malformed: Bool = false,
   progress: ProofOnly<Progress> = proof_only(Progress { records: 0 }),
 }
-  claim @blocks_in <= @header.block_count
+  claim @next_index <= @header.block_count and are_apart(@held)
 
 // How many whole records have been read.
 spec data Progress { records: Int }
@@ -52,7 +53,7 @@ spec fn Tree.outline(self) -> Outline {
   Outline { folders: @folders, tracks: @files.map(file => file.track) }
 }
 
-// `places` has the file's blocks that have been mapped, in order. The last few may not be in yet.
+// `places` has the file's blocks that have been mapped, in order, whether or not they're in.
 type MappedFile { track: Track, places: List<Place> = [] }
 type Place { block: u32, checksum: u32 }
 
@@ -67,7 +68,7 @@ pub fn mount(prefix: [u8]) -> Volume fails ReadError {
   var bytes = [u8(0); blocks.header_size]
   bytes.copy_from(prefix.slice(0, blocks.header_size) else fail :not_ready)
   var volume = of_header(bytes)
-  volume.take_in(prefix)
+  volume.take_in(prefix, ranges.of_prefix(prefix.size))
   volume
 }
 
@@ -90,7 +91,7 @@ pub fn mount_with<E>(size: Size, fetch: fn(Size, edit [u8]) fails E) -> Volume f
   var bytes = [u8(0); blocks.header_size]
   call_fetch(0, edit bytes, fetch)
   var volume = of_header(bytes)
-  volume.take_in_with(size, fetch)
+  volume.take_in_with(ranges.of_prefix(size), fetch)
   volume
 }
 
@@ -129,30 +130,27 @@ pub fn Volume.catch_up(edit self, prefix: [u8]) fails ReadError {
   claim if succeeds and prefix.size >= 20 { blocks.spells_header(prefix[..20], @header) }
 
   @check_title(prefix)
-  @take_in(prefix)
+  @take_in(prefix, ranges.of_prefix(prefix.size))
 }
 
-// Reads the prefix's new index blocks, and takes it on trust that the rest are this volume's.
-fn Volume.take_in(edit self, prefix: [u8]) fails ReadError {
+// Reads the new index blocks that are held, and takes it on trust that the rest are this volume's.
+fn Volume.take_in(edit self, download: [u8], held: [ByteRange]) fails ReadError {
+  proved require are_apart(held) and every range in held { range.end <= download.size }
   claim never fails :replaced
-  claim if succeeds { @has_just(prefix.size) }
+  claim if succeeds { @is_up_to(held) }
   claim every title: Title {
-    if (old self).follows(title) and title.bytes.starts_with(prefix) {
-      succeeds and @follows(title)
-    }
+    if (old self).follows(title) and title.is_held(download, held) { succeeds and @follows(title) }
   }
 
-  whole_blocks = @whole_blocks_in(prefix.size)
-  while @next_index < whole_blocks {
+  @hold(held)
+  while @next_index_in(held) is some(offset) {
     invariant every title: Title {
-      if (old self).follows(title) and title.bytes.starts_with(prefix) { @follows(title) }
+      if (old self).follows(title) and title.is_held(download, held) { @follows(title) }
     }
 
-    offset = @reach_next_index()
-    @read_next_index(prefix[offset..offset + @header.block_size])
+    if @is_malformed { fail :malformed(offset) }
+    @read_next_index(download[offset..offset + @header.block_size])
   }
-
-  @blocks_in = whole_blocks
 }
 
 // The same, for a prefix of `size` bytes that's kept elsewhere. It fetches the header, one index
@@ -176,43 +174,46 @@ pub fn Volume.catch_up_with<E>(edit self, size: Size, fetch: fn(Size, edit [u8])
   }
 
   @check_title_with(size, fetch)
-  @take_in_with(size, fetch)
+  @take_in_with(ranges.of_prefix(size), fetch)
 }
 
-fn Volume.take_in_with<E>(edit self, size: Size, fetch: fn(Size, edit [u8]) fails E)
+fn Volume.take_in_with<E>(edit self, held: [ByteRange], fetch: fn(Size, edit [u8]) fails E)
     fails E | ReadError {
-  claim if succeeds { @has_just(size) }
+  proved require are_apart(held)
+  claim if succeeds { @is_up_to(held) }
   claim every title: Title {
-    every prefix: List<u8> {
-      if (old self).follows(title)
-          and prefix.size == size
-          and title.bytes.starts_with(prefix)
-          and is_fetched_from(prefix) {
+    every download: List<u8> {
+      if (old self).follows(title) and title.is_held(download, held) and is_fetched_from(download) {
         succeeds and @follows(title)
       }
     }
   }
 
-  whole_blocks = @whole_blocks_in(size)
-  while @next_index < whole_blocks {
+  @hold(held)
+  while @next_index_in(held) is some(offset) {
     invariant every title: Title {
-      every prefix: List<u8> {
+      every download: List<u8> {
         if (old self).follows(title)
-            and prefix.size == size
-            and title.bytes.starts_with(prefix)
-            and is_fetched_from(prefix) {
+            and title.is_held(download, held)
+            and is_fetched_from(download) {
           @follows(title)
         }
       }
     }
 
-    offset = @reach_next_index()
+    if @is_malformed { fail ReadError.malformed(offset) }
     var block = List.filled(@header.block_size, u8(0))
     call_fetch(offset, edit block, fetch)
     @read_next_index(block)
   }
+}
 
-  @blocks_in = whole_blocks
+// This reuses the list, so that catching up with a prefix needn't allocate.
+fn Volume.hold(edit self, held: [ByteRange]) {
+  proved require are_apart(held)
+
+  @held.clear()
+  @held.extend(held)
 }
 
 pub fn Volume.block_size(self) -> Size { @header.block_size }
@@ -221,9 +222,17 @@ pub fn Volume.block_size(self) -> Size { @header.block_size }
 pub fn Volume.size(self) -> Int { @header.block_count * @header.block_size }
 
 // How much of the volume is mounted, which is a whole number of blocks.
-pub fn Volume.bytes_in(self) -> Int { @blocks_in * @header.block_size }
+pub fn Volume.bytes_in(self) -> Int {
+  var count = 0
+  for range in @held {
+    (first, end) = @blocks_in(range)
+    count += max(end - first, 0)
+  }
 
-pub fn Volume.is_complete(self) -> Bool { @blocks_in == @header.block_count }
+  count * @header.block_size
+}
+
+pub fn Volume.is_complete(self) -> Bool { @end_of_run(0) == @header.block_count }
 
 // Returns what `Layout.starting_delay` does. It's known before any folder is listed, which is
 // usually from the first block.
@@ -239,12 +248,29 @@ fn Volume.whole_blocks_in(self, size: Size) -> Size {
   min(size / @header.block_size, Int(@header.block_count))
 }
 
-// Mounts all that's before the next index block, and returns where that starts.
-fn Volume.reach_next_index(edit self) -> Size fails ReadError {
-  require @next_index < @header.block_count
+// Returns where the first unread index block starts, if there is one and all of it is held.
+fn Volume.next_index_in(self, held: [ByteRange]) -> Size? {
+  proved require are_apart(held)
+  claim (result is not none)
+    == (@next_index < @header.block_count and @has_block(held, @next_index))
+  claim if result is some(offset) { offset == @next_index * @header.block_size }
 
-  @blocks_in = @next_index
+  if @next_index >= @header.block_count { return none }
+
   offset = @next_index * @header.block_size
-  if @is_malformed { fail :malformed(offset) }
-  offset
+  if ranges.reach(held, offset) - offset >= @header.block_size { offset } else { none }
+}
+
+// Returns the first and the end of the blocks that a held range brings in. There may be none.
+fn Volume.blocks_in(self, range: ByteRange) -> (Size, Size) {
+  (range.start.ceil_div(@header.block_size), min(range.end / @header.block_size, @next_index))
+}
+
+// Returns the first block that isn't in, from `block` on.
+fn Volume.end_of_run(self, block: u32) -> Size {
+  claim result >= block and not @is_in(result)
+  claim every each in Int(block)..result { @is_in(each) }
+
+  end = ranges.reach(@held, block * @header.block_size) / @header.block_size
+  max(min(end, @next_index), Int(block))
 }

@@ -10,7 +10,6 @@ internal spec fn Volume.follows(self, title: Title) -> Bool {
     and not @is_malformed
     and count <= layout.packing.segments.size
     and are_indexes_of(@indexes, title)
-    and @blocks_in <= @next_index
     and @next_index == layout.packing.blocks_before(count)
     and @checksum == layout.checksum_before(title.bytes, count)
     and @has_received(title, layout.packing.records_before(count))
@@ -72,8 +71,7 @@ spec fn is_place(place: Place, title: Title, file: Int, n: Int) -> Bool {
 }
 
 spec fn Volume.is_mapping_of(self, mapped: MappedFile, title: Title, file: Int) -> Bool {
-  @blocks_in <= @next_index
-    and @header.block_size == title.layout.block_size
+  @header.block_size == title.layout.block_size
     and title.layout.catalog.tracks.get(file) == mapped.track
     and mapped.places.size == title.blocks_of(file, @next_index)
     and every n, place in mapped.places { is_place(place, title, file, n) }
@@ -81,7 +79,7 @@ spec fn Volume.is_mapping_of(self, mapped: MappedFile, title: Title, file: Int) 
 
 // Whether a file's records haven't all arrived, and nor has any of its data.
 internal spec fn Volume.has_nothing_of(self, title: Title, file: Int) -> Bool {
-  not title.lists_in(file, @blocks_in) and title.blocks_of(file, @blocks_in) == 0
+  not title.lists_in(file, @next_index) and title.blocks_of(file, @next_index) == 0
 }
 
 spec fn Volume.is_next_index(self, index: Index, title: Title) -> Bool {
@@ -104,9 +102,46 @@ pub spec fn is_fetched_from(prefix: [u8]) -> Bool {
     and every call_fetch(at, into, _) failed _ { at + into.size > prefix.size }
 }
 
+internal spec fn Volume.has_block(self, held: [ByteRange], block: Int) -> Bool {
+  spans(held, block * @header.block_size, (block + 1) * @header.block_size)
+}
+
+// A block is in if all of it is held, and no index block up to it is unread.
+internal spec fn Volume.is_in(self, block: Int) -> Bool {
+  0 <= block < @next_index and @has_block(@held, block)
+}
+
+// Whether it has these ranges, and has read all the index blocks that can be reached in them.
+internal spec fn Volume.is_up_to(self, held: [ByteRange]) -> Bool {
+  @held == held and (@next_index == @header.block_count or not @has_block(held, @next_index))
+}
+
 // Whether just the whole blocks among the volume's first `size` bytes are mounted.
-internal spec fn Volume.has_just(self, size: Int) -> Bool {
-  @blocks_in == min(size / @header.block_size, Int(@header.block_count))
+internal spec fn Volume.has_just(self, size: Size) -> Bool {
+  @is_up_to([ByteRange { start: 0, end: size }])
+}
+
+// Whether a file has a byte at this offset, and the block that holds it is in.
+internal spec fn Volume.has_byte(self, title: Title, file: Int, at: Int) -> Bool {
+  0 <= at < (title.layout.catalog.tracks.get(file)?.size else 0)
+    and @is_in(title.block_of(file, at / title.layout.block_size))
+}
+
+internal spec fn Volume.has_bytes(self, title: Title, file: Int, start: Int, end: Int) -> Bool {
+  every at in start..end { @has_byte(title, file, at) }
+}
+
+// Whether this is a file's bytes from its start, up to the first that isn't in.
+internal spec fn Volume.is_ready_range(self, range: ByteRange, title: Title, file: Int) -> Bool {
+  range.start == 0
+    and @has_bytes(title, file, 0, range.end)
+    and not @has_byte(title, file, range.end)
+}
+
+spec fn are_rising(places: [Place]) -> Bool {
+  every later, place in places {
+    every i in 0..later { places[i].block < place.block }
+  }
 }
 
 spec fn Tree.is_next_map(self, map: [MapEntry], title: Title, first: Int) -> Bool {
@@ -159,25 +194,6 @@ proof fn finds_file(volume: Volume, title: Title, path: Str, file: Size) {
     title.layout.catalog.outline(),
     outline.names_in(path),
   )
-  packing.counts_rise(title.layout.packing.owners, volume.blocks_in, volume.next_index, file)
-}
-
-proof fn counts_places(volume: Volume, mapped: MappedFile, title: Title, file: Int, count: Int) {
-  require volume.is_mapping_of(mapped, title, file) and 0 <= count <= mapped.places.size
-  require count == 0 or mapped.places[count - 1].block < volume.blocks_in
-  require count == mapped.places.size or mapped.places[count].block >= volume.blocks_in
-  claim count == title.blocks_of(file, volume.blocks_in)
-
-  // The count is held between those at the last place that's in and at the first that isn't.
-  owners = title.layout.packing.owners
-  packing.counts_rise(owners, volume.blocks_in, volume.next_index, file)
-  if mapped.places.get(count - 1) is some(last) {
-    packing.counts_rise(owners, last.block, volume.blocks_in, file)
-  }
-
-  if mapped.places.get(count) is some(next) {
-    packing.counts_rise(owners, volume.blocks_in, next.block, file)
-  }
 }
 
 pub proof fn answer_is_final(volume: Volume, title: Title, names: [List<u8>]) {
