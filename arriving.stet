@@ -58,3 +58,19 @@ pub fn mount(prefix: [u8]) -> Volume fails ReadError {
 pub fn mount_with<E>(size: Size, fetch: fn(Size, edit [u8]) fails E) -> Volume fails E | ReadError {
   volume.mount_with(size, fetch)
 }
+
+// Mounts a download that has gaps. `download` has each byte at its offset in the volume, and
+// anything at all outside the `held` ranges, which may come in any order and overlap. It fails with
+// `not_ready` unless they cover the header.
+pub fn mount_ranges(download: [u8], held: [ByteRange]) -> Volume fails ReadError {
+  claim never panics
+  claim terminates
+
+  volume.mount_ranges(download, held)
+}
+
+// The same, for ranges that are kept elsewhere. `fetch` is never asked for a byte in a gap.
+pub fn mount_ranges_with<E>(held: [ByteRange], fetch: fn(Size, edit [u8]) fails E) -> Volume
+    fails E | ReadError {
+  volume.mount_ranges_with(held, fetch)
+}

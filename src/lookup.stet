@@ -91,6 +91,37 @@ pub fn Volume.ready(self, path: Str) -> ByteRange fails ReadError {
   @ready_range(@find_file(path))
 }
 
+// Returns all the bytes of a file that can be read now, in rising order, with neighbors joined.
+pub fn Volume.ready_ranges(self, path: Str) -> List<ByteRange> fails ReadError {
+  claim never panics
+  claim terminates
+  claim if succeeds { ranges.are_joined(result) }
+  claim every title: Title {
+    every file: Size {
+      if @follows(title) and title.has_file_at(path, file) {
+        if succeeds {
+          every at: Size { covers(result, at) == @has_byte(title, file, at) }
+        } else {
+          fails :not_ready and @has_nothing_of(title, file)
+        }
+      }
+    }
+  }
+
+  file = @find_file(path)
+  ranges.join(@held.map(range => @part_in(file, range)))
+}
+
+// Returns the bytes of a file that a held range brings in.
+fn Volume.part_in(self, file: MappedFile, range: ByteRange) -> ByteRange {
+  (first, end) = @blocks_in(range)
+  ByteRange { start: @bytes_before(file, first), end: @bytes_before(file, end) }
+}
+
+fn Volume.bytes_before(self, file: MappedFile, block: Size) -> Size {
+  file.bytes_in(file.places.partition_point(place => place.block < block), @header.block_size)
+}
+
 fn Volume.find_file(self, path: Str) -> read MappedFile fails ReadError {
   from self
   claim every title: Title {

@@ -9,6 +9,10 @@ pub spec fn covers(ranges: [ByteRange], at: Int) -> Bool {
   any range in ranges { range.start <= at < range.end }
 }
 
+pub spec fn covers_all(ranges: [ByteRange], start: Int, end: Int) -> Bool {
+  every at in start..end { covers(ranges, at) }
+}
+
 // Whether a single range has all of the bytes from `start` up to `end`.
 pub spec fn spans(ranges: [ByteRange], start: Int, end: Int) -> Bool {
   any range in ranges { range.start <= start and end <= range.end }

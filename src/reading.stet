@@ -2,7 +2,8 @@
 
 part of volume
 
-// Returns exactly `size` bytes of a file, from offset `at`. `prefix` is all that has arrived.
+// Returns exactly `size` bytes of a file, from offset `at`. `prefix` is all that has arrived, with
+// each byte at its offset in the volume. Its gaps, if it has any, aren't looked at.
 pub fn Volume.read(self, prefix: [u8], path: Str, at: Size, size: Size) -> List<u8>
     fails ReadError {
   claim never panics

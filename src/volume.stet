@@ -15,7 +15,7 @@ import ./directory { Directory }
 import ./layout { padded }
 import ./outline { Child, Node, Outline, exists }
 import ./packing
-import ./ranges { ByteRange, are_apart, spans }
+import ./ranges { ByteRange, are_apart, covers, spans }
 import ./read_error { ReadError }
 import ./timing { Demand, Rate, Track }
 import ./title as titles { Title }
@@ -65,10 +65,35 @@ pub fn mount(prefix: [u8]) -> Volume fails ReadError {
     }
   }
 
+  mount_held(prefix, ranges.of_prefix(prefix.size))
+}
+
+pub fn mount_ranges(download: [u8], held: [ByteRange]) -> Volume fails ReadError {
+  claim if succeeds { result.has_ranges(held, download.size) }
+  claim every title: Title {
+    if title.is_written() and ranges.covers_all(held, 0, 20) and title.is_held(download, held) {
+      succeeds and result.follows(title)
+    }
+  }
+
+  mount_held(download, ranges.join(held, download.size))
+}
+
+fn mount_held(download: [u8], held: [ByteRange]) -> Volume fails ReadError {
+  proved require are_apart(held) and every range in held { range.end <= download.size }
+  claim if succeeds { result.is_up_to(held) }
+  claim every title: Title {
+    if title.is_written() and spans(held, 0, 20) and title.is_held(download, held) {
+      succeeds and result.follows(title)
+    }
+  }
+
+  if not has_header(held) { fail :not_ready }
+
   var bytes = [u8(0); blocks.header_size]
-  bytes.copy_from(prefix.slice(0, blocks.header_size) else fail :not_ready)
+  bytes.copy_from(download[..blocks.header_size])
   var volume = of_header(bytes)
-  volume.take_in(prefix, ranges.of_prefix(prefix.size))
+  volume.take_in(download, held)
   volume
 }
 
@@ -86,13 +111,55 @@ pub fn mount_with<E>(size: Size, fetch: fn(Size, edit [u8]) fails E) -> Volume f
     }
   }
 
-  if size < blocks.header_size { fail ReadError.not_ready }
+  mount_held_with(ranges.of_prefix(size), fetch)
+}
+
+pub fn mount_ranges_with<E>(held: [ByteRange], fetch: fn(Size, edit [u8]) fails E) -> Volume
+    fails E | ReadError {
+  claim if succeeds { result.has_ranges(held, Size.largest()) }
+  claim every title: Title {
+    every download: List<u8> {
+      if title.is_written()
+          and ranges.covers_all(held, 0, 20)
+          and title.is_held(download, held)
+          and is_fetched_from(download) {
+        succeeds and result.follows(title)
+      }
+    }
+  }
+
+  mount_held_with(ranges.join(held), fetch)
+}
+
+fn mount_held_with<E>(held: [ByteRange], fetch: fn(Size, edit [u8]) fails E) -> Volume
+    fails E | ReadError {
+  proved require are_apart(held)
+  claim if succeeds { result.is_up_to(held) }
+  claim every title: Title {
+    every download: List<u8> {
+      if title.is_written()
+          and spans(held, 0, 20)
+          and title.is_held(download, held)
+          and is_fetched_from(download) {
+        succeeds and result.follows(title)
+      }
+    }
+  }
+
+  if not has_header(held) { fail ReadError.not_ready }
 
   var bytes = [u8(0); blocks.header_size]
   call_fetch(0, edit bytes, fetch)
   var volume = of_header(bytes)
-  volume.take_in_with(ranges.of_prefix(size), fetch)
+  volume.take_in_with(held, fetch)
   volume
+}
+
+fn has_header(held: [ByteRange]) -> Bool {
+  proved require are_apart(held)
+  claim result == spans(held, 0, 20)
+
+  ranges.reach(held, 0) >= blocks.header_size
 }
 
 fn of_header(bytes: [u8; blocks.header_size]) -> Volume fails ReadError {

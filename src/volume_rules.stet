@@ -116,6 +116,11 @@ internal spec fn Volume.is_up_to(self, held: [ByteRange]) -> Bool {
   @held == held and (@next_index == @header.block_count or not @has_block(held, @next_index))
 }
 
+// The same, for what a caller's ranges have before `limit`.
+internal spec fn Volume.has_ranges(self, given: [ByteRange], limit: Int) -> Bool {
+  @is_up_to(@held) and every at: Size { covers(@held, at) == (at < limit and covers(given, at)) }
+}
+
 // Whether just the whole blocks among the volume's first `size` bytes are mounted.
 internal spec fn Volume.has_just(self, size: Size) -> Bool {
   @is_up_to([ByteRange { start: 0, end: size }])

@@ -1,0 +1,151 @@
+// Downloads that have gaps, with junk in them.
+
+import arriving { ByteRange, Volume }
+
+import ./samples { Holding, Recipe, Sample, block_ranges, byte_ranges, fetch_held, with_gaps }
+
+fn scattered() -> List<ByteRange> {
+  byte_ranges([
+    (40_960, 50_000),
+    (0, 4_096),
+    (45_000, 57_344),
+    (12_288, 20_479),
+    (9_000, 9_000),
+    (94_208, 1_000_000),
+  ])
+}
+
+test "ranges are joined, and then only whole blocks count" {
+  title = samples.title_b()
+  download = with_gaps(title.bytes, scattered())
+  volume = arriving.mount_ranges(download, scattered())
+  expect volume.bytes_in() == 28_672
+
+  expect volume.ready_ranges("one.opus") == byte_ranges([(0, 4_096), (24_576, 40_960)])
+  expect volume.read(download, "one.opus", 0, 4_096) == title.contents[1][..4_096]
+  expect volume.read(download, "one.opus", 24_576, 16_384) == title.contents[1][24_576..]
+  expect volume.read(download, "one.opus", 4_095, 2) fails :not_ready
+
+  expect volume.ready_ranges("two.opus") == byte_ranges([(36_864, 40_000)])
+  expect volume.ready("two.opus") == ByteRange { start: 0, end: 0 }
+}
+
+test "mounting needs the header, which may come in pieces" {
+  bytes = samples.title_b().bytes
+  expect arriving.mount_ranges(bytes, scattered().filter(range => range.start > 0)) fails :not_ready
+  expect arriving.mount_ranges(bytes, byte_ranges([(0, 9), (10, 4_096)])) fails :not_ready
+  expect arriving.mount_ranges(bytes, byte_ranges([(10, 20), (0, 10)])).size() == 24 * 4_096
+}
+
+test "a range counts only as far as the bytes in memory go" {
+  bytes = samples.title_b().bytes
+  held = byte_ranges([(0, Size.largest())])
+  expect arriving.mount_ranges(bytes[..19], held) fails :not_ready
+  expect arriving.mount_ranges(bytes[..10_000], held).bytes_in() == 8_192
+  expect arriving.mount_ranges(bytes, held).is_complete()
+}
+
+test "nothing beyond the first unread index block is in" {
+  title = samples.title_l()
+  held = block_ranges([(0, 0), (600, 1_202)])
+  volume = arriving.mount_ranges(with_gaps(title.bytes, held), held)
+  expect volume.bytes_in() == 4_096 and volume.ready_ranges("long.opus") == []
+}
+
+test "a damaged block is named, and others in its range still read" {
+  title = samples.title_b()
+  held = block_ranges([(0, 0), (10, 13)])
+  var download = with_gaps(title.bytes, held)
+  download[11 * 4_096 + 7] ^= 4
+  volume = arriving.mount_ranges(download, held)
+  expect volume.read(download, "one.opus", 28_672, 4_096) fails :damaged(45_056)
+  expect volume.read(download, "one.opus", 32_768, 8_192) == title.contents[1][32_768..]
+}
+
+// ## Any tree, and any ranges
+
+// Returns the first index block that's unread after these ranges, if `unread` was before.
+fn next_unread(title: Sample, held: [ByteRange], unread: Size) -> Size {
+  is_held = title.held_blocks(held)
+  title.index_blocks().keys().first_where(block => block >= unread and not is_held[block])
+    else title.layout.block_count()
+}
+
+// Compares every answer with what follows from the ranges and the first unread index block.
+fn expect_just(volume: Volume, title: Sample, held: [ByteRange], unread: Size) {
+  is_in = copy title.held_blocks(held)[..unread]
+  count = is_in.count(flag => flag)
+  expect volume.bytes_in() == count * title.layout.block_size
+  expect volume.is_complete() == (count == title.layout.block_count())
+
+  // The folders that are known are those of the prefix that has the same index blocks.
+  known = arriving.mount(title.bytes[..max(20, unread * title.layout.block_size)])
+  for folder, names in title.listings() {
+    listed = volume.list(folder) catch :not_ready {
+      expect known.list(folder) fails :not_ready
+      continue
+    }
+
+    expect listed.map(entry => entry.name) == names.keys().sorted()
+  }
+
+  data_blocks = title.data_blocks()
+  for i, file in title.files {
+    var ready = List<ByteRange>()
+    for each in data_blocks {
+      if each.file == i and is_in.get(each.block) == true {
+        samples.append(edit ready, each.start, each.end)
+      }
+    }
+
+    if samples.ready_size(known, file.path) is none {
+      expect ready == [] and volume.ready_ranges(file.path) fails :not_ready
+    } else {
+      expect_file(volume, title, held, i, ready)
+    }
+  }
+}
+
+fn expect_file(volume: Volume, title: Sample, held: [ByteRange], file: Size, ready: [ByteRange]) {
+  (path, contents) = (title.files[file].path, title.contents[file])
+  expect volume.ready_ranges(path) == ready
+
+  leading = ready.first_where(range => range.start == 0) else ByteRange { start: 0, end: 0 }
+  expect volume.ready(path) == leading
+  expect volume.stat(path) is :file(status) and status.ready == leading
+
+  download = with_gaps(title.bytes, held)
+  for range in ready {
+    (start, size) = (range.start, range.end - range.start)
+    expect volume.read(download, path, start, size) == contents[start..range.end]
+    expect volume.read_with(
+      path,
+      start,
+      size,
+      (at, edit into) => fetch_held(download, held, at, edit into),
+    ) == contents[start..range.end]
+
+    // These have the right bytes in the gaps, so only the ranges can say that they aren't in.
+    if start > 0 {
+      expect volume.read(title.bytes, path, start - 1, 2) fails :not_ready
+    }
+
+    if range.end < contents.size {
+      expect volume.read(title.bytes, path, start, size + 1) fails :not_ready
+    }
+  }
+}
+
+test "any ranges that have the header mount, and give just what's in them" (
+  recipe: Recipe,
+  holding: Holding,
+) {
+  title = samples.make(recipe)
+  held = title.ranges(holding) + byte_ranges([(0, 20)])
+  download = with_gaps(title.bytes, held)
+  plain = arriving.mount_ranges(download, held)
+  streamed =
+    arriving.mount_ranges_with(held, (at, edit into) => fetch_held(download, held, at, edit into))
+  expect_just(plain, title, held, next_unread(title, held, 0))
+  expect_just(streamed, title, held, next_unread(title, held, 0))
+}
