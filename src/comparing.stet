@@ -1,89 +1,158 @@
 // Notices when a download is no longer of the title that a Volume has read.
 //
-// Each index's checksum continues the one before, so the latest that a prefix has stands for them
-// all. If that or the header differs, mounting the prefix afresh tells another title from damage.
+// Each index's checksum continues the one before, so the latest that's held stands for them all. If
+// that or the header differs, mounting the download afresh tells another title from damage.
 
 part of volume
 
-// Fails unless the prefix agrees with what has been read.
-fn Volume.check_title(self, prefix: [u8]) fails ReadError {
-  claim if fails :replaced { mount(prefix) succeeds }
+// Whether the index block at `offset` still ends with the checksum that was read there.
+data Comparison { offset: Size, is_same: Bool }
+
+// Fails unless what's held agrees with what has been read.
+fn Volume.check_title(self, download: [u8], held: [ByteRange]) fails ReadError {
+  proved require are_apart(held) and every range in held { range.end <= download.size }
+  claim if fails :replaced { mount_held(download, held) succeeds }
+  claim if succeeds and spans(held, 0, 20) { blocks.spells_header(download[..20], @header) }
   claim every title: Title {
-    if @follows(title) and title.bytes.starts_with(prefix) { succeeds }
+    if @follows(title) and title.is_held(download, held) { succeeds }
   }
 
-  if prefix.size < blocks.header_size { return }
-
-  var header = [u8(0); blocks.header_size], is_index_same: Bool? = none
-  header.copy_from(prefix[..blocks.header_size])
-  if @latest_index_in(prefix.size) is some(index) {
-    block = prefix[index.block * @header.block_size..][..@header.block_size]
-    is_index_same = blocks.index_checksum(block) == index.checksum
+  var header = [u8(0); blocks.header_size], index: Comparison? = none
+  is_header_held = has_header(held)
+  if is_header_held { header.copy_from(download[..blocks.header_size]) }
+  if @latest_index_in(held) is some(place) {
+    index = @compare(place, @block_in(download, place.block * @header.block_size))
   }
 
-  proof titles.starts_with_header()
-  var other = @other_title(header, is_index_same, prefix.size) else return
-  other.take_in(prefix, ranges.of_prefix(prefix.size))
+  suspect = @difference(if is_header_held { header } else { none }, index) else return
+  if not is_header_held { fail :damaged(suspect) }
+
+  var other = @other_title(header, held)
+  other.take_in(download, held)
+  if @agrees_with(other) { fail :damaged(suspect) }
+  if @next_index_past(other, held) is some(offset)
+      and @continues_with(@block_in(download, offset)) {
+    fail :damaged(suspect)
+  }
+
   fail :replaced
 }
 
-// The same, for a prefix that's kept elsewhere.
-fn Volume.check_title_with<E>(self, size: Size, fetch: fn(Size, edit [u8]) fails E)
+// The same, for a download that's kept elsewhere.
+fn Volume.check_title_with<E>(self, held: [ByteRange], fetch: fn(Size, edit [u8]) fails E)
     fails E | ReadError {
+  proved require are_apart(held)
   claim every title: Title {
-    every prefix: List<u8> {
-      if @follows(title)
-          and prefix.size == size
-          and title.bytes.starts_with(prefix)
-          and is_fetched_from(prefix) {
+    every download: List<u8> {
+      if @follows(title) and title.is_held(download, held) and is_fetched_from(download) {
         succeeds
       }
     }
   }
 
-  if size < blocks.header_size { return }
-
-  var header = [u8(0); blocks.header_size], is_index_same: Bool? = none
-  call_fetch(0, edit header, fetch)
-  if @latest_index_in(size) is some(index) {
-    var block = List.filled(@header.block_size, u8(0))
-    call_fetch(index.block * @header.block_size, edit block, fetch)
-    is_index_same = blocks.index_checksum(block) == index.checksum
+  var header = [u8(0); blocks.header_size], index: Comparison? = none
+  is_header_held = has_header(held)
+  if is_header_held { call_fetch(0, edit header, fetch) }
+  if @latest_index_in(held) is some(place) {
+    index = @compare(place, @fetch_block(place.block * @header.block_size, fetch))
   }
 
-  proof titles.starts_with_header()
-  var other = @other_title(header, is_index_same, size) else return
-  other.take_in_with(ranges.of_prefix(size), fetch)
+  suspect = @difference(if is_header_held { header } else { none }, index) else return
+  if not is_header_held { fail ReadError.damaged(suspect) }
+
+  var other = @other_title(header, held)
+  other.take_in_with(held, fetch)
+  if @agrees_with(other) { fail ReadError.damaged(suspect) }
+  if @next_index_past(other, held) is some(offset)
+      and @continues_with(@fetch_block(offset, fetch)) {
+    fail ReadError.damaged(suspect)
+  }
+
   fail ReadError.replaced
 }
 
-// Returns the last index block that has been read, of those within the first `size` bytes.
-fn Volume.latest_index_in(self, size: Size) -> Place? {
-  claim if result is some(index) { @indexes.has(index) and index.block < @whole_blocks_in(size) }
+// Returns the last index block that has been read, of those that are held.
+fn Volume.latest_index_in(self, held: [ByteRange]) -> Place? {
+  claim if result is some(index) { @indexes.has(index) and @has_block(held, index.block) }
 
-  whole_blocks = @whole_blocks_in(size)
-  @indexes.get(@indexes.partition_point(index => index.block < whole_blocks) - 1)
+  for range in reverse held {
+    (first, end) = @whole_blocks_in(range)
+    latest = @indexes.get(@indexes.partition_point(index => index.block < end) - 1) else break
+    if latest.block >= first { return latest }
+  }
+
+  none
 }
 
-// Returns none if a prefix of `size` bytes agrees with this volume, and otherwise starts the one
-// that it may be of. `is_index_same` is none if it has no index block to compare.
-fn Volume.other_title(
-  self,
-  header: [u8; blocks.header_size],
-  is_index_same: Bool?,
-  size: Size,
-) -> Volume? fails ReadError {
+fn Volume.compare(self, index: Place, block: [u8]) -> Comparison {
+  require block.size == @header.block_size
+
+  Comparison {
+    offset: index.block * @header.block_size,
+    is_same: blocks.index_checksum(block) == index.checksum,
+  }
+}
+
+// Returns where the first block starts that isn't what was read, of the two that were compared.
+// Either is none if it isn't held.
+fn Volume.difference(self, header: [u8; blocks.header_size]?, index: Comparison?) -> Size?
+    fails ReadError {
   claim (succeeds and result is none)
-    == (blocks.spells_header(header, @header) and is_index_same != false)
+    == ((if header is some(bytes) { blocks.spells_header(bytes, @header) })
+      and index?.is_same != false)
 
   var own = [u8(0); blocks.header_size]
   _ = blocks.write_header(edit own, @header)
-  if header == own and is_index_same != false { return none }
+  if header is some(bytes) and bytes != own {
+    // The first block may be a stray, as from a volume that's inside this one. That shows if this
+    // title's index is still there.
+    if index?.is_same == true { fail :damaged(0) }
+    return 0
+  }
 
-  // The first block may be a stray, as from a volume that's inside this one. That shows if this
-  // title's index is still there, or if its blocks go on past the other's end.
-  if is_index_same == true { fail :damaged(0) }
+  if index is some(compared) and not compared.is_same { compared.offset } else { none }
+}
+
+// Starts the volume that the download may be of. Its header is a stray if this title's blocks go on
+// past that volume's end.
+fn Volume.other_title(self, header: [u8; blocks.header_size], held: [ByteRange]) -> Volume
+    fails ReadError {
   other = of_header(header) catch :not_a_volume { fail :damaged(0) }
-  if other.size() < @whole_blocks_in(size) * @header.block_size { fail :damaged(0) }
+  for range in held {
+    (first, end) = @whole_blocks_in(range)
+    if first < end and other.size() < end * @header.block_size { fail :damaged(0) }
+  }
+
   other
+}
+
+// Whether a fresh mount has read nothing but what this volume did. Then a gap stopped it short of
+// the block that differs, and hides whether that one is sound.
+fn Volume.agrees_with(self, other: Volume) -> Bool {
+  other.header == @header and other.indexes == @indexes.first_items(other.indexes.size)
+}
+
+// Returns where this title's next index block starts, if it's held beyond the gap that stopped a
+// fresh mount. With no gap, that mount might have failed there, so the block needs a look.
+fn Volume.next_index_past(self, other: Volume, held: [ByteRange]) -> Size? {
+  proved require are_apart(held)
+  claim if result is some(offset) { spans(held, offset, offset + @header.block_size) }
+
+  offset = try @next_index_in(held)
+  if ranges.reach(held, other.next_index * other.header.block_size) < offset {
+    offset
+  } else {
+    none
+  }
+}
+
+// Whether this is the title's own next index block.
+fn Volume.continues_with(self, block: [u8]) -> Bool {
+  require block.size == @header.block_size
+
+  _ = blocks.read_index(block[blocks.index_start(@next_index)..], @checksum, 0) catch _ {
+    return false
+  }
+
+  true
 }

@@ -196,8 +196,28 @@ pub fn Volume.catch_up(edit self, prefix: [u8]) fails ReadError {
   // One that has another header is never taken in.
   claim if succeeds and prefix.size >= 20 { blocks.spells_header(prefix[..20], @header) }
 
-  @check_title(prefix)
-  @take_in(prefix, ranges.of_prefix(prefix.size))
+  held = ranges.of_prefix(prefix.size)
+  @check_title(prefix, held)
+  @take_in(prefix, held)
+}
+
+// The same, for a download that has gaps. `held` is all that's held now, and not just what's new,
+// so what it leaves out is no longer in. Index blocks that have been read stay known.
+pub fn Volume.catch_up_ranges(edit self, download: [u8], held: [ByteRange]) fails ReadError {
+  claim never panics
+  claim terminates
+  claim if succeeds { @has_ranges(held, download.size) }
+  claim every title: Title {
+    if (old self).follows(title) and title.is_held(download, held) { succeeds and @follows(title) }
+  }
+
+  claim if fails :replaced {
+    mount_ranges(download, held) succeeds and identical(self, old self)
+  }
+
+  joined = ranges.join(held, download.size)
+  @check_title(download, joined)
+  @take_in(download, joined)
 }
 
 // Reads the new index blocks that are held, and takes it on trust that the rest are this volume's.
@@ -216,7 +236,7 @@ fn Volume.take_in(edit self, download: [u8], held: [ByteRange]) fails ReadError 
     }
 
     if @is_malformed { fail :malformed(offset) }
-    @read_next_index(download[offset..offset + @header.block_size])
+    @read_next_index(@block_in(download, offset))
   }
 }
 
@@ -240,8 +260,29 @@ pub fn Volume.catch_up_with<E>(edit self, size: Size, fetch: fn(Size, edit [u8])
     }
   }
 
-  @check_title_with(size, fetch)
-  @take_in_with(ranges.of_prefix(size), fetch)
+  held = ranges.of_prefix(size)
+  @check_title_with(held, fetch)
+  @take_in_with(held, fetch)
+}
+
+// The same, for a download that has gaps. `fetch` is never asked for a byte in one.
+pub fn Volume.catch_up_ranges_with<E>(
+  edit self,
+  held: [ByteRange],
+  fetch: fn(Size, edit [u8]) fails E,
+) fails E | ReadError {
+  claim if succeeds { @has_ranges(held, Size.largest()) }
+  claim every title: Title {
+    every download: List<u8> {
+      if (old self).follows(title) and title.is_held(download, held) and is_fetched_from(download) {
+        succeeds and @follows(title)
+      }
+    }
+  }
+
+  joined = ranges.join(held)
+  @check_title_with(joined, fetch)
+  @take_in_with(joined, fetch)
 }
 
 fn Volume.take_in_with<E>(edit self, held: [ByteRange], fetch: fn(Size, edit [u8]) fails E)
@@ -269,10 +310,22 @@ fn Volume.take_in_with<E>(edit self, held: [ByteRange], fetch: fn(Size, edit [u8
     }
 
     if @is_malformed { fail ReadError.malformed(offset) }
-    var block = List.filled(@header.block_size, u8(0))
-    call_fetch(offset, edit block, fetch)
-    @read_next_index(block)
+    @read_next_index(@fetch_block(offset, fetch))
   }
+}
+
+fn Volume.block_in(self, download: [u8], offset: Size) -> [u8] {
+  from download
+  require offset + @header.block_size <= download.size
+
+  download[offset..offset + @header.block_size]
+}
+
+fn Volume.fetch_block<E>(self, offset: Size, fetch: fn(Size, edit [u8]) fails E) -> List<u8>
+    fails E {
+  var block = List.filled(@header.block_size, u8(0))
+  call_fetch(offset, edit block, fetch)
+  block
 }
 
 // This reuses the list, so that catching up with a prefix needn't allocate.
@@ -311,8 +364,16 @@ pub fn Volume.starting_delay(self, speed: Rate) -> Duration? fails ReadError {
   (try timing.shortest_delay(corners, speed)) * 1us
 }
 
-fn Volume.whole_blocks_in(self, size: Size) -> Size {
-  min(size / @header.block_size, Int(@header.block_count))
+// Returns the first and the end of the blocks that are wholly within a range. There may be none.
+fn Volume.whole_blocks_in(self, range: ByteRange) -> (Size, Size) {
+  end = min(range.end / @header.block_size, Int(@header.block_count))
+  (range.start.ceil_div(@header.block_size), end)
+}
+
+// The same, for those of them that are in.
+fn Volume.blocks_in(self, range: ByteRange) -> (Size, Size) {
+  (first, end) = @whole_blocks_in(range)
+  (first, min(end, @next_index))
 }
 
 // Returns where the first unread index block starts, if there is one and all of it is held.
@@ -326,11 +387,6 @@ fn Volume.next_index_in(self, held: [ByteRange]) -> Size? {
 
   offset = @next_index * @header.block_size
   if ranges.reach(held, offset) - offset >= @header.block_size { offset } else { none }
-}
-
-// Returns the first and the end of the blocks that a held range brings in. There may be none.
-fn Volume.blocks_in(self, range: ByteRange) -> (Size, Size) {
-  (range.start.ceil_div(@header.block_size), min(range.end / @header.block_size, @next_index))
 }
 
 // Returns the first block that isn't in, from `block` on.

@@ -30,6 +30,20 @@ test "ranges are joined, and then only whole blocks count" {
   expect volume.ready("two.opus") == ByteRange { start: 0, end: 0 }
 }
 
+test "catching up drops what it isn't given, but for what the index said" {
+  title = samples.title_b()
+  var volume = arriving.mount_ranges(title.bytes, scattered())
+  held = block_ranges([(7, 7), (9, 9)])
+  volume.catch_up_ranges(with_gaps(title.bytes, held), held)
+  expect volume.list("").size == 4 and volume.bytes_in() == 8_192
+  expect volume.ready_ranges("one.opus") == byte_ranges([(16_384, 24_576)])
+
+  volume.catch_up_ranges(title.bytes, block_ranges([(1, 23)]))
+  expect not volume.is_complete()
+  volume.catch_up_ranges(title.bytes, block_ranges([(0, 23)]))
+  expect volume.is_complete()
+}
+
 test "mounting needs the header, which may come in pieces" {
   bytes = samples.title_b().bytes
   expect arriving.mount_ranges(bytes, scattered().filter(range => range.start > 0)) fails :not_ready
@@ -48,8 +62,21 @@ test "a range counts only as far as the bytes in memory go" {
 test "nothing beyond the first unread index block is in" {
   title = samples.title_l()
   held = block_ranges([(0, 0), (600, 1_202)])
-  volume = arriving.mount_ranges(with_gaps(title.bytes, held), held)
+  var volume = arriving.mount_ranges(with_gaps(title.bytes, held), held)
   expect volume.bytes_in() == 4_096 and volume.ready_ranges("long.opus") == []
+
+  more = held + block_ranges([(502, 502)])
+  volume.catch_up_ranges(with_gaps(title.bytes, more), more)
+  expect volume.bytes_in() == 2_478_080
+  expect volume.ready_ranges("long.opus") == byte_ranges([(2_449_408, 4_915_200)])
+}
+
+test "a damaged index leaves what's held before it" {
+  var download = samples.title_l().bytes, volume = arriving.mount(download[..8_192])
+  download[502 * 4_096] ^= 1
+  expect volume.catch_up_ranges(download, block_ranges([(500, 600)])) fails :damaged(502 * 4_096)
+  expect volume.bytes_in() == 8_192
+  expect volume.ready_ranges("long.opus") == block_ranges([(499, 500)])
 }
 
 test "a damaged block is named, and others in its range still read" {
@@ -148,4 +175,27 @@ test "any ranges that have the header mount, and give just what's in them" (
     arriving.mount_ranges_with(held, (at, edit into) => fetch_held(download, held, at, edit into))
   expect_just(plain, title, held, next_unread(title, held, 0))
   expect_just(streamed, title, held, next_unread(title, held, 0))
+}
+
+test "and so does catching up, whatever was held before" (recipe: Recipe, holdings: [Holding; 3]) {
+  title = samples.make(recipe)
+  var plain = arriving.mount(title.bytes[..20]), streamed = copy plain, unread = 0
+  for holding in holdings {
+    held = title.ranges(holding)
+    download = with_gaps(title.bytes, held)
+    var fetched = List<Int>()
+    plain.catch_up_ranges(download, held)
+    streamed.catch_up_ranges_with(held, (at, edit into) => {
+      fetched.push(at / title.layout.block_size)
+      fetch_held(download, held, at, edit into)
+    })
+
+    // Beside the new index blocks, it may fetch the header and one that it has read.
+    expect fetched.all(block => title.index_blocks().has(block))
+    expect fetched.count(block => block < unread) <= 2
+
+    unread = next_unread(title, held, unread)
+    expect_just(plain, title, held, unread)
+    expect_just(streamed, title, held, unread)
+  }
 }

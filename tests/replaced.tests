@@ -1,8 +1,8 @@
 // `catch_up` has to notice that a title was replaced, and never mistake damage for that.
 
-import arriving { File, ReadError, Volume }
+import arriving { ByteRange, File, ReadError, Volume }
 
-import ./samples { Recipe, Sample }
+import ./samples { Holding, Recipe, Sample, block_ranges, byte_ranges }
 
 fn title_of(path: Str, contents: List<u8>) -> List<u8> {
   arriving.plan([File { path, size: contents.size, first_needed: 0s, rate: 64_000 }])
@@ -255,4 +255,124 @@ test "nor is a title whose first block is that of a volume inside it" (recipe: R
   download = inner.prefix(1) + title.bytes[block_size..]
   expect_only_damaged(arriving.mount(title.bytes), title, download)
   expect attempt(arriving.mount(title.prefix(1)), download).error is none | some(:damaged(_))
+}
+
+// ## With gaps
+
+// Catches up a copy of the volume in both ways, with junk in the gaps, and returns the failure.
+fn failure_with_gaps(volume: Volume, bytes: [u8], held: [ByteRange]) -> ReadError? {
+  download = samples.with_gaps(bytes, held)
+  var plain = copy volume, streamed = copy volume
+  error = failure_of(() => plain.catch_up_ranges(download, held))
+  expect error == failure_of(() => streamed.catch_up_ranges_with(held, (at, edit into) => {
+    samples.fetch_held(download, held, at, edit into)
+  }))
+
+  expect streamed.bytes_in() == plain.bytes_in()
+  if error is some(:replaced) { expect plain.bytes_in() == volume.bytes_in() }
+  error
+}
+
+fn with_other_byte(title: Sample, at: Size) -> List<u8> {
+  var contents = copy title.contents
+  contents[0][at] ^= 1
+  title.layout.write(contents)
+}
+
+test "an edition is called damaged where a gap keeps its difference from being checked" {
+  title = samples.title_l()
+  edition = with_other_byte(title, 3_000_000)
+  var volume =
+    arriving.mount_ranges(title.bytes, block_ranges([(0, 0), (502, 502), (1_014, 1_014)]))
+  for (held, error) in [
+    (block_ranges([(0, 0), (502, 502)]), ReadError.replaced),
+    (block_ranges([(0, 0), (1_014, 1_014)]), ReadError.damaged(4_153_344)),
+    (block_ranges([(502, 502)]), ReadError.damaged(502 * 4_096)),
+  ] {
+    expect failure_with_gaps(volume, edition, held) == error
+    expect failure_of(() => volume.catch_up_ranges(edition, held)) == error
+    expect volume.bytes_in() == 12_288
+  }
+
+  volume.catch_up_ranges(title.bytes, block_ranges([(0, 1_202)]))
+  expect volume.is_complete()
+}
+
+test "a difference before the gap is enough to call it replaced" {
+  title = samples.title_l()
+  volume = arriving.mount(title.bytes[..each(4_096, 600 * 4_096, title.bytes.size)])
+  held = block_ranges([(0, 0), (1_014, 1_014)])
+  expect failure_with_gaps(volume, with_other_byte(title, 0), held) == :replaced
+}
+
+test "another volume's first block is a stray if this title's index is beyond the gap" {
+  title = samples.title_l()
+  other = title_of("n".repeat(100), long_sound(1))
+  download = other[..4_096] + title.bytes[4_096..]
+  volume = arriving.mount(title.bytes[..each(4_096, 600 * 4_096)])
+  held = block_ranges([(0, 0), (502, 502)])
+  expect failure_with_gaps(volume, download, held) == :damaged(0)
+  expect failure_with_gaps(volume, other, held) == :replaced
+}
+
+test "or if this title's blocks are held past that volume's end" {
+  title = samples.title_l()
+  download = old_title()[..4_096] + title.bytes[4_096..]
+  volume = arriving.mount(title.prefix(1))
+  expect failure_with_gaps(volume, download, block_ranges([(0, 0), (11, 11)])) == :damaged(0)
+  expect failure_with_gaps(volume, download, byte_ranges([(0, 4_096), (50_000, 55_000)]))
+    == :replaced
+}
+
+test "an undamaged edition with gaps is called replaced just when it mounts and disagrees" (
+  recipe: Recipe,
+  revision: Revision,
+  positions: [u16; 2],
+  holding: Holding,
+  mounted_size: u8,
+) {
+  first = samples.make(recipe)
+  second = revised(first, revision, positions[0])
+  size_read = size_within(first, positions[1])
+  held = (second.ranges(holding) + byte_ranges([(0, Int(mounted_size))])).map(range => ByteRange {
+    ..range,
+    end: min(range.end, second.bytes.size),
+  })
+
+  error = failure_with_gaps(arriving.mount(first.bytes[..size_read]), second.bytes, held)
+
+  // A fresh mount reads the index blocks that a prefix of `reached` bytes has.
+  is_held = second.held_blocks(held)
+  unread = second.index_blocks().keys().first_where(block => not is_held[block]) else is_held.size
+  has_header = List.filled_by(20, at => at).all(at => samples.has_byte(held, at))
+  reached = if has_header { max(20, unread * second.layout.block_size) } else { 0 }
+  if disagrees(first, size_read, second, reached) {
+    expect error == :replaced
+  } else if reached == second.bytes.size or first.bytes == second.bytes {
+    expect error is none
+  } else {
+    expect error is none | some(:damaged(_))
+  }
+}
+
+test "damage to any block isn't called replaced, whatever the gaps" (
+  recipe: Recipe,
+  positions: [u16; 3],
+  holding: Holding,
+) {
+  title = samples.make(recipe)
+  block_size = title.layout.block_size
+  volume = arriving.mount(title.bytes[..size_within(title, positions[0])])
+  held = title.ranges(holding)
+  blocks = title.bytes.chunks(block_size).list()
+  for n, block in blocks {
+    var flipped = copy block, download = copy title.bytes
+    flipped[block_size - 1 - Int(positions[1]) % block_size] ^= 1
+    for wrong in [flipped[..], blocks[Int(positions[2]) % blocks.size]] {
+      download[n * block_size..][..block_size].copy_from(wrong)
+      if failure_with_gaps(volume, download, held) is some(error) {
+        expect error == :damaged(n * block_size)
+      }
+    }
+  }
 }
