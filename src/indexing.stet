@@ -14,7 +14,13 @@ fn Volume.read_next_index(edit self, block: [u8]) fails ReadError {
 
   proof titles.has_index(@indexes.size)
   offset = @next_index * @header.block_size
-  (index, checksum) = blocks.read_index(block[blocks.index_start(@next_index)..], @checksum, offset)
+  space = block[blocks.index_start(@next_index)..]
+  (index, checksum) = blocks.read_index(space, @checksum, offset) catch error {
+    @is_overrun = error is :malformed(_)
+    fail error
+  }
+
+  @is_overrun = false
   is_added = @add_index(index)
 
   // A malformed one is kept too, so that a title that's reissued to mend it is called replaced.

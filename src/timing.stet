@@ -4,6 +4,8 @@
 
 must not panic
 
+import ./blocks { BlockSize }
+
 // How fast a file plays or a volume downloads, in bits per second.
 pub type Rate = Int where it >= 1
 
@@ -43,6 +45,35 @@ pub fn Track.deadline(self, offset: Size) -> Micros? {
 
   if @rate is some(rate) { return playing_time(@first_needed, rate, offset) }
   if @first_needed < end_of_time { @first_needed } else { none }
+}
+
+// Whether a listener who starts at `position` needs the file's block `n`.
+pub spec fn Track.needs(self, n: Int, block_size: Int, position: Int) -> Bool {
+  last_byte = min((n + 1) * block_size, @size) - 1
+  n * block_size < @size
+    and if @rate is none {
+      @first_needed >= position or @first_needed == 0
+    } else {
+      @played_at(last_byte) >= position or (n == 0 and @played_at(@size - 1) >= position)
+    }
+}
+
+// Returns how long after playing starts at `position` the file's block `n` is due, or none if it
+// isn't needed. Only a forged file plays past the end of time, and that part is due then.
+pub fn Track.due(self, n: Size, block_size: BlockSize, position: Micros) -> Micros? {
+  claim (result is not none) == @needs(n, block_size, position)
+  claim if result is some(due) {
+    due == max(min(@played_at(n * block_size), end_of_time) - position, 0)
+  }
+
+  if i128(n) * block_size >= @size { return none }
+
+  // A decoder starts at the first block, so that's needed until the whole file has been played.
+  start = n * block_size
+  end = if n == 0 { @size } else { min(start + block_size, @size) }
+  is_cover = @rate is none and @first_needed == 0
+  if (@deadline(end - 1) else end_of_time) < position and not is_cover { return none }
+  max((@deadline(start) else end_of_time) - position, 0)
 }
 
 // Returns when the byte at `offset` is played, or none if that's not before the end of time. It

@@ -1,7 +1,7 @@
 // Mounts the part of a volume that has arrived. A Volume keeps the directories and maps, and the
 // caller keeps the bytes.
 
-part comparing, indexing, lookup, reading, reading_rules, volume_rules
+part comparing, indexing, lookup, reading, reading_rules, resuming, volume_rules
 
 // `must not panic` would cover a caller's `fetch` too, and refuse their program unless they proved
 // it. So the calls that take a prefix in memory claim that for themselves.
@@ -17,7 +17,7 @@ import ./outline { Child, Node, Outline, exists }
 import ./packing
 import ./ranges { ByteRange, are_apart, covers, spans }
 import ./read_error { ReadError }
-import ./timing { Demand, Rate, Track }
+import ./timing { Demand, Micros, Rate, Track }
 import ./title as titles { Title }
 
 pub type Volume {
@@ -32,6 +32,9 @@ pub type Volume {
 
   // A malformed index may have been added in part, so it mustn't be tried again.
   is_malformed: Bool = false,
+
+  // One whose sizes overran its block when it was last tried is malformed too, but added nothing.
+  is_overrun: Bool = false,
   progress: ProofOnly<Progress> = proof_only(Progress { records: 0 }),
 }
   claim @next_index <= @header.block_count and are_apart(@held)

@@ -229,6 +229,32 @@ test "a malformed index stays refused" {
   expect volume.catch_up(sealed(9, [], [0])) fails :malformed(0)
 }
 
+test "there's nothing to download past a malformed index" {
+  bad = forged(9, record_of(0, one_block_file), [1])
+  var volume = mount(bad[..20])
+  expect volume.catch_up(bad) fails :malformed(0)
+  volume.catch_up(bad[..20])
+  expect volume.to_download(0s) fails :malformed(0)
+}
+
+test "nor past one whose sizes overrun it, until it's mended" {
+  good = forged(2, record_of(0, one_block_file), [0])
+  var bad = copy good, volume = mount(good[..20])
+  bad.store_le16(20, 300)
+  bad.store_le32(252, crc.crc32c(bad.load_le32(16), bad[20..252]))
+  expect volume.catch_up(bad) fails :malformed(0)
+  expect volume.to_download(0s) fails :malformed(0)
+
+  volume.catch_up(good)
+  expect volume.to_download(0s) == [ByteRange { start: 256, end: 512 }]
+}
+
+test "a file that's said to play past the end of time is still needed" {
+  track = Track { size: 256, first_needed: timing.end_of_time, rate: 1 }
+  volume = mount(forged(2, record_of(0, :file(track)), [0]))
+  expect volume.to_download(each(0s, forever)) == [ByteRange { start: 256, end: 512 }]
+}
+
 test "a title that's reissued without its malformed index is called replaced" {
   bad = forged(9, record_of(0, one_block_file), [1])
   var volume = mount(bad[..20])

@@ -7,7 +7,7 @@ internal spec fn Volume.follows(self, title: Title) -> Bool {
   (layout, count) = (title.layout, @indexes.size)
   title.is_written()
     and @header == layout.header()
-    and not @is_malformed
+    and not (@is_malformed or @is_overrun)
     and count <= layout.packing.segments.size
     and are_indexes_of(@indexes, title)
     and @next_index == layout.packing.blocks_before(count)

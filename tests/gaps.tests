@@ -4,21 +4,10 @@ import arriving { ByteRange, Volume }
 
 import ./samples { Holding, Recipe, Sample, block_ranges, byte_ranges, fetch_held, with_gaps }
 
-fn scattered() -> List<ByteRange> {
-  byte_ranges([
-    (40_960, 50_000),
-    (0, 4_096),
-    (45_000, 57_344),
-    (12_288, 20_479),
-    (9_000, 9_000),
-    (94_208, 1_000_000),
-  ])
-}
-
 test "ranges are joined, and then only whole blocks count" {
   title = samples.title_b()
-  download = with_gaps(title.bytes, scattered())
-  volume = arriving.mount_ranges(download, scattered())
+  download = with_gaps(title.bytes, samples.scattered())
+  volume = arriving.mount_ranges(download, samples.scattered())
   expect volume.bytes_in() == 28_672
 
   expect volume.ready_ranges("one.opus") == byte_ranges([(0, 4_096), (24_576, 40_960)])
@@ -32,7 +21,7 @@ test "ranges are joined, and then only whole blocks count" {
 
 test "catching up drops what it isn't given, but for what the index said" {
   title = samples.title_b()
-  var volume = arriving.mount_ranges(title.bytes, scattered())
+  var volume = arriving.mount_ranges(title.bytes, samples.scattered())
   held = block_ranges([(7, 7), (9, 9)])
   volume.catch_up_ranges(with_gaps(title.bytes, held), held)
   expect volume.list("").size == 4 and volume.bytes_in() == 8_192
@@ -46,7 +35,10 @@ test "catching up drops what it isn't given, but for what the index said" {
 
 test "mounting needs the header, which may come in pieces" {
   bytes = samples.title_b().bytes
-  expect arriving.mount_ranges(bytes, scattered().filter(range => range.start > 0)) fails :not_ready
+  expect arriving.mount_ranges(
+    bytes,
+    samples.scattered().filter(range => range.start > 0),
+  ) fails :not_ready
   expect arriving.mount_ranges(bytes, byte_ranges([(0, 9), (10, 4_096)])) fails :not_ready
   expect arriving.mount_ranges(bytes, byte_ranges([(10, 20), (0, 10)])).size() == 24 * 4_096
 }

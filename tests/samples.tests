@@ -149,6 +149,18 @@ pub fn title_b() -> Sample {
   of_files(files, [], 4_096)
 }
 
+// Ranges of that book, which overlap, end within blocks, are empty, and go past its end.
+pub fn scattered() -> List<ByteRange> {
+  byte_ranges([
+    (40_960, 50_000),
+    (0, 4_096),
+    (45_000, 57_344),
+    (12_288, 20_479),
+    (9_000, 9_000),
+    (94_208, 1_000_000),
+  ])
+}
+
 // One long file in 1,203 blocks, of which 0, 502 and 1,014 are indexes.
 pub fn title_l() -> Sample {
   of_files([File { path: "long.opus", size: 4_915_200, first_needed: 0s, rate: 32_768 }], [], 4_096)

@@ -1,0 +1,131 @@
+// What to download to start listening anywhere.
+
+import arriving { ByteRange, File }
+
+import ./samples { DataBlock, Holding, Recipe, Sample, block_ranges, byte_ranges, played_at }
+
+test "the list has the cover, a chapter's first block, and what's played from the position on" {
+  volume = arriving.mount(samples.title_b().prefix(1))
+  expect volume.to_download(6.5s) == byte_ranges([(4_096, 16_384), (40_960, 98_304)])
+}
+
+test "a block is needed up to the microsecond in which its last byte is played" {
+  volume = arriving.mount(samples.title_b().prefix(1))
+  for (position, list) in [
+    (-1s, block_ranges([(1, 23)])),
+    (0s, block_ranges([(1, 23)])),
+    (4s, block_ranges([(1, 3), (7, 23)])),
+    (4.000001s, block_ranges([(1, 3), (7, 7), (9, 23)])),
+    (9.999755s, block_ranges([(1, 3), (13, 23)])),
+    (9.999756s, block_ranges([(1, 2), (14, 23)])),
+    (19.76538s, block_ranges([(1, 2), (14, 14), (23, 23)])),
+    (19.765381s, block_ranges([(1, 2)])),
+  ] {
+    expect volume.to_download(position) == list
+  }
+}
+
+test "the list leaves out what's held, and has what's been dropped" {
+  bytes = samples.title_b().bytes
+  var volume = arriving.mount_ranges(bytes, samples.scattered())
+  expect volume.to_download(6.5s) == block_ranges([(1, 2), (14, 22)])
+
+  volume.catch_up_ranges(bytes, block_ranges([(7, 7), (9, 9)]))
+  expect volume.to_download(0s) == block_ranges([(1, 6), (8, 8), (10, 23)])
+
+  volume.catch_up_ranges(bytes, block_ranges([(1, 23)]))
+  expect volume.to_download(0s) == []
+}
+
+test "the index blocks come first, one at a time" {
+  bytes = samples.title_l().bytes
+  var held = byte_ranges([(0, 20)]), volume = arriving.mount_ranges(bytes, held)
+  for block in [0, 502, 1_014] {
+    expect volume.to_download(1_100s) == block_ranges([(block, block)])
+    held.extend(volume.to_download(1_100s))
+    volume.catch_up_ranges(samples.with_gaps(bytes, held), held)
+  }
+
+  expect volume.to_download(1_100s) == block_ranges([(1, 1), (1_103, 1_202)])
+}
+
+test "what's held beyond an unread index block isn't asked for again" {
+  bytes = samples.title_l().bytes
+  held = block_ranges([(0, 0), (600, 1_202)])
+  var volume = arriving.mount_ranges(bytes, held)
+  expect volume.to_download(1_100s) == block_ranges([(502, 502)])
+
+  volume.catch_up_ranges(bytes, held + block_ranges([(502, 502)]))
+  expect volume.to_download(1_100s) == block_ranges([(1, 1)])
+}
+
+test "a damaged data block is listed once it's dropped" {
+  var download = samples.title_b().bytes
+  download[11 * 4_096] ^= 1
+  var volume = arriving.mount_ranges(download, block_ranges([(0, 0), (10, 13)]))
+  volume.catch_up_ranges(download, block_ranges([(0, 0), (10, 10), (12, 13)]))
+  expect volume.to_download(6.5s) == block_ranges([(1, 3), (11, 11), (14, 23)])
+}
+
+test "a damaged index block is listed again" {
+  var download = samples.title_l().bytes, volume = arriving.mount(download[..20])
+  download[502 * 4_096] ^= 1
+  expect volume.catch_up(download) fails :damaged(502 * 4_096)
+  expect volume.to_download(0s) == block_ranges([(502, 502)])
+}
+
+// ## Any tree, ranges and position
+
+// A position that's within a microsecond of when some byte is played, or else any at all.
+data Start { file: u8, offset: u16, nudge: Nudge, other: Duration? }
+type Nudge = Int where -1 <= it <= 1
+
+fn position_of(title: Sample, start: Start) -> Duration {
+  if start.other is some(position) { return position }
+  if title.files.is_empty() { return 0s }
+
+  // Two in three are the first or the last byte of a block.
+  (file, block_size) = (title.files[Int(start.file) % title.files.size], title.layout.block_size)
+  at = Int(start.offset) % (file.size + 1)
+  edges = [at, at - at % block_size, min(at - at % block_size + block_size, file.size) - 1]
+  (played_at(file, max(edges[Int(start.offset) % 3], 0)) + start.nudge) * 1us
+}
+
+// Whether a listener who starts at `position` is played the byte at `at`.
+fn is_played(file: File, at: Size, position: Int) -> Bool {
+  played_at(file, at) >= position or (file.rate is none and file.first_needed == 0s)
+}
+
+// Returns the blocks that have a byte that's played, and the first of each file that has any.
+fn needed_blocks(title: Sample, position: Int) -> List<DataBlock> {
+  all = title.data_blocks()
+  played = all.filter(each => is_played(title.files[each.file], each.end - 1, position))
+  all.filter(
+    each => played.has(each) or (each.start == 0 and played.any(it => it.file == each.file))
+  )
+}
+
+test "the list is just the needed blocks that aren't held" (
+  recipe: Recipe,
+  holding: Holding,
+  start: Start,
+) {
+  title = samples.make(recipe)
+  (position, block_size) = (position_of(title, start), title.layout.block_size)
+  held = title.ranges(holding) + byte_ranges([(0, 20)])
+  is_held = title.held_blocks(held)
+  volume = arriving.mount_ranges(samples.with_gaps(title.bytes, held), held)
+
+  var list = List<ByteRange>()
+  if title.index_blocks().keys().first_where(block => not is_held[block]) is some(block) {
+    samples.append(edit list, block * block_size, (block + 1) * block_size)
+  } else {
+    for each in needed_blocks(title, max(position.micros(), 0)) {
+      if not is_held[each.block] {
+        samples.append(edit list, each.block * block_size, (each.block + 1) * block_size)
+      }
+    }
+  }
+
+  expect volume.to_download(position) == list
+}
