@@ -38,6 +38,7 @@ pub type Volume {
   progress: ProofOnly<Progress> = proof_only(Progress { records: 0 }),
 }
   claim @next_index <= @header.block_count and are_apart(@held)
+  claim @tree.is_within(@header.block_count)
 
 // How many whole records have been read.
 spec data Progress { records: Int }
@@ -54,6 +55,12 @@ type Tree { folders: List<List<Child>?> = [none], files: List<MappedFile> = [] }
 
 spec fn Tree.outline(self) -> Outline {
   Outline { folders: @folders, tracks: @files.map(file => file.track) }
+}
+
+spec fn Tree.is_within(self, block_count: Int) -> Bool {
+  every file in @files {
+    every place in file.places { place.block < block_count }
+  }
 }
 
 // `places` has the file's blocks that have been mapped, in order, whether or not they're in.

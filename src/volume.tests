@@ -235,6 +235,7 @@ test "there's nothing to download past a malformed index" {
   expect volume.catch_up(bad) fails :malformed(0)
   volume.catch_up(bad[..20])
   expect volume.to_download(0s) fails :malformed(0)
+  expect volume.resuming_delay(0s, 512) fails :malformed(0)
 }
 
 test "nor past one whose sizes overrun it, until it's mended" {
@@ -244,6 +245,7 @@ test "nor past one whose sizes overrun it, until it's mended" {
   bad.store_le32(252, crc.crc32c(bad.load_le32(16), bad[20..252]))
   expect volume.catch_up(bad) fails :malformed(0)
   expect volume.to_download(0s) fails :malformed(0)
+  expect volume.resuming_delay(0s, 512) fails :malformed(0)
 
   volume.catch_up(good)
   expect volume.to_download(0s) == [ByteRange { start: 256, end: 512 }]
@@ -272,4 +274,23 @@ test "a title that's reissued in an unknown version is refused as that" {
 test "a file that's said to be huge takes no memory" {
   bytes = forged(9, record_of(0, :file(Track { size: 1 << 48, first_needed: 0, rate: none })), [0])
   expect mount(bytes).read(bytes, "a", 0, 1 << 48) fails :not_ready
+}
+
+test "a wait that's too long to state is none" {
+  // This is 150 GB, which takes 38,000 years at one bit per second.
+  count = 2_300_000
+  file = MappedFile {
+    track: Track { size: count * 65_536, first_needed: 0, rate: none },
+    places: List.filled_by(count, n => Place { block: u32(n + 1), checksum: 0 }),
+  }
+
+  volume = Volume {
+    header: Header { block_size: 65_536, block_count: u32(count + 1) },
+    next_index: count + 1,
+    checksum: 0,
+    tree: Tree { files: [file] },
+  }
+
+  expect volume.resuming_delay(0s, 1) is none
+  expect volume.resuming_delay(0s, 2) == count * 65_536 * 4s
 }

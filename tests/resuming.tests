@@ -1,4 +1,4 @@
-// What to download to start listening anywhere.
+// What to download, and how long to wait, to start listening anywhere.
 
 import arriving { ByteRange, File }
 
@@ -7,21 +7,25 @@ import ./samples { DataBlock, Holding, Recipe, Sample, block_ranges, byte_ranges
 test "the list has the cover, a chapter's first block, and what's played from the position on" {
   volume = arriving.mount(samples.title_b().prefix(1))
   expect volume.to_download(6.5s) == byte_ranges([(4_096, 16_384), (40_960, 98_304)])
+  for (speed, wait) in [(32_768, 4.5s), (16_384, 21.5s), (70_000, 1.872458s)] {
+    expect volume.resuming_delay(6.5s, speed) == wait
+  }
 }
 
 test "a block is needed up to the microsecond in which its last byte is played" {
   volume = arriving.mount(samples.title_b().prefix(1))
-  for (position, list) in [
-    (-1s, block_ranges([(1, 23)])),
-    (0s, block_ranges([(1, 23)])),
-    (4s, block_ranges([(1, 3), (7, 23)])),
-    (4.000001s, block_ranges([(1, 3), (7, 7), (9, 23)])),
-    (9.999755s, block_ranges([(1, 3), (13, 23)])),
-    (9.999756s, block_ranges([(1, 2), (14, 23)])),
-    (19.76538s, block_ranges([(1, 2), (14, 14), (23, 23)])),
-    (19.765381s, block_ranges([(1, 2)])),
+  for (position, list, wait) in [
+    (-1s, block_ranges([(1, 23)]), 4s),
+    (0s, block_ranges([(1, 23)]), 4s),
+    (4s, block_ranges([(1, 3), (7, 23)]), 5s),
+    (4.000001s, block_ranges([(1, 3), (7, 7), (9, 23)]), 4.000001s),
+    (9.999755s, block_ranges([(1, 3), (13, 23)]), 4.999755s),
+    (9.999756s, block_ranges([(1, 2), (14, 23)]), 2.999756s),
+    (19.76538s, block_ranges([(1, 2), (14, 14), (23, 23)]), 4s),
+    (19.765381s, block_ranges([(1, 2)]), 2s),
   ] {
     expect volume.to_download(position) == list
+    expect volume.resuming_delay(position, 32_768) == wait
   }
 }
 
@@ -29,12 +33,15 @@ test "the list leaves out what's held, and has what's been dropped" {
   bytes = samples.title_b().bytes
   var volume = arriving.mount_ranges(bytes, samples.scattered())
   expect volume.to_download(6.5s) == block_ranges([(1, 2), (14, 22)])
+  expect volume.resuming_delay(6.5s, 32_768) == 2s
 
   volume.catch_up_ranges(bytes, block_ranges([(7, 7), (9, 9)]))
   expect volume.to_download(0s) == block_ranges([(1, 6), (8, 8), (10, 23)])
+  expect volume.resuming_delay(0s, 32_768) == 3s
 
   volume.catch_up_ranges(bytes, block_ranges([(1, 23)]))
   expect volume.to_download(0s) == []
+  expect volume.resuming_delay(0s, 32_768) == 0s
 }
 
 test "the index blocks come first, one at a time" {
@@ -42,11 +49,13 @@ test "the index blocks come first, one at a time" {
   var held = byte_ranges([(0, 20)]), volume = arriving.mount_ranges(bytes, held)
   for block in [0, 502, 1_014] {
     expect volume.to_download(1_100s) == block_ranges([(block, block)])
+    expect volume.resuming_delay(1_100s, 32_768) fails :not_ready
     held.extend(volume.to_download(1_100s))
     volume.catch_up_ranges(samples.with_gaps(bytes, held), held)
   }
 
   expect volume.to_download(1_100s) == block_ranges([(1, 1), (1_103, 1_202)])
+  expect volume.resuming_delay(1_100s, 32_768) == 2s
 }
 
 test "what's held beyond an unread index block isn't asked for again" {
@@ -57,6 +66,7 @@ test "what's held beyond an unread index block isn't asked for again" {
 
   volume.catch_up_ranges(bytes, held + block_ranges([(502, 502)]))
   expect volume.to_download(1_100s) == block_ranges([(1, 1)])
+  expect volume.resuming_delay(1_100s, 32_768) == 1s
 }
 
 test "a damaged data block is listed once it's dropped" {
@@ -128,4 +138,49 @@ test "the list is just the needed blocks that aren't held" (
   }
 
   expect volume.to_download(position) == list
+}
+
+// Downloads the list in order, and returns whether a needed block can't be read when it's due.
+fn stalls(title: Sample, held: [ByteRange], position: Duration, speed: Int, wait: Int) -> Bool {
+  start = max(position.micros(), 0)
+  var volume = arriving.mount_ranges(title.bytes, held)
+  list = volume.to_download(position)
+  for each in needed_blocks(title, start) {
+    file = title.files[each.file]
+    due = max(played_at(file, each.start) - start, 0)
+    var left = Int(min(i128(wait + due) * speed / 8_000_000, title.bytes.size)), now = copy held
+
+    // A listed block is in when all of it has been sent, even if part of it was held before.
+    left -= left % title.layout.block_size
+    for range in list {
+      now.push(ByteRange { ..range, end: min(range.end, range.start + left) })
+      left = max(left - (range.end - range.start), 0)
+    }
+
+    download = samples.with_gaps(title.bytes, now)
+    volume.catch_up_ranges(download, now)
+    bytes = volume.read(download, file.path, each.start, each.end - each.start) catch :not_ready {
+      return true
+    }
+
+    expect bytes == title.contents[each.file][each.start..each.end]
+  }
+
+  false
+}
+
+type Speed = Int where 1 <= it <= 20_000
+
+test "playing never stalls after the wait, and a block would be late a microsecond sooner" (
+  recipe: Recipe,
+  holding: Holding,
+  start: Start,
+  speed: Speed,
+) {
+  title = samples.make(recipe)
+  position = position_of(title, start)
+  held = title.ranges(Holding { ..holding, has_indexes: true })
+  wait = (try arriving.mount_ranges(title.bytes, held).resuming_delay(position, speed)).micros()
+  expect not stalls(title, held, position, speed, wait)
+  if wait > 0 { expect stalls(title, held, position, speed, wait - 1) }
 }
