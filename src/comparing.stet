@@ -17,15 +17,18 @@ fn Volume.check_title(self, download: [u8], held: [ByteRange]) fails ReadError {
     if @follows(title) and title.is_held(download, held) { succeeds }
   }
 
-  var header = [u8(0); blocks.header_size], index: Comparison? = none
-  is_header_held = has_header(held)
-  if is_header_held { header.copy_from(download[..blocks.header_size]) }
+  var header = [u8(0); blocks.header_size], is_header_same: Bool? = none, index: Comparison? = none
+  if has_header(held) {
+    header.copy_from(download[..blocks.header_size])
+    is_header_same = header == @header_bytes
+  }
+
   if @latest_index_in(held) is some(place) {
     index = @compare(place, @block_in(download, place.block * @header.block_size))
   }
 
-  suspect = @difference(if is_header_held { header } else { none }, index) else return
-  if not is_header_held { fail :damaged(suspect) }
+  suspect = difference(is_header_same, index) else return
+  if is_header_same is none { fail :damaged(suspect) }
 
   var other = @other_title(header, held)
   other.take_in(download, held)
@@ -50,15 +53,18 @@ fn Volume.check_title_with<E>(self, held: [ByteRange], fetch: fn(Size, edit [u8]
     }
   }
 
-  var header = [u8(0); blocks.header_size], index: Comparison? = none
-  is_header_held = has_header(held)
-  if is_header_held { call_fetch(0, edit header, fetch) }
+  var header = [u8(0); blocks.header_size], is_header_same: Bool? = none, index: Comparison? = none
+  if has_header(held) {
+    call_fetch(0, edit header, fetch)
+    is_header_same = header == @header_bytes
+  }
+
   if @latest_index_in(held) is some(place) {
     index = @compare(place, @fetch_block(place.block * @header.block_size, fetch))
   }
 
-  suspect = @difference(if is_header_held { header } else { none }, index) else return
-  if not is_header_held { fail ReadError.damaged(suspect) }
+  suspect = difference(is_header_same, index) else return
+  if is_header_same is none { fail ReadError.damaged(suspect) }
 
   var other = @other_title(header, held)
   other.take_in_with(held, fetch)
@@ -95,15 +101,10 @@ fn Volume.compare(self, index: Place, block: [u8]) -> Comparison {
 
 // Returns where the first block starts that isn't what was read, of the two that were compared.
 // Either is none if it isn't held.
-fn Volume.difference(self, header: [u8; blocks.header_size]?, index: Comparison?) -> Size?
-    fails ReadError {
-  claim (succeeds and result is none)
-    == ((if header is some(bytes) { blocks.spells_header(bytes, @header) })
-      and index?.is_same != false)
+fn difference(is_header_same: Bool?, index: Comparison?) -> Size? fails ReadError {
+  claim (succeeds and result is none) == (is_header_same != false and index?.is_same != false)
 
-  var own = [u8(0); blocks.header_size]
-  _ = blocks.write_header(edit own, @header)
-  if header is some(bytes) and bytes != own {
+  if is_header_same == false {
     // The first block may be a stray, as from a volume that's inside this one. That shows if this
     // title's index is still there.
     if index?.is_same == true { fail :damaged(0) }

@@ -22,6 +22,7 @@ import ./title as titles { Title }
 
 pub type Volume {
   header: Header,
+  header_bytes: [u8; blocks.header_size],
   held: List<ByteRange> = [],     // What the caller holds. Only what's before `next_index` is in.
   next_index: Size = 0,           // The first index block that hasn't been read.
   checksum: u32,                  // The one that the next index's continues.
@@ -38,6 +39,7 @@ pub type Volume {
   progress: ProofOnly<Progress> = proof_only(Progress { records: 0 }),
 }
   claim @next_index <= @header.block_count and are_apart(@held)
+  claim blocks.spells_header(@header_bytes, @header)
   claim @tree.is_within(@header.block_count)
 
 // How many whole records have been read.
@@ -179,7 +181,7 @@ fn of_header(bytes: [u8; blocks.header_size]) -> Volume fails ReadError {
 
   proof titles.starts_with_header()
   (header, checksum) = blocks.read_header(bytes)
-  Volume { header, checksum }
+  Volume { header, header_bytes: bytes, checksum }
 }
 
 // `fetch` is only called here, so that claims can name its calls.

@@ -284,13 +284,9 @@ test "a wait that's too long to state is none" {
     places: List.filled_by(count, n => Place { block: u32(n + 1), checksum: 0 }),
   }
 
-  volume = Volume {
-    header: Header { block_size: 65_536, block_count: u32(count + 1) },
-    next_index: count + 1,
-    checksum: 0,
-    tree: Tree { files: [file] },
-  }
-
+  var header = [u8(0); blocks.header_size]
+  _ = blocks.write_header(edit header, Header { block_size: 65_536, block_count: u32(count + 1) })
+  volume = Volume { ..of_header(header), next_index: count + 1, tree: Tree { files: [file] } }
   expect volume.resuming_delay(0s, 1) is none
   expect volume.resuming_delay(0s, 2) == count * 65_536 * 4s
 }
