@@ -20,10 +20,13 @@ fn Volume.check_title(self, download: [u8], held: [ByteRange]) fails ReadError {
   var header = [u8(0); blocks.header_size], is_header_same: Bool? = none, index: Comparison? = none
   if has_header(held) {
     header.copy_from(download[..blocks.header_size])
+    proof titles.starts_with_header()
+    proof titles.held_bytes_are_right(held, 0, 20)
     is_header_same = header == @header_bytes
   }
 
   if @latest_index_in(held) is some(place) {
+    proof index_is_held(self, held, place)
     index = @compare(place, @block_in(download, place.block * @header.block_size))
   }
 
@@ -56,10 +59,13 @@ fn Volume.check_title_with<E>(self, held: [ByteRange], fetch: fn(Size, edit [u8]
   var header = [u8(0); blocks.header_size], is_header_same: Bool? = none, index: Comparison? = none
   if has_header(held) {
     call_fetch(0, edit header, fetch)
+    proof titles.starts_with_header()
+    proof titles.held_bytes_are_right(held, 0, 20)
     is_header_same = header == @header_bytes
   }
 
   if @latest_index_in(held) is some(place) {
+    proof index_is_held(self, held, place)
     index = @compare(place, @fetch_block(place.block * @header.block_size, fetch))
   }
 

@@ -208,6 +208,10 @@ spec fn has_same_places(before: [MappedFile], after: [MappedFile]) -> Bool {
 
 fn Tree.add_places(edit self, map: [MapEntry], first: Size, block_size: BlockSize) -> Bool {
   require first + map.size <= u32.max_value()
+  claim every count: u32 {
+    if (old self).is_within(count) and first + map.size <= count { @is_within(count) }
+  }
+
   claim @outline() == (old self).outline()
   claim every title: Title {
     if block_size == title.layout.block_size and (old self).is_next_map(map, title, first) {
@@ -216,6 +220,10 @@ fn Tree.add_places(edit self, map: [MapEntry], first: Size, block_size: BlockSiz
   }
 
   for i, entry in map {
+    invariant every count: u32 {
+      if (old self).is_within(count) and first + map.size <= count { @is_within(count) }
+    }
+
     invariant every title: Title {
       if block_size == title.layout.block_size and (old self).is_next_map(map, title, first) {
         has_places(@files, title, first + i)
@@ -229,6 +237,10 @@ fn Tree.add_places(edit self, map: [MapEntry], first: Size, block_size: BlockSiz
 }
 
 fn Tree.add_place(edit self, entry: MapEntry, block: u32, block_size: BlockSize) -> Bool {
+  claim every count: u32 {
+    if (old self).is_within(count) and block < count { @is_within(count) }
+  }
+
   claim @outline() == (old self).outline()
   claim every title: Title {
     if block_size == title.layout.block_size

@@ -108,17 +108,55 @@ pub fn Volume.ready_ranges(self, path: Str) -> List<ByteRange> fails ReadError {
     }
   }
 
-  file = @find_file(path)
-  ranges.join(@held.map(range => @part_in(file, range)))
+  @ranges_in(@find_file(path))
+}
+
+fn Volume.ranges_in(self, file: MappedFile) -> List<ByteRange> {
+  claim ranges.are_joined(result)
+  claim every title: Title {
+    every index: Size {
+      if @is_mapping_of(file, title, index) {
+        every at: Size { covers(result, at) == @has_byte(title, index, at) }
+      }
+    }
+  } by {
+    map_is_right(self, file, title, index)
+  }
+
+  parts = @held.map(range => @part_in(file, range))
+  prove every at: Size {
+    if are_rising(file.places) { covers(parts, at) == @has_mapped_byte(file, at) }
+  }
+
+  ranges.join(parts)
 }
 
 // Returns the bytes of a file that a held range brings in.
 fn Volume.part_in(self, file: MappedFile, range: ByteRange) -> ByteRange {
+  claim every at: Size {
+    if are_rising(file.places) {
+      (result.start <= at < result.end)
+        == (at < file.track.size
+          and file.places.get(at / @header.block_size) is some(place)
+          and place.block < @next_index
+          and range.start <= place.block * @header.block_size
+          and (place.block + 1) * @header.block_size <= range.end)
+    }
+  }
+
   (first, end) = @blocks_in(range)
   ByteRange { start: @bytes_before(file, first), end: @bytes_before(file, end) }
 }
 
 fn Volume.bytes_before(self, file: MappedFile, block: Size) -> Size {
+  claim result <= file.track.size
+  claim every at: Size {
+    if are_rising(file.places) and at < file.track.size {
+      (at < result)
+        == (file.places.get(at / @header.block_size) is some(place) and place.block < block)
+    }
+  }
+
   file.bytes_in(file.places.partition_point(place => place.block < block), @header.block_size)
 }
 
@@ -147,6 +185,8 @@ fn Volume.ready_range(self, file: MappedFile) -> ByteRange {
     every index: Size {
       if @is_mapping_of(file, title, index) { @is_ready_range(result, title, index) }
     }
+  } by {
+    map_is_right(self, file, title, index)
   }
 
   ByteRange { start: 0, end: file.bytes_in(@count_in(file.places), @header.block_size) }

@@ -59,6 +59,21 @@ pub proof fn counts_rise(owners: [u32], block: Int, later: Int, file: Int) {
   claim block == later or blocks_among(owners, block + 1, file) <= blocks_among(owners, later, file)
 }
 
+pub proof fn position_splits(owners: [u32], file: Int, n: Int, count: Int) {
+  require n >= 0 and count >= 0
+
+  spec found = position(owners, file, n, count)
+  claim 0 <= found <= count
+  claim every end in 0..count + 1 { (found < end) == (n < blocks_among(owners, end, file)) }
+
+  if count > 0 { position_splits(owners, file, n, count - 1) }
+  prove every end in 0..count + 1 {
+    blocks_among(owners, end, file) <= blocks_among(owners, count, file)
+  } by {
+    counts_rise(owners, end, count, file)
+  }
+}
+
 // The segments cover the blocks and the records with no gap, and each index fits in its block.
 spec fn Packing.is_row_of_segments(self) -> Bool {
   @owners.size == @deadlines.size

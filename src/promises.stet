@@ -89,6 +89,7 @@ pub proof fn early_read_is_told_to_wait(
   claim volume.stat(path) succeeds or volume.stat(path) fails :not_ready
 
   prove volume.is_reading(title, prefix, path, file)
+  volumes.prefix_is_in(volume, title, prefix, file)
   volumes.answer_is_final(volume, title, names_in(path))
 }
 
@@ -167,6 +168,8 @@ pub proof fn statuses_are_right(
   }
 
   prove title.has_file_at(given.path, file)
+  volumes.prefix_is_in(volume, title, prefix, file)
+  prove not volume.has_byte(title, file, arrived)
 }
 
 // A path is only called missing if it is, and only called a file if it's one of the book's.
@@ -218,6 +221,8 @@ pub proof fn what_has_arrived_can_be_read(
   claim volume.ready(book.files[file].path).end >= at + size
 
   prove volume.is_reading(title, prefix, book.files[file].path, file)
+
+  volumes.prefix_is_in(volume, title, prefix, file)
   prove volume.has_arrived(title, prefix, file, at, size)
 }
 
@@ -291,6 +296,7 @@ pub proof fn files_are_found_in_time(
 
   needed = book.files[file].first_needed.micros()
   packing.due_blocks_are_in(title.layout.packing, speed, delay.micros(), needed, prefix.size)
+  volumes.prefix_is_in(volume, title, prefix, file)
   prove title.lists_in(file, prefix.size / title.layout.block_size)
 }
 

@@ -30,6 +30,14 @@ pub spec fn are_joined(ranges: [ByteRange]) -> Bool {
   are_apart(ranges) and every range in ranges { range.start < range.end }
 }
 
+pub proof fn no_gap_is_covered(ranges: [ByteRange], start: Int, end: Int) {
+  require are_apart(ranges) and start < end
+  claim spans(ranges, start, end) == covers_all(ranges, start, end)
+
+  prove every range in ranges { not covers(ranges, range.end) }
+  prove if covers_all(ranges, start, end) { covers(ranges, start) }
+}
+
 // The one range of a download that has no gaps.
 pub fn of_prefix(size: Size) -> [ByteRange; 1] { [ByteRange { start: 0, end: size }] }
 

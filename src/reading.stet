@@ -114,14 +114,56 @@ fn Volume.places_of(self, path: Str, at: Size, size: Size) -> [Place] fails Read
     }
   }
 
+  prove every title: Title {
+    every index: Size {
+      if @follows(title) and @has_nothing_of(title, index) { not @has_byte(title, index, at) }
+    }
+  } by {
+    nothing_is_in(self, title, index, at)
+  }
+
   file = @find_file(path)
   if at + size > file.track.size { fail :past_end }
   if size == 0 { return file.places[..0] }
+  @places_in(file, at, size) else fail :not_ready
+}
 
-  places = file.places.slice(at / @header.block_size, (at + size).ceil_div(@header.block_size))
-    else fail :not_ready
-  if @count_in(places) < places.size { fail :not_ready }
-  places
+// Returns the places of some of a file's bytes, if all of those are in.
+fn Volume.places_in(self, file: MappedFile, at: Size, size: Size) -> [Place]? {
+  from file
+  require size > 0 and at + size <= file.track.size
+  claim if result is some(places) {
+    places.size == (at + size).ceil_div(@header.block_size) - at / @header.block_size
+  }
+
+  claim every title: Title {
+    every index: Size {
+      if @is_mapping_of(file, title, index) {
+        if result is some(places) {
+          @are_places(places, title, index, at / @header.block_size)
+        } else {
+          not @has_bytes(title, index, at, at + size)
+        }
+      }
+    }
+  } by {
+    map_is_right(self, file, title, index)
+  }
+
+  (first, end) = (at / @header.block_size, (at + size).ceil_div(@header.block_size))
+  if end > file.places.size {
+    prove not @has_mapped_byte(file, at + size - 1)
+    return none
+  }
+
+  count = @count_in(file.places[first..end])
+  if first + count < end {
+    spec missing = max(at, (first + count) * @header.block_size)
+    prove at <= missing < at + size and not @has_mapped_byte(file, missing)
+    return none
+  }
+
+  file.places[first..end]
 }
 
 // Returns whole blocks, and only if each has its checksum.

@@ -4,7 +4,7 @@ import ./blocks { block_at }
 import ./layout { Layout }
 import ./outline { Outline }
 import ./packing { Segment, blocks_among }
-import ./ranges { ByteRange, covers }
+import ./ranges { ByteRange, covers, spans }
 
 pub spec data Title { layout: Layout, contents: List<List<u8>>, bytes: List<u8> }
 
@@ -140,6 +140,20 @@ pub proof fn starts_with_header() {
   }
 }
 
+pub proof fn held_bytes_are_right(held: [ByteRange], start: Int, end: Int) {
+  claim every title: Title {
+    every download: List<u8> {
+      if title.is_held(download, held)
+          and spans(held, start, end)
+          and 0 <= start < end <= title.bytes.size {
+        end <= download.size and download[start..end] == title.bytes[start..end]
+      }
+    }
+  } by {
+    prove every at in start..end { covers(held, at) and download.get(at) == title.bytes[at] }
+  }
+}
+
 pub proof fn has_index(number: Int) {
   claim every title: Title {
     if title.is_written() and 0 <= number < title.layout.packing.segments.size {
@@ -166,6 +180,25 @@ pub proof fn counts_block(block: Size) {
         and title.blocks_of(file, block + 1) <= title.layout.packing.blocks_of(file)
     }
   }
+}
+
+// A file's block `n` is among the first `count` just when more than `n` of its blocks are.
+pub proof fn finds_block(title: Title, file: Int, n: Int, count: Int) {
+  require n >= 0 and 0 <= count <= title.layout.packing.owners.size
+  claim 0 <= title.block_of(file, n) <= title.layout.packing.owners.size
+  claim (title.block_of(file, n) < count) == (n < title.blocks_of(file, count))
+
+  packing.position_splits(title.layout.packing.owners, file, n, title.layout.packing.owners.size)
+}
+
+// A data block is where its own file is looked for.
+pub proof fn finds_owner(title: Title, file: Int, block: Int) {
+  require title.layout.packing.owners.get(block) is some(owner) and owner == file
+  claim title.block_of(file, title.blocks_of(file, block)) == block
+
+  packing.counts_rise(title.layout.packing.owners, block, block, file)
+  finds_block(title, file, title.blocks_of(file, block), block)
+  finds_block(title, file, title.blocks_of(file, block), block + 1)
 }
 
 pub proof fn has_data(title: Title, block: Int) {

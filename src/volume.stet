@@ -88,7 +88,10 @@ pub fn mount_ranges(download: [u8], held: [ByteRange]) -> Volume fails ReadError
     }
   }
 
-  mount_held(download, ranges.join(held, download.size))
+  joined = ranges.join(held, download.size)
+  proof titles.starts_with_header()
+  proof ranges.no_gap_is_covered(joined, 0, 20)
+  mount_held(download, joined)
 }
 
 fn mount_held(download: [u8], held: [ByteRange]) -> Volume fails ReadError {
@@ -104,6 +107,8 @@ fn mount_held(download: [u8], held: [ByteRange]) -> Volume fails ReadError {
 
   var bytes = [u8(0); blocks.header_size]
   bytes.copy_from(download[..blocks.header_size])
+  proof titles.starts_with_header()
+  proof titles.held_bytes_are_right(held, 0, 20)
   var volume = of_header(bytes)
   volume.take_in(download, held)
   volume
@@ -140,7 +145,9 @@ pub fn mount_ranges_with<E>(held: [ByteRange], fetch: fn(Size, edit [u8]) fails 
     }
   }
 
-  mount_held_with(ranges.join(held), fetch)
+  joined = ranges.join(held)
+  proof ranges.no_gap_is_covered(joined, 0, 20)
+  mount_held_with(joined, fetch)
 }
 
 fn mount_held_with<E>(held: [ByteRange], fetch: fn(Size, edit [u8]) fails E) -> Volume
@@ -162,6 +169,8 @@ fn mount_held_with<E>(held: [ByteRange], fetch: fn(Size, edit [u8]) fails E) -> 
 
   var bytes = [u8(0); blocks.header_size]
   call_fetch(0, edit bytes, fetch)
+  proof titles.starts_with_header()
+  proof titles.held_bytes_are_right(held, 0, 20)
   var volume = of_header(bytes)
   volume.take_in_with(held, fetch)
   volume
@@ -248,6 +257,7 @@ fn Volume.take_in(edit self, download: [u8], held: [ByteRange]) fails ReadError 
     }
 
     if @is_malformed { fail :malformed(offset) }
+    proof titles.held_bytes_are_right(held, offset, offset + @header.block_size)
     @read_next_index(@block_in(download, offset))
   }
 }
@@ -322,6 +332,7 @@ fn Volume.take_in_with<E>(edit self, held: [ByteRange], fetch: fn(Size, edit [u8
     }
 
     if @is_malformed { fail ReadError.malformed(offset) }
+    proof titles.held_bytes_are_right(held, offset, offset + @header.block_size)
     @read_next_index(@fetch_block(offset, fetch))
   }
 }
@@ -335,6 +346,17 @@ fn Volume.block_in(self, download: [u8], offset: Size) -> [u8] {
 
 fn Volume.fetch_block<E>(self, offset: Size, fetch: fn(Size, edit [u8]) fails E) -> List<u8>
     fails E {
+  claim if succeeds { result.size == @header.block_size }
+  claim every download: List<u8> {
+    if is_fetched_from(download) {
+      if succeeds {
+        appears_at(download, result, offset)
+      } else {
+        offset + @header.block_size > download.size
+      }
+    }
+  }
+
   var block = List.filled(@header.block_size, u8(0))
   call_fetch(offset, edit block, fetch)
   block
@@ -356,7 +378,10 @@ pub fn Volume.size(self) -> Int { @header.block_count * @header.block_size }
 // How much of the volume is mounted, which is a whole number of blocks.
 pub fn Volume.bytes_in(self) -> Int {
   var count = 0
-  for range in @held {
+  for done, range in @held {
+    invariant 0 <= count <= @next_index
+      and count * @header.block_size <= (@held.get(done - 1)?.end else 0)
+
     (first, end) = @blocks_in(range)
     count += max(end - first, 0)
   }

@@ -71,7 +71,7 @@ spec fn is_place(place: Place, title: Title, file: Int, n: Int) -> Bool {
 }
 
 spec fn Volume.is_mapping_of(self, mapped: MappedFile, title: Title, file: Int) -> Bool {
-  @header.block_size == title.layout.block_size
+  @header == title.layout.header()
     and title.layout.catalog.tracks.get(file) == mapped.track
     and mapped.places.size == title.blocks_of(file, @next_index)
     and every n, place in mapped.places { is_place(place, title, file, n) }
@@ -143,6 +143,13 @@ internal spec fn Volume.is_ready_range(self, range: ByteRange, title: Title, fil
     and not @has_byte(title, file, range.end)
 }
 
+// What `has_byte` comes to for a reader, which goes by the file's map.
+spec fn Volume.has_mapped_byte(self, file: MappedFile, at: Int) -> Bool {
+  0 <= at < file.track.size
+    and file.places.get(at / @header.block_size) is some(place)
+    and @is_in(place.block)
+}
+
 spec fn are_rising(places: [Place]) -> Bool {
   every later, place in places {
     every i in 0..later { places[i].block < place.block }
@@ -152,6 +159,23 @@ spec fn are_rising(places: [Place]) -> Bool {
 spec fn Tree.is_next_map(self, map: [MapEntry], title: Title, first: Int) -> Bool {
   has_places(@files, title, first)
     and every i, entry in map { is_entry(entry, @outline().tracks, title, first + i) }
+}
+
+// An index block that has been read still ends with the same checksum, in an undamaged download.
+proof fn index_is_held(volume: Volume, held: [ByteRange], index: Place) {
+  require volume.indexes.has(index) and volume.has_block(held, index.block)
+
+  spec start = index.block * volume.header.block_size
+  spec end = start + volume.header.block_size
+  claim every title: Title {
+    every download: List<u8> {
+      if volume.follows(title) and title.is_held(download, held) {
+        end <= download.size and blocks.final_checksum(download[start..end]) == index.checksum
+      }
+    }
+  }
+
+  titles.held_bytes_are_right(held, start, end)
 }
 
 proof fn next_index_fits(volume: Volume, index: Index) {
@@ -199,6 +223,75 @@ proof fn finds_file(volume: Volume, title: Title, path: Str, file: Size) {
     title.layout.catalog.outline(),
     outline.names_in(path),
   )
+}
+
+proof fn map_is_right(volume: Volume, mapped: MappedFile, title: Title, file: Int) {
+  require volume.is_mapping_of(mapped, title, file)
+  claim are_rising(mapped.places)
+  claim every at: Size {
+    volume.has_byte(title, file, at) == volume.has_mapped_byte(mapped, at)
+  }
+
+  prove every n, place in mapped.places { place.block == title.block_of(file, n) } by {
+    titles.finds_owner(title, file, place.block)
+  }
+
+  prove every later, place in mapped.places {
+    every i in 0..later { mapped.places[i].block < place.block }
+  } by {
+    titles.finds_block(title, file, i, place.block)
+  }
+
+  prove every at: Size {
+    volume.has_byte(title, file, at) == volume.has_mapped_byte(mapped, at)
+  } by {
+    titles.finds_block(title, file, at / title.layout.block_size, volume.next_index)
+  }
+}
+
+pub proof fn nothing_is_in(volume: Volume, title: Title, file: Int, at: Int) {
+  require volume.follows(title)
+  claim if volume.has_nothing_of(title, file) { not volume.has_byte(title, file, at) }
+
+  if at >= 0 {
+    titles.finds_block(title, file, at / title.layout.block_size, volume.next_index)
+  }
+}
+
+pub proof fn held_blocks_are_right(volume: Volume, title: Title, download: [u8]) {
+  require volume.follows(title) and title.is_held(download, volume.held)
+  claim volume.is_undamaged_in(download, title)
+
+  block_size = title.layout.block_size
+  prove every block in 0..volume.next_index {
+    if volume.is_in(block) {
+      (block + 1) * block_size <= download.size
+        and block_at(download, block_size, block) == title.block(block)
+    }
+  } by {
+    titles.held_bytes_are_right(volume.held, block * block_size, (block + 1) * block_size)
+  }
+}
+
+// With no gaps, what's in is the leading whole blocks, and so the start of each file.
+pub proof fn prefix_is_in(volume: Volume, title: Title, prefix: [u8], file: Size) {
+  require volume.follows(title) and title.bytes.starts_with(prefix) and volume.has_just(prefix.size)
+
+  spec count = prefix.size / title.layout.block_size
+  claim volume.is_undamaged_in(prefix, title)
+  claim every at: Size {
+    volume.has_byte(title, file, at) == (at < title.bytes_of(file, count))
+  }
+
+  claim if volume.has_nothing_of(title, file) { not title.lists_in(file, count) }
+
+  held_blocks_are_right(volume, title, prefix)
+  prove count <= volume.next_index
+  prove every at: Size {
+    volume.has_byte(title, file, at) == (at < title.bytes_of(file, count))
+  } by {
+    titles.finds_block(title, file, at / title.layout.block_size, count)
+  }
 }
 
 pub proof fn answer_is_final(volume: Volume, title: Title, names: [List<u8>]) {
