@@ -1,11 +1,14 @@
 // The spec's promises, from a publisher's files to a listener's calls. Each is proved for every
-// tree, block size, prefix and speed.
+// tree, block size, prefix and speed, and those in gap_promises.stet for any ranges and position.
 
-import ../arriving { BlockSize, File, Rate, ReadError, Volume }
+part gap_promises
+
+import ../arriving { BlockSize, ByteRange, File, Rate, ReadError, Volume }
 import ./catalog
 import ./layout
 import ./outline { names_in }
 import ./packing
+import ./ranges
 import ./title as titles { Title }
 import ./volume as volumes
 
@@ -110,15 +113,8 @@ pub proof fn damage_gives_no_wrong_byte(
   }
 }
 
-pub proof fn listings_are_right(
-  book: Book,
-  title: Title,
-  volume: Volume,
-  prefix: [u8],
-  folder: Str,
-  name: Str,
-) {
-  require is_published(book, title) and is_mounted(volume, title, prefix)
+pub proof fn listings_are_right(book: Book, title: Title, volume: Volume, folder: Str, name: Str) {
+  require is_published(book, title) and volume.follows(title)
   claim if volume.list(folder) returns entries {
     entries.any(entry => entry.name == name)
       == catalog.is_given(names_in(folder) + [name.bytes], book.files, book.empty_folders)
@@ -132,12 +128,11 @@ pub proof fn folders_are_listed_in_time(
   book: Book,
   title: Title,
   volume: Volume,
-  prefix: [u8],
   folder: Str,
   name: Str,
   path: Str,
 ) {
-  require is_published(book, title) and is_mounted(volume, title, prefix)
+  require is_published(book, title) and volume.follows(title)
   require names_in(path) == names_in(folder) + [name.bytes]
   require catalog.is_given(names_in(path), book.files, book.empty_folders)
   claim volume.list(folder) succeeds
@@ -173,8 +168,8 @@ pub proof fn statuses_are_right(
 }
 
 // A path is only called missing if it is, and only called a file if it's one of the book's.
-pub proof fn paths_are_right(book: Book, title: Title, volume: Volume, prefix: [u8], path: Str) {
-  require is_published(book, title) and is_mounted(volume, title, prefix)
+pub proof fn paths_are_right(book: Book, title: Title, volume: Volume, path: Str) {
+  require is_published(book, title) and volume.follows(title)
   claim if volume.stat(path) fails :missing {
     not catalog.is_given(names_in(path), book.files, book.empty_folders)
   }

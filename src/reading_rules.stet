@@ -3,7 +3,9 @@
 part of volume
 
 internal spec fn Volume.is_reading(self, title: Title, prefix: [u8], path: Str, file: Int) -> Bool {
-  @follows(title) and title.shows_damage_in(prefix) and title.has_file_at(path, file)
+  @follows(title) and title.has_file_at(path, file) and every block: u32 {
+    if @is_in(block) { title.shows_damage_at(prefix, block) }
+  }
 }
 
 // Whether a range of a file is all in mounted blocks, and the caller has those undamaged.

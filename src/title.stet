@@ -19,14 +19,21 @@ pub spec fn Title.is_held(self, download: [u8], held: [ByteRange]) -> Bool {
   }
 }
 
+// Whether each byte of a block is in one range or another.
+pub spec fn Title.is_covered(self, block: Int, held: [ByteRange]) -> Bool {
+  ranges.covers_all(held, block * @layout.block_size, (block + 1) * @layout.block_size)
+}
+
 // Whether each block of a download is either right, or has a different checksum from the right one.
 pub spec fn Title.shows_damage_in(self, download: [u8]) -> Bool {
-  every block: u32 {
-    found = block_at(download, @layout.block_size, block)
-    (block + 1) * @layout.block_size > download.size
-      or found == @block(block)
-      or blocks.data_checksum_of(found) != blocks.data_checksum_of(@block(block))
-  }
+  every block: u32 { @shows_damage_at(download, block) }
+}
+
+pub spec fn Title.shows_damage_at(self, download: [u8], block: Int) -> Bool {
+  found = block_at(download, @layout.block_size, block)
+  (block + 1) * @layout.block_size > download.size
+    or found == @block(block)
+    or blocks.data_checksum_of(found) != blocks.data_checksum_of(@block(block))
 }
 
 // How many of a file's blocks are among the first `count`.

@@ -228,6 +228,7 @@ pub fn Volume.catch_up_ranges(edit self, download: [u8], held: [ByteRange]) fail
   claim never panics
   claim terminates
   claim if succeeds { @has_ranges(held, download.size) }
+  claim @next_index >= old @next_index
   claim every title: Title {
     if (old self).follows(title) and title.is_held(download, held) { succeeds and @follows(title) }
   }
@@ -236,7 +237,12 @@ pub fn Volume.catch_up_ranges(edit self, download: [u8], held: [ByteRange]) fail
     mount_ranges(download, held) succeeds and identical(self, old self)
   }
 
+  claim if succeeds and download.size >= 20 and ranges.covers_all(held, 0, 20) {
+    blocks.spells_header(download[..20], @header)
+  }
+
   joined = ranges.join(held, download.size)
+  proof ranges.no_gap_is_covered(joined, 0, 20)
   @check_title(download, joined)
   @take_in(download, joined)
 }
@@ -246,6 +252,7 @@ fn Volume.take_in(edit self, download: [u8], held: [ByteRange]) fails ReadError 
   proved require are_apart(held) and every range in held { range.end <= download.size }
   claim never fails :replaced
   claim if succeeds { @is_up_to(held) }
+  claim @next_index >= old @next_index
   claim every title: Title {
     if (old self).follows(title) and title.is_held(download, held) { succeeds and @follows(title) }
   }
@@ -294,6 +301,7 @@ pub fn Volume.catch_up_ranges_with<E>(
   fetch: fn(Size, edit [u8]) fails E,
 ) fails E | ReadError {
   claim if succeeds { @has_ranges(held, Size.largest()) }
+  claim @next_index >= old @next_index
   claim every title: Title {
     every download: List<u8> {
       if (old self).follows(title) and title.is_held(download, held) and is_fetched_from(download) {
@@ -311,6 +319,7 @@ fn Volume.take_in_with<E>(edit self, held: [ByteRange], fetch: fn(Size, edit [u8
     fails E | ReadError {
   proved require are_apart(held)
   claim if succeeds { @is_up_to(held) }
+  claim @next_index >= old @next_index
   claim every title: Title {
     every download: List<u8> {
       if (old self).follows(title) and title.is_held(download, held) and is_fetched_from(download) {

@@ -106,9 +106,11 @@ internal spec fn Volume.has_block(self, held: [ByteRange], block: Int) -> Bool {
   spans(held, block * @header.block_size, (block + 1) * @header.block_size)
 }
 
-// A block is in if all of it is held, and no index block up to it is unread.
+// Whether no index block up to this block is unread.
+internal spec fn Volume.has_index_for(self, block: Int) -> Bool { 0 <= block < @next_index }
+
 internal spec fn Volume.is_in(self, block: Int) -> Bool {
-  0 <= block < @next_index and @has_block(@held, block)
+  @has_index_for(block) and @has_block(@held, block)
 }
 
 // Whether it has these ranges, and has read all the index blocks that can be reached in them.
@@ -270,6 +272,37 @@ pub proof fn held_blocks_are_right(volume: Volume, title: Title, download: [u8])
     }
   } by {
     titles.held_bytes_are_right(volume.held, block * block_size, (block + 1) * block_size)
+  }
+}
+
+// What's in, by the ranges that the caller gave.
+pub proof fn ranges_are_in(volume: Volume, title: Title, download: [u8], held: [ByteRange]) {
+  require volume.follows(title) and title.is_held(download, held)
+  require volume.has_ranges(held, download.size)
+  claim volume.is_undamaged_in(download, title)
+  claim every block in 0..title.layout.block_count() {
+    volume.is_in(block) == (volume.has_index_for(block) and title.is_covered(block, held))
+  }
+
+  claim every block in 0..title.layout.block_count() {
+    volume.has_index_for(block) or any segment in title.layout.packing.segments {
+      segment.block <= block
+        and not volume.has_index_for(segment.block)
+        and not title.is_covered(segment.block, held)
+    }
+  }
+
+  block_size = title.layout.block_size
+  prove every at in 0..title.bytes.size { covers(volume.held, at) == covers(held, at) }
+  held_blocks_are_right(volume, title, download)
+  prove every block in 0..title.layout.block_count() {
+    volume.has_block(volume.held, block) == title.is_covered(block, held)
+  } by {
+    ranges.no_gap_is_covered(volume.held, block * block_size, (block + 1) * block_size)
+  }
+
+  prove if volume.next_index < title.layout.block_count() {
+    title.layout.packing.segments[volume.indexes.size].block == volume.next_index
   }
 }
 
