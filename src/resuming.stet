@@ -9,15 +9,23 @@ part of volume
 pub fn Volume.to_download(self, position: Duration) -> List<ByteRange> fails ReadError {
   claim never panics
   claim terminates
-
-  if @unread_index() is some(block) { return [@range_of(block)] }
-
-  var list = List<ByteRange>()
-  for block, due in @due_times(position) {
-    if due is not none { ranges.add(edit list, @range_of(u32(block))) }
+  claim if succeeds { ranges.are_joined(result) }
+  claim every title: Title {
+    if @follows(title) {
+      succeeds and every at: Size {
+        block = at / @header.block_size
+        covers(result, at)
+          == if @has_all_indexes() {
+            @wants(title, block, max(position.micros(), 0))
+          } else {
+            block == @next_index
+          }
+      }
+    }
   }
 
-  list
+  if @unread_index() is some(block) { return [@range_of(block)] }
+  @ranges_of(@due_times(position))
 }
 
 // Returns the shortest wait with which no block of `to_download(position)` is late, if that's
@@ -27,14 +35,37 @@ pub fn Volume.to_download(self, position: Duration) -> List<ByteRange> fails Rea
 pub fn Volume.resuming_delay(self, position: Duration, speed: Rate) -> Duration? fails ReadError {
   claim never panics
   claim terminates
+  claim every title: Title {
+    start = max(position.micros(), 0)
+    if not @follows(title) {
+      true
+    } else if not @has_all_indexes() {
+      fails :not_ready
+    } else {
+      succeeds
+        and if result is some(delay) {
+          delay >= 0s
+            and @is_on_time(title, start, speed, delay.micros())
+            and (delay == 0s or not @is_on_time(title, start, speed, delay.micros() - 1))
+        } else {
+          not @is_on_time(title, start, speed, timing.end_of_time)
+        }
+    }
+  }
 
   if @unread_index() is not none { fail :not_ready }
 
-  var demands = List<Demand>()
-  for due in @due_times(position) {
-    if due is some(deadline) {
-      demands.push(Demand { bytes: (demands.size + 1) * @header.block_size, deadline })
+  times = @due_times(position)
+  demands = demands_of(times, @header.block_size)
+  prove every title: Title {
+    if @follows(title) {
+      every delay: Micros {
+        timing.are_met(demands, speed, delay)
+          == @is_on_time(title, max(position.micros(), 0), speed, delay)
+      }
     }
+  } by {
+    times_give_delay(self, times, title, max(position.micros(), 0))
   }
 
   (try timing.shortest_delay(demands, speed)) * 1us
@@ -54,16 +85,97 @@ fn Volume.range_of(self, block: u32) -> ByteRange {
 fn Volume.due_times(self, position: Duration) -> List<Micros?> {
   // A header can state any count, so this waits until the maps have borne it out.
   require @next_index == @header.block_count
+  claim result.size == @header.block_count
+  claim every title: Title {
+    if @follows(title) { @are_due_times(result, title, max(position.micros(), 0)) }
+  }
 
   start = max(position, 0s).micros()
   var times = List<Micros?>.filled(@next_index, none)
-  for file in @tree.files {
-    for n, place in file.places {
-      if @end_of_run(place.block) == place.block {
-        times[place.block] = file.track.due(n, @header.block_size, start)
+  for number, file in @tree.files {
+    invariant every title: Title {
+      if @follows(title) {
+        @has_no_wrong_time(times, title, start) and every done in @tree.files[..number] {
+          @has_times_of(times, done.places, title, start)
+        }
       }
+    }
+
+    for n, place in file.places {
+      invariant every title: Title {
+        if @follows(title) {
+          @has_no_wrong_time(times, title, start)
+            and (every done in @tree.files[..number] {
+              @has_times_of(times, done.places, title, start)
+            })
+            and @has_times_of(times, file.places[..n], title, start)
+        }
+      }
+
+      proof place_is_timed(self, number, n, start)
+      is_in = @end_of_run(place.block) > place.block
+      times[place.block] = if is_in { none } else { file.track.due(n, @header.block_size, start) }
     }
   }
 
+  prove every title: Title {
+    every block, time in times {
+      if @follows(title) and title.needs(block, start) { @is_due_time(time, title, block, start) }
+    }
+  } by {
+    needed_block_is_mapped(self, title, block, start)
+  }
+
   times
+}
+
+// Returns the bytes of the blocks that have a time.
+fn Volume.ranges_of(self, times: [Micros?]) -> List<ByteRange> {
+  require times.size == @header.block_count
+  claim ranges.are_joined(result)
+  claim every at: Size {
+    covers(result, at)
+      == (at / @header.block_size < times.size and times[at / @header.block_size] is not none)
+  }
+
+  var list = List<ByteRange>()
+  for block, time in times {
+    invariant ranges.are_joined(list)
+      and every range in list { range.start <= block * @header.block_size }
+    invariant every at: Size {
+      covers(list, at)
+        == (at / @header.block_size < block and times[at / @header.block_size] is not none)
+    }
+
+    if time is not none { ranges.add(edit list, @range_of(u32(block))) }
+  }
+
+  list
+}
+
+// Returns what a download of just the blocks that have a time has to meet.
+fn demands_of(times: [Micros?], block_size: BlockSize) -> List<Demand> {
+  require times.size <= u32.max_value()
+  claim every speed: Rate {
+    every delay: Micros {
+      timing.are_met(result, speed, delay)
+        == are_on_time(times, times.size, block_size, speed, delay)
+    }
+  }
+
+  var demands = List<Demand>()
+  for block, time in times {
+    invariant demands.size == timed_among(times, block) and demands.size <= block
+    invariant every speed: Rate {
+      every delay: Micros {
+        timing.are_met(demands, speed, delay) == are_on_time(times, block, block_size, speed, delay)
+      }
+    }
+
+    if time is some(deadline) {
+      demands.push(Demand { bytes: (demands.size + 1) * block_size, deadline })
+    }
+  }
+
+  demands
 }

@@ -46,6 +46,18 @@ pub spec fn Title.block_of(self, file: Int, n: Int) -> Int {
   packing.position(@layout.packing.owners, file, n, @layout.packing.owners.size)
 }
 
+// Whether this is a data block that a listener needs, to play from `start` on.
+pub spec fn Title.needs(self, block: Int, start: Int) -> Bool {
+  @layout.packing.owners.get(block) is some(file)
+    and @layout.catalog.tracks.get(file) is some(track)
+    and track.needs(@blocks_of(file, block), @layout.block_size, start)
+}
+
+// How long after playing begins at `start` a block is due.
+pub spec fn Title.due(self, block: Int, start: Int) -> Int {
+  max((@layout.packing.deadlines.get(block) else 0) - start, 0)
+}
+
 // Whether this is the path of the file at that position in the publisher's list.
 pub spec fn Title.has_file_at(self, path: Str, file: Int) -> Bool {
   @layout.catalog.listings.get(file) is some(listing)

@@ -1,7 +1,7 @@
 // Mounts the part of a volume that has arrived. A Volume keeps the directories and maps, and the
 // caller keeps the bytes.
 
-part comparing, indexing, lookup, reading, reading_rules, resuming, volume_rules
+part comparing, indexing, lookup, reading, reading_rules, resuming, resuming_rules, volume_rules
 
 // `must not panic` would cover a caller's `fetch` too, and refuse their program unless they proved
 // it. So the calls that take a prefix in memory claim that for themselves.

@@ -1,0 +1,148 @@
+// What a listener has to download, and when each block of that is due.
+
+part of volume
+
+internal spec fn Volume.has_all_indexes(self) -> Bool { @next_index == @header.block_count }
+
+// Whether a block is needed to play from `start` on, and isn't in.
+internal spec fn Volume.wants(self, title: Title, block: Int, start: Int) -> Bool {
+  title.needs(block, start) and not @is_in(block)
+}
+
+// How many of the first `count` blocks are wanted.
+internal spec fn Volume.wanted_among(self, title: Title, count: Int, start: Int) -> Int {
+  if count <= 0 { return 0 }
+  @wanted_among(title, count - 1, start) + Int(@wants(title, count - 1, start))
+}
+
+// Whether a wanted block has been sent after `micros`, if they're all sent in order.
+internal spec fn Volume.is_sent(
+  self,
+  title: Title,
+  block: Int,
+  start: Int,
+  speed: Int,
+  micros: Int,
+) -> Bool {
+  @wanted_among(title, block + 1, start) * @header.block_size * 8 * 1_000_000 <= micros * speed
+}
+
+// Whether each wanted block has been sent by the time that it's due.
+internal spec fn Volume.is_on_time(self, title: Title, start: Int, speed: Int, delay: Int) -> Bool {
+  every block in 0..title.layout.block_count() {
+    if @wants(title, block, start) {
+      @is_sent(title, block, start, speed, delay + title.due(block, start))
+    }
+  }
+}
+
+spec fn Volume.is_due_time(self, time: Micros?, title: Title, block: Int, start: Int) -> Bool {
+  if time is some(due) {
+    @wants(title, block, start) and due == title.due(block, start)
+  } else {
+    not @wants(title, block, start)
+  }
+}
+
+spec fn Volume.are_due_times(self, times: [Micros?], title: Title, start: Int) -> Bool {
+  times.size == title.layout.block_count()
+    and every block, time in times { @is_due_time(time, title, block, start) }
+}
+
+// Whether the times so far are right, and those of these places are among them.
+spec fn Volume.has_times_of(
+  self,
+  times: [Micros?],
+  places: [Place],
+  title: Title,
+  start: Int,
+) -> Bool {
+  every place in places {
+    place.block < times.size and @is_due_time(times[place.block], title, place.block, start)
+  }
+}
+
+spec fn Volume.has_no_wrong_time(self, times: [Micros?], title: Title, start: Int) -> Bool {
+  every block, time in times { time is none or @is_due_time(time, title, block, start) }
+}
+
+// How many of the first `count` blocks have a time.
+spec fn timed_among(times: [Micros?], count: Int) -> Int {
+  if count <= 0 { return 0 }
+  timed_among(times, count - 1) + Int(count <= times.size and times[count - 1] is not none)
+}
+
+spec fn are_on_time(times: [Micros?], count: Int, block_size: Int, speed: Int, delay: Int) -> Bool {
+  every block, time in times {
+    if block < count and time is some(due) {
+      timed_among(times, block + 1) * block_size * 8 * 1_000_000 <= (delay + due) * speed
+    }
+  }
+}
+
+// A file's map gives each of its blocks the need and the deadline that the layout does.
+proof fn place_is_timed(volume: Volume, number: Int, n: Int, start: Int) {
+  require 0 <= number < volume.tree.files.size and 0 <= n < volume.tree.files[number].places.size
+
+  spec track = volume.tree.files[number].track
+  spec block = volume.tree.files[number].places[n].block
+  spec block_size = volume.header.block_size
+  claim every title: Title {
+    if volume.follows(title) {
+      title.needs(block, start) == track.needs(n, block_size, start)
+        and title.layout.packing.deadlines.get(block) == track.played_at(n * block_size)
+    }
+  } by {
+    maps_file(volume, title, number)
+  }
+}
+
+proof fn maps_file(volume: Volume, title: Title, number: Int) {
+  require volume.follows(title) and 0 <= number < volume.tree.files.size
+  claim title.layout.catalog.by_number.get(number) is some(file)
+    and volume.is_mapping_of(volume.tree.files[number], title, file)
+
+  size = title.layout.packing.records_before(volume.indexes.size)
+  titles.lists_enough(title, size, volume.progress.records)
+}
+
+// Once all the indexes are read, each needed block is in some file's map.
+proof fn needed_block_is_mapped(volume: Volume, title: Title, block: Int, start: Int) {
+  require volume.follows(title) and volume.has_all_indexes() and title.needs(block, start)
+  claim any mapped in volume.tree.files {
+    any place in mapped.places { place.block == block }
+  }
+
+  file = title.layout.packing.owners[block]
+  (number, n) = (title.layout.catalog.listings[file].number, title.blocks_of(file, block))
+  packing.counts_rise(title.layout.packing.owners, block, volume.next_index, file)
+  prove number < volume.tree.files.size and n < volume.tree.files[number].places.size
+
+  maps_file(volume, title, number)
+  titles.finds_owner(title, file, block)
+  titles.finds_owner(title, file, volume.tree.files[number].places[n].block)
+  prove volume.tree.files[number].places[n].block == block
+}
+
+proof fn counts_wanted(volume: Volume, times: [Micros?], title: Title, start: Int, count: Int) {
+  require volume.are_due_times(times, title, start) and 0 <= count <= times.size
+  claim timed_among(times, count) == volume.wanted_among(title, count, start)
+
+  if count > 0 { counts_wanted(volume, times, title, start, count - 1) }
+}
+
+proof fn times_give_delay(volume: Volume, times: [Micros?], title: Title, start: Int) {
+  require volume.are_due_times(times, title, start)
+  claim every speed: Rate {
+    every delay: Micros {
+      are_on_time(times, times.size, volume.header.block_size, speed, delay)
+        == volume.is_on_time(title, start, speed, delay)
+    }
+  }
+
+  prove every block in 0..times.size {
+    timed_among(times, block + 1) == volume.wanted_among(title, block + 1, start)
+  } by {
+    counts_wanted(volume, times, title, start, block + 1)
+  }
+}
