@@ -107,6 +107,118 @@ pub proof fn ready_ranges_are_right(
   volumes.nothing_is_in(volume, title, file, at)
 }
 
+// ## Playing from a position never stalls
+// `to_download` claims that it lists just the blocks that the volume `wants`, and `resuming_delay`
+// that its wait is the shortest with which none of those is late.
+
+// Whether a listener who begins at `start` reads a file's byte: because it's played, or is of a
+// cover, or is in the block where a decoder starts.
+pub spec fn is_read(file: File, at: Int, block_size: Int, start: Int) -> Bool {
+  0 <= at < file.size
+    and (playing_time(file, at) >= start
+      or (file.rate is none and file.first_needed == 0s)
+      or (at < block_size and playing_time(file, file.size - 1) >= start))
+}
+
+// A listener who waits as they're told can read each byte by the time that it's played. Of what
+// `volume` had in and what has been sent since, they only have to keep what's still needed.
+pub proof fn resuming_never_stalls(
+  book: Book,
+  title: Title,
+  volume: Volume,
+  position: Duration,
+  speed: Rate,
+  delay: Duration,
+  later: Volume,
+  download: [u8],
+  held: [ByteRange],
+  file: Size,
+  at: Size,
+) {
+  require is_published(book, title) and volume.follows(title) and file < book.files.size
+  require volume.resuming_delay(position, speed) returns some(wait) and wait == delay
+  require is_mounted_in(later, title, download, held) and later.has_all_indexes()
+
+  spec start = max(position.micros(), 0)
+  spec now = max(playing_time(book.files[file], at), start)
+
+  require is_read(book.files[file], at, title.layout.block_size, start)
+  require every block in 0..title.layout.block_count() {
+    if title.needs(block, now)
+        and (volume.is_in(block)
+          or (volume.wants(title, block, start)
+            and volume.is_sent(title, block, start, speed, delay.micros() + now - start))) {
+      title.is_covered(block, held)
+    }
+  }
+
+  claim later.read(download, book.files[file].path, at, 1) == [title.contents[file][at]]
+
+  block = title.block_of(file, at / title.layout.block_size)
+  read_byte_is_needed(book, title, file, at, start)
+  read_byte_is_needed(book, title, file, at, now)
+  prove volume.is_on_time(title, start, speed, delay.micros())
+  prove title.due(block, start) <= now - start
+  prove title.is_covered(block, held)
+
+  held_blocks_are_in(title, later, download, held, block)
+  prove later.has_bytes(title, file, at, at + 1)
+  reads_give_just_what_is_in(book, title, later, download, held, file, at, 1)
+}
+
+proof fn read_byte_is_needed(book: Book, title: Title, file: Size, at: Size, start: Int) {
+  require is_published(book, title) and file < book.files.size
+  require is_read(book.files[file], at, title.layout.block_size, start)
+
+  spec block = title.block_of(file, at / title.layout.block_size)
+  claim 0 <= block < title.layout.block_count() and title.needs(block, start)
+  claim title.layout.packing.deadlines[block] <= playing_time(book.files[file], at)
+
+  (track, block_size) = (title.layout.catalog.tracks[file], title.layout.block_size)
+  n = at / block_size
+  titles.block_has_owner(title, file, n)
+  timing.plays_in_order(track, n * block_size, at)
+  timing.plays_in_order(track, at, min((n + 1) * block_size, track.size) - 1)
+  prove track.needs(n, block_size, start)
+}
+
+// ## Nobody is sent for a data block that they hold or don't need
+
+pub proof fn listed_data_is_missing_and_read(
+  book: Book,
+  title: Title,
+  volume: Volume,
+  download: [u8],
+  held: [ByteRange],
+  position: Duration,
+  at: Size,
+) {
+  require is_published(book, title) and is_mounted_in(volume, title, download, held)
+  require volume.to_download(position) returns list and ranges.covers(list, at)
+
+  spec block_size = title.layout.block_size
+  spec block = at / block_size
+  claim block < title.layout.block_count() and not title.is_covered(block, held)
+
+  // It's the first unread index block, or else the listener reads its last byte.
+  spec file = title.layout.packing.owners[block]
+  claim if volume.has_all_indexes() {
+    file < book.files.size
+      and is_read(
+        book.files[file],
+        min((title.blocks_of(file, block) + 1) * block_size, book.files[file].size) - 1,
+        block_size,
+        max(position.micros(), 0),
+      )
+  } else {
+    file == packing.no_file
+      and not volume.has_index_for(block)
+      and (block == 0 or volume.has_index_for(block - 1))
+  }
+
+  volumes.ranges_are_in(volume, title, download, held)
+}
+
 // ## No ranges crash the reader
 
 // This is `stream_from`, for ranges.

@@ -9,6 +9,7 @@ import ./layout
 import ./outline { names_in }
 import ./packing
 import ./ranges
+import ./timing
 import ./title as titles { Title }
 import ./volume as volumes
 

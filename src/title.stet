@@ -220,6 +220,20 @@ pub proof fn finds_owner(title: Title, file: Int, block: Int) {
   finds_block(title, file, title.blocks_of(file, block), block + 1)
 }
 
+// And where it's looked for, there's a block of that file.
+pub proof fn block_has_owner(title: Title, file: Int, n: Int) {
+  require 0 <= n < title.layout.packing.blocks_of(file)
+
+  spec block = title.block_of(file, n)
+  claim title.layout.packing.owners.get(block) is some(owner) and owner == file
+  claim title.blocks_of(file, block) == n
+
+  finds_block(title, file, n, title.layout.packing.owners.size)
+  finds_block(title, file, n, block)
+  finds_block(title, file, n, block + 1)
+  packing.counts_rise(title.layout.packing.owners, block, block, file)
+}
+
 pub proof fn has_data(title: Title, block: Int) {
   require title.is_written()
     and title.layout.packing.owners.get(block) is some(owner)
