@@ -1,6 +1,6 @@
 // Runs sizes that are too slow for a plain test: a file of over 4 GiB, and 200,000 files.
 
-import arriving { File }
+import arriving { ByteRange, File }
 
 fn check(is_true: Bool, what: Str) {
   if not is_true { panic("expected that {what}") }
@@ -48,6 +48,30 @@ fn check_big_file() {
   }
 
   check(position == file.size and volume.is_complete(), "all of the file was read")
+  check_resuming(kept, file)
+}
+
+// Resumes the big file at 7 hours, which is past 4 GiB, after its index blocks alone.
+fn check_resuming(kept: [List<u8>], file: File) {
+  var held: List<ByteRange> = [ByteRange { start: 0, end: 65_536 }]
+  var volume = arriving.mount_ranges_with(held, (at, edit into) => restore(kept, at, edit into))
+  while (volume.resuming_delay(7h, 1_000_000) catch :not_ready { none }) is none {
+    held.extend(volume.to_download(7h))
+    volume.catch_up_ranges_with(held, (at, edit into) => restore(kept, at, edit into))
+  }
+
+  check(volume.bytes_in() == volume.size() - file.size, "just the index blocks are in")
+  held.extend(volume.to_download(7h))
+  volume.catch_up_ranges_with(held, (at, edit into) => restore(kept, at, edit into))
+
+  start = 7 * 3_600 * 1_411_200 / 8 / 65_536 * 65_536
+  ready: List<ByteRange> = [
+    ByteRange { start: 0, end: 65_536 },
+    ByteRange { start, end: file.size },
+  ]
+  check(volume.ready_ranges(file.path) == ready, "the first block and the rest are ready")
+  bytes = volume.read_with(file.path, start, 8, (at, edit into) => restore(kept, at, edit into))
+  check(bytes.load_le64(0) == start, "byte {start} is right")
 }
 
 fn restore(kept: [List<u8>], at: Size, edit into: [u8]) {
@@ -75,10 +99,29 @@ fn check_many_files(folder_count: Size) {
     check(volume.read(bytes, file.path, 0, file.size) == contents[n], "{file.path} is right")
   }
 
+  check_many_gaps(volume, bytes, files, contents)
   contents[0][0] ^= 1
   edition = layout.write(contents)
   volume.catch_up(edition) catch :replaced { return }
   panic("expected that an edition with one other byte is called replaced")
+}
+
+// Drops every other block, and then downloads what's listed, which makes over 600,000 ranges.
+fn check_many_gaps(take volume: arriving.Volume, bytes: [u8], files: [File], contents: [List<u8>]) {
+  var held = List.filled_by(bytes.size / 512, n => ByteRange { start: n * 512, end: n * 512 + 256 })
+  held.reverse()
+  volume.catch_up_ranges(bytes, held)
+  check(volume.bytes_in() == held.size * 256, "half of the blocks are in")
+  check(volume.resuming_delay(0s, 9_600) is some(wait) and wait > 0s, "there's a wait")
+
+  held.extend(volume.to_download(0s))
+  volume.catch_up_ranges(bytes, held)
+  check(volume.resuming_delay(0s, 9_600) == 0s, "there's nothing more to wait for")
+  for n, file in files {
+    check(volume.read(bytes, file.path, 0, file.size) == contents[n], "{file.path} is right")
+  }
+
+  check(volume.ready_ranges(files[0].path).size == 1, "a file's neighboring ranges are joined")
 }
 
 fn main() {

@@ -3,7 +3,7 @@
 import io
 import random
 
-import arriving { File }
+import arriving { ByteRange, File }
 
 // This is 40 hours at 64 kbit/s, in 8 parts, with captions and a picture for each chapter.
 fn book() -> List<File> {
@@ -27,6 +27,25 @@ fn timed<T, E>(name: Str, work: fn() -> T fails E) -> T fails E {
 
 fn fetch_from(file: io.File, at: Size, edit into: [u8]) {
   if file.read_at(at, edit into) < into.size { fail file.error(:changed) }
+}
+
+fn time_resuming(saved: io.File, position: Duration) {
+  var held: List<ByteRange> = [ByteRange { start: 0, end: 4_096 }]
+  var volume = arriving.mount_ranges_with(held, (at, edit into) => fetch_from(saved, at, edit into))
+  timed("catch up after every index block", () => {
+    while (volume.resuming_delay(position, 1_000_000) catch :not_ready { none }) is none {
+      held.extend(volume.to_download(position))
+      volume.catch_up_ranges_with(held, (at, edit into) => fetch_from(saved, at, edit into))
+    }
+  })
+
+  timed("catch up with those ranges again", () => {
+    volume.catch_up_ranges_with(held, (at, edit into) => fetch_from(saved, at, edit into))
+  })
+
+  _ = timed("list what to download", () => volume.to_download(position))
+  _ = timed("calculate the wait", () => volume.resuming_delay(position, 1_000_000))
+  Console.print("the index is {held.size} blocks")
 }
 
 fn main() -> u8 {
@@ -61,6 +80,7 @@ fn main() -> u8 {
     }
   })
 
+  time_resuming(saved, 20h)
   for piece in [65_536, 10_000] {
     timed("read every file, {piece} at a time", () => {
       for file in files {
