@@ -1,7 +1,7 @@
 # arriving
 A read-only volume layout in which every downloaded prefix is a working file system, so that a listener can start an audiobook long before all of it has downloaded.
 
-You give it a folder tree, with each file's playing rate and the time that it's first needed. It lays out the blocks by earliest deadline, with directories and maps just ahead of what they describe. The reader mounts any prefix, says which bytes are ready, and calculates the shortest starting delay at a given download speed. The package does no input or output itself.
+You give it a folder tree, with each file's playing rate and the time that it's first needed. It lays out the blocks by earliest deadline, with directories and maps just ahead of what they describe. The reader mounts any prefix, says which bytes are ready, and calculates the shortest starting delay at a given download speed. To start anywhere else, it mounts a download with gaps, and says what to download and how long to wait. The package does no input or output itself.
 
 Add it to a program with `stet add PATH/TO/THIS/FOLDER you/arriving`. That proves part of it again, which takes about a minute the first time.
 
@@ -41,14 +41,18 @@ demo/main.stet follows a download over a slow link: `stet build demo/main.stet -
 | `layout.starting_delay(speed)`, `volume.starting_delay(speed)` | The shortest wait, from the start of the download, with which no block is late. It's none if that's over 36,000 years. |
 | `layout.size()`, `.block_count()`, `.deadline(block)` | Describe the layout. |
 | `mount(prefix)`, `volume.catch_up(prefix)` | Mount what has arrived, and take in more. |
+| `mount_ranges(download, held)`, `volume.catch_up_ranges(download, held)` | The same, for a download with gaps. `held` is all the byte ranges that you hold now. |
+| `volume.to_download(position)` | The volume's byte ranges that are needed to play from there, and aren't held. |
+| `volume.resuming_delay(position, speed)` | The shortest wait, from now, with which none of those is late. It's none if that's over 36,000 years. |
 | `volume.list(path)`, `.stat(path)` | A folder's entries, or one of them. A file's has its size, timing and ready range. The root is `""`. |
-| `volume.ready(path)` | The range of a file's bytes that can be read now. |
-| `volume.read(prefix, path, at, size)` | Exactly those bytes. |
-| `volume.size()`, `.bytes_in()`, `.block_size()`, `.is_complete()` | Describe the download. |
+| `volume.ready(path)` | The range from a file's start that can be read now. It may be empty. |
+| `volume.ready_ranges(path)` | All of a file's ranges that can be read now. |
+| `volume.read(prefix, path, at, size)` | Exactly those bytes. `prefix` may be a download with gaps. |
+| `volume.size()`, `.bytes_in()`, `.block_size()`, `.is_complete()` | Describe the download. It's complete only while every block is in. |
 
 The reader fails with a ReadError. `:not_ready` means "ask again when more has arrived", while `:missing` is final. `:damaged(offset)` names a block to download again. If that doesn't mend it, the download probably joins two editions, as when it was resumed after the title was reissued. Throw it away, download the title from the start, and `mount` that.
 
-`catch_up` fails with `:replaced` if the download is now an undamaged start of another title or edition, whose header or index blocks aren't the ones that the Volume read. `mount` the new download to go on with it. The old Volume is left as it was, and still works with its own title's bytes. Editions that only differ further on aren't told apart until the download gets there. Damage isn't called `:replaced`, with one limit: `catch_up` never looks at a data block, so another volume's header and index blocks, with this title's data between them, can pass for that volume.
+`catch_up` fails with `:replaced` if the download is now an undamaged start of another title or edition, whose header or index blocks aren't the ones that the Volume read. `mount` the new download to go on with it. The old Volume is left as it was, and still works with its own title's bytes. Editions that only differ further on aren't told apart until the download gets there. Damage isn't called `:replaced`, with one limit: `catch_up` never looks at a data block, so another volume's header and index blocks, with this title's data between them, can pass for that volume. With gaps, only the index blocks that can be reached have to be that volume's.
 
 The checksums catch accidents, and not forgery. Whatever the files hold, a damaged or misplaced block passes only by chance, about once in four billion. But a download that starts with another volume's index blocks is taken for that volume, as nothing else says which title it should be. This is version 2 of the format, and version 1 is refused with `:unknown_version(1)`.
 
@@ -56,8 +60,76 @@ A name can be anything but empty, `.` or `..`, so long as it has no `/` or NUL. 
 
 A folder is listed whole, ahead of its first file, so put thousands of files in subfolders. At 128 kbit/s, 1,000 chapters in one folder start after 2.3 s, and 10,000 after 19 s.
 
+## Starting anywhere
+A listener who resumes in the middle needn't download what they've heard. Keep each byte at its offset in the volume, and say which ranges you hold. The gaps may hold anything, and are never looked at.
+
+```stet
+import you/arriving { ByteRange, File }
+
+type Download { bytes: List<u8> = [], held: List<ByteRange> = [] }
+
+// This stands for a request to a server for each range.
+fn Download.get(edit self, title: [u8], ranges: [ByteRange]) {
+  for range in ranges {
+    @bytes.grow_to(max(@bytes.size, range.end), 0)
+    @bytes[range.start..range.end].copy_from(title[range.start..range.end])
+    @held.push(range)
+  }
+}
+
+fn main() {
+  files = List.filled_by(10, n => File {
+    path: "{n}.opus",
+    size: 960_000,
+    first_needed: 2m * n,
+    rate: 64_000,
+  })
+
+  title = arriving.plan(files).write(files.map(file => List.filled(file.size, u8(7))))
+
+  var download = Download {}
+  download.get(title, [ByteRange { start: 0, end: 20 }])
+  var volume = arriving.mount_ranges(download.bytes, download.held)
+
+  // The wait isn't known until the index is in, which is listed a block at a time.
+  position = 11m
+  loop {
+    wait = volume.resuming_delay(position, 1_000_000) catch :not_ready {
+      download.get(title, volume.to_download(position))
+      volume.catch_up_ranges(download.bytes, download.held)
+      continue
+    }
+
+    // index 20480, wait 65.536ms
+    Console.print("index {volume.bytes_in()}, wait {wait else forever}")
+    break
+  }
+
+  // A real player starts after the wait, and asks for a long range in pieces.
+  for range in volume.to_download(position) {
+    download.get(title, [range])
+    volume.catch_up_ranges(download.bytes, download.held)
+  }
+
+  // The decoder gets the chapter's first block, and then all from a minute into it.
+  for ready in volume.ready_ranges("5.opus") {
+    sound = volume.read(download.bytes, "5.opus", ready.start, ready.end - ready.start)
+
+    // 4096 bytes from 0, 480768 bytes from 479232
+    Console.print("{sound.size} bytes from {ready.start}")
+  }
+}
+```
+
+**The whole index comes first,** and the wait doesn't include it. It's about 0.2% of a long title, in blocks that have to be asked for one after another, since each says where the next is. A 10-hour book at 64 kbit/s has about 140, or 570 KB. That's 4.6 s at 1 Mbit/s, and their round trips add 7 s at 50 ms each, where downloading the first five hours takes 19 minutes. Larger blocks mean fewer round trips. To listen from the start, a prefix and `starting_delay` avoid that cost.
+
+- Ranges may come in any order, and touch or overlap. They're joined, and then only whole blocks count. Nothing beyond the first unread index block is in.
+- Each call gives all that's held, so leave out what you've dropped. To be sent for a damaged data block again, leave it out too. An index block that has been read stays known to that Volume.
+- A file with a rate is needed from the block that's played at the position, along with its first block. One with no rate is needed whole, if it's first needed at or after the position, or at 0.
+- Another title is only noticed in the header and index blocks that are held, so keep those. Where a gap hides whether a block is damaged or of another edition, it's `:damaged`.
+
 ## Titles that don't fit in memory
-`write_with`, `mount_with`, `catch_up_with` and `read_with` take a function that fills a buffer from wherever you keep the bytes. Its failures pass through to you. `catch_up_with` fetches the header, one index block that it has already read, and any new ones. If either of the first two has changed, it may fetch all of the download's index blocks. `write_with` leaves it to you to check that each file has the planned size and doesn't change, as `publish` does here.
+`write_with`, `mount_with`, `mount_ranges_with`, `catch_up_with`, `catch_up_ranges_with` and `read_with` take a function that fills a buffer from wherever you keep the bytes. Its failures pass through to you. `catch_up_with` fetches the header, one index block that it has already read, and any new ones. If either of the first two has changed, it may fetch all of the download's index blocks. `catch_up_ranges_with` does the same with those that are held, and no call fetches from a gap. `write_with` leaves it to you to check that each file has the planned size and doesn't change, as `publish` does here.
 
 ```stet
 import io
@@ -99,6 +171,8 @@ fn read_ready(download: io.File, path: Str) -> List<u8> {
 ## Speed
 bench/main.stet times a 40-hour book of 1.17 GB in 360 files, to which the layout adds 0.23%. On one core, with the volume in the page cache, planning took 30 ms, writing 1.5 s apart from the disk, mounting all of it 3 ms, and reading and checking every byte 1.6 s. Most of the writing and reading is SHA-256, which is slower on a processor that has no instructions for it. A `catch_up_with` that finds nothing new takes 1.3 µs. A Volume keeps 8 bytes for each block, and a Layout 12.
 
+Catching up with gaps costs by the ranges that it's given and the new index blocks: 40 µs with that book's 561 index blocks as separate ranges. `bytes_in` and `ready_ranges` look at each range too. `to_download` and `resuming_delay` look at every block of the title once the index is in, and took 16 ms each, so call them when the listener seeks and not after every range.
+
 ## What's proved
 These hold for an undamaged download of every book that `plan` accepts, at every block size and speed. src/promises.stet states them, from the publisher's `plan` and `write` to the listener's calls.
 - **Every prefix mounts** once the header is in, and `catch_up` takes a volume to any other prefix, even a shorter one.
@@ -108,15 +182,22 @@ These hold for an undamaged download of every book that `plan` accepts, at every
 - **With the calculated delay, every block arrives by its deadline,** and no shorter delay would do, to the microsecond. `volume.starting_delay` gives the same answer as `layout.starting_delay`, and has it by the time that the root can be listed.
 - **So playing never stalls.** While the download keeps up with that speed, each file can be found when it's first needed, and each byte can be read when it's played.
 
+src/gap_promises.stet states these, for any ranges of such a book that are undamaged, whatever the gaps hold, and any position:
+- **Any ranges mount** once they cover the header, and `catch_up_ranges` takes a volume to any others, without forgetting an index block. A block is in just when all of it is held, and no index block up to it is unread. The first unread one is never one that's held.
+- **No byte or listing is wrong, and all that's in can be read.** A file's ready ranges are exactly its bytes that are in, and a read that's within a file is refused only as `:not_ready`.
+- **No listed block is held, and each listed data block has a byte that the listener reads.**
+- **Playing from the position never stalls.** After the wait, while the list is downloaded in order at that speed, each byte can be read when it's played. So can a cover and a decoder's first block. The player may drop what it no longer needs.
+
 These are claimed beside the code that keeps them:
 - Blocks come in order of their deadlines. A data block is due when its first byte is played, and an index block when something first needs it. An index block is only started when the last can't map another block, and no file needs more of the directories than one that's needed later.
+- `to_download` lists just the needed blocks that aren't in, or else the first unread index block. `resuming_delay` is the shortest wait with which none of those data blocks is late, to the microsecond, and is `:not_ready` while an index block is unread.
 - If a mounted volume's data is damaged, a read gives a wrong byte only if a whole block has the same checksum as the right one.
-- `catch_up` only says `:replaced` of a download that `mount` accepts, and then leaves the Volume as it was. It never takes in a download that has another header.
-- No prefix, however damaged or hostile, makes the reader panic or loop forever, short of running out of memory. A read that succeeds returns exactly as many bytes as were asked for.
+- `catch_up` only says `:replaced` of a download that `mount` accepts, and then leaves the Volume as it was. It never takes in a download that has another header. The same goes for `catch_up_ranges`, where the header is held.
+- No prefix or ranges, however damaged or hostile, make the reader panic or loop forever, short of running out of memory. A read that succeeds returns exactly as many bytes as were asked for.
 
 ### Where the proofs stop
 - They start from a `plan` and a `write` that returned. That `plan` accepts a good book is only tested, and so is that neither panics or hangs.
-- `write_with`, `mount_with`, `catch_up_with` and `read_with` are proved to write the same format and read the right bytes, provided that each fetch gives the right bytes. Stet proves that for the functions that this repository passes them, and not for yours. That they never panic or hang is proved only of the reader's three, with a fetch from memory.
+- The `_with` calls are proved to write the same format and read the right bytes, provided that each fetch gives the right bytes. Stet proves that for the functions that this repository passes them, and not for yours. That they never panic or hang is proved only of the reader's, with a fetch from memory.
 - Once a header or an index block is damaged or forged, or a Volume is given another title's bytes, don't rely on any rule above but the last two.
 - The proofs assume the claims of Stet's own libraries, such as its CRC, SHA-256, varints, heap and sorts.
 
@@ -128,11 +209,12 @@ The tests in tests/ try the proved rules too, on generated trees with blocks of 
 - The volume's bytes, and what `layout.deadline` returns, are those of a plain writer that follows FORMAT.md. That covers the order of ties, the zeros that pad an index, and that no directory is sent before it's needed. The plain writer borrows the real curve.
 - The curve is small. What's proved is that it gives the right delay.
 - Each entry of a listing has the kind and status that `stat` gives, and a complete volume lists even its empty folders.
-- What `size`, `bytes_in` and `is_complete` return, and which paths `plan` and the reader refuse.
+- What `size`, `bytes_in` and `is_complete` return, that a malformed index fails the list and the wait, and which paths `plan` and the reader refuse.
 - A flipped bit is noticed, `:damaged` names its block, and a damaged index leaves what's before it readable. On one sample, a download that's resumed from another edition is noticed too.
 - A wrong block in any place after the first is named too, even if the file is made of volumes, or of pages with checksums of their own. How rarely one passes rests on the hashes, and isn't proved.
 - Another edition is called `:replaced` just when it disagrees with what was read, and otherwise a complete volume gives that edition's listings and bytes. A title's flipped, zeroed or misplaced blocks aren't called `:replaced`, and nor is a download that's resumed from another edition. `catch_up_with` fetches no more than is said above.
+- With gaps, an edition is called `:replaced` just when the index blocks that can be reached disagree with what was read, and a flipped or misplaced block never is. No gap is fetched, and nor is a data block when catching up.
 - The `_with` calls give the same answers and failures as the calls on bytes in memory.
 - The example's `publish` saves one whole version of each file or else fails, whenever a file changes. It goes by each file's size, time and identity, so it misses a change that keeps all three.
 
-test/full_size.sh runs a 5 GiB file, and trees of 200,000 files. test/importing.sh adds the package to a new program, and runs this page's examples there.
+test/full_size.sh runs a 5 GiB file, and trees of 200,000 files, and resumes both with gaps. test/importing.sh adds the package to a new program, and runs this page's examples there.

@@ -22,8 +22,13 @@ stet prove
 test "$(stet run src/main.stet)" = "wait 1.792s
 73728 bytes can be played"
 
-# demo/on_disk.stet is a copy of this one, which has tests of its own.
 example 2 > src/main.stet
+test "$(stet run src/main.stet)" = "index 20480, wait 65.536ms
+4096 bytes from 0
+480768 bytes from 479232"
+
+# demo/on_disk.stet is a copy of this one, which has tests of its own.
+example 3 > src/main.stet
 sed '1,2d; s,^import arriving,import you/arriving,' "$package/demo/on_disk.stet" | diff - src/main.stet
 cat >> src/main.stet <<'END'
 
