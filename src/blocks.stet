@@ -178,6 +178,7 @@ pub fn write_index(edit space: [u8], index: Index, previous: u32) -> u32 {
 // Returns the index and its checksum. `offset` is where its block starts, for a failure to name.
 pub fn read_index(space: [u8], previous: u32, offset: Size) -> (Index, u32) fails ReadError {
   require space.size >= sizes_size + checksum_size
+  claim never fails :replaced
   claim if succeeds and space.size <= 65_536 {
     spells_index(space, result.0.records, result.0.map, previous)
       and result.1 == final_checksum(space)

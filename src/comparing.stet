@@ -30,18 +30,39 @@ fn Volume.check_title(self, download: [u8], held: [ByteRange]) fails ReadError {
     index = @compare(place, @block_in(download, place.block * @header.block_size))
   }
 
-  suspect = difference(is_header_same, index) else return
-  if is_header_same is none { fail :damaged(suspect) }
+  // An undamaged download stops here. Saying so makes the proof much quicker.
+  prove every title: Title {
+    if @follows(title) and title.is_held(download, held) {
+      is_header_same != false and index?.is_same != false
+    }
+  }
 
-  var other = @other_title(header, held)
-  other.take_in(download, held)
-  if @agrees_with(other) { fail :damaged(suspect) }
-  if @next_index_past(other, held) is some(offset)
-      and @continues_with(@block_in(download, offset)) {
+  suspect = difference(is_header_same, index) else return
+  if is_header_same is none or not @is_other_title(download, header, held) {
     fail :damaged(suspect)
   }
 
   fail :replaced
+}
+
+// Mounts a download that differs from what was read. Returns false if a gap hides why it does.
+fn Volume.is_other_title(
+  self,
+  download: [u8],
+  header: [u8; blocks.header_size],
+  held: [ByteRange],
+) -> Bool fails ReadError {
+  proved require are_apart(held) and every range in held { range.end <= download.size }
+  proved require spans(held, 0, 20) and header == download[..20]
+  claim never fails :replaced
+  claim if succeeds { mount_held(download, held) succeeds }
+
+  var other = @other_title(header, held)
+  other.take_in(download, held)
+  if @agrees_with(other) { return false }
+
+  offset = @next_index_past(other, held) else return true
+  not @continues_with(@block_in(download, offset))
 }
 
 // The same, for a download that's kept elsewhere.
@@ -69,18 +90,37 @@ fn Volume.check_title_with<E>(self, held: [ByteRange], fetch: fn(Size, edit [u8]
     index = @compare(place, @fetch_block(place.block * @header.block_size, fetch))
   }
 
-  suspect = difference(is_header_same, index) else return
-  if is_header_same is none { fail ReadError.damaged(suspect) }
+  // An undamaged download stops here. Saying so makes the proof much quicker.
+  prove every title: Title {
+    every download: List<u8> {
+      if @follows(title) and title.is_held(download, held) and is_fetched_from(download) {
+        is_header_same != false and index?.is_same != false
+      }
+    }
+  }
 
-  var other = @other_title(header, held)
-  other.take_in_with(held, fetch)
-  if @agrees_with(other) { fail ReadError.damaged(suspect) }
-  if @next_index_past(other, held) is some(offset)
-      and @continues_with(@fetch_block(offset, fetch)) {
+  suspect = difference(is_header_same, index) else return
+  if is_header_same is none or not @is_other_title_with(header, held, fetch) {
     fail ReadError.damaged(suspect)
   }
 
   fail ReadError.replaced
+}
+
+fn Volume.is_other_title_with<E>(
+  self,
+  header: [u8; blocks.header_size],
+  held: [ByteRange],
+  fetch: fn(Size, edit [u8]) fails E,
+) -> Bool fails E | ReadError {
+  proved require are_apart(held)
+
+  var other = @other_title(header, held)
+  other.take_in_with(held, fetch)
+  if @agrees_with(other) { return false }
+
+  offset = @next_index_past(other, held) else return true
+  not @continues_with(@fetch_block(offset, fetch))
 }
 
 // Returns the last index block that has been read, of those that are held.

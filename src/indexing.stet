@@ -4,6 +4,7 @@ part of volume
 
 fn Volume.read_next_index(edit self, block: [u8]) fails ReadError {
   require @next_index < @header.block_count and block.size == @header.block_size
+  claim never fails :replaced
   claim @header == old @header
   claim if succeeds { @next_index > old @next_index }
   claim every title: Title {

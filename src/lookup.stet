@@ -38,8 +38,24 @@ pub fn Volume.list(self, path: Str) -> List<Entry> fails ReadError {
     }
   }
 
-  @tree.children(@tree.find(path))
-    .map(child => Entry { name: child.name, kind: @kind_of(child.node) })
+  @entries_of(@tree.children(@tree.find(path)))
+}
+
+fn Volume.entries_of(self, children: [Child]) -> List<Entry> {
+  proved require every child in children {
+    exists(child.node, @tree.folders.size, @tree.files.size)
+  }
+
+  claim result.size == children.size and every i, entry in result { entry.name == children[i].name }
+
+  // A `map` takes far longer to prove.
+  var entries = List<Entry>()
+  entries.reserve(children.size)
+  for child in children {
+    entries.push(Entry { name: child.name, kind: @kind_of(child.node) })
+  }
+
+  entries
 }
 
 pub fn Volume.stat(self, path: Str) -> Kind fails ReadError {

@@ -60,6 +60,8 @@ spec fn Tree.outline(self) -> Outline {
 }
 
 spec fn Tree.is_within(self, block_count: Int) -> Bool {
+  opaque
+
   every file in @files {
     every place in file.places { place.block < block_count }
   }

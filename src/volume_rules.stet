@@ -140,6 +140,8 @@ internal spec fn Volume.has_bytes(self, title: Title, file: Int, start: Int, end
 
 // Whether this is a file's bytes from its start, up to the first that isn't in.
 internal spec fn Volume.is_ready_range(self, range: ByteRange, title: Title, file: Int) -> Bool {
+  opaque
+
   range.start == 0
     and @has_bytes(title, file, 0, range.end)
     and not @has_byte(title, file, range.end)
