@@ -21,7 +21,6 @@ fn Volume.check_title(self, download: [u8], held: [ByteRange]) fails ReadError {
   if has_header(held) {
     header.copy_from(download[..blocks.header_size])
     proof titles.starts_with_header()
-    proof titles.held_bytes_are_right(held, 0, 20)
     is_header_same = header == @header_bytes
   }
 

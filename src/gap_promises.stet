@@ -162,6 +162,8 @@ pub proof fn resuming_never_stalls(
   prove title.is_covered(block, held)
 
   held_blocks_are_in(title, later, download, held, block)
+
+  // The byte's block was due by now, so it's held, and so it's in.
   prove later.has_bytes(title, file, at, at + 1)
   reads_give_just_what_is_in(book, title, later, download, held, file, at, 1)
 }
@@ -179,7 +181,6 @@ proof fn read_byte_is_needed(book: Book, title: Title, file: Size, at: Size, sta
   titles.block_has_owner(title, file, n)
   timing.plays_in_order(track, n * block_size, at)
   timing.plays_in_order(track, at, min((n + 1) * block_size, track.size) - 1)
-  prove track.needs(n, block_size, start)
 }
 
 // ## Nobody is sent for a data block that they hold or don't need

@@ -221,10 +221,6 @@ fn Tree.add_places(edit self, map: [MapEntry], first: Size, block_size: BlockSiz
   }
 
   for i, entry in map {
-    invariant every count: u32 {
-      if (old self).is_within(count) and first + map.size <= count { @is_within(count) }
-    }
-
     invariant every title: Title {
       if block_size == title.layout.block_size and (old self).is_next_map(map, title, first) {
         has_places(@files, title, first + i)

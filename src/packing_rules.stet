@@ -67,11 +67,6 @@ pub proof fn position_splits(owners: [u32], file: Int, n: Int, count: Int) {
   claim every end in 0..count + 1 { (found < end) == (n < blocks_among(owners, end, file)) }
 
   if count > 0 { position_splits(owners, file, n, count - 1) }
-  prove every end in 0..count + 1 {
-    blocks_among(owners, end, file) <= blocks_among(owners, count, file)
-  } by {
-    counts_rise(owners, end, count, file)
-  }
 }
 
 // The segments cover the blocks and the records with no gap, and each index fits in its block.

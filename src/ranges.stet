@@ -35,7 +35,6 @@ pub proof fn no_gap_is_covered(ranges: [ByteRange], start: Int, end: Int) {
   claim spans(ranges, start, end) == covers_all(ranges, start, end)
 
   prove every range in ranges { not covers(ranges, range.end) }
-  prove if covers_all(ranges, start, end) { covers(ranges, start) }
 }
 
 // The one range of a download that has no gaps.
@@ -49,7 +48,7 @@ pub fn join(ranges: [ByteRange], limit: Size = Size.largest()) -> List<ByteRange
   var sorted = copy ranges, joined = List<ByteRange>()
   sorted.sort_by_int(range => range.start)
   for done, range in sorted {
-    invariant are_joined(joined) and every each in joined { each.end <= limit }
+    // What's left starts no sooner than what's joined, so it can only touch the last of that.
     invariant every each in joined {
       every later in sorted[done..] { each.start <= later.start }
     }

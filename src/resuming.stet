@@ -140,13 +140,6 @@ fn Volume.ranges_of(self, times: [Micros?]) -> List<ByteRange> {
 
   var list = List<ByteRange>()
   for block, time in times {
-    invariant ranges.are_joined(list)
-      and every range in list { range.start <= block * @header.block_size }
-    invariant every at: Size {
-      covers(list, at)
-        == (at / @header.block_size < block and times[at / @header.block_size] is not none)
-    }
-
     if time is not none { ranges.add(edit list, @range_of(u32(block))) }
   }
 

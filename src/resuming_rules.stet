@@ -124,13 +124,6 @@ proof fn needed_block_is_mapped(volume: Volume, title: Title, block: Int, start:
   prove volume.tree.files[number].places[n].block == block
 }
 
-proof fn counts_wanted(volume: Volume, times: [Micros?], title: Title, start: Int, count: Int) {
-  require volume.are_due_times(times, title, start) and 0 <= count <= times.size
-  claim timed_among(times, count) == volume.wanted_among(title, count, start)
-
-  if count > 0 { counts_wanted(volume, times, title, start, count - 1) }
-}
-
 proof fn times_give_delay(volume: Volume, times: [Micros?], title: Title, start: Int) {
   require volume.are_due_times(times, title, start)
   claim every speed: Rate {
@@ -142,7 +135,5 @@ proof fn times_give_delay(volume: Volume, times: [Micros?], title: Title, start:
 
   prove every block in 0..times.size {
     timed_among(times, block + 1) == volume.wanted_among(title, block + 1, start)
-  } by {
-    counts_wanted(volume, times, title, start, block + 1)
   }
 }

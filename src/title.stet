@@ -215,7 +215,6 @@ pub proof fn finds_owner(title: Title, file: Int, block: Int) {
   require title.layout.packing.owners.get(block) is some(owner) and owner == file
   claim title.block_of(file, title.blocks_of(file, block)) == block
 
-  packing.counts_rise(title.layout.packing.owners, block, block, file)
   finds_block(title, file, title.blocks_of(file, block), block)
   finds_block(title, file, title.blocks_of(file, block), block + 1)
 }
@@ -231,7 +230,6 @@ pub proof fn block_has_owner(title: Title, file: Int, n: Int) {
   finds_block(title, file, n, title.layout.packing.owners.size)
   finds_block(title, file, n, block)
   finds_block(title, file, n, block + 1)
-  packing.counts_rise(title.layout.packing.owners, block, block, file)
 }
 
 pub proof fn has_data(title: Title, block: Int) {

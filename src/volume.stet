@@ -91,7 +91,6 @@ pub fn mount_ranges(download: [u8], held: [ByteRange]) -> Volume fails ReadError
   }
 
   joined = ranges.join(held, download.size)
-  proof titles.starts_with_header()
   proof ranges.no_gap_is_covered(joined, 0, 20)
   mount_held(download, joined)
 }
@@ -109,8 +108,6 @@ fn mount_held(download: [u8], held: [ByteRange]) -> Volume fails ReadError {
 
   var bytes = [u8(0); blocks.header_size]
   bytes.copy_from(download[..blocks.header_size])
-  proof titles.starts_with_header()
-  proof titles.held_bytes_are_right(held, 0, 20)
   var volume = of_header(bytes)
   volume.take_in(download, held)
   volume

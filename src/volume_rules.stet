@@ -240,12 +240,6 @@ proof fn map_is_right(volume: Volume, mapped: MappedFile, title: Title, file: In
     titles.finds_owner(title, file, place.block)
   }
 
-  prove every later, place in mapped.places {
-    every i in 0..later { mapped.places[i].block < place.block }
-  } by {
-    titles.finds_block(title, file, i, place.block)
-  }
-
   prove every at: Size {
     volume.has_byte(title, file, at) == volume.has_mapped_byte(mapped, at)
   } by {
@@ -295,7 +289,6 @@ pub proof fn ranges_are_in(volume: Volume, title: Title, download: [u8], held: [
   }
 
   block_size = title.layout.block_size
-  prove every at in 0..title.bytes.size { covers(volume.held, at) == covers(held, at) }
   held_blocks_are_right(volume, title, download)
   prove every block in 0..title.layout.block_count() {
     volume.has_block(volume.held, block) == title.is_covered(block, held)
