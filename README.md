@@ -3,7 +3,7 @@ A read-only volume layout in which every downloaded prefix is a working file sys
 
 You give it a folder tree, with each file's playing rate and the time that it's first needed. It lays out the blocks by earliest deadline, with directories and maps just ahead of what they describe. The reader mounts any prefix, says which bytes are ready, and calculates the shortest starting delay at a given download speed. To start anywhere else, it mounts a download with gaps, and says what to download and how long to wait. The package does no input or output itself.
 
-Add it to a program with `stet add PATH/TO/THIS/FOLDER you/arriving`. That proves part of it again, which takes about a minute the first time.
+Add it to a program with `stet add PATH/TO/THIS/FOLDER you/arriving`. That proves part of it again, which takes about two minutes the first time.
 
 ```stet
 import you/arriving { File }
@@ -217,4 +217,4 @@ The tests in tests/ try the proved rules too, on generated trees with blocks of 
 - The `_with` calls give the same answers and failures as the calls on bytes in memory.
 - The example's `publish` saves one whole version of each file or else fails, whenever a file changes. It goes by each file's size, time and identity, so it misses a change that keeps all three.
 
-test/full_size.sh runs a 5 GiB file, and trees of 200,000 files, and resumes both with gaps. test/importing.sh adds the package to a new program, and runs this page's examples there.
+test/full_size.sh runs a 5 GiB file, and trees of 200,000 files, and resumes both with gaps. slow/importing.sh adds the package to a new program, and runs this page's examples there. It takes minutes, so run it by hand.
