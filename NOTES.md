@@ -1,10 +1,11 @@
 # Notes
 
 ## Open questions
-- **Does a gap hide a replacement that's plain before the gap?** Say a download holds another
-  edition's block 0, then has a gap at that edition's next index block, and holds more beyond it.
-  It's called `replaced`, as block 0 alone would be, unless this title's latest index block or its
-  next one is found there. The other reading is that whatever can't be checked makes it `damaged`.
+- **Should the list join two ranges across a data block?** "Fewer requests when resuming" joins any
+  two that are one block apart. But a data block between them is one that's held or isn't needed, and
+  rule 13 forbids listing it. The ticket doesn't withdraw that rule, and its cases only join across
+  index blocks. So rule 13 is kept, and ranges with a data block between them stay apart. Joining
+  those too would save a request each, and would need an exception to rule 13.
 
 ## Rules that always hold
 1. Any whole number of leading blocks mounts, once the header is in.
@@ -25,6 +26,8 @@
     never stalls, and no shorter wait gets each listed block in on time.
 12. Whatever the gaps hold, I never get a wrong byte or listing, and I can read all that's in.
 13. I'm never sent for a data block that I hold or don't need.
+14. Once the index is read, every needed block that isn't in is listed, once, and in rising order.
+15. I'm never sent for any part of a gap of two or more blocks between those.
 
 ## Other rules
 - Both the layout and the reader give the starting delay, and they give the same one.
@@ -43,6 +46,8 @@
 - A file's single ready range is the one from byte 0, and may be empty. A read needs all of its bytes.
 - While an index block is unread, the list to download is just that block, even if it's held but
   damaged, and the wait is `not_ready`. If that block was malformed, both fail as `malformed`.
+- After that, an index block is listed just when the blocks on both sides of it are needed and aren't
+  in, even if it's held. The wait counts the time that it takes, but it has no deadline of its own.
 - At a position, a file with a rate needs each block whose last byte is played then or later, and
   with any of those its first block. A file with no rate is needed whole, if it's first needed then
   or later, or at 0. A byte's time is rounded down to a microsecond, and a position before 0 is 0.
@@ -59,6 +64,8 @@
 - Another volume's header is `damaged(0)`, and not `replaced`, if the latest index block that was
   read and is held is still in its place, or if a whole block of this title is held past that
   volume's end.
+- Another edition that's plain before a gap is `replaced`, unless this title's own index is found
+  beyond the gap. That's the latest index block that was read and is held, or the first unread one.
 - Where a gap hides whether a difference is damage or another edition, it's `damaged` at the block
   that differs, and leaves the Volume as it was.
 - Bytes after the end of a volume are otherwise ignored.
