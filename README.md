@@ -217,4 +217,4 @@ The tests in tests/ try the proved rules too, on generated trees with blocks of 
 - The `_with` calls give the same answers and failures as the calls on bytes in memory.
 - The example's `publish` saves one whole version of each file or else fails, whenever a file changes. It goes by each file's size, time and identity, so it misses a change that keeps all three.
 
-test/full_size.sh runs a 5 GiB file, and trees of 200,000 files, and resumes both with gaps. slow/importing.sh adds the package to a new program, and runs this page's examples there. It takes minutes, so run it by hand.
+test/full_size.sh runs a 5 GiB file, and trees of 200,000 files, and resumes both with gaps. test/examples.sh runs this page's examples, and checks what they print. `stet test --scripts` runs both. slow/importing.sh adds the package to a new program, and tries the examples there. It takes minutes, so run it by hand.

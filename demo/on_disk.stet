@@ -1,4 +1,4 @@
-// README.md's example of titles that don't fit in memory. slow/importing.sh keeps the two the same.
+// README.md's example of titles that don't fit in memory. test/examples.sh keeps the two the same.
 
 import io
 

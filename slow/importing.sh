@@ -27,9 +27,7 @@ test "$(stet run src/main.stet)" = "index 20480, wait 65.536ms
 4096 bytes from 0
 480768 bytes from 479232"
 
-# demo/on_disk.stet is a copy of this one, which has tests of its own.
 example 3 > src/main.stet
-sed '1,2d; s,^import arriving,import you/arriving,' "$package/demo/on_disk.stet" | diff - src/main.stet
 cat >> src/main.stet <<'END'
 
 fn main() {
