@@ -108,8 +108,9 @@ pub proof fn ready_ranges_are_right(
 }
 
 // ## Playing from a position never stalls
-// `to_download` claims that it lists just the blocks that the volume `wants`, and `resuming_delay`
-// that its wait is the shortest with which none of those is late.
+// `to_download` claims that it lists just the blocks that the volume `wants`, and the index blocks
+// that join those. `resuming_delay` claims that its wait is the shortest with which no wanted block
+// is late, when all of that is sent.
 
 // Whether a listener who begins at `start` reads a file's byte: because it's played, or is of a
 // cover, or is in the block where a decoder starts.
@@ -199,11 +200,15 @@ pub proof fn listed_data_is_missing_and_read(
 
   spec block_size = title.layout.block_size
   spec block = at / block_size
-  claim block < title.layout.block_count() and not title.is_covered(block, held)
+  spec is_joining = volume.has_all_indexes() and title.is_index(block)
+  claim block < title.layout.block_count() and (is_joining or not title.is_covered(block, held))
 
-  // It's the first unread index block, or else the listener reads its last byte.
+  // It's an index block that joins two ranges or is the first unread one, or else the listener
+  // reads its last byte.
   spec file = title.layout.packing.owners[block]
-  claim if volume.has_all_indexes() {
+  claim if is_joining {
+    file == packing.no_file
+  } else if volume.has_all_indexes() {
     file < book.files.size
       and is_read(
         book.files[file],

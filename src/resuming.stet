@@ -3,7 +3,8 @@
 part of volume
 
 // Returns the volume's bytes that are needed to play from `position` on, and aren't held. They're
-// whole blocks, in rising order, with neighbors joined.
+// whole blocks, in rising order, with neighbors joined. To save a request, two ranges that have
+// only an index block between them are joined too, with that block.
 //
 // While an index block is unread, that's just the first such block, so catch up and ask again.
 pub fn Volume.to_download(self, position: Duration) -> List<ByteRange> fails ReadError {
@@ -16,7 +17,7 @@ pub fn Volume.to_download(self, position: Duration) -> List<ByteRange> fails Rea
         block = at / @header.block_size
         covers(result, at)
           == if @has_all_indexes() {
-            @wants(title, block, max(position.micros(), 0))
+            @lists(title, block, max(position.micros(), 0))
           } else {
             block == @next_index
           }
@@ -25,11 +26,12 @@ pub fn Volume.to_download(self, position: Duration) -> List<ByteRange> fails Rea
   }
 
   if @unread_index() is some(block) { return [@range_of(block)] }
-  @ranges_of(@due_times(position))
+  @ranges_of(@listed_times(position))
 }
 
 // Returns the shortest wait with which no block of `to_download(position)` is late, if that's
-// downloaded in order from now. It's none if that's over 36,000 years.
+// downloaded in order from now. It's none if that's over 36,000 years. An index block that joins
+// two ranges takes time to send, but is never late itself.
 //
 // It fails with `not_ready` while an index block is unread.
 pub fn Volume.resuming_delay(self, position: Duration, speed: Rate) -> Duration? fails ReadError {
@@ -55,7 +57,7 @@ pub fn Volume.resuming_delay(self, position: Duration, speed: Rate) -> Duration?
 
   if @unread_index() is not none { fail :not_ready }
 
-  times = @due_times(position)
+  times = @listed_times(position)
   demands = demands_of(times, @header.block_size)
   prove every title: Title {
     if @follows(title) {
@@ -79,6 +81,31 @@ fn Volume.unread_index(self) -> u32? fails ReadError {
 
 fn Volume.range_of(self, block: u32) -> ByteRange {
   ByteRange { start: block * @header.block_size, end: (Int(block) + 1) * @header.block_size }
+}
+
+// Returns `due_times`, with each index block that joins two ranges due at the end of time. The list
+// and the wait both go by this, so the wait counts all that's sent.
+fn Volume.listed_times(self, position: Duration) -> List<Micros?> {
+  require @next_index == @header.block_count
+  claim result.size == @header.block_count
+  claim every title: Title {
+    if @follows(title) { @are_listed_times(result, title, max(position.micros(), 0)) }
+  }
+
+  // A data block never joins two ranges, since nobody is sent for one that they hold or don't need.
+  var times = @due_times(position)
+  for index in @indexes {
+    block = Int(index.block)
+    if has_time(times, block - 1) and has_time(times, block + 1) {
+      times[block] = timing.end_of_time
+    }
+  }
+
+  times
+}
+
+fn has_time(times: [Micros?], block: Int) -> Bool {
+  0 <= block < times.size and times[block] is not none
 }
 
 // Returns how long after playing starts each block is due, or none if it's in or isn't needed.

@@ -9,13 +9,22 @@ internal spec fn Volume.wants(self, title: Title, block: Int, start: Int) -> Boo
   title.needs(block, start) and not @is_in(block)
 }
 
-// How many of the first `count` blocks are wanted.
-internal spec fn Volume.wanted_among(self, title: Title, count: Int, start: Int) -> Int {
-  if count <= 0 { return 0 }
-  @wanted_among(title, count - 1, start) + Int(@wants(title, count - 1, start))
+// Whether this is an index block that's all there is between two wanted blocks.
+internal spec fn Volume.joins(self, title: Title, block: Int, start: Int) -> Bool {
+  title.is_index(block) and @wants(title, block - 1, start) and @wants(title, block + 1, start)
 }
 
-// Whether a wanted block has been sent after `micros`, if they're all sent in order.
+internal spec fn Volume.lists(self, title: Title, block: Int, start: Int) -> Bool {
+  @wants(title, block, start) or @joins(title, block, start)
+}
+
+// How many of the first `count` blocks are listed.
+internal spec fn Volume.listed_among(self, title: Title, count: Int, start: Int) -> Int {
+  if count <= 0 { return 0 }
+  @listed_among(title, count - 1, start) + Int(@lists(title, count - 1, start))
+}
+
+// Whether a listed block has been sent after `micros`, if they're all sent in order.
 internal spec fn Volume.is_sent(
   self,
   title: Title,
@@ -24,7 +33,7 @@ internal spec fn Volume.is_sent(
   speed: Int,
   micros: Int,
 ) -> Bool {
-  @wanted_among(title, block + 1, start) * @header.block_size * 8 * 1_000_000 <= micros * speed
+  @listed_among(title, block + 1, start) * @header.block_size * 8 * 1_000_000 <= micros * speed
 }
 
 // Whether each wanted block has been sent by the time that it's due.
@@ -47,6 +56,16 @@ spec fn Volume.is_due_time(self, time: Micros?, title: Title, block: Int, start:
 spec fn Volume.are_due_times(self, times: [Micros?], title: Title, start: Int) -> Bool {
   times.size == title.layout.block_count()
     and every block, time in times { @is_due_time(time, title, block, start) }
+}
+
+spec fn Volume.are_listed_times(self, times: [Micros?], title: Title, start: Int) -> Bool {
+  times.size == title.layout.block_count() and every block, time in times {
+    if @joins(title, block, start) {
+      time == timing.end_of_time
+    } else {
+      @is_due_time(time, title, block, start)
+    }
+  }
 }
 
 // Whether the times so far are right, and those of these places are among them.
@@ -125,7 +144,7 @@ proof fn needed_block_is_mapped(volume: Volume, title: Title, block: Int, start:
 }
 
 proof fn times_give_delay(volume: Volume, times: [Micros?], title: Title, start: Int) {
-  require volume.are_due_times(times, title, start)
+  require volume.are_listed_times(times, title, start)
   claim every speed: Rate {
     every delay: Micros {
       are_on_time(times, times.size, volume.header.block_size, speed, delay)
@@ -134,6 +153,6 @@ proof fn times_give_delay(volume: Volume, times: [Micros?], title: Title, start:
   }
 
   prove every block in 0..times.size {
-    timed_among(times, block + 1) == volume.wanted_among(title, block + 1, start)
+    timed_among(times, block + 1) == volume.listed_among(title, block + 1, start)
   }
 }

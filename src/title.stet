@@ -46,6 +46,10 @@ pub spec fn Title.block_of(self, file: Int, n: Int) -> Int {
   packing.position(@layout.packing.owners, file, n, @layout.packing.owners.size)
 }
 
+pub spec fn Title.is_index(self, block: Int) -> Bool {
+  any segment in @layout.packing.segments { segment.block == block }
+}
+
 // Whether this is a data block that a listener needs, to play from `start` on.
 pub spec fn Title.needs(self, block: Int, start: Int) -> Bool {
   @layout.packing.owners.get(block) is some(file)

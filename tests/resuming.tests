@@ -84,6 +84,70 @@ test "a damaged index block is listed again" {
   expect volume.to_download(0s) == block_ranges([(502, 502)])
 }
 
+// ## Joining ranges across an index block
+
+fn indexes_of_l() -> List<ByteRange> { block_ranges([(0, 0), (502, 502), (1_014, 1_014)]) }
+
+test "a row of ranges with index blocks between them is one range, which completes the volume" {
+  title = samples.title_l()
+  var volume = arriving.mount_ranges(title.bytes, indexes_of_l())
+  expect volume.to_download(0s) == byte_ranges([(4_096, 4_927_488)])
+  expect volume.resuming_delay(0s, 65_536) == 0.5s
+
+  held = volume.to_download(0s) + block_ranges([(0, 0)])
+  download = samples.with_gaps(title.bytes, held)
+  volume.catch_up_ranges(download, held)
+  expect volume.is_complete() and volume.to_download(0s) == []
+  expect volume.read(download, "long.opus", 0, 4_915_200) == title.contents[0]
+}
+
+test "an index block is only listed between two ranges" {
+  volume = arriving.mount_ranges(samples.title_l().bytes, indexes_of_l())
+  for (position, first) in [(500s, 501), (501s, 503), (1_100s, 1_103)] {
+    expect volume.to_download(position) == block_ranges([(1, 1), (first, 1_202)])
+    expect volume.resuming_delay(position, 65_536) == 1s
+  }
+}
+
+test "ranges that are two blocks apart stay apart, and nothing is added at either end" {
+  bytes = samples.title_l().bytes
+  for (held, list) in [
+    (block_ranges([(0, 0), (501, 502), (1_014, 1_014)]), block_ranges([(1, 500), (503, 1_202)])),
+    (block_ranges([(0, 0), (502, 503), (1_014, 1_014)]), block_ranges([(1, 501), (504, 1_202)])),
+    (block_ranges([(0, 0), (502, 502), (1_014, 1_202)]), block_ranges([(1, 1_013)])),
+    (block_ranges([(0, 502), (1_014, 1_014)]), block_ranges([(503, 1_202)])),
+  ] {
+    expect arriving.mount_ranges(bytes, held).to_download(0s) == list
+  }
+}
+
+test "an index block that has been dropped joins ranges too" {
+  bytes = samples.title_l().bytes
+  var volume = arriving.mount_ranges(bytes, indexes_of_l())
+  volume.catch_up_ranges(bytes, block_ranges([(0, 0)]))
+  expect volume.to_download(0s) == block_ranges([(1, 1_202)])
+}
+
+test "nothing is joined while an index block is unread" {
+  volume = arriving.mount(samples.title_l().prefix(1))
+  expect volume.to_download(0s) == block_ranges([(502, 502)])
+  expect volume.resuming_delay(0s, 65_536) fails :not_ready
+}
+
+test "the wait counts the time that the joining blocks take" {
+  // At the rate of playing, the first block takes 1 s, and each index block puts the rest 1 s
+  // later.
+  volume = arriving.mount_ranges(samples.title_l().bytes, indexes_of_l())
+  expect volume.resuming_delay(0s, 32_768) == 3s
+}
+
+test "a data block that's held or isn't needed doesn't join ranges" {
+  held = indexes_of_l() + block_ranges([(700, 700)])
+  volume = arriving.mount_ranges(samples.title_l().bytes, held)
+  expect volume.to_download(0s) == block_ranges([(1, 699), (701, 1_202)])
+  expect volume.to_download(2s) == block_ranges([(1, 1), (3, 699), (701, 1_202)])
+}
+
 // ## Any tree, ranges and position
 
 // A position that's within a microsecond of when some byte is played, or else any at all.
@@ -115,7 +179,25 @@ fn needed_blocks(title: Sample, position: Int) -> List<DataBlock> {
   )
 }
 
-test "the list is just the needed blocks that aren't held" (
+// Joins each two ranges that are exactly one block apart, unless that's a data block.
+fn with_fewer_requests(title: Sample, list: [ByteRange]) -> List<ByteRange> {
+  block_size = title.layout.block_size
+  data_starts = title.data_blocks().map(each => each.block * block_size)
+  var fewer = List<ByteRange>()
+  for range in list {
+    if edit fewer.last() is some(last)
+        and range.start - last.end == block_size
+        and not data_starts.has(last.end) {
+      last.end = range.end
+    } else {
+      fewer.push(range)
+    }
+  }
+
+  fewer
+}
+
+test "the list is just the needed blocks that aren't held, and the index blocks that join them" (
   recipe: Recipe,
   holding: Holding,
   start: Start,
@@ -137,7 +219,7 @@ test "the list is just the needed blocks that aren't held" (
     }
   }
 
-  expect volume.to_download(position) == list
+  expect volume.to_download(position) == with_fewer_requests(title, list)
 }
 
 // Downloads the list in order, and returns whether a needed block can't be read when it's due.
