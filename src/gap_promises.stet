@@ -225,6 +225,35 @@ pub proof fn listed_data_is_missing_and_read(
   volumes.ranges_are_in(volume, title, download, held)
 }
 
+// ## The list leaves out no needed block, and has nothing of a gap of two or more
+
+// Whether a listener needs a block, and doesn't hold all of it.
+pub spec fn is_lacking(title: Title, held: [ByteRange], block: Int, position: Duration) -> Bool {
+  title.needs(block, max(position.micros(), 0)) and not title.is_covered(block, held)
+}
+
+pub proof fn only_a_lone_index_is_added(
+  title: Title,
+  volume: Volume,
+  download: [u8],
+  held: [ByteRange],
+  position: Duration,
+  at: Size,
+) {
+  require is_mounted_in(volume, title, download, held) and volume.has_all_indexes()
+
+  spec block = at / title.layout.block_size
+  spec is_lone_gap =
+    is_lacking(title, held, block - 1, position) and is_lacking(title, held, block + 1, position)
+
+  claim volume.to_download(position) returns list
+    and ranges.are_joined(list)
+    and ranges.covers(list, at)
+      == (is_lacking(title, held, block, position) or (is_lone_gap and title.is_index(block)))
+
+  volumes.ranges_are_in(volume, title, download, held)
+}
+
 // ## No ranges crash the reader
 
 // This is `stream_from`, for ranges.

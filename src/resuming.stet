@@ -94,7 +94,14 @@ fn Volume.listed_times(self, position: Duration) -> List<Micros?> {
 
   // A data block never joins two ranges, since nobody is sent for one that they hold or don't need.
   var times = @due_times(position)
-  for index in @indexes {
+  proof indexes_are_known(self)
+  for done, index in @indexes {
+    invariant every title: Title {
+      if @follows(title) {
+        @has_joined(times, @indexes[..done], title, max(position.micros(), 0))
+      }
+    }
+
     block = Int(index.block)
     if has_time(times, block - 1) and has_time(times, block + 1) {
       times[block] = timing.end_of_time

@@ -68,6 +68,26 @@ spec fn Volume.are_listed_times(self, times: [Micros?], title: Title, start: Int
   }
 }
 
+// Whether these are the due times, but for some joining blocks, which include any of `indexes`.
+spec fn Volume.has_joined(
+  self,
+  times: [Micros?],
+  indexes: [Place],
+  title: Title,
+  start: Int,
+) -> Bool {
+  times.size == title.layout.block_count()
+    and (every block, time in times {
+      @is_due_time(time, title, block, start)
+        or (@joins(title, block, start) and time == timing.end_of_time)
+    })
+    and every index in indexes {
+      if @joins(title, index.block, start) {
+        index.block < times.size and times[index.block] == timing.end_of_time
+      }
+    }
+}
+
 // Whether the times so far are right, and those of these places are among them.
 spec fn Volume.has_times_of(
   self,
@@ -143,6 +163,21 @@ proof fn needed_block_is_mapped(volume: Volume, title: Title, block: Int, start:
   prove volume.tree.files[number].places[n].block == block
 }
 
+// Once all the indexes are read, the volume knows where each is, and no listener needs one.
+proof fn indexes_are_known(volume: Volume) {
+  require volume.has_all_indexes()
+  claim every title: Title {
+    if volume.follows(title) {
+      (every index in volume.indexes {
+        title.is_index(index.block) and every start: Int { not title.needs(index.block, start) }
+      })
+        and every segment in title.layout.packing.segments {
+          any index in volume.indexes { index.block == segment.block }
+        }
+    }
+  }
+}
+
 proof fn times_give_delay(volume: Volume, times: [Micros?], title: Title, start: Int) {
   require volume.are_listed_times(times, title, start)
   claim every speed: Rate {
@@ -154,5 +189,14 @@ proof fn times_give_delay(volume: Volume, times: [Micros?], title: Title, start:
 
   prove every block in 0..times.size {
     timed_among(times, block + 1) == volume.listed_among(title, block + 1, start)
+  }
+
+  // A joining block is sent before the next block, which is due no later than the end of time.
+  prove every block in 0..times.size {
+    if volume.joins(title, block, start) {
+      times.get(block + 1) is some(some(_))
+        and not volume.joins(title, block + 1, start)
+        and timed_among(times, block + 1) <= timed_among(times, block + 2)
+    }
   }
 }
