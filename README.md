@@ -42,8 +42,8 @@ demo/main.stet follows a download over a slow link: `stet build demo/main.stet -
 | `layout.size()`, `.block_count()`, `.deadline(block)` | Describe the layout. |
 | `mount(prefix)`, `volume.catch_up(prefix)` | Mount what has arrived, and take in more. |
 | `mount_ranges(download, held)`, `volume.catch_up_ranges(download, held)` | The same, for a download with gaps. `held` is all the byte ranges that you hold now. |
-| `volume.to_download(position)` | The volume's byte ranges that are needed to play from there, and aren't held. |
-| `volume.resuming_delay(position, speed)` | The shortest wait, from now, with which none of those is late. It's none if that's over 36,000 years. |
+| `volume.to_download(position)` | The volume's byte ranges that are needed to play from there and aren't held, joined across single index blocks. |
+| `volume.resuming_delay(position, speed)` | The shortest wait, from now, with which no needed block is late, if all of that list is downloaded. It's none if that's over 36,000 years. |
 | `volume.list(path)`, `.stat(path)` | A folder's entries, or one of them. A file's has its size, timing and ready range. The root is `""`. |
 | `volume.ready(path)` | The range from a file's start that can be read now. It may be empty. |
 | `volume.ready_ranges(path)` | All of a file's ranges that can be read now. |
@@ -123,10 +123,12 @@ fn main() {
 
 **The whole index comes first,** and the wait doesn't include it. It's about 0.2% of a long title, in blocks that have to be asked for one after another, since each says where the next is. A 10-hour book at 64 kbit/s has about 140, or 570 KB. That's 4.6 s at 1 Mbit/s, and their round trips add 7 s at 50 ms each, where downloading the first five hours takes 19 minutes. Larger blocks mean fewer round trips. To listen from the start, a prefix and `starting_delay` avoid that cost.
 
+**The list joins ranges, to save requests.** Where two are exactly one index block apart, they're listed as one, with that block, even if you hold it. That goes for a whole row of them. At 1 Mbit/s the block takes 33 ms, which is less than a round trip, and the wait counts it. So once its index is in, that 10-hour book, in 30 chapters, is 1 range from the start and not 138. At hour 5, where a chapter starts, it's 1 and not 70. Further into a chapter it's 2, since the chapter's first block is a range of its own. Ranges stay apart if there are two or more blocks between them, or one data block, since you're never sent for data that you hold or don't need. Nothing is added before the first range or after the last.
+
 - Ranges may come in any order, and touch or overlap. They're joined, and then only whole blocks count. Nothing beyond the first unread index block is in.
 - Each call gives all that's held, so leave out what you've dropped. To be sent for a damaged data block again, leave it out too. An index block that has been read stays known to that Volume.
 - A file with a rate is needed from the block that's played at the position, along with its first block. One with no rate is needed whole, if it's first needed at or after the position, or at 0.
-- Another title is only noticed in the header and index blocks that are held, so keep those. Where a gap hides whether a block is damaged or of another edition, it's `:damaged`.
+- Another title is only noticed in the header and index blocks that are held, so keep those. Another edition that's plain before a gap is `:replaced`, unless this title's own index is found beyond the gap. Where a gap hides whether a block is damaged or of another edition, it's `:damaged`.
 
 ## Titles that don't fit in memory
 `write_with`, `mount_with`, `mount_ranges_with`, `catch_up_with`, `catch_up_ranges_with` and `read_with` take a function that fills a buffer from wherever you keep the bytes. Its failures pass through to you. `catch_up_with` fetches the header, one index block that it has already read, and any new ones. If either of the first two has changed, it may fetch all of the download's index blocks. `catch_up_ranges_with` does the same with those that are held, and no call fetches from a gap. `write_with` leaves it to you to check that each file has the planned size and doesn't change, as `publish` does here.
@@ -185,12 +187,13 @@ These hold for an undamaged download of every book that `plan` accepts, at every
 src/gap_promises.stet states these, for any ranges of such a book that are undamaged, whatever the gaps hold, and any position:
 - **Any ranges mount** once they cover the header, and `catch_up_ranges` takes a volume to any others, without forgetting an index block. A block is in just when all of it is held, and no index block up to it is unread. The first unread one is never one that's held.
 - **No byte or listing is wrong, and all that's in can be read.** A file's ready ranges are exactly its bytes that are in, and a read that's within a file is refused only as `:not_ready`.
-- **No listed block is held, and each listed data block has a byte that the listener reads.**
+- **No listed data block is held, and each has a byte that the listener reads.**
+- **Once the index is read, each needed block that isn't held is listed,** once and in rising order. The only others are the index blocks that have such a block on both sides, so no part of a gap of two or more blocks is listed.
 - **Playing from the position never stalls.** After the wait, while the list is downloaded in order at that speed, each byte can be read when it's played. So can a cover and a decoder's first block. The player may drop what it no longer needs.
 
 These are claimed beside the code that keeps them:
 - Blocks come in order of their deadlines. A data block is due when its first byte is played, and an index block when something first needs it. An index block is only started when the last can't map another block, and no file needs more of the directories than one that's needed later.
-- `to_download` lists just the needed blocks that aren't in, or else the first unread index block. `resuming_delay` is the shortest wait with which none of those data blocks is late, to the microsecond, and is `:not_ready` while an index block is unread.
+- While an index block is unread, `to_download` lists just the first such block. `resuming_delay` is the shortest wait with which no listed data block is late, to the microsecond, counting the time that the joining index blocks take. It's `:not_ready` while an index block is unread.
 - If a mounted volume's data is damaged, a read gives a wrong byte only if a whole block has the same checksum as the right one.
 - `catch_up` only says `:replaced` of a download that `mount` accepts, and then leaves the Volume as it was. It never takes in a download that has another header. The same goes for `catch_up_ranges`, where the header is held.
 - No prefix or ranges, however damaged or hostile, make the reader panic or loop forever, short of running out of memory. A read that succeeds returns exactly as many bytes as were asked for.
@@ -217,4 +220,4 @@ The tests in tests/ try the proved rules too, on generated trees with blocks of 
 - The `_with` calls give the same answers and failures as the calls on bytes in memory.
 - The example's `publish` saves one whole version of each file or else fails, whenever a file changes. It goes by each file's size, time and identity, so it misses a change that keeps all three.
 
-test/full_size.sh runs a 5 GiB file, and trees of 200,000 files, and resumes both with gaps. test/examples.sh runs this page's examples, and checks what they print. `stet test --scripts` runs both. slow/importing.sh adds the package to a new program, and tries the examples there. It takes minutes, so run it by hand.
+test/full_size.sh runs a 5 GiB file, and trees of 200,000 files, and resumes both with gaps. It also counts the 10-hour book's ranges. test/examples.sh runs this page's examples, and checks what they print. `stet test --scripts` runs both. slow/importing.sh adds the package to a new program, and tries the examples there. It takes minutes, so run it by hand.

@@ -61,6 +61,7 @@ fn check_resuming(kept: [List<u8>], file: File) {
   }
 
   check(volume.bytes_in() == volume.size() - file.size, "just the index blocks are in")
+  check(volume.to_download(7h).size == 2, "the first block and the rest are a range each")
   held.extend(volume.to_download(7h))
   volume.catch_up_ranges_with(held, (at, edit into) => restore(kept, at, edit into))
 
@@ -78,6 +79,29 @@ fn restore(kept: [List<u8>], at: Size, edit into: [u8]) {
   block = kept[at / into.size].first_items(into.size)
   into.fill(0)
   into[..block.size].copy_from(block)
+}
+
+// Counts the requests for README.md's book, which is 10 hours at 64 kbit/s, once its index is in.
+fn check_requests() {
+  files = List.filled_by(30, n => File {
+    path: "{n}.opus",
+    size: 9_600_000,
+    first_needed: 20m * n,
+    rate: 64_000,
+  })
+
+  bytes = arriving.plan(files).write(files.map(file => List.filled(file.size, u8(0))))
+  var held: List<ByteRange> = [ByteRange { start: 0, end: 4_096 }]
+  var volume = arriving.mount_ranges(bytes, held)
+  while (volume.resuming_delay(0s, 1_000_000) catch :not_ready { none }) is none {
+    held.extend(volume.to_download(0s))
+    volume.catch_up_ranges(bytes, held)
+  }
+
+  check(held.size == 138, "the index is 138 blocks")
+  check(volume.to_download(0s).size == 1, "starting takes one request")
+  check(volume.to_download(5h).size == 1, "so does resuming at hour 5, where a chapter starts")
+  check(volume.to_download(5h + 7m).size == 2, "resuming within a chapter takes two")
 }
 
 // The files are spread over `folder_count` folders, and all play at once, at many rates.
@@ -126,6 +150,7 @@ fn check_many_gaps(take volume: arriving.Volume, bytes: [u8], files: [File], con
 
 fn main() {
   check_big_file()
+  check_requests()
   check_many_files(1)
   check_many_files(200_000)
 }
