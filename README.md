@@ -185,23 +185,24 @@ These hold for an undamaged download of every book that `plan` accepts, at every
 - **So playing never stalls.** While the download keeps up with that speed, each file can be found when it's first needed, and each byte can be read when it's played.
 
 src/gap_promises.stet states these, for any ranges of such a book that are undamaged, whatever the gaps hold, and any position:
-- **Any ranges mount** once they cover the header, and `catch_up_ranges` takes a volume to any others, without forgetting an index block. A block is in just when all of it is held, and no index block up to it is unread. The first unread one is never one that's held.
+- **Any ranges mount** once they cover the header, and `catch_up_ranges` takes a volume to any others. Both read the index blocks in order, up to the first unread one that isn't held, and none is forgotten. A block is in just when all of it is held and it comes before that one.
 - **No byte or listing is wrong, and all that's in can be read.** A file's ready ranges are exactly its bytes that are in, and a read that's within a file is refused only as `:not_ready`.
 - **No listed data block is held, and each has a byte that the listener reads.**
-- **Once the index is read, each needed block that isn't held is listed,** once and in rising order. The only others are the index blocks that have such a block on both sides, so no part of a gap of two or more blocks is listed.
-- **Playing from the position never stalls.** After the wait, while the list is downloaded in order at that speed, each byte can be read when it's played. So can a cover and a decoder's first block. The player may drop what it no longer needs.
+- **Once the index is read, each needed block that isn't held is listed,** once and in rising order. Nothing else is listed, except each index block that has such a block on both sides. So you're never sent for any part of a gap of two or more blocks.
+- **Playing from the position never stalls.** After the wait, while the list is downloaded in order at that speed, each byte can be read when it's played. A cover, and the first block of a chapter that's under way, can be read as soon as the wait ends. The player may drop what it no longer needs.
 
-These are claimed beside the code that keeps them:
+These are proved too, beside the code that keeps them:
 - Blocks come in order of their deadlines. A data block is due when its first byte is played, and an index block when something first needs it. An index block is only started when the last can't map another block, and no file needs more of the directories than one that's needed later.
 - While an index block is unread, `to_download` lists just the first such block. `resuming_delay` is the shortest wait with which no listed data block is late, to the microsecond, counting the time that the joining index blocks take. It's `:not_ready` while an index block is unread.
-- If a mounted volume's data is damaged, a read gives a wrong byte only if a whole block has the same checksum as the right one.
-- `catch_up` only says `:replaced` of a download that `mount` accepts, and then leaves the Volume as it was. It never takes in a download that has another header. The same goes for `catch_up_ranges`, where the header is held.
+- If a download is damaged after it was mounted or caught up with, a read gives a wrong byte only if a whole block has the same checksum as the right one.
+- `catch_up` only says `:replaced` of a download that `mount` accepts, and then leaves the Volume as it was. It never succeeds on a download that has another header. The same goes for `catch_up_ranges`, where the header is held.
 - No prefix or ranges, however damaged or hostile, make the reader panic or loop forever, short of running out of memory. A read that succeeds returns exactly as many bytes as were asked for.
 
 ### Where the proofs stop
 - They start from a `plan` and a `write` that returned. That `plan` accepts a good book is only tested, and so is that neither panics or hangs.
+- "Never stalls" is for a player that catches up with all that has arrived before each read, even in the middle of a range. The wait has no time to spare for round trips, or for catching up only when a request ends.
 - The `_with` calls are proved to write the same format and read the right bytes, provided that each fetch gives the right bytes. Stet proves that for the functions that this repository passes them, and not for yours. That they never panic or hang is proved only of the reader's, with a fetch from memory.
-- Once a header or an index block is damaged or forged, or a Volume is given another title's bytes, don't rely on any rule above but the last two.
+- Once you mount or catch up with a damaged or forged block, or with another title's bytes, only the last two rules above are proved. That goes for a data block that arrives damaged too: every read checks its blocks, but it's only tested that the download still mounts and its other blocks read rightly.
 - The proofs assume the claims of Stet's own libraries, such as its CRC, SHA-256, varints, heap and sorts.
 
 ## What's checked as it runs
