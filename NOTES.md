@@ -1,11 +1,7 @@
 # Notes
 
 ## Open questions
-- **Should the list join two ranges across a data block?** "Fewer requests when resuming" joins any
-  two that are one block apart. But a data block between them is one that's held or isn't needed, and
-  rule 13 forbids listing it. The ticket doesn't withdraw that rule, and its cases only join across
-  index blocks. So rule 13 is kept, and ranges with a data block between them stay apart. Joining
-  those too would save a request each, and would need an exception to rule 13.
+None.
 
 ## Rules that always hold
 1. Any whole number of leading blocks mounts, once the header is in.
