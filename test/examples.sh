@@ -28,8 +28,11 @@ expect_lines "wait 1.792s" "73728 bytes can be played"
 example 2 > main.stet
 expect_lines "index 20480, wait 65.536ms" "4096 bytes from 0" "480768 bytes from 479232"
 
-# demo/on_disk.stet is a copy of this one, which has tests of its own.
 example 3 > main.stet
+expect_lines "1.opus from 5m30s: 1000 bytes"
+
+# demo/on_disk.stet is a copy of this one, which has tests of its own.
+example 4 > main.stet
 sed '1,2d' "$package/demo/on_disk.stet" | diff - main.stet
 cat >> main.stet <<'END'
 
@@ -43,4 +46,4 @@ END
 
 expect_lines hello
 
-test -z "$(example 4)" || { echo "README.md has an example that isn't run here"; exit 1; }
+test -z "$(example 5)" || { echo "README.md has an example that isn't run here"; exit 1; }

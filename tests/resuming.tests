@@ -148,6 +148,22 @@ test "a data block that's held or isn't needed doesn't join ranges" {
   expect volume.to_download(2s) == block_ranges([(1, 1), (3, 699), (701, 1_202)])
 }
 
+// ## Sending for a byte by its own position
+
+test "a chapter of variable bit rate is resumed by its byte, where the clock misses it" {
+  title = samples.title_v()
+  held = title.ranges(Holding { pieces: [], has_indexes: true })
+  var volume = arriving.mount_ranges(title.bytes, held)
+  expect volume.to_download(660s) == block_ranges([(2_349, 4_697)])
+  expect volume.to_download(330s) == block_ranges([(1, 1), (1_292, 4_697)])
+  expect volume.resuming_delay(330s, 1_000_000) == 65.536ms
+
+  more = held + volume.to_download(330s)
+  download = samples.with_gaps(title.bytes, more)
+  volume.catch_up_ranges(download, more)
+  expect volume.read(download, "1.opus", 5_280_000, 1) == [title.contents[0][5_280_000]]
+}
+
 // ## Any tree, ranges and position
 
 // A position that's within a microsecond of when some byte is played, or else any at all.

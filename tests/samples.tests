@@ -166,6 +166,16 @@ pub fn title_l() -> Sample {
   of_files([File { path: "long.opus", size: 4_915_200, first_needed: 0s, rate: 32_768 }], [], 4_096)
 }
 
+// Two chapters of 20 minutes that average 64,000 bit/s, with their peak as their rate.
+pub fn title_v() -> Sample {
+  files = [
+    File { path: "1.opus", size: 9_600_000, first_needed: 0s, rate: 128_000 },
+    File { path: "2.opus", size: 9_600_000, first_needed: 1_200s, rate: 128_000 },
+  ]
+
+  of_files(files, [], 4_096)
+}
+
 pub fn byte_ranges(pairs: [(Size, Size)]) -> List<ByteRange> {
   pairs.map(((start, end)) => ByteRange { start, end })
 }
