@@ -254,6 +254,28 @@ pub proof fn only_a_lone_index_is_added(
   volumes.ranges_are_in(volume, title, download, held)
 }
 
+// ## Any byte can be sent for by its own position
+
+// This doesn't depend on when the byte is really played, so it serves a variable bit rate too.
+pub proof fn any_byte_can_be_sent_for(
+  book: Book,
+  title: Title,
+  volume: Volume,
+  file: Size,
+  at: Size,
+  position: Duration,
+) {
+  require is_published(book, title) and volume.follows(title) and volume.has_all_indexes()
+  require file < book.files.size and at < book.files[file].size
+  require not volume.has_byte(title, file, at)
+  require position.micros() == playing_time(book.files[file], at)
+
+  spec block = title.block_of(file, at / title.layout.block_size)
+  claim volume.to_download(position) returns list and title.is_covered(block, list)
+
+  read_byte_is_needed(book, title, file, at, position.micros())
+}
+
 // ## No ranges crash the reader
 
 // This is `stream_from`, for ranges.

@@ -267,6 +267,25 @@ fn stalls(title: Sample, held: [ByteRange], position: Duration, speed: Int, wait
   false
 }
 
+// Downloads what's listed for a position, and expects that a file's byte then reads rightly.
+fn expect_brought(title: Sample, holding: Holding, position: Duration, file: Size, at: Size) {
+  held = title.ranges(Holding { ..holding, has_indexes: true })
+  var volume = arriving.mount_ranges(title.bytes, held)
+  more = held + volume.to_download(position)
+  download = samples.with_gaps(title.bytes, more)
+  volume.catch_up_ranges(download, more)
+  expect volume.read(download, title.files[file].path, at, 1) == [title.contents[file][at]]
+}
+
+test "any byte can be sent for by its own position" (recipe: Recipe, holding: Holding) {
+  title = samples.make(recipe)
+  for each in title.data_blocks() {
+    for at in [each.start, each.end - 1] {
+      expect_brought(title, holding, played_at(title.files[each.file], at) * 1us, each.file, at)
+    }
+  }
+}
+
 type Speed = Int where 1 <= it <= 20_000
 
 test "playing never stalls after the wait, and a block would be late a microsecond sooner" (
