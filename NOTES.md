@@ -18,17 +18,18 @@ None.
 10. A title that's only damaged is never called replaced. The limit is that catching up never checks
     a data block, so a download can pass for another volume if the header and index blocks that can
     be reached in it are all that volume's.
-11. If I download what's listed, wait as I'm told, and the speed holds, playing from my position
-    never stalls, and no shorter wait gets each listed block in on time.
+11. If I download what's listed, wait as I'm told, and the speed holds, playing from my position at
+    the stated rates never stalls, and no shorter wait gets each listed block in on time.
 12. Whatever the gaps hold, I never get a wrong byte or listing, and I can read all that's in.
 13. I'm never sent for a data block that I hold or don't need.
 14. Once the index is read, every needed block that isn't in is listed, once, and in rising order.
 15. I'm never sent for any part of a gap of two or more blocks between those.
+16. Once the index is read, any byte that isn't in is listed for its own position.
 
 ## Other rules
 - Both the layout and the reader give the starting delay, and they give the same one.
-- A whole block is due when its first byte is played, and a file has one steady rate. For a variable
-  bit rate, give the peak. That's safe, but can make the delay much longer.
+- A whole block is due when its first byte is played, and a file has one steady rate. The peak of a
+  variable bit rate is only safe from the start, so such a file is resumed by its byte.
 - A deadline is rounded down to a microsecond, and a delay is rounded up. A delay is never negative.
 - The starting delay is for listening from the start, at a steady download speed. The wait at a
   position is rounded in the same way, and counts from now.

@@ -130,6 +130,69 @@ fn main() {
 - A file with a rate is needed from the block that's played at the position, along with its first block. One with no rate is needed whole, if it's first needed at or after the position, or at 0.
 - Another title is only noticed in the header and index blocks that are held, so keep those. Another edition that's plain before a gap is `:replaced`, unless this title's own index is found beyond the gap. Where a gap hides whether a block is damaged or of another edition, it's `:damaged`.
 
+### Resuming by a byte
+**Positions go by the stated rates, and any byte can be sent for by its own position.** That's its file's first-needed time, plus its offset × 8 ÷ the rate, rounded down to a microsecond. With no rate, it's the first-needed time. One rate can't say where the bytes of a variable bit rate fall, so a player that knows its byte, as from a bookmark, resumes at that byte's position and not by the clock.
+
+```stet
+import you/arriving { ByteRange, File, ReadError, Volume }
+
+type Download { bytes: List<u8> = [], held: List<ByteRange> = [] }
+
+// This stands for a request to a server for each range.
+fn Download.get(edit self, title: [u8], ranges: [ByteRange]) {
+  for range in ranges {
+    @bytes.grow_to(max(@bytes.size, range.end), 0)
+    @bytes[range.start..range.end].copy_from(title[range.start..range.end])
+    @held.push(range)
+  }
+}
+
+// Returns a byte's own position, which needn't be when it's really played.
+fn position_of(volume: Volume, path: Str, at: Size) -> Duration {
+  :file(file) = volume.stat(path) else fail ReadError.is_folder
+  rate = file.rate else return file.first_needed
+  micros = at.mul_div(8_000_000, rate, :floor) else return forever
+  file.first_needed + micros * 1us
+}
+
+fn main() {
+  // The chapters last 20 minutes, so they average 64 kbit/s. Their peak is given as their rate.
+  files = [
+    File { path: "1.opus", size: 9_600_000, first_needed: 0s, rate: 128_000 },
+    File { path: "2.opus", size: 9_600_000, first_needed: 20m, rate: 128_000 },
+  ]
+
+  title = arriving.plan(files).write(files.map(file => List.filled(file.size, u8(7))))
+
+  // The index comes first, whatever the position.
+  var download = Download {}
+  download.get(title, [ByteRange { start: 0, end: 20 }])
+  var volume = arriving.mount_ranges(download.bytes, download.held)
+  loop {
+    _ = volume.resuming_delay(0s, 1_000_000) catch :not_ready {
+      download.get(title, volume.to_download(0s))
+      volume.catch_up_ranges(download.bytes, download.held)
+      continue
+    }
+
+    break
+  }
+
+  // The listener stopped 11 minutes in, where the decoder had reached this byte.
+  bookmark = 5_280_000
+  position = position_of(volume, "1.opus", bookmark)
+  download.get(title, volume.to_download(position))
+  volume.catch_up_ranges(download.bytes, download.held)
+  sound = volume.read(download.bytes, "1.opus", bookmark, 1_000)
+  Console.print("1.opus from {position}: {sound.size} bytes")  // 1.opus from 330s: 1000 bytes
+}
+```
+
+A variable bit rate has these limits:
+- **Giving the peak as its rate is only safe from the start.** Even there, it can make the delay much longer.
+- **Resuming such a file by the clock can miss the byte.** At the stated rate, the first chapter above is over after 10 minutes. So the list for 11 minutes has none of it, and the read would stay `:not_ready`.
+- **Resuming by its byte can give a wait that's too short for later files.** Above, the wait takes the second chapter to be 14½ minutes away, when the listener reaches it in 9.
+
 ## Titles that don't fit in memory
 `write_with`, `mount_with`, `mount_ranges_with`, `catch_up_with`, `catch_up_ranges_with` and `read_with` take a function that fills a buffer from wherever you keep the bytes. Its failures pass through to you. `catch_up_with` fetches the header, one index block that it has already read, and any new ones. If either of the first two has changed, it may fetch all of the download's index blocks. `catch_up_ranges_with` does the same with those that are held, and no call fetches from a gap. `write_with` leaves it to you to check that each file has the planned size and doesn't change, as `publish` does here.
 
@@ -189,7 +252,8 @@ src/gap_promises.stet states these, for any ranges of such a book that are undam
 - **No byte or listing is wrong, and all that's in can be read.** A file's ready ranges are exactly its bytes that are in, and a read that's within a file is refused only as `:not_ready`.
 - **No listed data block is held, and each has a byte that the listener reads.**
 - **Once the index is read, each needed block that isn't held is listed,** once and in rising order. Nothing else is listed, except each index block that has such a block on both sides. So you're never sent for any part of a gap of two or more blocks.
-- **Playing from the position never stalls.** After the wait, while the list is downloaded in order at that speed, each byte can be read when it's played. A cover, and the first block of a chapter that's under way, can be read as soon as the wait ends. The player may drop what it no longer needs.
+- **Once the index is read, any byte that isn't in is listed for its own position,** whatever the file's real bit rate.
+- **Playing from the position never stalls,** if each file plays at its stated rate. After the wait, while the list is downloaded in order at that speed, each byte can be read when it's played. A cover, and the first block of a chapter that's under way, can be read as soon as the wait ends. The player may drop what it no longer needs.
 
 These are proved too, beside the code that keeps them:
 - Blocks come in order of their deadlines. A data block is due when its first byte is played, and an index block when something first needs it. An index block is only started when the last can't map another block, and no file needs more of the directories than one that's needed later.
@@ -200,6 +264,7 @@ These are proved too, beside the code that keeps them:
 
 ### Where the proofs stop
 - They start from a `plan` and a `write` that returned. That `plan` accepts a good book is only tested, and so is that neither panics or hangs.
+- A byte is taken to be played at its own position, so the delay and the wait aren't proved for a variable bit rate.
 - "Never stalls" is for a player that catches up with all that has arrived before each read, even in the middle of a range. The wait has no time to spare for round trips, or for catching up only when a request ends.
 - The `_with` calls are proved to write the same format and read the right bytes, provided that each fetch gives the right bytes. Stet proves that for the functions that this repository passes them, and not for yours. That they never panic or hang is proved only of the reader's, with a fetch from memory.
 - Once you mount or catch up with a damaged or forged block, or with another title's bytes, only the last two rules above are proved. That goes for a data block that arrives damaged too: every read checks its blocks, but it's only tested that the download still mounts and its other blocks read rightly.
