@@ -12,7 +12,7 @@ test "the list has the cover, a chapter's first block, and what's played from th
   }
 }
 
-test "a block is needed up to the microsecond in which its last byte is played" {
+test "a block is needed until its last byte has finished" {
   volume = arriving.mount(samples.title_b().prefix(1))
   for (position, list, wait) in [
     (-1s, block_ranges([(1, 23)]), 4s),
@@ -20,13 +20,29 @@ test "a block is needed up to the microsecond in which its last byte is played" 
     (4s, block_ranges([(1, 3), (7, 23)]), 5s),
     (4.000001s, block_ranges([(1, 3), (7, 7), (9, 23)]), 4.000001s),
     (9.999755s, block_ranges([(1, 3), (13, 23)]), 4.999755s),
-    (9.999756s, block_ranges([(1, 2), (14, 23)]), 2.999756s),
+    (9.999756s, block_ranges([(1, 3), (13, 23)]), 4.999756s),
+    (9.999999s, block_ranges([(1, 3), (13, 23)]), 4.999999s),
+    (10s, block_ranges([(1, 2), (14, 23)]), 3s),
     (19.76538s, block_ranges([(1, 2), (14, 14), (23, 23)]), 4s),
-    (19.765381s, block_ranges([(1, 2)]), 2s),
+    (19.765381s, block_ranges([(1, 2), (14, 14), (23, 23)]), 4s),
+    (19.765624s, block_ranges([(1, 2), (14, 14), (23, 23)]), 4s),
+    (19.765625s, block_ranges([(1, 2)]), 2s),
   ] {
     expect volume.to_download(position) == list
     expect volume.resuming_delay(position, 32_768) == wait
   }
+}
+
+test "the byte that's playing is listed, even if it's the last of its block" {
+  title = samples.title_l()
+  var volume = arriving.mount_ranges(title.bytes, indexes_of_l())
+  expect volume.to_download(499.9999s) == block_ranges([(1, 1), (500, 1_202)])
+  expect volume.resuming_delay(499.9999s, 65_536) == 1.4999s
+
+  held = indexes_of_l() + volume.to_download(499.9999s)
+  download = samples.with_gaps(title.bytes, held)
+  volume.catch_up_ranges(download, held)
+  expect volume.read(download, "long.opus", 2_047_999, 1) == [title.contents[0][2_047_999]]
 }
 
 test "the list leaves out what's held, and has what's been dropped" {
