@@ -276,6 +276,49 @@ pub proof fn any_byte_can_be_sent_for(
   read_byte_is_needed(book, title, file, at, position.micros())
 }
 
+// ## The list brings the byte that's playing
+
+// Which of a file's bytes is playing at `time`, once the file has begun. It may be past the end.
+pub spec fn playing_byte(file: File, rate: Rate, time: Int) -> Int {
+  (time - file.first_needed.micros()) * rate / (8 * 1_000_000)
+}
+
+// `later` holds what `volume` had in, and what was listed.
+pub proof fn playing_byte_can_be_read(
+  book: Book,
+  title: Title,
+  volume: Volume,
+  position: Duration,
+  later: Volume,
+  download: [u8],
+  held: [ByteRange],
+  file: Size,
+  at: Size,
+) {
+  require is_published(book, title) and volume.follows(title) and volume.has_all_indexes()
+  require is_mounted_in(later, title, download, held) and later.has_all_indexes()
+  require volume.to_download(position) returns list
+    and every block in 0..title.layout.block_count() {
+      if volume.is_in(block) or title.is_covered(block, list) { title.is_covered(block, held) }
+    }
+
+  require file < book.files.size and at < book.files[file].size
+  require position >= book.files[file].first_needed
+  require book.files[file].rate is some(rate)
+    and at == playing_byte(book.files[file], rate, position.micros())
+
+  claim later.read(download, book.files[file].path, at, 1) == [title.contents[file][at]]
+
+  block = title.block_of(file, at / title.layout.block_size)
+  titles.block_has_owner(title, file, at / title.layout.block_size)
+  prove title.needs(block, position.micros())
+  prove title.is_covered(block, held)
+
+  held_blocks_are_in(title, later, download, held, block)
+  prove later.has_bytes(title, file, at, at + 1)
+  reads_give_just_what_is_in(book, title, later, download, held, file, at, 1)
+}
+
 // ## No ranges crash the reader
 
 // This is `stream_from`, for ranges.

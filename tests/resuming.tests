@@ -302,6 +302,19 @@ test "any byte can be sent for by its own position" (recipe: Recipe, holding: Ho
   }
 }
 
+test "the list brings the byte that's playing" (recipe: Recipe, holding: Holding) {
+  title = samples.make(recipe)
+  for each in title.data_blocks() {
+    file = title.files[each.file]
+    rate = file.rate else continue
+    for nudge in -1..=1 {
+      time = played_at(file, each.end) + nudge
+      at = (time - file.first_needed.micros()) * rate / 8_000_000
+      if 0 <= at < file.size { expect_brought(title, holding, time * 1us, each.file, at) }
+    }
+  }
+}
+
 type Speed = Int where 1 <= it <= 20_000
 
 test "playing never stalls after the wait, and a block would be late a microsecond sooner" (
