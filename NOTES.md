@@ -25,6 +25,7 @@ None.
 14. Once the index is read, every needed block that isn't in is listed, once, and in rising order.
 15. I'm never sent for any part of a gap of two or more blocks between those.
 16. Once the index is read, any byte that isn't in is listed for its own position.
+17. At a steady rate, if I download what's listed, I can read the byte that's playing at my position.
 
 ## Other rules
 - Both the layout and the reader give the starting delay, and they give the same one.
@@ -45,9 +46,7 @@ None.
   damaged, and the wait is `not_ready`. If that block was malformed, both fail as `malformed`.
 - After that, an index block is listed just when the blocks on both sides of it are needed and aren't
   in, even if it's held. The wait counts the time that it takes, but it has no deadline of its own.
-- At a position, a file with a rate needs each block whose last byte is played then or later, and
-  with any of those its first block. A file with no rate is needed whole, if it's first needed then
-  or later, or at 0. A byte's time is rounded down to a microsecond, and a position before 0 is 0.
+- A position before 0 is 0.
 - Ready means arrived. Damage to a data block is found when it's read, and other blocks still read.
 - If `catch_up` fails at a new index block, what's held before it is readable. `mount` just fails,
   and the prefix up to the offset that it names can be mounted, unless that's 0. A malformed block

@@ -127,7 +127,7 @@ fn main() {
 
 - Ranges may come in any order, and touch or overlap. They're joined, and then only whole blocks count. Nothing beyond the first unread index block is in.
 - Each call gives all that's held, so leave out what you've dropped. To be sent for a damaged data block again, leave it out too. An index block that has been read stays known to that Volume.
-- A file with a rate is needed from the block that's played at the position, along with its first block. One with no rate is needed whole, if it's first needed at or after the position, or at 0.
+- The byte that's playing is (position − first needed) × rate ÷ 8, rounded down. A file with a rate needs that byte's block and all later ones, and with any of those its first block. So a block is needed until its last byte, padding aside, has finished. A file with no rate is needed whole, if it's first needed at or after the position, or at 0.
 - Another title is only noticed in the header and index blocks that are held, so keep those. Another edition that's plain before a gap is `:replaced`, unless this title's own index is found beyond the gap. Where a gap hides whether a block is damaged or of another edition, it's `:damaged`.
 
 ### Resuming by a byte
@@ -253,6 +253,7 @@ src/gap_promises.stet states these, for any ranges of such a book that are undam
 - **No listed data block is held, and each has a byte that the listener reads.**
 - **Once the index is read, each needed block that isn't held is listed,** once and in rising order. Nothing else is listed, except each index block that has such a block on both sides. So you're never sent for any part of a gap of two or more blocks.
 - **Once the index is read, any byte that isn't in is listed for its own position,** whatever the file's real bit rate.
+- **Once the list is downloaded, the byte that's playing at the position can be read,** if its file plays at its stated rate.
 - **Playing from the position never stalls,** if each file plays at its stated rate. After the wait, while the list is downloaded in order at that speed, each byte can be read when it's played. A cover, and the first block of a chapter that's under way, can be read as soon as the wait ends. The player may drop what it no longer needs.
 
 These are proved too, beside the code that keeps them:

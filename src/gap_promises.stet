@@ -112,13 +112,20 @@ pub proof fn ready_ranges_are_right(
 // that join those. `resuming_delay` claims that its wait is the shortest with which no wanted block
 // is late, when all of that is sent.
 
-// Whether a listener who begins at `start` reads a file's byte: because it's played, or is of a
-// cover, or is in the block where a decoder starts.
+// Which of a file's bytes is playing at `time`. It's 0 until the file begins, and may be past the
+// end.
+pub spec fn playing_byte(file: File, rate: Rate, time: Int) -> Int {
+  max(time - file.first_needed.micros(), 0) * rate / (8 * 1_000_000)
+}
+
+// Whether a listener who begins at `start` reads a file's byte: because it's playing then or later,
+// or is of a cover, or is in the block where a decoder starts.
 pub spec fn is_read(file: File, at: Int, block_size: Int, start: Int) -> Bool {
-  0 <= at < file.size
-    and (playing_time(file, at) >= start
-      or (file.rate is none and file.first_needed == 0s)
-      or (at < block_size and playing_time(file, file.size - 1) >= start))
+  if at < 0 or at >= file.size { return false }
+
+  rate = file.rate else return file.first_needed.micros() >= start or file.first_needed == 0s
+  playing = playing_byte(file, rate, start)
+  playing <= at or (at < block_size and playing < file.size)
 }
 
 // A listener who waits as they're told can read each byte by the time that it's played. Of what
@@ -181,7 +188,6 @@ proof fn read_byte_is_needed(book: Book, title: Title, file: Size, at: Size, sta
   n = at / block_size
   titles.block_has_owner(title, file, n)
   timing.plays_in_order(track, n * block_size, at)
-  timing.plays_in_order(track, at, min((n + 1) * block_size, track.size) - 1)
 }
 
 // ## Nobody is sent for a data block that they hold or don't need
@@ -278,11 +284,6 @@ pub proof fn any_byte_can_be_sent_for(
 
 // ## The list brings the byte that's playing
 
-// Which of a file's bytes is playing at `time`, once the file has begun. It may be past the end.
-pub spec fn playing_byte(file: File, rate: Rate, time: Int) -> Int {
-  (time - file.first_needed.micros()) * rate / (8 * 1_000_000)
-}
-
 // `later` holds what `volume` had in, and what was listed.
 pub proof fn playing_byte_can_be_read(
   book: Book,
@@ -303,15 +304,13 @@ pub proof fn playing_byte_can_be_read(
     }
 
   require file < book.files.size and at < book.files[file].size
-  require position >= book.files[file].first_needed
   require book.files[file].rate is some(rate)
     and at == playing_byte(book.files[file], rate, position.micros())
 
   claim later.read(download, book.files[file].path, at, 1) == [title.contents[file][at]]
 
   block = title.block_of(file, at / title.layout.block_size)
-  titles.block_has_owner(title, file, at / title.layout.block_size)
-  prove title.needs(block, position.micros())
+  read_byte_is_needed(book, title, file, at, max(position.micros(), 0))
   prove title.is_covered(block, held)
 
   held_blocks_are_in(title, later, download, held, block)

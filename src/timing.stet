@@ -49,13 +49,11 @@ pub fn Track.deadline(self, offset: Size) -> Micros? {
 
 // Whether a listener who starts at `position` needs the file's block `n`.
 pub spec fn Track.needs(self, n: Int, block_size: Int, position: Int) -> Bool {
-  last_byte = min((n + 1) * block_size, @size) - 1
-  n * block_size < @size
-    and if @rate is none {
-      @first_needed >= position or @first_needed == 0
-    } else {
-      @played_at(last_byte) >= position or (n == 0 and @played_at(@size - 1) >= position)
-    }
+  if n * block_size >= @size { return false }
+
+  rate = @rate else return @first_needed >= position or @first_needed == 0
+  playing_byte = max(position - @first_needed, 0) * rate / (8 * 1_000_000)
+  playing_byte < @size and (n == 0 or playing_byte < (n + 1) * block_size)
 }
 
 // Returns how long after playing starts at `position` the file's block `n` is due, or none if it
@@ -71,9 +69,15 @@ pub fn Track.due(self, n: Size, block_size: BlockSize, position: Micros) -> Micr
   // A decoder starts at the first block, so that's needed until the whole file has been played.
   start = n * block_size
   end = if n == 0 { @size } else { min(start + block_size, @size) }
-  is_cover = @rate is none and @first_needed == 0
-  if (@deadline(end - 1) else end_of_time) < position and not is_cover { return none }
+  if @is_done_with(end, position) { return none }
   max((@deadline(start) else end_of_time) - position, 0)
+}
+
+// Whether a listener at `position` has no more use for the bytes before `end`. The last of them may
+// finish within a microsecond, so nothing is rounded. A cover is always of use.
+fn Track.is_done_with(self, end: FileSize, position: Micros) -> Bool {
+  rate = @rate else return 0 < @first_needed < position
+  i128(position - @first_needed) * rate >= i128(end) * micros_per_byte
 }
 
 // Returns when the byte at `offset` is played, or none if that's not before the end of time. It

@@ -190,16 +190,19 @@ fn position_of(title: Sample, start: Start) -> Duration {
   if start.other is some(position) { return position }
   if title.files.is_empty() { return 0s }
 
-  // Two in three are the first or the last byte of a block.
+  // Three in four are the first or the last byte of a block, or its end.
   (file, block_size) = (title.files[Int(start.file) % title.files.size], title.layout.block_size)
   at = Int(start.offset) % (file.size + 1)
-  edges = [at, at - at % block_size, min(at - at % block_size + block_size, file.size) - 1]
-  (played_at(file, max(edges[Int(start.offset) % 3], 0)) + start.nudge) * 1us
+  end = min(at - at % block_size + block_size, file.size)
+  edges = [at, at - at % block_size, end - 1, end]
+  (played_at(file, max(edges[Int(start.offset) % 4], 0)) + start.nudge) * 1us
 }
 
-// Whether a listener who starts at `position` is played the byte at `at`.
+// Whether a listener who starts at `position` is played any of the byte at `at`.
 fn is_played(file: File, at: Size, position: Int) -> Bool {
-  played_at(file, at) >= position or (file.rate is none and file.first_needed == 0s)
+  elapsed = position - file.first_needed.micros()
+  rate = file.rate else return elapsed <= 0 or file.first_needed == 0s
+  at >= i128(elapsed) * rate / 8_000_000
 }
 
 // Returns the blocks that have a byte that's played, and the first of each file that has any.
@@ -309,7 +312,7 @@ test "the list brings the byte that's playing" (recipe: Recipe, holding: Holding
     rate = file.rate else continue
     for nudge in -1..=1 {
       time = played_at(file, each.end) + nudge
-      at = (time - file.first_needed.micros()) * rate / 8_000_000
+      at = max(time - file.first_needed.micros(), 0) * rate / 8_000_000
       if 0 <= at < file.size { expect_brought(title, holding, time * 1us, each.file, at) }
     }
   }
