@@ -2,7 +2,9 @@
 
 import arriving { ByteRange, File }
 
-import ./samples { DataBlock, Holding, Recipe, Sample, block_ranges, byte_ranges, played_at }
+import ./samples {
+  DataBlock, Holding, Recipe, Sample, block_ranges, byte_ranges, indexes_of_l, played_at,
+}
 
 test "the list has the cover, a chapter's first block, and what's played from the position on" {
   volume = arriving.mount(samples.title_b().prefix(1))
@@ -101,8 +103,6 @@ test "a damaged index block is listed again" {
 }
 
 // ## Joining ranges across an index block
-
-fn indexes_of_l() -> List<ByteRange> { block_ranges([(0, 0), (502, 502), (1_014, 1_014)]) }
 
 test "a row of ranges with index blocks between them is one range, which completes the volume" {
   title = samples.title_l()

@@ -166,6 +166,8 @@ pub fn title_l() -> Sample {
   of_files([File { path: "long.opus", size: 4_915_200, first_needed: 0s, rate: 32_768 }], [], 4_096)
 }
 
+pub fn indexes_of_l() -> List<ByteRange> { block_ranges([(0, 0), (502, 502), (1_014, 1_014)]) }
+
 // Two chapters of 20 minutes that average 64,000 bit/s, with their peak as their rate.
 pub fn title_v() -> Sample {
   files = [
