@@ -1,8 +1,8 @@
 // An index block that has been read can be downloaded again, and arrive damaged.
 
-import arriving { ByteRange, ReadError, Volume }
+import arriving { ByteRange }
 
-import ./samples { block_ranges, indexes_of_l }
+import ./samples { Holding, Recipe, Sample, block_ranges, indexes_of_l }
 
 // Returns the bytes with a bit flipped in byte 100 of each of these blocks.
 fn with_flips(bytes: [u8], blocks: [Size]) -> List<u8> {
@@ -61,4 +61,95 @@ test "and when it's held again after it was dropped" {
     block_ranges([(0, 0), (502, 502)]),
   ) fails :damaged(2_056_192)
   expect volume.bytes_in() == 4_096
+}
+
+// ## Any tree, ranges and damage
+
+// A flip in a block's last 4 bytes is in its checksum, so those are drawn more often.
+type Damage = flipped(u8) | flipped_checksum | zeroed | misplaced(u8) | none_at_all
+
+// Returns the title with some blocks damaged, by each of `damages` in turn.
+fn with_damage(title: Sample, blocks: [Int], damages: [Damage]) -> List<u8> {
+  size = title.layout.block_size
+  var download = copy title.bytes
+  for i, block in blocks {
+    edit bytes = download[block * size..(block + 1) * size]
+    match damages[i % damages.size] {
+      :flipped(at) => bytes[Int(at) % size] ^= 1
+      :flipped_checksum => bytes[size - 1] ^= 1
+      :zeroed => bytes.fill(0)
+      :misplaced(other) =>
+        bytes.copy_from(title.bytes[Int(other) * size % title.bytes.size..][..size])
+      :none_at_all => {}
+    }
+  }
+
+  download
+}
+
+// Returns where the first block starts that isn't the title's.
+fn first_damaged(title: Sample, download: [u8]) -> Size? {
+  at = try List.filled_by(download.size, n => n).first_where(n => download[n] != title.bytes[n])
+  at - at % title.layout.block_size
+}
+
+type Step = Int where 30 <= it <= 2_000
+
+test "a listed range brings no index block that would fail after a restart, unless we're told" (
+  recipe: Recipe,
+  holding: Holding,
+  step: Step,
+  damages: [Damage; 3],
+) {
+  title = samples.make(recipe)
+  sent = with_damage(title, title.index_blocks().keys(), damages)
+  var held = title.ranges(Holding { ..holding, has_indexes: true }), download = copy title.bytes
+  var volume = arriving.mount_ranges(download, held)
+  for range in volume.to_download(each(0s, 1.5s)) {
+    for start in range.start..range.end by step {
+      end = min(start + step, range.end)
+      download[start..end].copy_from(sent[start..end])
+      held.push(ByteRange { start, end })
+      volume.catch_up_ranges(download, held) catch :damaged(at) {
+        expect at == first_damaged(title, download)
+        return
+      }
+    }
+
+    expect arriving.mount_ranges(download, held).bytes_in() == volume.bytes_in()
+  }
+}
+
+// Returns the index blocks that have been read and are held, and are new or beside a new block.
+fn to_recheck(title: Sample, read: Size, before: [ByteRange], held: [ByteRange]) -> List<Int> {
+  (was_held, is_held) = (title.held_blocks(before), title.held_blocks(held))
+  title.index_blocks()
+    .keys()
+    .filter(
+      block => block < read
+        and is_held[block]
+        and [block - 1, block, block + 1].any(n => is_held.get(n) == true and not was_held[n])
+    )
+}
+
+test "the first damaged one of those that are new or beside a new block is named" (
+  recipe: Recipe,
+  holdings: [Holding; 2],
+  damages: [Damage; 3],
+) {
+  title = samples.make(recipe)
+  (before, held) = (title.ranges(holdings[0]), title.ranges(holdings[1]))
+  var volume = arriving.mount(title.bytes)
+  volume.catch_up_ranges(title.bytes, before)
+  bytes_in = volume.bytes_in()
+
+  sent = with_damage(title, to_recheck(title, title.layout.block_count(), before, held), damages)
+  first = first_damaged(title, sent) else return
+  download = samples.with_gaps(sent, held)
+  expect volume.catch_up_ranges(download, held) fails :damaged(first)
+  expect volume.catch_up_ranges_with(held, (at, edit into) => {
+    samples.fetch_held(download, held, at, edit into)
+  }) fails :damaged(first)
+
+  expect volume.bytes_in() == bytes_in
 }
