@@ -26,6 +26,7 @@ None.
 15. I'm never sent for any part of a gap of two or more blocks between those.
 16. Once the index is read, any byte that isn't in is listed for its own position.
 17. At a steady rate, if I download what's listed, I can read the byte that's playing at my position.
+18. If a joined range brings me a damaged index block, catching up with that range tells me.
 
 ## Other rules
 - Both the layout and the reader give the starting delay, and they give the same one.
@@ -52,8 +53,8 @@ None.
   and the prefix up to the offset that it names can be mounted, unless that's 0. A malformed block
   stays refused, though a folder that it listed before its fault can still be listed. One whose two
   sizes overrun it is the exception: it doesn't count as read, and is tried again.
-- Damage to a header or an index block that has been read goes unnoticed, or is `damaged` and leaves
-  the Volume as it was.
+- Damage to a header or an index block that has been read leaves the Volume as it was, if it's
+  noticed. Whether the download is `replaced`, or is refused as below, is settled before rechecking.
 - A download that differs from what was read, and doesn't mount, is refused as `mount` would refuse
   it, except that `not_a_volume` becomes `damaged(0)`. So a new edition may be `damaged`, `malformed`
   or of an `unknown_version`. A malformed block counts as read, so a mended edition is `replaced`.

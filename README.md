@@ -128,6 +128,7 @@ fn main() {
 - Ranges may come in any order, and touch or overlap. They're joined, and then only whole blocks count. Nothing beyond the first unread index block is in.
 - Each call gives all that's held, so leave out what you've dropped. To be sent for a damaged data block again, leave it out too. An index block that has been read stays known to that Volume.
 - The byte that's playing is (position − first needed) × rate ÷ 8, rounded down. A file with a rate needs that byte's block and all later ones, and with any of those its first block. So a block is needed until its last byte, padding aside, has finished. A file with no rate is needed whole, if it's first needed at or after the position, or at 0.
+- A joined range overwrites index blocks, and the next mount needs those. So catching up rechecks a held index block that has been read, whenever it or a block beside it is newly held. It fails as `:damaged` at the first bad one and leaves the Volume as it was, so the call keeps failing until you download that block again. `catch_up` does this too, but only if the Volume has had a gap. **Damage at other times can go unnoticed** until the next mount, as when you download a range again that you already hold.
 - Another title is only noticed in the header and index blocks that are held, so keep those. Another edition that's plain before a gap is `:replaced`, unless this title's own index is found beyond the gap. Where a gap hides whether a block is damaged or of another edition, it's `:damaged`.
 
 ### Resuming by a byte
@@ -194,7 +195,7 @@ A variable bit rate has these limits:
 - **Resuming by its byte can give a wait that's too short for later files.** Above, the wait takes the second chapter to be 14½ minutes away, when the listener reaches it in 9.
 
 ## Titles that don't fit in memory
-`write_with`, `mount_with`, `mount_ranges_with`, `catch_up_with`, `catch_up_ranges_with` and `read_with` take a function that fills a buffer from wherever you keep the bytes. Its failures pass through to you. `catch_up_with` fetches the header, one index block that it has already read, and any new ones. If either of the first two has changed, it may fetch all of the download's index blocks. `catch_up_ranges_with` does the same with those that are held, and no call fetches from a gap. `write_with` leaves it to you to check that each file has the planned size and doesn't change, as `publish` does here.
+`write_with`, `mount_with`, `mount_ranges_with`, `catch_up_with`, `catch_up_ranges_with` and `read_with` take a function that fills a buffer from wherever you keep the bytes. Its failures pass through to you. `catch_up_with` fetches the header, one index block that it has already read, and any new ones. If either of the first two has changed, it may fetch all of the download's index blocks. `catch_up_ranges_with` does the same with those that are held. It also fetches those that it rechecks, as `catch_up_with` does once the Volume has had a gap. No call fetches from a gap. `write_with` leaves it to you to check that each file has the planned size and doesn't change, as `publish` does here.
 
 ```stet
 import io
@@ -236,7 +237,7 @@ fn read_ready(download: io.File, path: Str) -> List<u8> {
 ## Speed
 bench/main.stet times a 40-hour book of 1.17 GB in 360 files, to which the layout adds 0.23%. On one core, with the volume in the page cache, planning took 30 ms, writing 1.5 s apart from the disk, mounting all of it 3 ms, and reading and checking every byte 1.6 s. Most of the writing and reading is SHA-256, which is slower on a processor that has no instructions for it. A `catch_up_with` that finds nothing new takes 1.3 µs. A Volume keeps 8 bytes for each block, and a Layout 12.
 
-Catching up with gaps costs by the ranges that it's given and the new index blocks: 40 µs with that book's 561 index blocks as separate ranges. `bytes_in` and `ready_ranges` look at each range too. `to_download` and `resuming_delay` look at every block of the title once the index is in, and took 16 ms each, so call them when the listener seeks and not after every range.
+Catching up with gaps costs by the ranges that it's given, and the index blocks that are new or rechecked: 30 µs with that book's 561 index blocks as separate ranges, and 0.4 ms when its second half arrives at once. `bytes_in` and `ready_ranges` look at each range too. `to_download` and `resuming_delay` look at every block of the title once the index is in, and took 16 ms each, so call them when the listener seeks and not after every range.
 
 ## What's proved
 These hold for an undamaged download of every book that `plan` accepts, at every block size and speed. src/promises.stet states them, from the publisher's `plan` and `write` to the listener's calls.
@@ -284,6 +285,7 @@ The tests in tests/ try the proved rules too, on generated trees with blocks of 
 - A wrong block in any place after the first is named too, even if the file is made of volumes, or of pages with checksums of their own. How rarely one passes rests on the hashes, and isn't proved.
 - Another edition is called `:replaced` just when it disagrees with what was read, and otherwise a complete volume gives that edition's listings and bytes. A title's flipped, zeroed or misplaced blocks aren't called `:replaced`, and nor is a download that's resumed from another edition. `catch_up_with` fetches no more than is said above.
 - With gaps, an edition is called `:replaced` just when the index blocks that can be reached disagree with what was read, and a flipped or misplaced block never is. No gap is fetched, and nor is a data block when catching up.
+- Catching up names the first damaged block of those that it has to recheck, and after a listed range that it accepts, the bytes mount afresh.
 - The `_with` calls give the same answers and failures as the calls on bytes in memory.
 - The example's `publish` saves one whole version of each file or else fails, whenever a file changes. It goes by each file's size, time and identity, so it misses a change that keeps all three.
 

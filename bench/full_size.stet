@@ -104,6 +104,29 @@ fn check_requests() {
   check(volume.to_download(5h + 7m).size == 2, "resuming within a chapter takes two")
 }
 
+// Catches up after each of the million blocks of a joined range, of which one in eight is an index.
+// That would take many minutes if a call cost by all that's held, and not by what's new.
+fn check_rechecking() {
+  file = File { path: "a", size: 56_000_000, first_needed: 0s, rate: 64_000 }
+  var bytes = arriving.plan([file], block_size: 64).write([List.filled(file.size, u8(1))])
+  var volume = arriving.mount(bytes)
+  volume.catch_up_ranges(bytes, [])
+  check(volume.to_download(0s).size == 1, "the list is one range")
+
+  // Only an index block has a byte that isn't 1. The last one stays sound.
+  damaged = (bytes[..bytes.size - 6_400].find_last_where(byte => byte != 1) else panic("no index"))
+    / 64 * 64
+  bytes[damaged + 9] ^= 1
+  for end in 64..=bytes.size by 64 {
+    volume.catch_up_ranges(bytes, [ByteRange { start: 0, end }]) catch :damaged(at) {
+      check(at == damaged and end == at + 64, "the damaged block is named as soon as it arrives")
+      return
+    }
+  }
+
+  panic("expected that the damaged index block is noticed")
+}
+
 // The files are spread over `folder_count` folders, and all play at once, at many rates.
 fn check_many_files(folder_count: Size) {
   files = List.filled_by(200_000, n => File {
@@ -151,6 +174,7 @@ fn check_many_gaps(take volume: arriving.Volume, bytes: [u8], files: [File], con
 fn main() {
   check_big_file()
   check_requests()
+  check_rechecking()
   check_many_files(1)
   check_many_files(200_000)
 }

@@ -43,9 +43,13 @@ fn time_resuming(saved: io.File, position: Duration) {
     volume.catch_up_ranges_with(held, (at, edit into) => fetch_from(saved, at, edit into))
   })
 
+  Console.print("the index is {held.size} blocks")
   _ = timed("list what to download", () => volume.to_download(position))
   _ = timed("calculate the wait", () => volume.resuming_delay(position, 1_000_000))
-  Console.print("the index is {held.size} blocks")
+  held.extend(volume.to_download(position))
+  timed("catch up with the joined list", () => {
+    volume.catch_up_ranges_with(held, (at, edit into) => fetch_from(saved, at, edit into))
+  })
 }
 
 fn main() -> u8 {

@@ -9,7 +9,8 @@ part of volume
 data Comparison { offset: Size, is_same: Bool }
 
 // Fails unless what's held agrees with what has been read.
-fn Volume.check_title(self, download: [u8], held: [ByteRange]) fails ReadError {
+fn Volume.check_title(self, download: [u8], held: [ByteRange], should_recheck: Bool)
+    fails ReadError {
   proved require are_apart(held) and every range in held { range.end <= download.size }
   claim if fails :replaced { mount_held(download, held) succeeds }
   claim if succeeds and spans(held, 0, 20) { blocks.spells_header(download[..20], @header) }
@@ -36,12 +37,17 @@ fn Volume.check_title(self, download: [u8], held: [ByteRange]) fails ReadError {
     }
   }
 
-  suspect = difference(is_header_same, index) else return
-  if is_header_same is none or not @is_other_title(download, header, held) {
-    fail :damaged(suspect)
+  suspect = difference(is_header_same, index)
+  if suspect is not none
+      and is_header_same is not none
+      and @is_other_title(download, header, held) {
+    fail :replaced
   }
 
-  fail :replaced
+  // Another title would fail this too, so it comes second. It may find damage before the suspect,
+  // unless that's the first block.
+  if should_recheck and suspect != 0 { @recheck(download, held) }
+  if suspect is some(offset) { fail :damaged(offset) }
 }
 
 // Mounts a download that differs from what was read. Returns false if a gap hides why it does.
@@ -65,8 +71,12 @@ fn Volume.is_other_title(
 }
 
 // The same, for a download that's kept elsewhere.
-fn Volume.check_title_with<E>(self, held: [ByteRange], fetch: fn(Size, edit [u8]) fails E)
-    fails E | ReadError {
+fn Volume.check_title_with<E>(
+  self,
+  held: [ByteRange],
+  should_recheck: Bool,
+  fetch: fn(Size, edit [u8]) fails E,
+) fails E | ReadError {
   proved require are_apart(held)
   claim every title: Title {
     every download: List<u8> {
@@ -98,12 +108,15 @@ fn Volume.check_title_with<E>(self, held: [ByteRange], fetch: fn(Size, edit [u8]
     }
   }
 
-  suspect = difference(is_header_same, index) else return
-  if is_header_same is none or not @is_other_title_with(header, held, fetch) {
-    fail ReadError.damaged(suspect)
+  suspect = difference(is_header_same, index)
+  if suspect is not none
+      and is_header_same is not none
+      and @is_other_title_with(header, held, fetch) {
+    fail ReadError.replaced
   }
 
-  fail ReadError.replaced
+  if should_recheck and suspect != 0 { @recheck_with(held, fetch) }
+  if suspect is some(offset) { fail ReadError.damaged(offset) }
 }
 
 fn Volume.is_other_title_with<E>(
@@ -128,7 +141,7 @@ fn Volume.latest_index_in(self, held: [ByteRange]) -> Place? {
 
   for range in reverse held {
     (first, end) = @whole_blocks_in(range)
-    latest = @indexes.get(@indexes.partition_point(index => index.block < end) - 1) else break
+    latest = @indexes.get(@indexes_before(end) - 1) else break
     if latest.block >= first { return latest }
   }
 

@@ -1,7 +1,8 @@
 // Mounts the part of a volume that has arrived. A Volume keeps the directories and maps, and the
 // caller keeps the bytes.
 
-part comparing, indexing, lookup, reading, reading_rules, resuming, resuming_rules, volume_rules
+part comparing, indexing, lookup, reading, rechecking, resuming
+part reading_rules, resuming_rules, volume_rules
 
 // `must not panic` would cover a caller's `fetch` too, and refuse their program unless they proved
 // it. So the calls that take a prefix in memory claim that for themselves.
@@ -36,6 +37,9 @@ pub type Volume {
 
   // One whose sizes overran its block when it was last tried is malformed too, but added nothing.
   is_overrun: Bool = false,
+
+  // Whether `held` has ever had a gap. Until then, catching up with a prefix rechecks nothing.
+  has_had_gap: Bool = false,
   progress: ProofOnly<Progress> = proof_only(Progress { records: 0 }),
 }
   claim @next_index <= @header.block_count and are_apart(@held)
@@ -217,12 +221,15 @@ pub fn Volume.catch_up(edit self, prefix: [u8]) fails ReadError {
   claim if succeeds and prefix.size >= 20 { blocks.spells_header(prefix[..20], @header) }
 
   held = ranges.of_prefix(prefix.size)
-  @check_title(prefix, held)
+  @check_title(prefix, held, should_recheck: @has_had_gap)
   @take_in(prefix, held)
 }
 
 // The same, for a download that has gaps. `held` is all that's held now, and not just what's new,
 // so what it leaves out is no longer in. Index blocks that have been read stay known.
+//
+// One that's held is checked again if it or a block beside it is newly held. If it's damaged, this
+// fails and leaves the volume as it was.
 pub fn Volume.catch_up_ranges(edit self, download: [u8], held: [ByteRange]) fails ReadError {
   claim never panics
   claim terminates
@@ -242,7 +249,7 @@ pub fn Volume.catch_up_ranges(edit self, download: [u8], held: [ByteRange]) fail
 
   joined = ranges.join(held, download.size)
   proof ranges.no_gap_is_covered(joined, 0, 20)
-  @check_title(download, joined)
+  @check_title(download, joined, should_recheck: true)
   @take_in(download, joined)
 }
 
@@ -270,6 +277,7 @@ fn Volume.take_in(edit self, download: [u8], held: [ByteRange]) fails ReadError 
 
 // The same, for a prefix of `size` bytes that's kept elsewhere. It fetches the header, one index
 // block that it has read, and the new ones. If those first two have changed, it fetches them all.
+// If the download has had a gap, it also fetches those that `catch_up_ranges` would check again.
 //
 // If it fails at a new block, all that's before that block stays readable. A smaller size than last
 // time is allowed, for a download that was cut back to mend some damage.
@@ -289,7 +297,7 @@ pub fn Volume.catch_up_with<E>(edit self, size: Size, fetch: fn(Size, edit [u8])
   }
 
   held = ranges.of_prefix(size)
-  @check_title_with(held, fetch)
+  @check_title_with(held, should_recheck: @has_had_gap, fetch)
   @take_in_with(held, fetch)
 }
 
@@ -310,7 +318,7 @@ pub fn Volume.catch_up_ranges_with<E>(
   }
 
   joined = ranges.join(held)
-  @check_title_with(joined, fetch)
+  @check_title_with(joined, should_recheck: true, fetch)
   @take_in_with(joined, fetch)
 }
 
@@ -376,6 +384,7 @@ fn Volume.hold(edit self, held: [ByteRange]) {
 
   @held.clear()
   @held.extend(held)
+  if held.last() is some(last) and last.start > 0 { @has_had_gap = true }
 }
 
 pub fn Volume.block_size(self) -> Size { @header.block_size }

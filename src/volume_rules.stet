@@ -182,6 +182,12 @@ proof fn index_is_held(volume: Volume, held: [ByteRange], index: Place) {
   titles.held_bytes_are_right(held, start, end)
 }
 
+proof fn indexes_rise(volume: Volume) {
+  claim every title: Title {
+    if volume.follows(title) { are_rising(volume.indexes) }
+  }
+}
+
 proof fn next_index_fits(volume: Volume, index: Index) {
   claim every title: Title {
     if volume.follows(title) and volume.is_next_index(index, title) {

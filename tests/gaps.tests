@@ -172,6 +172,7 @@ test "any ranges that have the header mount, and give just what's in them" (
 test "and so does catching up, whatever was held before" (recipe: Recipe, holdings: [Holding; 3]) {
   title = samples.make(recipe)
   var plain = arriving.mount(title.bytes[..20]), streamed = copy plain, unread = 0
+  var before = List<ByteRange>()
   for holding in holdings {
     held = title.ranges(holding)
     download = with_gaps(title.bytes, held)
@@ -182,10 +183,14 @@ test "and so does catching up, whatever was held before" (recipe: Recipe, holdin
       fetch_held(download, held, at, edit into)
     })
 
-    // Beside the new index blocks, it may fetch the header and one that it has read.
+    // Beside the new index blocks and those that it has to recheck, it may fetch the header and one
+    // that it has read.
+    rechecked = title.indexes_by_new(before, held).filter(block => block < unread)
     expect fetched.all(block => title.index_blocks().has(block))
-    expect fetched.count(block => block < unread) <= 2
+    expect rechecked.all(block => fetched.has(block))
+    expect fetched.count(block => block < unread) <= rechecked.size + 2
 
+    before = held
     unread = next_unread(title, held, unread)
     expect_just(plain, title, held, unread)
     expect_just(streamed, title, held, unread)

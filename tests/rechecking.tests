@@ -120,18 +120,6 @@ test "a listed range brings no index block that would fail after a restart, unle
   }
 }
 
-// Returns the index blocks that have been read and are held, and are new or beside a new block.
-fn to_recheck(title: Sample, read: Size, before: [ByteRange], held: [ByteRange]) -> List<Int> {
-  (was_held, is_held) = (title.held_blocks(before), title.held_blocks(held))
-  title.index_blocks()
-    .keys()
-    .filter(
-      block => block < read
-        and is_held[block]
-        and [block - 1, block, block + 1].any(n => is_held.get(n) == true and not was_held[n])
-    )
-}
-
 test "the first damaged one of those that are new or beside a new block is named" (
   recipe: Recipe,
   holdings: [Holding; 2],
@@ -143,7 +131,7 @@ test "the first damaged one of those that are new or beside a new block is named
   volume.catch_up_ranges(title.bytes, before)
   bytes_in = volume.bytes_in()
 
-  sent = with_damage(title, to_recheck(title, title.layout.block_count(), before, held), damages)
+  sent = with_damage(title, title.indexes_by_new(before, held), damages)
   first = first_damaged(title, sent) else return
   download = samples.with_gaps(sent, held)
   expect volume.catch_up_ranges(download, held) fails :damaged(first)

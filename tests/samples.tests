@@ -242,6 +242,15 @@ pub fn Sample.held_blocks(self, held: [ByteRange]) -> List<Bool> {
   flags
 }
 
+// Returns the index blocks that are held, and are newly held or beside a block that is.
+pub fn Sample.indexes_by_new(self, before: [ByteRange], held: [ByteRange]) -> List<Int> {
+  (was_held, is_held) = (@held_blocks(before), @held_blocks(held))
+  is_new = List.filled_by(is_held.size, block => is_held[block] and not was_held[block])
+  @index_blocks().keys().filter(block => {
+    is_held[block] and [block - 1, block, block + 1].any(near => is_new.get(near) == true)
+  })
+}
+
 // The block that has a file's bytes from `start` up to `end`.
 pub data DataBlock { block: Size, file: Size, start: Size, end: Size }
 
