@@ -324,6 +324,23 @@ test "or if this title's blocks are held past that volume's end" {
     == :replaced
 }
 
+test "a stray first block is named ahead of a later index block that's rechecked" {
+  title = samples.title_l()
+  var download = title_of("n".repeat(100), long_sound(1))[..4_096] + title.bytes[4_096..]
+  download[503 * 4_096 - 1] ^= 1
+  volume = arriving.mount_ranges(title.bytes, block_ranges([(0, 0), (502, 502)]))
+  held = block_ranges([(0, 0), (502, 503), (1_014, 1_014)])
+  expect failure_with_gaps(volume, download, held) == :damaged(0)
+}
+
+test "another edition's index block is damage, if this title's follows it" {
+  title = samples.title_l()
+  download = with_other_byte(title, 3_000_000)[..503 * 4_096] + title.bytes[503 * 4_096..]
+  volume = arriving.mount_ranges(title.bytes, samples.indexes_of_l())
+  held = samples.indexes_of_l() + block_ranges([(501, 503)])
+  expect failure_with_gaps(volume, download, held) == :damaged(502 * 4_096)
+}
+
 test "an undamaged edition with gaps is called replaced just when it mounts and disagrees" (
   recipe: Recipe,
   revision: Revision,
