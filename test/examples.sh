@@ -29,7 +29,7 @@ example 2 > main.stet
 expect_lines "index 20480, wait 65.536ms" "4096 bytes from 0" "480768 bytes from 479232"
 
 example 3 > main.stet
-expect_lines "1.opus from 330s: 1000 bytes"
+expect_lines "1.opus from 330s: 1000 bytes" "map.png from 300s: 20000 bytes"
 
 # demo/on_disk.stet is a copy of this one, which has tests of its own.
 example 4 > main.stet

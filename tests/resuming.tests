@@ -180,6 +180,20 @@ test "a chapter of variable bit rate is resumed by its byte, where the clock mis
   expect volume.read(download, "1.opus", 5_280_000, 1) == [title.contents[0][5_280_000]]
 }
 
+test "a picture that was first needed before the position is listed for its own" {
+  title = samples.title_b()
+  var held = block_ranges([(0, 0)]), volume = arriving.mount_ranges(title.bytes, held)
+  held.extend(volume.to_download(6.5s))
+  volume.catch_up_ranges(samples.with_gaps(title.bytes, held), held)
+  expect volume.read(title.bytes, "map.png", 0, 4_096) fails :not_ready
+  expect volume.to_download(4s) == block_ranges([(7, 9)])
+
+  held.extend(block_ranges([(7, 8)]))
+  download = samples.with_gaps(title.bytes, held)
+  volume.catch_up_ranges(download, held)
+  expect volume.read(download, "map.png", 0, 4_096) == title.contents[2]
+}
+
 // ## Any tree, ranges and position
 
 // A position that's within a microsecond of when some byte is played, or else any at all.
