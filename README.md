@@ -161,6 +161,7 @@ fn main() {
   files = [
     File { path: "1.opus", size: 9_600_000, first_needed: 0s, rate: 128_000 },
     File { path: "2.opus", size: 9_600_000, first_needed: 20m, rate: 128_000 },
+    File { path: "map.png", size: 20_000, first_needed: 5m, rate: none },
   ]
 
   title = arriving.plan(files).write(files.map(file => List.filled(file.size, u8(7))))
@@ -186,8 +187,17 @@ fn main() {
   volume.catch_up_ranges(download.bytes, download.held)
   sound = volume.read(download.bytes, "1.opus", bookmark, 1_000)
   Console.print("1.opus from {position}: {sound.size} bytes")  // 1.opus from 330s: 1000 bytes
+
+  // The map is still on show, but was first needed before that position, so it wasn't listed.
+  shown = position_of(volume, "map.png", 0)
+  download.get(title, volume.to_download(shown))
+  volume.catch_up_ranges(download.bytes, download.held)
+  map = volume.read(download.bytes, "map.png", 0, 20_000)
+  Console.print("map.png from {shown}: {map.size} bytes")  // map.png from 300s: 20000 bytes
 }
 ```
+
+**A picture that's still on show is sent for in the same way,** by its first-needed time. Nothing says how long a picture lasts, so the list for a later position leaves it out, unless it's first needed at 0. Its own list also has whatever else you lack from that time on, such as the sound up to your position. The picture comes ahead of all that's due later, so you can stop as soon as it reads.
 
 A variable bit rate has these limits:
 - **Giving the peak as its rate is only safe from the start.** Even there, it can make the delay much longer.

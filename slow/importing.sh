@@ -28,7 +28,8 @@ test "$(stet run src/main.stet)" = "index 20480, wait 65.536ms
 480768 bytes from 479232"
 
 example 3 > src/main.stet
-test "$(stet run src/main.stet)" = "1.opus from 330s: 1000 bytes"
+test "$(stet run src/main.stet)" = "1.opus from 330s: 1000 bytes
+map.png from 300s: 20000 bytes"
 
 example 4 > src/main.stet
 cat >> src/main.stet <<'END'
