@@ -264,7 +264,7 @@ src/gap_promises.stet states these, for any ranges of such a book that are undam
 - **No listed data block is held, and each has a byte that the listener reads.**
 - **Once the index is read, each needed block that isn't held is listed,** once and in rising order. Nothing else is listed, except each index block that has such a block on both sides. So you're never sent for any part of a gap of two or more blocks.
 - **Once the index is read, any byte that isn't in is listed for its own position,** whatever the file's real bit rate.
-- **Once the list is downloaded, the byte that's playing at the position can be read,** if its file plays at its stated rate.
+- **Once the index is read and the list is downloaded, the byte that's playing at the position can be read,** if its file plays at its stated rate.
 - **Playing from the position never stalls,** if each file plays at its stated rate. After the wait, while the list is downloaded in order at that speed, each byte can be read when it's played. A cover, and the first block of a chapter that's under way, can be read as soon as the wait ends. The player may drop what it no longer needs.
 
 These are proved too, beside the code that keeps them:
@@ -299,4 +299,4 @@ The tests in tests/ try the proved rules too, on generated trees with blocks of 
 - The `_with` calls give the same answers and failures as the calls on bytes in memory.
 - The example's `publish` saves one whole version of each file or else fails, whenever a file changes. It goes by each file's size, time and identity, so it misses a change that keeps all three.
 
-test/full_size.sh runs a 5 GiB file, and trees of 200,000 files, and resumes both with gaps. It also counts the 10-hour book's ranges. test/examples.sh runs this page's examples, and checks what they print. `stet test --scripts` runs both. slow/importing.sh adds the package to a new program, and tries the examples there. It takes minutes, so run it by hand.
+test/full_size.sh runs a 5 GiB file, and trees of 200,000 files, and resumes both with gaps. It also counts the 10-hour book's ranges, and catches up after each block of a range that has a million. test/examples.sh runs this page's examples, and checks what they print. `stet test --scripts` runs both. slow/importing.sh adds the package to a new program, and tries the examples there. It takes minutes, so run it by hand.
