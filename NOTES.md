@@ -54,7 +54,8 @@ None.
   stays refused, though a folder that it listed before its fault can still be listed. One whose two
   sizes overrun it is the exception: it doesn't count as read, and is tried again.
 - Damage to a header or an index block that has been read leaves the Volume as it was, if it's
-  noticed. Whether the download is `replaced`, or is refused as below, is settled before rechecking.
+  noticed. Index blocks are only rechecked if the download isn't `replaced`, and isn't refused by
+  the next rule.
 - A download that differs from what was read, and doesn't mount, is refused as `mount` would refuse
   it, except that `not_a_volume` becomes `damaged(0)`. So a new edition may be `damaged`, `malformed`
   or of an `unknown_version`. A malformed block counts as read, so a mended edition is `replaced`.

@@ -211,6 +211,7 @@ fn fetch_blocks<E>(
 
   var bytes = List.filled(places.size * block_size, u8(0)), run_start = 0
   for i, place in places {
+    // The blocks from `run_start` on are neighbors that are still to be fetched.
     invariant 0 <= run_start <= i and (i < places.size or run_start == i)
     invariant are_neighbors(places[run_start..min(i + 1, places.size)])
     invariant have_checksums(bytes, places[..run_start], block_size)
@@ -229,6 +230,8 @@ fn fetch_blocks<E>(
       edit bytes[run_start * block_size..(i + 1) * block_size],
       fetch,
     )
+
+    // Fetching a run leaves the blocks before it as they were.
     proof one_more_run(before, bytes, block_size, run_start, i + 1)
     run_start = i + 1
   }

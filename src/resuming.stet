@@ -6,10 +6,10 @@ part of volume
 // whole blocks, in rising order, with neighbors joined. To save a request, two ranges that have
 // only an index block between them are joined too, with that block.
 //
+// While an index block is unread, that's just the first such block, so catch up and ask again.
+//
 // Positions go by the stated rates. So to resume a file of variable bit rate, pass the position at
 // which its stated rate puts the byte that you want, and not the time on the clock.
-//
-// While an index block is unread, that's just the first such block, so catch up and ask again.
 pub fn Volume.to_download(self, position: Duration) -> List<ByteRange> fails ReadError {
   claim never panics
   claim terminates
