@@ -1,6 +1,6 @@
 // Downloads that have gaps, with junk in them.
 
-import arriving { ByteRange, Volume }
+import arriving { ByteRange, File, Volume }
 
 import ./samples { Holding, Recipe, Sample, block_ranges, byte_ranges, fetch_held, with_gaps }
 
@@ -79,6 +79,19 @@ test "a damaged block is named, and others in its range still read" {
   volume = arriving.mount_ranges(download, held)
   expect volume.read(download, "one.opus", 28_672, 4_096) fails :damaged(45_056)
   expect volume.read(download, "one.opus", 32_768, 8_192) == title.contents[1][32_768..]
+}
+
+test "names are just bytes, even those that are special on Windows" {
+  files = [("C:x", 1), (`..\x`, 1), ("c:x", 0)].map(((path, size)) => {
+    File { path, size, first_needed: 0s, rate: none }
+  })
+
+  volume = arriving.mount(samples.of_files(files, [], 4_096).bytes)
+  expect volume.list("").map(entry => entry.name) == [`..\x`, "C:x", "c:x"]
+  expect volume.ready_ranges("C:x") == byte_ranges([(0, 1)])
+  expect volume.ready_ranges("c:x") == []
+  expect volume.ready_ranges("C:X") fails :missing
+  expect volume.ready_ranges("") fails :is_folder
 }
 
 // ## Any tree, and any ranges

@@ -41,6 +41,52 @@ test "so it is if the gaps that were filled are then given as a prefix" {
   }) fails :damaged(2_056_192)
 }
 
+test "a single range is a gap, if it starts after the first byte" {
+  bytes = samples.title_l().bytes
+  download = with_flips(bytes, [502])
+  var volume = arriving.mount(bytes)
+  volume.catch_up_ranges(bytes, block_ranges([(600, 1_202)]))
+  expect volume.catch_up(download) fails :damaged(2_056_192)
+  expect volume.catch_up_with(download.size, (at, edit into) => {
+    into.copy_from(download[at..at + into.size])
+  }) fails :damaged(2_056_192)
+
+  expect volume.bytes_in() == 2_469_888
+}
+
+test "a prefix that's cut back isn't a gap, so nothing is rechecked" {
+  bytes = samples.title_l().bytes
+  var volume = arriving.mount(bytes), fetches = List<(Int, Int)>()
+  volume.catch_up(bytes[..100 * 4_096])
+  volume.catch_up_with(bytes.size, (at, edit into) => {
+    fetches.push((at, into.size))
+    into.copy_from(bytes[at..at + into.size])
+  })
+
+  expect fetches == [(0, 20), (1_014 * 4_096, 4_096)]
+}
+
+test "a damaged index block that's dropped is only sent for by a fresh mount" {
+  title = samples.title_l()
+  download = with_flips(title.bytes, [502])
+  var volume = arriving.mount_ranges(title.bytes, indexes_of_l())
+  expect volume.catch_up_ranges(download, block_ranges([(0, 1_202)])) fails :damaged(2_056_192)
+
+  held = block_ranges([(0, 501), (503, 1_202)])
+  volume.catch_up_ranges(download, held)
+  expect volume.bytes_in() == 4_923_392 and not volume.is_complete()
+  expect volume.read(download, "long.opus", 0, 4_915_200) == title.contents[0]
+  expect volume.to_download(0s) == [] and volume.resuming_delay(0s, 32_768) == 0s
+  expect arriving.mount_ranges(download, held).to_download(0s) == block_ranges([(502, 502)])
+}
+
+test "a fresh mount names a damaged index block, and the prefix before it mounts" {
+  download = with_flips(samples.title_l().bytes, [502])
+  expect arriving.mount(download) fails :damaged(2_056_192)
+  expect arriving.mount(download[..2_056_192]).ready("long.opus")
+    == ByteRange { start: 0, end: 2_052_096 }
+}
+
 test "an index block is rechecked when the block after it arrives" {
   bytes = samples.title_l().bytes
   var volume = arriving.mount_ranges(bytes, indexes_of_l())

@@ -76,6 +76,19 @@ test "the index blocks come first, one at a time" {
   expect volume.resuming_delay(1_100s, 32_768) == 2s
 }
 
+test "a book with no files is just its index block" {
+  bytes = arriving.plan([]).write([])
+  expect bytes.size == 4_096
+
+  var volume = arriving.mount_ranges(bytes, byte_ranges([(0, 20)]))
+  expect volume.to_download(0s) == block_ranges([(0, 0)])
+  expect volume.resuming_delay(0s, 1) fails :not_ready
+
+  volume.catch_up_ranges(bytes, block_ranges([(0, 0)]))
+  expect volume.is_complete() and volume.list("") == [] and volume.to_download(0s) == []
+  expect volume.resuming_delay(0s, 1) == 0s
+}
+
 test "what's held beyond an unread index block isn't asked for again" {
   bytes = samples.title_l().bytes
   held = block_ranges([(0, 0), (600, 1_202)])

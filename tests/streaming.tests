@@ -2,7 +2,7 @@
 
 import arriving { BlockSize, ReadError }
 
-import ./samples { Recipe, Sample }
+import ./samples { Recipe, Sample, block_ranges, byte_ranges, indexes_of_l }
 
 fn fetch_from(download: [u8], at: Size, edit into: [u8]) fails ReadError {
   into.copy_from(download.slice(at, at + into.size) else fail :not_ready)
@@ -75,4 +75,38 @@ test "and so it does with large blocks" (recipe: Recipe, block_size: BlockSize, 
 test "and with full maps" {
   file = arriving.File { path: "a", size: 600 * 5_000 + 1, first_needed: 0s, rate: 64_000 }
   expect_same_answers(samples.of_files([file], [], 5_000), 513 * 5_000 - 1)
+}
+
+// ## A fetch that fails
+
+type LinkDown { block: Size }
+
+// Catches up with all of the title as one range, by a fetch that fails at `bad_block`.
+fn catch_up_but_for(edit volume: arriving.Volume, bytes: [u8], bad_block: Size?) {
+  volume.catch_up_ranges_with(byte_ranges([(0, bytes.size)]), (at, edit into) => {
+    if at / 4_096 == bad_block { fail LinkDown { block: at / 4_096 } }
+    fetch_from(bytes, at, edit into)
+  })
+}
+
+test "a fetch that fails in a recheck leaves the volume as it was" {
+  bytes = samples.title_l().bytes
+  var volume = arriving.mount_ranges(bytes, indexes_of_l())
+  expect catch_up_but_for(edit volume, bytes, 502) fails LinkDown { block: 502 }
+  expect volume.bytes_in() == 12_288
+
+  catch_up_but_for(edit volume, bytes, none)
+  expect volume.is_complete()
+}
+
+test "one that fails at a new index block leaves what's before it readable" {
+  bytes = samples.title_l().bytes
+  var volume = arriving.mount(bytes[..4_096])
+  expect catch_up_but_for(edit volume, bytes, 1_014) fails LinkDown { block: 1_014 }
+  expect volume.bytes_in() == 4_153_344
+  expect volume.ready_ranges("long.opus") == byte_ranges([(0, 4_145_152)])
+  expect volume.to_download(0s) == block_ranges([(1_014, 1_014)])
+
+  catch_up_but_for(edit volume, bytes, none)
+  expect volume.is_complete()
 }
