@@ -1,83 +1,53 @@
-// Notices when a download is no longer of the title that a Volume has read.
+// Tells a download that's now of another title from one that's damaged.
 //
 // Each index's checksum continues the one before, so the latest that's held stands for them all. If
-// that or the header differs, mounting the download afresh tells another title from damage.
+// that or the header differs, mounting the download afresh shows which of the two it is.
 
 part of volume
 
-// Whether the index block at `offset` still ends with the checksum that was read there.
-data Comparison { offset: Size, is_same: Bool }
+// Where a download isn't what was read, going by its header and its latest index block.
+type Difference =
+  | nowhere
+  | stray_header      // In the header, though this title's latest index block is still there.
+  | first_block       // Otherwise in the header, or in the index that shares its block.
+  | later_index(u32)  // In this index block.
 
-// Fails unless what's held agrees with what has been read.
-fn Volume.check_title(self, download: [u8], held: [ByteRange], should_recheck: Bool)
+// Fails unless what's held agrees with what has been read, and each of `to_recheck` is sound.
+//
+// This and its twin only gather the evidence, and `judge` decides. They're a pair because the fresh
+// mount has to go through the right one of `take_in` and `take_in_with`.
+fn Volume.check_download(self, download: [u8], held: [ByteRange], to_recheck: [Place])
     fails ReadError {
   proved require are_apart(held) and every range in held { range.end <= download.size }
+  proved require @are_held_indexes(to_recheck, held)
   claim if fails :replaced { mount_held(download, held) succeeds }
   claim if succeeds and spans(held, 0, 20) { blocks.spells_header(download[..20], @header) }
   claim every title: Title {
     if @follows(title) and title.is_held(download, held) { succeeds }
   }
 
-  var header = [u8(0); blocks.header_size], is_header_same: Bool? = none, index: Comparison? = none
-  if has_header(held) {
-    header.copy_from(download[..blocks.header_size])
-    proof titles.starts_with_header()
-    is_header_same = header == @header_bytes
-  }
+  proof titles.starts_with_header()
+  header = header_in(download, held)
+  difference = @find_difference(held, header, n => @borrow_block(download, held, n))
 
-  if @latest_index_in(held) is some(place) {
-    proof index_is_held(self, held, place)
-    index = @compare(place, @block_in(download, place.block * @header.block_size))
-  }
-
-  // An undamaged download stops here. Saying so makes the proof much quicker.
+  // An undamaged download has no difference. Saying so makes the proof much quicker.
   prove every title: Title {
-    if @follows(title) and title.is_held(download, held) {
-      is_header_same != false and index?.is_same != false
-    }
+    if @follows(title) and title.is_held(download, held) { difference is :nowhere }
   }
 
-  suspect = difference(is_header_same, index)
-  if suspect is not none
-      and is_header_same is not none
-      and @is_other_title(download, header, held) {
-    fail :replaced
-  }
-
-  // Another title would fail this too, so it comes second. It may find damage before the suspect,
-  // unless that's the first block.
-  if should_recheck and suspect != 0 { @recheck(download, held) }
-  if suspect is some(offset) { fail :damaged(offset) }
-}
-
-// Mounts a download that differs from what was read. Returns false if a gap hides why it does.
-fn Volume.is_other_title(
-  self,
-  download: [u8],
-  header: [u8; blocks.header_size],
-  held: [ByteRange],
-) -> Bool fails ReadError {
-  proved require are_apart(held) and every range in held { range.end <= download.size }
-  proved require spans(held, 0, 20) and header == download[..20]
-  claim never fails :replaced
-  claim if succeeds { mount_held(download, held) succeeds }
-
-  var other = @other_title(header, held)
-  other.take_in(download, held)
-  if @agrees_with(other) { return false }
-
-  offset = @next_index_past(other, held) else return true
-  not @continues_with(@block_in(download, offset))
+  var other = @other_title(difference, header, held)
+  if edit other is some(volume) { volume.take_in(download, held) }
+  @judge(difference, other, held, to_recheck, n => @borrow_block(download, held, n))
 }
 
 // The same, for a download that's kept elsewhere.
-fn Volume.check_title_with<E>(
+fn Volume.check_download_with<E>(
   self,
   held: [ByteRange],
-  should_recheck: Bool,
+  to_recheck: [Place],
   fetch: fn(Size, edit [u8]) fails E,
 ) fails E | ReadError {
-  proved require are_apart(held)
+  proved require are_apart(held) and @are_held_indexes(to_recheck, held)
   claim every title: Title {
     every download: List<u8> {
       if @follows(title) and title.is_held(download, held) and is_fetched_from(download) {
@@ -86,53 +56,82 @@ fn Volume.check_title_with<E>(
     }
   }
 
-  var header = [u8(0); blocks.header_size], is_header_same: Bool? = none, index: Comparison? = none
-  if has_header(held) {
-    call_fetch(0, edit header, fetch)
-    proof titles.starts_with_header()
-    proof titles.held_bytes_are_right(held, 0, 20)
-    is_header_same = header == @header_bytes
-  }
-
-  if @latest_index_in(held) is some(place) {
-    proof index_is_held(self, held, place)
-    index = @compare(place, @fetch_block(place.block * @header.block_size, fetch))
-  }
-
-  // An undamaged download stops here. Saying so makes the proof much quicker.
+  header = fetch_header(held, fetch)
+  proof titles.starts_with_header()
+  proof titles.held_bytes_are_right(held, 0, 20)
+  difference = @find_difference(held, header, n => @fetch_block(held, n, fetch))
   prove every title: Title {
     every download: List<u8> {
       if @follows(title) and title.is_held(download, held) and is_fetched_from(download) {
-        is_header_same != false and index?.is_same != false
+        difference is :nowhere
       }
     }
   }
 
-  suspect = difference(is_header_same, index)
-  if suspect is not none
-      and is_header_same is not none
-      and @is_other_title_with(header, held, fetch) {
-    fail ReadError.replaced
-  }
-
-  if should_recheck and suspect != 0 { @recheck_with(held, fetch) }
-  if suspect is some(offset) { fail ReadError.damaged(offset) }
+  var other = @other_title(difference, header, held)
+  if edit other is some(volume) { volume.take_in_with(held, fetch) }
+  @judge(difference, other, held, to_recheck, n => @fetch_block(held, n, fetch))
 }
 
-fn Volume.is_other_title_with<E>(
+// Fails if the download is replaced, or else at its first block that's known to be damaged. `other`
+// is the fresh mount, if there was one.
+//
+// Each function that takes `get_block` is inline, so that its caller can prove that block is held.
+inline fn Volume.judge<E>(
   self,
-  header: [u8; blocks.header_size],
+  difference: Difference,
+  other: read Volume?,
   held: [ByteRange],
-  fetch: fn(Size, edit [u8]) fails E,
-) -> Bool fails E | ReadError {
+  to_recheck: [Place],
+  get_block: fn(u32) -> Block fails E,
+) fails E | ReadError {
   proved require are_apart(held)
 
-  var other = @other_title(header, held)
-  other.take_in_with(held, fetch)
+  // This comes first, since another title's index blocks would fail a recheck too.
+  if other is some(volume) and @is_other_title(volume, held, get_block) { fail ReadError.replaced }
+
+  match difference {
+    :nowhere => @recheck(to_recheck, get_block)
+    :stray_header | :first_block => fail ReadError.damaged(0)
+    :later_index(block) => {
+      // The recheck may find damage that comes before this block.
+      @recheck(to_recheck, get_block)
+      fail ReadError.damaged(@offset_of(block))
+    }
+  }
+}
+
+// `header` is none if it isn't held. Only the index block's last 4 bytes are looked at.
+inline fn Volume.find_difference<E>(
+  self,
+  held: [ByteRange],
+  header: HeaderBytes?,
+  get_block: fn(u32) -> Block fails E,
+) -> Difference fails E {
+  is_other_header = header is some(bytes) and bytes != @header_bytes
+  latest = @latest_index_in(held) else return if is_other_header { :first_block } else { :nowhere }
+
+  if blocks.index_checksum(get_block(latest.block).bytes()) == latest.checksum {
+    if is_other_header { :stray_header } else { :nowhere }
+  } else {
+    if is_other_header or latest.block == 0 { :first_block } else { :later_index(latest.block) }
+  }
+}
+
+// Whether a fresh mount shows that the download is of another title. A gap may hide that.
+inline fn Volume.is_other_title<E>(
+  self,
+  other: Volume,
+  held: [ByteRange],
+  get_block: fn(u32) -> Block fails E,
+) -> Bool fails E {
+  proved require are_apart(held)
+
   if @agrees_with(other) { return false }
 
-  offset = @next_index_past(other, held) else return true
-  not @continues_with(@fetch_block(offset, fetch))
+  // This title's own next index block would show that the difference is only damage.
+  block = @next_index_past(other, held) else return true
+  @checksum_of_index(block, get_block(block).bytes(), @checksum) is none
 }
 
 // Returns the last index block that has been read, of those that are held.
@@ -148,35 +147,20 @@ fn Volume.latest_index_in(self, held: [ByteRange]) -> Place? {
   none
 }
 
-fn Volume.compare(self, index: Place, block: [u8]) -> Comparison {
-  require block.size == @header.block_size
+// Starts the volume that the download may be of, unless there's no reason to suspect one, or no
+// header to start from. That header is a stray if this title's blocks go on past that volume's end.
+inline fn Volume.other_title(
+  self,
+  difference: Difference,
+  header: HeaderBytes?,
+  held: [ByteRange],
+) -> Volume? fails ReadError {
+  claim if difference is :nowhere { succeeds and result is none }
+  claim never fails :replaced
 
-  Comparison {
-    offset: index.block * @header.block_size,
-    is_same: blocks.index_checksum(block) == index.checksum,
-  }
-}
+  if difference is :nowhere | :stray_header { return none }
 
-// Returns where the first block starts that isn't what was read, of the two that were compared.
-// Either is none if it isn't held.
-fn difference(is_header_same: Bool?, index: Comparison?) -> Size? fails ReadError {
-  claim (succeeds and result is none) == (is_header_same != false and index?.is_same != false)
-
-  if is_header_same == false {
-    // The first block may be a stray, as from a volume that's inside this one. That shows if this
-    // title's index is still there.
-    if index?.is_same == true { fail :damaged(0) }
-    return 0
-  }
-
-  if index is some(compared) and not compared.is_same { compared.offset } else { none }
-}
-
-// Starts the volume that the download may be of. Its header is a stray if this title's blocks go on
-// past that volume's end.
-fn Volume.other_title(self, header: [u8; blocks.header_size], held: [ByteRange]) -> Volume
-    fails ReadError {
-  other = of_header(header) catch :not_a_volume { fail :damaged(0) }
+  other = of_header(try header) catch :not_a_volume { fail :damaged(0) }
   for range in held {
     (first, end) = @whole_blocks_in(range)
     if first < end and other.size() < end * @header.block_size { fail :damaged(0) }
@@ -191,27 +175,13 @@ fn Volume.agrees_with(self, other: Volume) -> Bool {
   other.header == @header and other.indexes == @indexes.first_items(other.indexes.size)
 }
 
-// Returns where this title's next index block starts, if it's held beyond the gap that stopped a
-// fresh mount. With no gap, that mount might have failed there, so the block needs a look.
-fn Volume.next_index_past(self, other: Volume, held: [ByteRange]) -> Size? {
+// Returns this title's next index block, if it's held beyond the gap that stopped a fresh mount.
+// With no gap, that mount might have failed there, so the block needs a look.
+fn Volume.next_index_past(self, other: Volume, held: [ByteRange]) -> u32? {
   proved require are_apart(held)
-  claim if result is some(offset) { spans(held, offset, offset + @header.block_size) }
+  claim if result is some(block) { @has_block(held, block) }
 
-  offset = try @next_index_in(held)
-  if ranges.reach(held, other.next_index * other.header.block_size) < offset {
-    offset
-  } else {
-    none
-  }
-}
-
-// Whether this is the title's own next index block.
-fn Volume.continues_with(self, block: [u8]) -> Bool {
-  require block.size == @header.block_size
-
-  _ = blocks.read_index(block[blocks.index_start(@next_index)..], @checksum, 0) catch _ {
-    return false
-  }
-
-  true
+  block = try @next_index_in(held)
+  reached = ranges.reach(held, other.next_index * other.header.block_size)
+  if reached < @offset_of(block) { block } else { none }
 }

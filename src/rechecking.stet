@@ -6,43 +6,19 @@
 
 part of volume
 
-// Fails at the first damaged one of `indexes_to_recheck(held)`.
-fn Volume.recheck(self, download: [u8], held: [ByteRange]) fails ReadError {
-  proved require are_apart(held) and every range in held { range.end <= download.size }
-  claim never fails :replaced
-  claim every title: Title {
-    if @follows(title) and title.is_held(download, held) { succeeds }
-  }
-
-  for index in @indexes_to_recheck(held) {
-    offset = index.block * @header.block_size
-    proof titles.held_bytes_are_right(held, offset, offset + @header.block_size)
-    if not @is_unchanged(index, @block_in(download, offset)) { fail :damaged(offset) }
-  }
-}
-
-// The same, for a download that's kept elsewhere.
-fn Volume.recheck_with<E>(self, held: [ByteRange], fetch: fn(Size, edit [u8]) fails E)
+// Fails at the first of these index blocks that's damaged.
+inline fn Volume.recheck<E>(self, indexes: [Place], get_block: fn(u32) -> Block fails E)
     fails E | ReadError {
-  proved require are_apart(held)
-  claim every title: Title {
-    every download: List<u8> {
-      if @follows(title) and title.is_held(download, held) and is_fetched_from(download) {
-        succeeds
-      }
+  for index in indexes {
+    if not @is_unchanged(index, get_block(index.block).bytes()) {
+      fail ReadError.damaged(@offset_of(index.block))
     }
-  }
-
-  for index in @indexes_to_recheck(held) {
-    offset = index.block * @header.block_size
-    proof titles.held_bytes_are_right(held, offset, offset + @header.block_size)
-    if not @is_unchanged(index, @fetch_block(offset, fetch)) { fail ReadError.damaged(offset) }
   }
 }
 
 // Returns those of `indexes` that are held, and are newly held or beside a block that is.
 fn Volume.indexes_to_recheck(self, held: [ByteRange]) -> List<Place> {
-  claim every index in result { @indexes.has(index) and @has_block(held, index.block) }
+  claim @are_held_indexes(result, held)
 
   var found = List<Place>()
   for range in held {
@@ -69,6 +45,13 @@ fn Volume.indexes_to_recheck(self, held: [ByteRange]) -> List<Place> {
   found
 }
 
+// The same, for a prefix. Until there has been a gap, catching up with one rechecks nothing.
+inline fn Volume.indexes_to_recheck_in_prefix(self, held: [ByteRange]) -> List<Place> {
+  claim @are_held_indexes(result, held)
+
+  if @has_had_gap { @indexes_to_recheck(held) } else { [] }
+}
+
 // Returns how many of the index blocks that have been read come before `block`.
 fn Volume.indexes_before(self, block: Int) -> Size {
   @indexes.partition_point(index => index.block < block)
@@ -90,9 +73,13 @@ fn Volume.is_unchanged(self, index: Place, block: [u8]) -> Bool {
   proof titles.has_index(number)
   proof titles.starts_with_header()
   previous = @indexes.get(number - 1)?.checksum else blocks.index_checksum(@header_bytes)
-  (_, checksum) = blocks.read_index(block[blocks.index_start(index.block)..], previous, 0) catch _ {
-    return false
-  }
+  @checksum_of_index(index.block, block, previous) == index.checksum
+}
 
-  checksum == index.checksum
+// Returns an index block's checksum, or none unless it's a sound one that continues `previous`.
+fn Volume.checksum_of_index(self, block: u32, bytes: [u8], previous: u32) -> u32? {
+  require bytes.size == @header.block_size
+
+  space = bytes[blocks.index_start(block)..]
+  blocks.read_index(space, previous, @offset_of(block)).1 catch _ { none }
 }

@@ -23,7 +23,7 @@ import ./title as titles { Title }
 
 pub type Volume {
   header: Header,
-  header_bytes: [u8; blocks.header_size],
+  header_bytes: HeaderBytes,
   held: List<ByteRange> = [],     // What the caller holds. Only what's before `next_index` is in.
   next_index: Size = 0,           // The first index block that hasn't been read.
   checksum: u32,                  // The one that the next index's continues.
@@ -99,6 +99,7 @@ pub fn mount_ranges(download: [u8], held: [ByteRange]) -> Volume fails ReadError
   mount_held(download, joined)
 }
 
+// This and `mount_held_with` are a pair because `take_in` and `take_in_with` are.
 fn mount_held(download: [u8], held: [ByteRange]) -> Volume fails ReadError {
   proved require are_apart(held) and every range in held { range.end <= download.size }
   claim if succeeds { result.is_up_to(held) }
@@ -108,11 +109,7 @@ fn mount_held(download: [u8], held: [ByteRange]) -> Volume fails ReadError {
     }
   }
 
-  if not has_header(held) { fail :not_ready }
-
-  var bytes = [u8(0); blocks.header_size]
-  bytes.copy_from(download[..blocks.header_size])
-  var volume = of_header(bytes)
+  var volume = of_header(header_in(download, held) else fail :not_ready)
   volume.take_in(download, held)
   volume
 }
@@ -168,10 +165,7 @@ fn mount_held_with<E>(held: [ByteRange], fetch: fn(Size, edit [u8]) fails E) -> 
     }
   }
 
-  if not has_header(held) { fail ReadError.not_ready }
-
-  var bytes = [u8(0); blocks.header_size]
-  call_fetch(0, edit bytes, fetch)
+  bytes = fetch_header(held, fetch) else fail ReadError.not_ready
   proof titles.starts_with_header()
   proof titles.held_bytes_are_right(held, 0, 20)
   var volume = of_header(bytes)
@@ -186,7 +180,7 @@ fn has_header(held: [ByteRange]) -> Bool {
   ranges.reach(held, 0) >= blocks.header_size
 }
 
-fn of_header(bytes: [u8; blocks.header_size]) -> Volume fails ReadError {
+fn of_header(bytes: HeaderBytes) -> Volume fails ReadError {
   claim every title: Title {
     if title.is_written() and title.bytes.starts_with(bytes) { succeeds and result.follows(title) }
   }
@@ -221,7 +215,7 @@ pub fn Volume.catch_up(edit self, prefix: [u8]) fails ReadError {
   claim if succeeds and prefix.size >= 20 { blocks.spells_header(prefix[..20], @header) }
 
   held = ranges.of_prefix(prefix.size)
-  @check_title(prefix, held, should_recheck: @has_had_gap)
+  @check_download(prefix, held, @indexes_to_recheck_in_prefix(held))
   @take_in(prefix, held)
 }
 
@@ -249,11 +243,13 @@ pub fn Volume.catch_up_ranges(edit self, download: [u8], held: [ByteRange]) fail
 
   joined = ranges.join(held, download.size)
   proof ranges.no_gap_is_covered(joined, 0, 20)
-  @check_title(download, joined, should_recheck: true)
+  @check_download(download, joined, @indexes_to_recheck(joined))
   @take_in(download, joined)
 }
 
 // Reads the new index blocks that are held, and takes it on trust that the rest are this volume's.
+//
+// `take_in_with` has the same loop, since the invariant of each speaks of its own kind of download.
 fn Volume.take_in(edit self, download: [u8], held: [ByteRange]) fails ReadError {
   proved require are_apart(held) and every range in held { range.end <= download.size }
   claim never fails :replaced
@@ -264,14 +260,13 @@ fn Volume.take_in(edit self, download: [u8], held: [ByteRange]) fails ReadError 
   }
 
   @hold(held)
-  while @next_index_in(held) is some(offset) {
+  while @next_index_in(held) is some(block) {
     invariant every title: Title {
       if (old self).follows(title) and title.is_held(download, held) { @follows(title) }
     }
 
-    if @is_malformed { fail :malformed(offset) }
-    proof titles.held_bytes_are_right(held, offset, offset + @header.block_size)
-    @read_next_index(@block_in(download, offset))
+    if @is_malformed { fail :malformed(@offset_of(block)) }
+    @read_next_index(@borrow_block(download, held, block).bytes())
   }
 }
 
@@ -297,7 +292,7 @@ pub fn Volume.catch_up_with<E>(edit self, size: Size, fetch: fn(Size, edit [u8])
   }
 
   held = ranges.of_prefix(size)
-  @check_title_with(held, should_recheck: @has_had_gap, fetch)
+  @check_download_with(held, @indexes_to_recheck_in_prefix(held), fetch)
   @take_in_with(held, fetch)
 }
 
@@ -318,7 +313,7 @@ pub fn Volume.catch_up_ranges_with<E>(
   }
 
   joined = ranges.join(held)
-  @check_title_with(joined, should_recheck: true, fetch)
+  @check_download_with(joined, @indexes_to_recheck(joined), fetch)
   @take_in_with(joined, fetch)
 }
 
@@ -336,7 +331,7 @@ fn Volume.take_in_with<E>(edit self, held: [ByteRange], fetch: fn(Size, edit [u8
   }
 
   @hold(held)
-  while @next_index_in(held) is some(offset) {
+  while @next_index_in(held) is some(block) {
     invariant every title: Title {
       every download: List<u8> {
         if (old self).follows(title)
@@ -347,36 +342,88 @@ fn Volume.take_in_with<E>(edit self, held: [ByteRange], fetch: fn(Size, edit [u8
       }
     }
 
-    if @is_malformed { fail ReadError.malformed(offset) }
-    proof titles.held_bytes_are_right(held, offset, offset + @header.block_size)
-    @read_next_index(@fetch_block(offset, fetch))
+    if @is_malformed { fail ReadError.malformed(@offset_of(block)) }
+    @read_next_index(@fetch_block(held, block, fetch).bytes())
   }
 }
 
-fn Volume.block_in(self, download: [u8], offset: Size) -> [u8] {
-  from download
-  require offset + @header.block_size <= download.size
+type HeaderBytes = [u8; blocks.header_size]
 
-  download[offset..offset + @header.block_size]
+// Returns the header's bytes, if they're held.
+inline fn header_in(download: [u8], held: [ByteRange]) -> HeaderBytes? {
+  proved require are_apart(held) and every range in held { range.end <= download.size }
+  claim (result is not none) == spans(held, 0, 20)
+  claim if result is some(bytes) { bytes == download[..20] }
+
+  if not has_header(held) { return none }
+
+  var bytes = [u8(0); blocks.header_size]
+  bytes.copy_from(download[..blocks.header_size])
+  bytes
 }
 
-fn Volume.fetch_block<E>(self, offset: Size, fetch: fn(Size, edit [u8]) fails E) -> List<u8>
-    fails E {
-  claim if succeeds { result.size == @header.block_size }
-  claim every download: List<u8> {
-    if is_fetched_from(download) {
-      if succeeds {
-        appears_at(download, result, offset)
-      } else {
-        offset + @header.block_size > download.size
+fn fetch_header<E>(held: [ByteRange], fetch: fn(Size, edit [u8]) fails E) -> HeaderBytes? fails E {
+  proved require are_apart(held)
+
+  if not has_header(held) { return none }
+
+  var bytes = [u8(0); blocks.header_size]
+  call_fetch(0, edit bytes, fetch)
+  bytes
+}
+
+// One block of either kind of download, so that the code which looks at blocks is written once.
+// Copying one from memory would make a `catch_up` that finds nothing new four times as slow.
+type Block = borrowed([u8]) | fetched(List<u8>)
+
+fn Block.bytes(self) -> [u8] {
+  match self {
+    :borrowed(bytes) => bytes
+    :fetched(bytes) => bytes
+  }
+}
+
+fn Volume.borrow_block(self, download: [u8], held: [ByteRange], block: u32) -> Block {
+  from download
+  require (Int(block) + 1) * @header.block_size <= download.size
+  claim result.bytes().size == @header.block_size
+  claim every title: Title {
+    if @holds_block_of(title, held, block) and title.is_held(download, held) {
+      result.bytes() == title.block(block)
+    }
+  }
+
+  offset = @offset_of(block)
+  proof titles.held_bytes_are_right(held, offset, offset + @header.block_size)
+  :borrowed(download[offset..offset + @header.block_size])
+}
+
+fn Volume.fetch_block<E>(
+  self,
+  held: [ByteRange],
+  block: u32,
+  fetch: fn(Size, edit [u8]) fails E,
+) -> Block fails E {
+  from constants
+  claim if succeeds { result.bytes().size == @header.block_size }
+  claim every title: Title {
+    every download: List<u8> {
+      if @holds_block_of(title, held, block)
+          and title.is_held(download, held)
+          and is_fetched_from(download) {
+        succeeds and result.bytes() == title.block(block)
       }
     }
   }
 
-  var block = List.filled(@header.block_size, u8(0))
-  call_fetch(offset, edit block, fetch)
-  block
+  offset = @offset_of(block)
+  proof titles.held_bytes_are_right(held, offset, offset + @header.block_size)
+  var bytes = List.filled(@header.block_size, u8(0))
+  call_fetch(offset, edit bytes, fetch)
+  :fetched(bytes)
 }
+
+fn Volume.offset_of(self, block: u32) -> Size { block * @header.block_size }
 
 // This reuses the list, so that catching up with a prefix needn't allocate.
 fn Volume.hold(edit self, held: [ByteRange]) {
@@ -430,17 +477,17 @@ fn Volume.blocks_in(self, range: ByteRange) -> (Size, Size) {
   (first, min(end, @next_index))
 }
 
-// Returns where the first unread index block starts, if there is one and all of it is held.
-fn Volume.next_index_in(self, held: [ByteRange]) -> Size? {
+// Returns the first unread index block, if there is one and all of it is held.
+fn Volume.next_index_in(self, held: [ByteRange]) -> u32? {
   proved require are_apart(held)
   claim (result is not none)
     == (@next_index < @header.block_count and @has_block(held, @next_index))
-  claim if result is some(offset) { offset == @next_index * @header.block_size }
+  claim if result is some(block) { block == @next_index }
 
   if @next_index >= @header.block_count { return none }
 
   offset = @next_index * @header.block_size
-  if ranges.reach(held, offset) - offset >= @header.block_size { offset } else { none }
+  if ranges.reach(held, offset) - offset >= @header.block_size { u32(@next_index) } else { none }
 }
 
 // Returns the first block that isn't in, from `block` on.

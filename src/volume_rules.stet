@@ -106,6 +106,16 @@ internal spec fn Volume.has_block(self, held: [ByteRange], block: Int) -> Bool {
   spans(held, block * @header.block_size, (block + 1) * @header.block_size)
 }
 
+// Whether this is one of the title's blocks, and all of it is held.
+spec fn Volume.holds_block_of(self, title: Title, held: [ByteRange], block: Int) -> Bool {
+  @follows(title) and 0 <= block < @header.block_count and @has_block(held, block)
+}
+
+// Whether each of these index blocks has been read, and is held.
+spec fn Volume.are_held_indexes(self, indexes: [Place], held: [ByteRange]) -> Bool {
+  every index in indexes { @indexes.has(index) and @has_block(held, index.block) }
+}
+
 // Whether no index block up to this block is unread.
 internal spec fn Volume.has_index_for(self, block: Int) -> Bool { 0 <= block < @next_index }
 
@@ -163,23 +173,6 @@ spec fn are_rising(places: [Place]) -> Bool {
 spec fn Tree.is_next_map(self, map: [MapEntry], title: Title, first: Int) -> Bool {
   has_places(@files, title, first)
     and every i, entry in map { is_entry(entry, @outline().tracks, title, first + i) }
-}
-
-// An index block that has been read still ends with the same checksum, in an undamaged download.
-proof fn index_is_held(volume: Volume, held: [ByteRange], index: Place) {
-  require volume.indexes.has(index) and volume.has_block(held, index.block)
-
-  spec start = index.block * volume.header.block_size
-  spec end = start + volume.header.block_size
-  claim every title: Title {
-    every download: List<u8> {
-      if volume.follows(title) and title.is_held(download, held) {
-        end <= download.size and blocks.final_checksum(download[start..end]) == index.checksum
-      }
-    }
-  }
-
-  titles.held_bytes_are_right(held, start, end)
 }
 
 proof fn indexes_rise(volume: Volume) {
