@@ -16,7 +16,7 @@ type Difference =
 //
 // This and its twin only gather the evidence, and `judge` decides. They're a pair because the fresh
 // mount has to go through the right one of `take_in` and `take_in_with`.
-fn Volume.check_download(self, download: [u8], held: [ByteRange], to_recheck: [Place])
+fn Volume.check_download(self, download: [u8], held: [ByteRange], to_recheck: [IndexBlock])
     fails ReadError {
   proved require are_apart(held) and every range in held { range.end <= download.size }
   proved require @are_held_indexes(to_recheck, held)
@@ -44,7 +44,7 @@ fn Volume.check_download(self, download: [u8], held: [ByteRange], to_recheck: [P
 fn Volume.check_download_with<E>(
   self,
   held: [ByteRange],
-  to_recheck: [Place],
+  to_recheck: [IndexBlock],
   fetch: fn(Size, edit [u8]) fails E,
 ) fails E | ReadError {
   proved require are_apart(held) and @are_held_indexes(to_recheck, held)
@@ -82,7 +82,7 @@ inline fn Volume.judge<E>(
   difference: Difference,
   other: read Volume?,
   held: [ByteRange],
-  to_recheck: [Place],
+  to_recheck: [IndexBlock],
   get_block: fn(u32) -> Block fails E,
 ) fails E | ReadError {
   proved require are_apart(held)
@@ -111,7 +111,7 @@ inline fn Volume.find_difference<E>(
   is_other_header = header is some(bytes) and bytes != @header_bytes
   latest = @latest_index_in(held) else return if is_other_header { :first_block } else { :nowhere }
 
-  if blocks.index_checksum(get_block(latest.block).bytes()) == latest.checksum {
+  if blocks.index_checksum(get_block(latest.block).bytes()) == latest.crc {
     if is_other_header { :stray_header } else { :nowhere }
   } else {
     if is_other_header or latest.block == 0 { :first_block } else { :later_index(latest.block) }
@@ -135,7 +135,7 @@ inline fn Volume.is_other_title<E>(
 }
 
 // Returns the last index block that has been read, of those that are held.
-fn Volume.latest_index_in(self, held: [ByteRange]) -> Place? {
+fn Volume.latest_index_in(self, held: [ByteRange]) -> IndexBlock? {
   claim if result is some(index) { @indexes.has(index) and @has_block(held, index.block) }
 
   for range in reverse held {

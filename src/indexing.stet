@@ -17,17 +17,17 @@ fn Volume.read_next_index(edit self, block: [u8]) fails ReadError {
   offset = @next_index * @header.block_size
   space = block[blocks.index_start(@next_index)..]
   (index, checksum) = blocks.read_index(space, @checksum, offset) catch error {
-    @is_overrun = error is :malformed(_)
+    @fault = if error is :malformed(_) { :overrun } else { none }
     fail error
   }
 
-  @is_overrun = false
+  @fault = none
   is_added = @add_index(index)
 
   // A malformed one is kept too, so that a title that's reissued to mend it is called replaced.
-  @indexes.push(Place { block: u32(@next_index), checksum })
+  @indexes.push(IndexBlock { block: u32(@next_index), crc: checksum })
   if not is_added {
-    @is_malformed = true
+    @fault = :broken_rule
     fail ReadError.malformed(offset)
   }
 

@@ -40,6 +40,15 @@ pub proof fn no_gap_is_covered(ranges: [ByteRange], start: Int, end: Int) {
 // The one range of a download that has no gaps.
 pub fn of_prefix(size: Size) -> [ByteRange; 1] { [ByteRange { start: 0, end: size }] }
 
+// Whether a byte is missing before some range. One range is enough for that, unless it starts at 0.
+pub fn has_gap(ranges: [ByteRange]) -> Bool {
+  proved require are_apart(ranges)
+  claim result == any range in ranges { not covers_all(ranges, 0, range.start) }
+
+  last = ranges.last() else return false
+  last.start > 0
+}
+
 // Returns the bytes before `limit` that are in any of the ranges.
 pub fn join(ranges: [ByteRange], limit: Size = Size.largest()) -> List<ByteRange> {
   claim are_joined(result) and every range in result { range.end <= limit }

@@ -7,7 +7,7 @@
 part of volume
 
 // Fails at the first of these index blocks that's damaged.
-inline fn Volume.recheck<E>(self, indexes: [Place], get_block: fn(u32) -> Block fails E)
+inline fn Volume.recheck<E>(self, indexes: [IndexBlock], get_block: fn(u32) -> Block fails E)
     fails E | ReadError {
   for index in indexes {
     if not @is_unchanged(index, get_block(index.block).bytes()) {
@@ -17,10 +17,10 @@ inline fn Volume.recheck<E>(self, indexes: [Place], get_block: fn(u32) -> Block 
 }
 
 // Returns those of `indexes` that are held, and are newly held or beside a block that is.
-fn Volume.indexes_to_recheck(self, held: [ByteRange]) -> List<Place> {
+fn Volume.indexes_to_recheck(self, held: [ByteRange]) -> List<IndexBlock> {
   claim @are_held_indexes(result, held)
 
-  var found = List<Place>()
+  var found = List<IndexBlock>()
   for range in held {
     if ranges.reach(@held, range.start) >= range.end { continue }
 
@@ -46,7 +46,7 @@ fn Volume.indexes_to_recheck(self, held: [ByteRange]) -> List<Place> {
 }
 
 // The same, for a prefix. Until there has been a gap, catching up with one rechecks nothing.
-inline fn Volume.indexes_to_recheck_in_prefix(self, held: [ByteRange]) -> List<Place> {
+inline fn Volume.indexes_to_recheck_in_prefix(self, held: [ByteRange]) -> List<IndexBlock> {
   claim @are_held_indexes(result, held)
 
   if @has_had_gap { @indexes_to_recheck(held) } else { [] }
@@ -58,7 +58,7 @@ fn Volume.indexes_before(self, block: Int) -> Size {
 }
 
 // Whether an index block passes its checksum, and that's the one that was read there.
-fn Volume.is_unchanged(self, index: Place, block: [u8]) -> Bool {
+fn Volume.is_unchanged(self, index: IndexBlock, block: [u8]) -> Bool {
   require block.size == @header.block_size
   claim every title: Title {
     if @follows(title) and @indexes.has(index) and block == title.block(index.block) { result }
@@ -72,8 +72,8 @@ fn Volume.is_unchanged(self, index: Place, block: [u8]) -> Bool {
 
   proof titles.has_index(number)
   proof titles.starts_with_header()
-  previous = @indexes.get(number - 1)?.checksum else blocks.index_checksum(@header_bytes)
-  @checksum_of_index(index.block, block, previous) == index.checksum
+  previous = @indexes.get(number - 1)?.crc else blocks.index_checksum(@header_bytes)
+  @checksum_of_index(index.block, block, previous) == index.crc
 }
 
 // Returns an index block's checksum, or none unless it's a sound one that continues `previous`.

@@ -78,7 +78,7 @@ pub fn Volume.resuming_delay(self, position: Duration, speed: Rate) -> Duration?
 
 // Returns the first index block that hasn't been read, or fails if it can't be.
 fn Volume.unread_index(self) -> u32? fails ReadError {
-  if @is_malformed or @is_overrun { fail :malformed(@next_index * @header.block_size) }
+  if @fault is not none { fail :malformed(@next_index * @header.block_size) }
   if @next_index < @header.block_count { u32(@next_index) } else { none }
 }
 

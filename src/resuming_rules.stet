@@ -72,7 +72,7 @@ spec fn Volume.are_listed_times(self, times: [Micros?], title: Title, start: Int
 spec fn Volume.has_joined(
   self,
   times: [Micros?],
-  indexes: [Place],
+  indexes: [IndexBlock],
   title: Title,
   start: Int,
 ) -> Bool {

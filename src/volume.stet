@@ -24,19 +24,14 @@ import ./title as titles { Title }
 pub type Volume {
   header: Header,
   header_bytes: HeaderBytes,
-  held: List<ByteRange> = [],     // What the caller holds. Only what's before `next_index` is in.
-  next_index: Size = 0,           // The first index block that hasn't been read.
-  checksum: u32,                  // The one that the next index's continues.
-  indexes: List<Place> = [],      // Each index block that has been read, in order.
-  unread_records: List<u8> = [],  // The start of a record whose end hasn't arrived.
-  corners: List<Demand>? = none,  // The delay curve, once it has arrived.
+  held: List<ByteRange> = [],      // What the caller holds. Only what's before `next_index` is in.
+  next_index: Size = 0,            // The first index block that hasn't been read.
+  checksum: u32,                   // The one that the next index's continues.
+  indexes: List<IndexBlock> = [],  // Each index block that has been read, in order.
+  unread_records: List<u8> = [],   // The start of a record whose end hasn't arrived.
+  corners: List<Demand>? = none,   // The delay curve, once it has arrived.
   tree: Tree = Tree {},
-
-  // A malformed index may have been added in part, so it mustn't be tried again.
-  is_malformed: Bool = false,
-
-  // One whose sizes overran its block when it was last tried is malformed too, but added nothing.
-  is_overrun: Bool = false,
+  fault: Fault? = none,  // Why the next index was refused as malformed, if it was.
 
   // Whether `held` has ever had a gap. Until then, catching up with a prefix rechecks nothing.
   has_had_gap: Bool = false,
@@ -45,6 +40,15 @@ pub type Volume {
   claim @next_index <= @header.block_count and are_apart(@held)
   claim blocks.spells_header(@header_bytes, @header)
   claim @tree.is_within(@header.block_count)
+
+// How an index block that passes its checksum can be malformed.
+type Fault =
+  // Its sizes overran it when it was last tried. That added nothing, so it may be mended.
+  | overrun
+  | broken_rule  // It may have been added in part, so it mustn't be tried again.
+
+// An index block that has been read, and the CRC that it ended with.
+type IndexBlock { block: u32, crc: u32 }
 
 // How many whole records have been read.
 spec data Progress { records: Int }
@@ -73,6 +77,8 @@ spec fn Tree.is_within(self, block_count: Int) -> Bool {
 
 // `places` has the file's blocks that have been mapped, in order, whether or not they're in.
 type MappedFile { track: Track, places: List<Place> = [] }
+
+// Where a data block is, and the start of its SHA-256.
 type Place { block: u32, checksum: u32 }
 
 pub fn mount(prefix: [u8]) -> Volume fails ReadError {
@@ -259,13 +265,13 @@ fn Volume.take_in(edit self, download: [u8], held: [ByteRange]) fails ReadError 
     if (old self).follows(title) and title.is_held(download, held) { succeeds and @follows(title) }
   }
 
-  @hold(held)
+  @record_held(held)
   while @next_index_in(held) is some(block) {
     invariant every title: Title {
       if (old self).follows(title) and title.is_held(download, held) { @follows(title) }
     }
 
-    if @is_malformed { fail :malformed(@offset_of(block)) }
+    if @fault == :broken_rule { fail :malformed(@offset_of(block)) }
     @read_next_index(@borrow_block(download, held, block).bytes())
   }
 }
@@ -330,7 +336,7 @@ fn Volume.take_in_with<E>(edit self, held: [ByteRange], fetch: fn(Size, edit [u8
     }
   }
 
-  @hold(held)
+  @record_held(held)
   while @next_index_in(held) is some(block) {
     invariant every title: Title {
       every download: List<u8> {
@@ -342,7 +348,7 @@ fn Volume.take_in_with<E>(edit self, held: [ByteRange], fetch: fn(Size, edit [u8
       }
     }
 
-    if @is_malformed { fail ReadError.malformed(@offset_of(block)) }
+    if @fault == :broken_rule { fail ReadError.malformed(@offset_of(block)) }
     @read_next_index(@fetch_block(held, block, fetch).bytes())
   }
 }
@@ -425,13 +431,15 @@ fn Volume.fetch_block<E>(
 
 fn Volume.offset_of(self, block: u32) -> Size { block * @header.block_size }
 
-// This reuses the list, so that catching up with a prefix needn't allocate.
-fn Volume.hold(edit self, held: [ByteRange]) {
+// Records what's held now, and remembers if that has a gap. This reuses the list, so that catching
+// up with a prefix needn't allocate.
+fn Volume.record_held(edit self, held: [ByteRange]) {
   proved require are_apart(held)
+  claim @has_had_gap == (old @has_had_gap or ranges.has_gap(held))
 
   @held.clear()
   @held.extend(held)
-  if held.last() is some(last) and last.start > 0 { @has_had_gap = true }
+  if ranges.has_gap(held) { @has_had_gap = true }
 }
 
 pub fn Volume.block_size(self) -> Size { @header.block_size }

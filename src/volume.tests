@@ -251,6 +251,16 @@ test "nor past one whose sizes overrun it, until it's mended" {
   expect volume.to_download(0s) == [ByteRange { start: 256, end: 512 }]
 }
 
+test "and if it then arrives damaged, it's listed again" {
+  var bad = forged(2, record_of(0, one_block_file), [0]), volume = mount(bad[..20])
+  bad.store_le16(20, 300)
+  damaged = copy bad
+  bad.store_le32(252, crc.crc32c(bad.load_le32(16), bad[20..252]))
+  expect volume.catch_up(bad) fails :malformed(0)
+  expect volume.catch_up(damaged) fails :damaged(0)
+  expect volume.to_download(0s) == [ByteRange { start: 0, end: 256 }]
+}
+
 test "a file that's said to play past the end of time is still needed" {
   track = Track { size: 256, first_needed: timing.end_of_time, rate: 1 }
   volume = mount(forged(2, record_of(0, :file(track)), [0]))

@@ -7,7 +7,7 @@ internal spec fn Volume.follows(self, title: Title) -> Bool {
   (layout, count) = (title.layout, @indexes.size)
   title.is_written()
     and @header == layout.header()
-    and not (@is_malformed or @is_overrun)
+    and @fault is none
     and count <= layout.packing.segments.size
     and are_indexes_of(@indexes, title)
     and @next_index == layout.packing.blocks_before(count)
@@ -16,11 +16,11 @@ internal spec fn Volume.follows(self, title: Title) -> Bool {
     and has_places(@tree.files, title, @next_index)
 }
 
-// Whether these are the places of the title's leading index blocks.
-spec fn are_indexes_of(indexes: [Place], title: Title) -> Bool {
+// Whether these are the title's leading index blocks.
+spec fn are_indexes_of(indexes: [IndexBlock], title: Title) -> Bool {
   every n, index in indexes {
     title.layout.packing.segments.get(n)?.block == Int(index.block)
-      and index.checksum == blocks.final_checksum(title.block(index.block))
+      and index.crc == blocks.final_checksum(title.block(index.block))
   }
 }
 
@@ -112,7 +112,7 @@ spec fn Volume.holds_block_of(self, title: Title, held: [ByteRange], block: Int)
 }
 
 // Whether each of these index blocks has been read, and is held.
-spec fn Volume.are_held_indexes(self, indexes: [Place], held: [ByteRange]) -> Bool {
+spec fn Volume.are_held_indexes(self, indexes: [IndexBlock], held: [ByteRange]) -> Bool {
   every index in indexes { @indexes.has(index) and @has_block(held, index.block) }
 }
 
@@ -177,7 +177,11 @@ spec fn Tree.is_next_map(self, map: [MapEntry], title: Title, first: Int) -> Boo
 
 proof fn indexes_rise(volume: Volume) {
   claim every title: Title {
-    if volume.follows(title) { are_rising(volume.indexes) }
+    if volume.follows(title) {
+      every later, index in volume.indexes {
+        every i in 0..later { volume.indexes[i].block < index.block }
+      }
+    }
   }
 }
 
