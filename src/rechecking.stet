@@ -52,11 +52,6 @@ inline fn Volume.indexes_to_recheck_in_prefix(self, held: [ByteRange]) -> List<I
   if @has_had_gap { @indexes_to_recheck(held) } else { [] }
 }
 
-// Returns how many of the index blocks that have been read come before `block`.
-fn Volume.indexes_before(self, block: Int) -> Size {
-  @indexes.partition_point(index => index.block < block)
-}
-
 // Whether an index block passes its checksum, and that's the one that was read there.
 fn Volume.is_unchanged(self, index: IndexBlock, block: [u8]) -> Bool {
   require block.size == @header.block_size

@@ -82,10 +82,6 @@ fn Volume.unread_index(self) -> u32? fails ReadError {
   if @next_index < @header.block_count { u32(@next_index) } else { none }
 }
 
-fn Volume.range_of(self, block: u32) -> ByteRange {
-  ByteRange { start: block * @header.block_size, end: (Int(block) + 1) * @header.block_size }
-}
-
 // Returns `due_times`, with each index block that joins two ranges due at the end of time. The list
 // and the wait both go by this, so the wait counts all that's sent.
 fn Volume.listed_times(self, position: Duration) -> List<Micros?> {
