@@ -2,12 +2,16 @@
 
 import arriving { ByteRange, File, Volume }
 
-import ./samples { Holding, Recipe, Sample, block_ranges, byte_ranges, fetch_held, with_gaps }
+import ./downloads { fetch_held, with_gaps }
+import ./model
+import ./recipes { Holding, Recipe }
+import ./samples { Sample }
+import ./titles { block_ranges, byte_ranges }
 
 test "ranges are joined, and then only whole blocks count" {
-  title = samples.title_b()
-  download = with_gaps(title.bytes, samples.scattered())
-  volume = arriving.mount_ranges(download, samples.scattered())
+  title = titles.title_b()
+  download = with_gaps(title.bytes, titles.scattered())
+  volume = arriving.mount_ranges(download, titles.scattered())
   expect volume.bytes_in() == 28_672
 
   expect volume.ready_ranges("one.opus") == byte_ranges([(0, 4_096), (24_576, 40_960)])
@@ -20,8 +24,8 @@ test "ranges are joined, and then only whole blocks count" {
 }
 
 test "catching up drops what it isn't given, but for what the index said" {
-  title = samples.title_b()
-  var volume = arriving.mount_ranges(title.bytes, samples.scattered())
+  title = titles.title_b()
+  var volume = arriving.mount_ranges(title.bytes, titles.scattered())
   held = block_ranges([(7, 7), (9, 9)])
   volume.catch_up_ranges(with_gaps(title.bytes, held), held)
   expect volume.list("").size == 4 and volume.bytes_in() == 8_192
@@ -34,17 +38,17 @@ test "catching up drops what it isn't given, but for what the index said" {
 }
 
 test "mounting needs the header, which may come in pieces" {
-  bytes = samples.title_b().bytes
+  bytes = titles.title_b().bytes
   expect arriving.mount_ranges(
     bytes,
-    samples.scattered().filter(range => range.start > 0),
+    titles.scattered().filter(range => range.start > 0),
   ) fails :not_ready
   expect arriving.mount_ranges(bytes, byte_ranges([(0, 9), (10, 4_096)])) fails :not_ready
   expect arriving.mount_ranges(bytes, byte_ranges([(10, 20), (0, 10)])).size() == 24 * 4_096
 }
 
 test "a range counts only as far as the bytes in memory go" {
-  bytes = samples.title_b().bytes
+  bytes = titles.title_b().bytes
   held = byte_ranges([(0, Size.largest())])
   expect arriving.mount_ranges(bytes[..19], held) fails :not_ready
   expect arriving.mount_ranges(bytes[..10_000], held).bytes_in() == 8_192
@@ -52,7 +56,7 @@ test "a range counts only as far as the bytes in memory go" {
 }
 
 test "nothing beyond the first unread index block is in" {
-  title = samples.title_l()
+  title = titles.title_l()
   held = block_ranges([(0, 0), (600, 1_202)])
   var volume = arriving.mount_ranges(with_gaps(title.bytes, held), held)
   expect volume.bytes_in() == 4_096 and volume.ready_ranges("long.opus") == []
@@ -64,7 +68,7 @@ test "nothing beyond the first unread index block is in" {
 }
 
 test "a damaged index leaves what's held before it" {
-  var download = samples.title_l().bytes, volume = arriving.mount(download[..8_192])
+  var download = titles.title_l().bytes, volume = arriving.mount(download[..8_192])
   download[502 * 4_096] ^= 1
   expect volume.catch_up_ranges(download, block_ranges([(500, 600)])) fails :damaged(502 * 4_096)
   expect volume.bytes_in() == 8_192
@@ -72,7 +76,7 @@ test "a damaged index leaves what's held before it" {
 }
 
 test "a damaged block is named, and others in its range still read" {
-  title = samples.title_b()
+  title = titles.title_b()
   held = block_ranges([(0, 0), (10, 13)])
   var download = with_gaps(title.bytes, held)
   download[11 * 4_096 + 7] ^= 4
@@ -98,14 +102,14 @@ test "names are just bytes, even those that are special on Windows" {
 
 // Returns the first index block that's unread after these ranges, if `unread` was before.
 fn next_unread(title: Sample, held: [ByteRange], unread: Size) -> Size {
-  is_held = title.held_blocks(held)
+  is_held = model.held_blocks(title, held)
   title.index_blocks().keys().first_where(block => block >= unread and not is_held[block])
     else title.layout.block_count()
 }
 
 // Compares every answer with what follows from the ranges and the first unread index block.
 fn expect_just(volume: Volume, title: Sample, held: [ByteRange], unread: Size) {
-  is_in = copy title.held_blocks(held)[..unread]
+  is_in = copy model.held_blocks(title, held)[..unread]
   count = is_in.count(flag => flag)
   expect volume.bytes_in() == count * title.layout.block_size
   expect volume.is_complete() == (count == title.layout.block_count())
@@ -121,12 +125,12 @@ fn expect_just(volume: Volume, title: Sample, held: [ByteRange], unread: Size) {
     expect listed.map(entry => entry.name) == names.keys().sorted()
   }
 
-  data_blocks = title.data_blocks()
+  data_blocks = model.data_blocks(title)
   for i, file in title.files {
     var ready = List<ByteRange>()
     for each in data_blocks {
       if each.file == i and is_in.get(each.block) == true {
-        samples.append(edit ready, each.start, each.end)
+        model.append(edit ready, each.start, each.end)
       }
     }
 
@@ -172,8 +176,8 @@ test "any ranges that have the header mount, and give just what's in them" (
   recipe: Recipe,
   holding: Holding,
 ) {
-  title = samples.make(recipe)
-  held = title.ranges(holding) + byte_ranges([(0, 20)])
+  title = recipes.make(recipe)
+  held = recipes.ranges_of(title, holding) + byte_ranges([(0, 20)])
   download = with_gaps(title.bytes, held)
   plain = arriving.mount_ranges(download, held)
   streamed =
@@ -183,11 +187,11 @@ test "any ranges that have the header mount, and give just what's in them" (
 }
 
 test "and so does catching up, whatever was held before" (recipe: Recipe, holdings: [Holding; 3]) {
-  title = samples.make(recipe)
+  title = recipes.make(recipe)
   var plain = arriving.mount(title.bytes[..20]), streamed = copy plain, unread = 0
   var before = List<ByteRange>()
   for holding in holdings {
-    held = title.ranges(holding)
+    held = recipes.ranges_of(title, holding)
     download = with_gaps(title.bytes, held)
     var fetched = List<Int>()
     plain.catch_up_ranges(download, held)
@@ -198,7 +202,7 @@ test "and so does catching up, whatever was held before" (recipe: Recipe, holdin
 
     // Beside the new index blocks and those that it has to recheck, it may fetch the header and one
     // that it has read.
-    rechecked = title.indexes_by_new(before, held).filter(block => block < unread)
+    rechecked = model.indexes_by_new(title, before, held).filter(block => block < unread)
     expect fetched.all(block => title.index_blocks().has(block))
     expect rechecked.all(block => fetched.has(block))
     expect fetched.count(block => block < unread) <= rechecked.size + 2

@@ -3,7 +3,8 @@
 
 import arriving { BlockSize, File }
 
-import ./samples { Recipe, Sample }
+import ./recipes { Recipe }
+import ./samples { Sample }
 
 test "damage to any byte of a block of the default size is noticed" {
   sample =
@@ -72,7 +73,7 @@ test "a tree reads back as it arrives, whatever the block size" (
   recipe: Recipe,
   block_size: BlockSize,
 ) {
-  sample = samples.scaled(recipe, block_size)
+  sample = recipes.scaled(recipe, block_size)
   data_blocks = sample.files.sum(file => file.size.ceil_div(block_size))
   expect follow_download(sample).size == sample.layout.block_count() - data_blocks
 }

@@ -7,7 +7,8 @@ import sha256
 
 import arriving { BlockSize, File }
 
-import ./samples { Recipe, Sample }
+import ./recipes { Recipe }
+import ./samples { Sample }
 
 // A volume as a row of parts, before they're put in blocks.
 type Part = record_byte(u8) | data_block(u32, List<u8>)
@@ -172,11 +173,11 @@ fn expect_plain_volume(sample: Sample) {
 }
 
 test "each byte and each deadline is the plain writer's" (recipe: Recipe) {
-  expect_plain_volume(samples.make(recipe))
+  expect_plain_volume(recipes.make(recipe))
 }
 
 test "large blocks are the plain writer's too" (recipe: Recipe, block_size: BlockSize) {
-  expect_plain_volume(samples.scaled(recipe, block_size))
+  expect_plain_volume(recipes.scaled(recipe, block_size))
 }
 
 test "full maps and long directories are the plain writer's too" {

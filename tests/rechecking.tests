@@ -2,7 +2,11 @@
 
 import arriving { ByteRange }
 
-import ./samples { Holding, Recipe, Sample, block_ranges, indexes_of_l }
+import ./downloads
+import ./model
+import ./recipes { Holding, Recipe }
+import ./samples { Sample }
+import ./titles { block_ranges, indexes_of_l }
 
 // Returns the bytes with a bit flipped in byte 100 of each of these blocks.
 fn with_flips(bytes: [u8], blocks: [Size]) -> List<u8> {
@@ -12,7 +16,7 @@ fn with_flips(bytes: [u8], blocks: [Size]) -> List<u8> {
 }
 
 test "a damaged index block in a joined range is refused until it's mended" {
-  bytes = samples.title_l().bytes
+  bytes = titles.title_l().bytes
   all = block_ranges([(0, 1_202)])
   var volume = arriving.mount_ranges(bytes, indexes_of_l())
   for _ in 0..2 {
@@ -28,7 +32,7 @@ test "a damaged index block in a joined range is refused until it's mended" {
 }
 
 test "so it is if the gaps that were filled are then given as a prefix" {
-  bytes = samples.title_l().bytes
+  bytes = titles.title_l().bytes
   download = with_flips(bytes, [502])
   var volume = arriving.mount_ranges(bytes, indexes_of_l())
   expect volume.catch_up(download) fails :damaged(2_056_192)
@@ -42,7 +46,7 @@ test "so it is if the gaps that were filled are then given as a prefix" {
 }
 
 test "a single range is a gap, if it starts after the first byte" {
-  bytes = samples.title_l().bytes
+  bytes = titles.title_l().bytes
   download = with_flips(bytes, [502])
   var volume = arriving.mount(bytes)
   volume.catch_up_ranges(bytes, block_ranges([(600, 1_202)]))
@@ -55,7 +59,7 @@ test "a single range is a gap, if it starts after the first byte" {
 }
 
 test "a prefix that's cut back isn't a gap, so nothing is rechecked" {
-  bytes = samples.title_l().bytes
+  bytes = titles.title_l().bytes
   var volume = arriving.mount(bytes), fetches = List<(Int, Int)>()
   volume.catch_up(bytes[..100 * 4_096])
   volume.catch_up_with(bytes.size, (at, edit into) => {
@@ -67,7 +71,7 @@ test "a prefix that's cut back isn't a gap, so nothing is rechecked" {
 }
 
 test "a damaged index block that's dropped is only sent for by a fresh mount" {
-  title = samples.title_l()
+  title = titles.title_l()
   download = with_flips(title.bytes, [502])
   var volume = arriving.mount_ranges(title.bytes, indexes_of_l())
   expect volume.catch_up_ranges(download, block_ranges([(0, 1_202)])) fails :damaged(2_056_192)
@@ -81,14 +85,14 @@ test "a damaged index block that's dropped is only sent for by a fresh mount" {
 }
 
 test "a fresh mount names a damaged index block, and the prefix before it mounts" {
-  download = with_flips(samples.title_l().bytes, [502])
+  download = with_flips(titles.title_l().bytes, [502])
   expect arriving.mount(download) fails :damaged(2_056_192)
   expect arriving.mount(download[..2_056_192]).ready("long.opus")
     == ByteRange { start: 0, end: 2_052_096 }
 }
 
 test "an index block is rechecked when the block after it arrives" {
-  bytes = samples.title_l().bytes
+  bytes = titles.title_l().bytes
   var volume = arriving.mount_ranges(bytes, indexes_of_l())
   held = indexes_of_l() + block_ranges([(1, 501)])
   volume.catch_up_ranges(bytes, held)
@@ -99,7 +103,7 @@ test "an index block is rechecked when the block after it arrives" {
 }
 
 test "and when it's held again after it was dropped" {
-  bytes = samples.title_l().bytes
+  bytes = titles.title_l().bytes
   var volume = arriving.mount_ranges(bytes, indexes_of_l())
   volume.catch_up_ranges(bytes, block_ranges([(0, 0)]))
   expect volume.catch_up_ranges(
@@ -147,9 +151,10 @@ test "a listed range brings no index block that would fail after a restart, unle
   step: Step,
   damages: [Damage; 3],
 ) {
-  title = samples.make(recipe)
+  title = recipes.make(recipe)
   sent = with_damage(title, title.index_blocks().keys(), damages)
-  var held = title.ranges(Holding { ..holding, has_indexes: true }), download = copy title.bytes
+  var held = recipes.ranges_of(title, Holding { ..holding, has_indexes: true })
+  var download = copy title.bytes
   var volume = arriving.mount_ranges(download, held)
   for range in volume.to_download(each(0s, 1.5s)) {
     for start in range.start..range.end by step {
@@ -171,18 +176,18 @@ test "the first damaged one of those that are new or beside a new block is named
   holdings: [Holding; 2],
   damages: [Damage; 3],
 ) {
-  title = samples.make(recipe)
-  (before, held) = (title.ranges(holdings[0]), title.ranges(holdings[1]))
+  title = recipes.make(recipe)
+  (before, held) = (recipes.ranges_of(title, holdings[0]), recipes.ranges_of(title, holdings[1]))
   var volume = arriving.mount(title.bytes)
   volume.catch_up_ranges(title.bytes, before)
   bytes_in = volume.bytes_in()
 
-  sent = with_damage(title, title.indexes_by_new(before, held), damages)
+  sent = with_damage(title, model.indexes_by_new(title, before, held), damages)
   first = first_damaged(title, sent) else return
-  download = samples.with_gaps(sent, held)
+  download = downloads.with_gaps(sent, held)
   expect volume.catch_up_ranges(download, held) fails :damaged(first)
   expect volume.catch_up_ranges_with(held, (at, edit into) => {
-    samples.fetch_held(download, held, at, edit into)
+    downloads.fetch_held(download, held, at, edit into)
   }) fails :damaged(first)
 
   expect volume.bytes_in() == bytes_in

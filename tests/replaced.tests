@@ -2,7 +2,11 @@
 
 import arriving { ByteRange, File, ReadError, Volume }
 
-import ./samples { Holding, Recipe, Sample, block_ranges, byte_ranges }
+import ./downloads
+import ./model
+import ./recipes { Holding, Recipe }
+import ./samples { Sample }
+import ./titles { block_ranges, byte_ranges }
 
 fn title_of(path: Str, contents: List<u8>) -> List<u8> {
   arriving.plan([File { path, size: contents.size, first_needed: 0s, rate: 64_000 }])
@@ -152,7 +156,7 @@ test "an undamaged download is called replaced just when it disagrees with what 
   revision: Revision,
   positions: [u16; 3],
 ) {
-  first = samples.make(recipe)
+  first = recipes.make(recipe)
   second = revised(first, revision, positions[0])
   size_read = size_within(first, positions[1])
   var volume = arriving.mount(first.bytes[..size_read])
@@ -186,7 +190,7 @@ test "a new edition's damaged index is named, so that mending it leads to the an
   recipe: Recipe,
   position: u16,
 ) {
-  first = samples.make(recipe)
+  first = recipes.make(recipe)
   second =
     revised(first, if first.files.is_empty() { :other_block_size } else { :resized }, position)
   volume = arriving.mount(first.bytes)
@@ -207,7 +211,7 @@ fn expect_only_damaged(volume: Volume, title: Sample, download: [u8]) {
 }
 
 test "damage to any block isn't called replaced" (recipe: Recipe, positions: [u16; 3]) {
-  title = samples.make(recipe)
+  title = recipes.make(recipe)
   block_size = title.layout.block_size
   volume = arriving.mount(title.bytes[..size_within(title, positions[0])])
   blocks = title.bytes.chunks(block_size).list()
@@ -227,7 +231,7 @@ test "nor is a download that's resumed from another edition" (
   revision: Revision,
   positions: [u16; 2],
 ) {
-  first = samples.make(recipe)
+  first = recipes.make(recipe)
   second = revised(first, revision, positions[0])
   volume = arriving.mount(first.bytes[..size_within(first, positions[1])])
   for join in 1..min(first.bytes.size, second.bytes.size) by 29 {
@@ -239,7 +243,7 @@ test "nor is a download that's resumed from another edition" (
 }
 
 test "nor is a title whose first block is that of a volume inside it" (recipe: Recipe) {
-  inner = samples.make(recipe)
+  inner = recipes.make(recipe)
   block_size = inner.layout.block_size
   file = File { path: "inner", size: inner.bytes.size, first_needed: 0s, rate: none }
   layout = arriving.plan([file], [], block_size)
@@ -261,11 +265,11 @@ test "nor is a title whose first block is that of a volume inside it" (recipe: R
 
 // Catches up a copy of the volume in both ways, with junk in the gaps, and returns the failure.
 fn failure_with_gaps(volume: Volume, bytes: [u8], held: [ByteRange]) -> ReadError? {
-  download = samples.with_gaps(bytes, held)
+  download = downloads.with_gaps(bytes, held)
   var plain = copy volume, streamed = copy volume
   error = failure_of(() => plain.catch_up_ranges(download, held))
   expect error == failure_of(() => streamed.catch_up_ranges_with(held, (at, edit into) => {
-    samples.fetch_held(download, held, at, edit into)
+    downloads.fetch_held(download, held, at, edit into)
   }))
 
   expect streamed.bytes_in() == plain.bytes_in()
@@ -280,7 +284,7 @@ fn with_other_byte(title: Sample, at: Size) -> List<u8> {
 }
 
 test "an edition is called damaged where a gap keeps its difference from being checked" {
-  title = samples.title_l()
+  title = titles.title_l()
   edition = with_other_byte(title, 3_000_000)
   var volume =
     arriving.mount_ranges(title.bytes, block_ranges([(0, 0), (502, 502), (1_014, 1_014)]))
@@ -299,14 +303,14 @@ test "an edition is called damaged where a gap keeps its difference from being c
 }
 
 test "a difference before the gap is enough to call it replaced" {
-  title = samples.title_l()
+  title = titles.title_l()
   volume = arriving.mount(title.bytes[..each(4_096, 600 * 4_096, title.bytes.size)])
   held = block_ranges([(0, 0), (1_014, 1_014)])
   expect failure_with_gaps(volume, with_other_byte(title, 0), held) == :replaced
 }
 
 test "another volume's first block is a stray if this title's index is beyond the gap" {
-  title = samples.title_l()
+  title = titles.title_l()
   other = title_of("n".repeat(100), long_sound(1))
   download = other[..4_096] + title.bytes[4_096..]
   volume = arriving.mount(title.bytes[..each(4_096, 600 * 4_096)])
@@ -316,7 +320,7 @@ test "another volume's first block is a stray if this title's index is beyond th
 }
 
 test "or if this title's blocks are held past that volume's end" {
-  title = samples.title_l()
+  title = titles.title_l()
   download = old_title()[..4_096] + title.bytes[4_096..]
   volume = arriving.mount(title.prefix(1))
   expect failure_with_gaps(volume, download, block_ranges([(0, 0), (11, 11)])) == :damaged(0)
@@ -325,7 +329,7 @@ test "or if this title's blocks are held past that volume's end" {
 }
 
 test "a stray first block is named ahead of a later index block that's rechecked" {
-  title = samples.title_l()
+  title = titles.title_l()
   var download = title_of("n".repeat(100), long_sound(1))[..4_096] + title.bytes[4_096..]
   download[503 * 4_096 - 1] ^= 1
   volume = arriving.mount_ranges(title.bytes, block_ranges([(0, 0), (502, 502)]))
@@ -334,10 +338,10 @@ test "a stray first block is named ahead of a later index block that's rechecked
 }
 
 test "another edition's index block is damage, if this title's follows it" {
-  title = samples.title_l()
+  title = titles.title_l()
   download = with_other_byte(title, 3_000_000)[..503 * 4_096] + title.bytes[503 * 4_096..]
-  volume = arriving.mount_ranges(title.bytes, samples.indexes_of_l())
-  held = samples.indexes_of_l() + block_ranges([(501, 503)])
+  volume = arriving.mount_ranges(title.bytes, titles.indexes_of_l())
+  held = titles.indexes_of_l() + block_ranges([(501, 503)])
   expect failure_with_gaps(volume, download, held) == :damaged(502 * 4_096)
 }
 
@@ -348,20 +352,19 @@ test "an undamaged edition with gaps is called replaced just when it mounts and 
   holding: Holding,
   mounted_size: u8,
 ) {
-  first = samples.make(recipe)
+  first = recipes.make(recipe)
   second = revised(first, revision, positions[0])
   size_read = size_within(first, positions[1])
-  held = (second.ranges(holding) + byte_ranges([(0, Int(mounted_size))])).map(range => ByteRange {
-    ..range,
-    end: min(range.end, second.bytes.size),
-  })
+  held = (recipes.ranges_of(second, holding) + byte_ranges([(0, Int(mounted_size))])).map(
+    range => ByteRange { ..range, end: min(range.end, second.bytes.size) }
+  )
 
   error = failure_with_gaps(arriving.mount(first.bytes[..size_read]), second.bytes, held)
 
   // A fresh mount reads the index blocks that a prefix of `reached` bytes has.
-  is_held = second.held_blocks(held)
+  is_held = model.held_blocks(second, held)
   unread = second.index_blocks().keys().first_where(block => not is_held[block]) else is_held.size
-  has_header = List.filled_by(20, at => at).all(at => samples.has_byte(held, at))
+  has_header = List.filled_by(20, at => at).all(at => model.has_byte(held, at))
   reached = if has_header { max(20, unread * second.layout.block_size) } else { 0 }
   if disagrees(first, size_read, second, reached) {
     expect error == :replaced
@@ -377,10 +380,10 @@ test "damage to any block isn't called replaced, whatever the gaps" (
   positions: [u16; 3],
   holding: Holding,
 ) {
-  title = samples.make(recipe)
+  title = recipes.make(recipe)
   block_size = title.layout.block_size
   volume = arriving.mount(title.bytes[..size_within(title, positions[0])])
-  held = title.ranges(holding)
+  held = recipes.ranges_of(title, holding)
   blocks = title.bytes.chunks(block_size).list()
   for n, block in blocks {
     var flipped = copy block, download = copy title.bytes

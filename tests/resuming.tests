@@ -2,12 +2,14 @@
 
 import arriving { ByteRange, File }
 
-import ./samples {
-  DataBlock, Holding, Recipe, Sample, block_ranges, byte_ranges, indexes_of_l, played_at,
-}
+import ./downloads
+import ./model { DataBlock }
+import ./recipes { Holding, Recipe, Speed }
+import ./samples { Sample, played_at }
+import ./titles { block_ranges, byte_ranges, indexes_of_l }
 
 test "the list has the cover, a chapter's first block, and what's played from the position on" {
-  volume = arriving.mount(samples.title_b().prefix(1))
+  volume = arriving.mount(titles.title_b().prefix(1))
   expect volume.to_download(6.5s) == byte_ranges([(4_096, 16_384), (40_960, 98_304)])
   for (speed, wait) in [(32_768, 4.5s), (16_384, 21.5s), (70_000, 1.872458s)] {
     expect volume.resuming_delay(6.5s, speed) == wait
@@ -15,7 +17,7 @@ test "the list has the cover, a chapter's first block, and what's played from th
 }
 
 test "a block is needed until its last byte has finished" {
-  volume = arriving.mount(samples.title_b().prefix(1))
+  volume = arriving.mount(titles.title_b().prefix(1))
   for (position, list, wait) in [
     (-1s, block_ranges([(1, 23)]), 4s),
     (0s, block_ranges([(1, 23)]), 4s),
@@ -36,20 +38,20 @@ test "a block is needed until its last byte has finished" {
 }
 
 test "the byte that's playing is listed, even if it's the last of its block" {
-  title = samples.title_l()
+  title = titles.title_l()
   var volume = arriving.mount_ranges(title.bytes, indexes_of_l())
   expect volume.to_download(499.9999s) == block_ranges([(1, 1), (500, 1_202)])
   expect volume.resuming_delay(499.9999s, 65_536) == 1.4999s
 
   held = indexes_of_l() + volume.to_download(499.9999s)
-  download = samples.with_gaps(title.bytes, held)
+  download = downloads.with_gaps(title.bytes, held)
   volume.catch_up_ranges(download, held)
   expect volume.read(download, "long.opus", 2_047_999, 1) == [title.contents[0][2_047_999]]
 }
 
 test "the list leaves out what's held, and has what's been dropped" {
-  bytes = samples.title_b().bytes
-  var volume = arriving.mount_ranges(bytes, samples.scattered())
+  bytes = titles.title_b().bytes
+  var volume = arriving.mount_ranges(bytes, titles.scattered())
   expect volume.to_download(6.5s) == block_ranges([(1, 2), (14, 22)])
   expect volume.resuming_delay(6.5s, 32_768) == 2s
 
@@ -63,13 +65,13 @@ test "the list leaves out what's held, and has what's been dropped" {
 }
 
 test "the index blocks come first, one at a time" {
-  bytes = samples.title_l().bytes
+  bytes = titles.title_l().bytes
   var held = byte_ranges([(0, 20)]), volume = arriving.mount_ranges(bytes, held)
   for block in [0, 502, 1_014] {
     expect volume.to_download(1_100s) == block_ranges([(block, block)])
     expect volume.resuming_delay(1_100s, 32_768) fails :not_ready
     held.extend(volume.to_download(1_100s))
-    volume.catch_up_ranges(samples.with_gaps(bytes, held), held)
+    volume.catch_up_ranges(downloads.with_gaps(bytes, held), held)
   }
 
   expect volume.to_download(1_100s) == block_ranges([(1, 1), (1_103, 1_202)])
@@ -90,7 +92,7 @@ test "a book with no files is just its index block" {
 }
 
 test "what's held beyond an unread index block isn't asked for again" {
-  bytes = samples.title_l().bytes
+  bytes = titles.title_l().bytes
   held = block_ranges([(0, 0), (600, 1_202)])
   var volume = arriving.mount_ranges(bytes, held)
   expect volume.to_download(1_100s) == block_ranges([(502, 502)])
@@ -101,7 +103,7 @@ test "what's held beyond an unread index block isn't asked for again" {
 }
 
 test "a damaged data block is listed once it's dropped" {
-  var download = samples.title_b().bytes
+  var download = titles.title_b().bytes
   download[11 * 4_096] ^= 1
   var volume = arriving.mount_ranges(download, block_ranges([(0, 0), (10, 13)]))
   volume.catch_up_ranges(download, block_ranges([(0, 0), (10, 10), (12, 13)]))
@@ -109,7 +111,7 @@ test "a damaged data block is listed once it's dropped" {
 }
 
 test "a damaged index block is listed again" {
-  var download = samples.title_l().bytes, volume = arriving.mount(download[..20])
+  var download = titles.title_l().bytes, volume = arriving.mount(download[..20])
   download[502 * 4_096] ^= 1
   expect volume.catch_up(download) fails :damaged(502 * 4_096)
   expect volume.to_download(0s) == block_ranges([(502, 502)])
@@ -118,20 +120,20 @@ test "a damaged index block is listed again" {
 // ## Joining ranges across an index block
 
 test "a row of ranges with index blocks between them is one range, which completes the volume" {
-  title = samples.title_l()
+  title = titles.title_l()
   var volume = arriving.mount_ranges(title.bytes, indexes_of_l())
   expect volume.to_download(0s) == byte_ranges([(4_096, 4_927_488)])
   expect volume.resuming_delay(0s, 65_536) == 0.5s
 
   held = volume.to_download(0s) + block_ranges([(0, 0)])
-  download = samples.with_gaps(title.bytes, held)
+  download = downloads.with_gaps(title.bytes, held)
   volume.catch_up_ranges(download, held)
   expect volume.is_complete() and volume.to_download(0s) == []
   expect volume.read(download, "long.opus", 0, 4_915_200) == title.contents[0]
 }
 
 test "an index block is only listed between two ranges" {
-  volume = arriving.mount_ranges(samples.title_l().bytes, indexes_of_l())
+  volume = arriving.mount_ranges(titles.title_l().bytes, indexes_of_l())
   for (position, first) in [(500s, 501), (501s, 503), (1_100s, 1_103)] {
     expect volume.to_download(position) == block_ranges([(1, 1), (first, 1_202)])
     expect volume.resuming_delay(position, 65_536) == 1s
@@ -139,7 +141,7 @@ test "an index block is only listed between two ranges" {
 }
 
 test "ranges that are two blocks apart stay apart, and nothing is added at either end" {
-  bytes = samples.title_l().bytes
+  bytes = titles.title_l().bytes
   for (held, list) in [
     (block_ranges([(0, 0), (501, 502), (1_014, 1_014)]), block_ranges([(1, 500), (503, 1_202)])),
     (block_ranges([(0, 0), (502, 503), (1_014, 1_014)]), block_ranges([(1, 501), (504, 1_202)])),
@@ -151,14 +153,14 @@ test "ranges that are two blocks apart stay apart, and nothing is added at eithe
 }
 
 test "an index block that has been dropped joins ranges too" {
-  bytes = samples.title_l().bytes
+  bytes = titles.title_l().bytes
   var volume = arriving.mount_ranges(bytes, indexes_of_l())
   volume.catch_up_ranges(bytes, block_ranges([(0, 0)]))
   expect volume.to_download(0s) == block_ranges([(1, 1_202)])
 }
 
 test "nothing is joined while an index block is unread" {
-  volume = arriving.mount(samples.title_l().prefix(1))
+  volume = arriving.mount(titles.title_l().prefix(1))
   expect volume.to_download(0s) == block_ranges([(502, 502)])
   expect volume.resuming_delay(0s, 65_536) fails :not_ready
 }
@@ -166,13 +168,13 @@ test "nothing is joined while an index block is unread" {
 test "the wait counts the time that the joining blocks take" {
   // At the rate of playing, the first block takes 1 s, and each index block puts the rest 1 s
   // later.
-  volume = arriving.mount_ranges(samples.title_l().bytes, indexes_of_l())
+  volume = arriving.mount_ranges(titles.title_l().bytes, indexes_of_l())
   expect volume.resuming_delay(0s, 32_768) == 3s
 }
 
 test "a data block that's held or isn't needed doesn't join ranges" {
   held = indexes_of_l() + block_ranges([(700, 700)])
-  volume = arriving.mount_ranges(samples.title_l().bytes, held)
+  volume = arriving.mount_ranges(titles.title_l().bytes, held)
   expect volume.to_download(0s) == block_ranges([(1, 699), (701, 1_202)])
   expect volume.to_download(2s) == block_ranges([(1, 1), (3, 699), (701, 1_202)])
 }
@@ -180,29 +182,29 @@ test "a data block that's held or isn't needed doesn't join ranges" {
 // ## Sending for a byte by its own position
 
 test "a chapter of variable bit rate is resumed by its byte, where the clock misses it" {
-  title = samples.title_v()
-  held = title.ranges(Holding { pieces: [], has_indexes: true })
+  title = titles.title_v()
+  held = recipes.ranges_of(title, Holding { pieces: [], has_indexes: true })
   var volume = arriving.mount_ranges(title.bytes, held)
   expect volume.to_download(660s) == block_ranges([(2_349, 4_697)])
   expect volume.to_download(330s) == block_ranges([(1, 1), (1_292, 4_697)])
   expect volume.resuming_delay(330s, 1_000_000) == 65.536ms
 
   more = held + volume.to_download(330s)
-  download = samples.with_gaps(title.bytes, more)
+  download = downloads.with_gaps(title.bytes, more)
   volume.catch_up_ranges(download, more)
   expect volume.read(download, "1.opus", 5_280_000, 1) == [title.contents[0][5_280_000]]
 }
 
 test "a picture that was first needed before the position is listed for its own" {
-  title = samples.title_b()
+  title = titles.title_b()
   var held = block_ranges([(0, 0)]), volume = arriving.mount_ranges(title.bytes, held)
   held.extend(volume.to_download(6.5s))
-  volume.catch_up_ranges(samples.with_gaps(title.bytes, held), held)
+  volume.catch_up_ranges(downloads.with_gaps(title.bytes, held), held)
   expect volume.read(title.bytes, "map.png", 0, 4_096) fails :not_ready
   expect volume.to_download(4s) == block_ranges([(7, 9)])
 
   held.extend(block_ranges([(7, 8)]))
-  download = samples.with_gaps(title.bytes, held)
+  download = downloads.with_gaps(title.bytes, held)
   volume.catch_up_ranges(download, held)
   expect volume.read(download, "map.png", 0, 4_096) == title.contents[2]
 }
@@ -234,7 +236,7 @@ fn is_played(file: File, at: Size, position: Int) -> Bool {
 
 // Returns the blocks that have a byte that's played, and the first of each file that has any.
 fn needed_blocks(title: Sample, position: Int) -> List<DataBlock> {
-  all = title.data_blocks()
+  all = model.data_blocks(title)
   played = all.filter(each => is_played(title.files[each.file], each.end - 1, position))
   all.filter(
     each => played.has(each) or (each.start == 0 and played.any(it => it.file == each.file))
@@ -244,7 +246,7 @@ fn needed_blocks(title: Sample, position: Int) -> List<DataBlock> {
 // Joins each two ranges that are exactly one block apart, unless that's a data block.
 fn with_fewer_requests(title: Sample, list: [ByteRange]) -> List<ByteRange> {
   block_size = title.layout.block_size
-  data_starts = title.data_blocks().map(each => each.block * block_size)
+  data_starts = model.data_blocks(title).map(each => each.block * block_size)
   var fewer = List<ByteRange>()
   for range in list {
     if edit fewer.last() is some(last)
@@ -264,19 +266,19 @@ test "the list is just the needed blocks that aren't held, and the index blocks 
   holding: Holding,
   start: Start,
 ) {
-  title = samples.make(recipe)
+  title = recipes.make(recipe)
   (position, block_size) = (position_of(title, start), title.layout.block_size)
-  held = title.ranges(holding) + byte_ranges([(0, 20)])
-  is_held = title.held_blocks(held)
-  volume = arriving.mount_ranges(samples.with_gaps(title.bytes, held), held)
+  held = recipes.ranges_of(title, holding) + byte_ranges([(0, 20)])
+  is_held = model.held_blocks(title, held)
+  volume = arriving.mount_ranges(downloads.with_gaps(title.bytes, held), held)
 
   var list = List<ByteRange>()
   if title.index_blocks().keys().first_where(block => not is_held[block]) is some(block) {
-    samples.append(edit list, block * block_size, (block + 1) * block_size)
+    model.append(edit list, block * block_size, (block + 1) * block_size)
   } else {
     for each in needed_blocks(title, max(position.micros(), 0)) {
       if not is_held[each.block] {
-        samples.append(edit list, each.block * block_size, (each.block + 1) * block_size)
+        model.append(edit list, each.block * block_size, (each.block + 1) * block_size)
       }
     }
   }
@@ -301,7 +303,7 @@ fn stalls(title: Sample, held: [ByteRange], position: Duration, speed: Int, wait
       left = max(left - (range.end - range.start), 0)
     }
 
-    download = samples.with_gaps(title.bytes, now)
+    download = downloads.with_gaps(title.bytes, now)
     volume.catch_up_ranges(download, now)
     bytes = volume.read(download, file.path, each.start, each.end - each.start) catch :not_ready {
       return true
@@ -315,17 +317,17 @@ fn stalls(title: Sample, held: [ByteRange], position: Duration, speed: Int, wait
 
 // Downloads what's listed for a position, and expects that a file's byte then reads rightly.
 fn expect_brought(title: Sample, holding: Holding, position: Duration, file: Size, at: Size) {
-  held = title.ranges(Holding { ..holding, has_indexes: true })
+  held = recipes.ranges_of(title, Holding { ..holding, has_indexes: true })
   var volume = arriving.mount_ranges(title.bytes, held)
   more = held + volume.to_download(position)
-  download = samples.with_gaps(title.bytes, more)
+  download = downloads.with_gaps(title.bytes, more)
   volume.catch_up_ranges(download, more)
   expect volume.read(download, title.files[file].path, at, 1) == [title.contents[file][at]]
 }
 
 test "any byte can be sent for by its own position" (recipe: Recipe, holding: Holding) {
-  title = samples.make(recipe)
-  for each in title.data_blocks() {
+  title = recipes.make(recipe)
+  for each in model.data_blocks(title) {
     for at in [each.start, each.end - 1] {
       expect_brought(title, holding, played_at(title.files[each.file], at) * 1us, each.file, at)
     }
@@ -333,8 +335,8 @@ test "any byte can be sent for by its own position" (recipe: Recipe, holding: Ho
 }
 
 test "the list brings the byte that's playing" (recipe: Recipe, holding: Holding) {
-  title = samples.make(recipe)
-  for each in title.data_blocks() {
+  title = recipes.make(recipe)
+  for each in model.data_blocks(title) {
     file = title.files[each.file]
     rate = file.rate else continue
     for nudge in -1..=1 {
@@ -345,17 +347,15 @@ test "the list brings the byte that's playing" (recipe: Recipe, holding: Holding
   }
 }
 
-type Speed = Int where 1 <= it <= 20_000
-
 test "playing never stalls after the wait, and a block would be late a microsecond sooner" (
   recipe: Recipe,
   holding: Holding,
   start: Start,
   speed: Speed,
 ) {
-  title = samples.make(recipe)
+  title = recipes.make(recipe)
   position = position_of(title, start)
-  held = title.ranges(Holding { ..holding, has_indexes: true })
+  held = recipes.ranges_of(title, Holding { ..holding, has_indexes: true })
   wait = (try arriving.mount_ranges(title.bytes, held).resuming_delay(position, speed)).micros()
   expect not stalls(title, held, position, speed, wait)
   if wait > 0 { expect stalls(title, held, position, speed, wait - 1) }

@@ -3,10 +3,11 @@
 
 import arriving { File, Volume }
 
-import ./samples { Recipe, Sample }
+import ./recipes { Recipe, Speed }
+import ./samples { Sample }
 
 test "every prefix mounts, and gives only right listings and right bytes" (recipe: Recipe) {
-  sample = samples.make(recipe)
+  sample = recipes.make(recipe)
   listings = sample.listings()
   for block_count in 1..=sample.layout.block_count() {
     prefix = sample.prefix(block_count)
@@ -46,7 +47,7 @@ fn expect_right_file(volume: Volume, prefix: [u8], file: File, contents: [u8]) {
 }
 
 test "data blocks come by earliest deadline, and each is ready once it's in" (recipe: Recipe) {
-  sample = samples.make(recipe)
+  sample = recipes.make(recipe)
   var expected = List<(Int, Int, Int)>()
   for i, file in sample.files {
     for offset in 0..file.size by recipe.block_size {
@@ -74,7 +75,7 @@ test "data blocks come by earliest deadline, and each is ready once it's in" (re
 test "an index block is started only when the one before has no room for an entry" (
   recipe: Recipe,
 ) {
-  unused = samples.make(recipe).index_blocks().values()
+  unused = recipes.make(recipe).index_blocks().values()
   expect unused[..unused.size - 1].all(size => 0 <= size < 8)
 }
 
@@ -107,13 +108,11 @@ fn stalls(sample: Sample, speed: Int, delay: Int) -> Bool {
   false
 }
 
-type Speed = Int where 1 <= it <= 20_000
-
 test "playing never stalls after the delay, and would a microsecond sooner" (
   recipe: Recipe,
   speed: Speed,
 ) {
-  sample = samples.make(recipe)
+  sample = recipes.make(recipe)
   delay = (try sample.layout.starting_delay(speed)).micros()
   expect not stalls(sample, speed, delay)
   if delay > 0 { expect stalls(sample, speed, delay - 1) }
@@ -124,7 +123,7 @@ test "the reader gives the layout's delay, by the time that it lists the root" (
   speed: Speed,
   any_speed: arriving.Rate,
 ) {
-  sample = samples.make(recipe)
+  sample = recipes.make(recipe)
   for block_count in 1..=sample.layout.block_count() {
     volume = arriving.mount(sample.prefix(block_count))
     delay = volume.starting_delay(speed) catch :not_ready {
@@ -176,7 +175,7 @@ fn refuses_something(sample: Sample, download: [u8]) -> Bool {
 }
 
 test "a flipped bit is noticed, and gives no wrong byte" (recipe: Recipe, position: u16, bit: u8) {
-  sample = samples.make(recipe)
+  sample = recipes.make(recipe)
   expect not refuses_something(sample, sample.bytes)
 
   var download = copy sample.bytes
@@ -185,9 +184,9 @@ test "a flipped bit is noticed, and gives no wrong byte" (recipe: Recipe, positi
 }
 
 test "a download that's resumed from another edition gives none of that one's bytes" {
-  file = samples.FileRecipe { folder: 1, name_size: 9, size: 900, start: 0, rate: 2 }
+  file = recipes.FileRecipe { folder: 1, name_size: 9, size: 900, start: 0, rate: 2 }
   recipe = Recipe { files: [file, file], has_empty_folders: false, block_size: 64 }
-  (first, second) = (samples.make(recipe, seed: 1), samples.make(recipe, seed: 2))
+  (first, second) = (recipes.make(recipe, seed: 1), recipes.make(recipe, seed: 2))
 
   // The first map is in the second block, and until then the editions are the same.
   for block_count in 2..first.layout.block_count() {

@@ -2,7 +2,9 @@
 
 import arriving { BlockSize, ReadError }
 
-import ./samples { Recipe, Sample, block_ranges, byte_ranges, indexes_of_l }
+import ./recipes { Recipe }
+import ./samples { Sample }
+import ./titles { block_ranges, byte_ranges, indexes_of_l }
 
 fn fetch_from(download: [u8], at: Size, edit into: [u8]) fails ReadError {
   into.copy_from(download.slice(at, at + into.size) else fail :not_ready)
@@ -65,11 +67,11 @@ test "streaming gives the same answers, on a whole, partial or damaged download"
   recipe: Recipe,
   position: u32,
 ) {
-  expect_same_answers(samples.make(recipe), position)
+  expect_same_answers(recipes.make(recipe), position)
 }
 
 test "and so it does with large blocks" (recipe: Recipe, block_size: BlockSize, position: u32) {
-  expect_same_answers(samples.scaled(recipe, block_size), position)
+  expect_same_answers(recipes.scaled(recipe, block_size), position)
 }
 
 test "and with full maps" {
@@ -90,7 +92,7 @@ fn catch_up_but_for(edit volume: arriving.Volume, bytes: [u8], bad_block: Size?)
 }
 
 test "a fetch that fails in a recheck leaves the volume as it was" {
-  bytes = samples.title_l().bytes
+  bytes = titles.title_l().bytes
   var volume = arriving.mount_ranges(bytes, indexes_of_l())
   expect catch_up_but_for(edit volume, bytes, 502) fails LinkDown { block: 502 }
   expect volume.bytes_in() == 12_288
@@ -100,7 +102,7 @@ test "a fetch that fails in a recheck leaves the volume as it was" {
 }
 
 test "one that fails at a new index block leaves what's before it readable" {
-  bytes = samples.title_l().bytes
+  bytes = titles.title_l().bytes
   var volume = arriving.mount(bytes[..4_096])
   expect catch_up_but_for(edit volume, bytes, 1_014) fails LinkDown { block: 1_014 }
   expect volume.bytes_in() == 4_153_344
