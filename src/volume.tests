@@ -1,12 +1,8 @@
 import codec
 import crc
 
+import ../tests/downloads { fetch_from }
 import ./catalog { File }
-
-// A `fetch` for a prefix that's in memory.
-fn fetch_from(prefix: [u8], at: Size, edit into: [u8]) fails ReadError {
-  into.copy_from(prefix.slice(at, at + into.size) else fail :not_ready)
-}
 
 const long_name = "n".repeat(99)
 

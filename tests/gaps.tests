@@ -2,7 +2,7 @@
 
 import arriving { ByteRange, File, Volume }
 
-import ./downloads { fetch_held, with_gaps }
+import ./downloads { Twins, fetch_held, with_gaps }
 import ./model
 import ./recipes { Holding, Recipe }
 import ./samples { Sample }
@@ -188,17 +188,12 @@ test "any ranges that have the header mount, and give just what's in them" (
 
 test "and so does catching up, whatever was held before" (recipe: Recipe, holdings: [Holding; 3]) {
   title = recipes.make(recipe)
-  var plain = arriving.mount(title.bytes[..20]), streamed = copy plain, unread = 0
-  var before = List<ByteRange>()
+  var twins = Twins(arriving.mount(title.bytes[..20])), before = List<ByteRange>(), unread = 0
   for holding in holdings {
     held = recipes.ranges_of(title, holding)
-    download = with_gaps(title.bytes, held)
-    var fetched = List<Int>()
-    plain.catch_up_ranges(download, held)
-    streamed.catch_up_ranges_with(held, (at, edit into) => {
-      fetched.push(at / title.layout.block_size)
-      fetch_held(download, held, at, edit into)
-    })
+    twins = twins.after_ranges(title.bytes, held)
+    expect twins.error is none
+    fetched = twins.fetched.map(fetch => fetch.at / title.layout.block_size)
 
     // Beside the new index blocks and those that it has to recheck, it may fetch the header and one
     // that it has read.
@@ -209,7 +204,7 @@ test "and so does catching up, whatever was held before" (recipe: Recipe, holdin
 
     before = held
     unread = next_unread(title, held, unread)
-    expect_just(plain, title, held, unread)
-    expect_just(streamed, title, held, unread)
+    expect_just(twins.plain, title, held, unread)
+    expect_just(twins.streamed, title, held, unread)
   }
 }

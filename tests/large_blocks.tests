@@ -3,6 +3,7 @@
 
 import arriving { BlockSize, File }
 
+import ./downloads { read_whole }
 import ./recipes { Recipe }
 import ./samples { Sample }
 
@@ -25,10 +26,6 @@ test "damage to any byte of a block of the default size is noticed" {
   }
 }
 
-fn read_whole(download: [u8], file: File) -> List<u8> {
-  arriving.mount(download).read(download, file.path, 0, file.size)
-}
-
 test "damage is noticed in each block of a long read, whatever the block size" (
   block_size: BlockSize,
   position: u16,
@@ -39,7 +36,7 @@ test "damage is noticed in each block of a long read, whatever the block size" (
     for at in [Int(position) % block_size, block_size - 1] {
       var download = copy sample.bytes
       download[start + at] ^= 1
-      expect read_whole(download, file) fails :damaged(offset) and offset == start
+      expect read_whole(download, "a", file.size) fails :damaged(offset) and offset == start
     }
   }
 }

@@ -5,12 +5,14 @@ import random
 import sha256
 import xxh
 
-import arriving { BlockSize, File }
+import arriving { BlockSize }
 
-// A volume of one file, which is needed all at once.
-fn title_of(contents: List<u8>, block_size: BlockSize = 4_096) -> List<u8> {
-  file = File { path: "notes.db", size: contents.size, first_needed: 0s, rate: none }
-  arriving.plan([file], [], block_size).write([contents])
+import ./downloads { read_whole }
+import ./titles
+
+// A title of one file, which is needed all at once.
+fn notes(contents: List<u8>, block_size: BlockSize) -> List<u8> {
+  titles.title_of("notes.db", contents, none, block_size)
 }
 
 fn page(value: u8) -> List<u8> {
@@ -19,7 +21,7 @@ fn page(value: u8) -> List<u8> {
   bytes
 }
 
-fn database(values: [u8]) -> List<u8> { title_of(values.flat_map(page)) }
+fn database(values: [u8]) -> List<u8> { notes(values.flat_map(page), 4_096) }
 
 fn read_page(download: [u8], number: Size) -> List<u8> {
   arriving.mount(download).read(download, "notes.db", number * 4_096, 4_096)
@@ -83,23 +85,20 @@ fn pages(kind: Checksum, size: PageSize, seed: Int) -> List<u8> {
 // Puts each block of both editions in each place of the first. Block 0 is left alone, since it's
 // what says which title this is.
 fn expect_misplaced_blocks_named(contents: List<u8>, revised: List<u8>, block_size: BlockSize) {
-  title = title_of(contents, block_size)
-  both = title + title_of(revised, block_size)
+  title = notes(contents, block_size)
+  both = title + notes(revised, block_size)
   for start in block_size..title.size by block_size {
     var download = copy title
     for block in both.chunks(block_size) {
       download[start..start + block_size].copy_from(block)
       if download == title {
-        expect read_whole(download, contents.size) == contents
+        expect read_whole(download, "notes.db", contents.size) == contents
       } else {
-        expect read_whole(download, contents.size) fails :damaged(offset) and offset == start
+        expect read_whole(download, "notes.db", contents.size) fails :damaged(offset)
+          and offset == start
       }
     }
   }
-}
-
-fn read_whole(download: [u8], size: Size) -> List<u8> {
-  arriving.mount(download).read(download, "notes.db", 0, size)
 }
 
 test "a misplaced block is named, whatever checksum the pages have" (
@@ -112,12 +111,12 @@ test "a misplaced block is named, whatever checksum the pages have" (
 
 test "and so it is when the file is a row of volumes" (size: PageSize, seed: u16) {
   var rng = random.new(seed)
-  row = List.filled_by(4, _ => title_of(rng.bytes(2 * size), size))
+  row = List.filled_by(4, _ => notes(rng.bytes(2 * size), size))
   expect_misplaced_blocks_named(row.join([]), row.reversed().join([]), size)
 }
 
 test "or a volume that has several index blocks" (size: PageSize, seed: u16) {
   var rng = random.new(seed)
-  inner = List.filled_by(2, _ => title_of(rng.bytes(page_count * size), size))
+  inner = List.filled_by(2, _ => notes(rng.bytes(page_count * size), size))
   expect_misplaced_blocks_named(inner[0], inner[1], size)
 }

@@ -2,7 +2,7 @@
 
 import arriving { ByteRange }
 
-import ./downloads
+import ./downloads { Fetch, Twins }
 import ./model
 import ./recipes { Holding, Recipe }
 import ./samples { Sample }
@@ -39,10 +39,7 @@ test "so it is if the gaps that were filled are then given as a prefix" {
   expect volume.bytes_in() == 12_288
 
   volume.catch_up(download[..100 * 4_096])
-  expect volume.catch_up(download) fails :damaged(2_056_192)
-  expect volume.catch_up_with(download.size, (at, edit into) => {
-    into.copy_from(download[at..at + into.size])
-  }) fails :damaged(2_056_192)
+  expect Twins(volume).after_prefix(download).error == :damaged(2_056_192)
 }
 
 test "a single range is a gap, if it starts after the first byte" {
@@ -50,24 +47,15 @@ test "a single range is a gap, if it starts after the first byte" {
   download = with_flips(bytes, [502])
   var volume = arriving.mount(bytes)
   volume.catch_up_ranges(bytes, block_ranges([(600, 1_202)]))
-  expect volume.catch_up(download) fails :damaged(2_056_192)
-  expect volume.catch_up_with(download.size, (at, edit into) => {
-    into.copy_from(download[at..at + into.size])
-  }) fails :damaged(2_056_192)
-
-  expect volume.bytes_in() == 2_469_888
+  after = Twins(volume).after_prefix(download)
+  expect after.error == :damaged(2_056_192) and after.plain.bytes_in() == 2_469_888
 }
 
 test "a prefix that's cut back isn't a gap, so nothing is rechecked" {
   bytes = titles.title_l().bytes
-  var volume = arriving.mount(bytes), fetches = List<(Int, Int)>()
-  volume.catch_up(bytes[..100 * 4_096])
-  volume.catch_up_with(bytes.size, (at, edit into) => {
-    fetches.push((at, into.size))
-    into.copy_from(bytes[at..at + into.size])
-  })
-
-  expect fetches == [(0, 20), (1_014 * 4_096, 4_096)]
+  after = Twins(arriving.mount(bytes)).after_prefix(bytes[..100 * 4_096]).after_prefix(bytes)
+  expect after.error is none
+  expect after.fetched == [Fetch { at: 0, size: 20 }, Fetch { at: 1_014 * 4_096, size: 4_096 }]
 }
 
 test "a damaged index block that's dropped is only sent for by a fresh mount" {
@@ -180,15 +168,9 @@ test "the first damaged one of those that are new or beside a new block is named
   (before, held) = (recipes.ranges_of(title, holdings[0]), recipes.ranges_of(title, holdings[1]))
   var volume = arriving.mount(title.bytes)
   volume.catch_up_ranges(title.bytes, before)
-  bytes_in = volume.bytes_in()
 
   sent = with_damage(title, model.indexes_by_new(title, before, held), damages)
   first = first_damaged(title, sent) else return
-  download = downloads.with_gaps(sent, held)
-  expect volume.catch_up_ranges(download, held) fails :damaged(first)
-  expect volume.catch_up_ranges_with(held, (at, edit into) => {
-    downloads.fetch_held(download, held, at, edit into)
-  }) fails :damaged(first)
-
-  expect volume.bytes_in() == bytes_in
+  after = Twins(volume).after_ranges(sent, held)
+  expect after.error == :damaged(first) and after.plain.bytes_in() == volume.bytes_in()
 }

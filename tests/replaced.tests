@@ -2,16 +2,11 @@
 
 import arriving { ByteRange, File, ReadError, Volume }
 
-import ./downloads
+import ./downloads { Twins, outcome }
 import ./model
 import ./recipes { Holding, Recipe }
 import ./samples { Sample }
-import ./titles { block_ranges, byte_ranges }
-
-fn title_of(path: Str, contents: List<u8>) -> List<u8> {
-  arriving.plan([File { path, size: contents.size, first_needed: 0s, rate: 64_000 }])
-    .write([contents])
-}
+import ./titles { block_ranges, byte_ranges, title_of }
 
 const old_sound = List.filled(40_960, u8(1))
 
@@ -97,26 +92,6 @@ fn revised(sample: Sample, revision: Revision, position: u16) -> Sample {
   Sample { ..sample, bytes: layout.write(contents), files, contents, layout }
 }
 
-data Attempt { volume: Volume, error: ReadError?, fetched: List<Int> }
-
-// Catches up a copy of the volume in both ways, which have to agree.
-fn attempt(volume: Volume, download: [u8]) -> Attempt {
-  var plain = copy volume, streamed = copy volume, fetched = List<Int>()
-  error = failure_of(() => plain.catch_up(download))
-  expect error == failure_of(() => streamed.catch_up_with(download.size, (at, edit into) => {
-    fetched.push(at)
-    into.copy_from(download[at..at + into.size])
-  }))
-
-  expect streamed.bytes_in() == plain.bytes_in()
-  Attempt { volume: plain, error, fetched }
-}
-
-fn failure_of(call: fn() fails ReadError) -> ReadError? {
-  call() catch error { return error }
-  none
-}
-
 // Where each index block starts that's wholly within the title's first `size` bytes.
 fn indexes_within(title: Sample, size: Size) -> List<Int> {
   block_size = title.layout.block_size
@@ -169,19 +144,19 @@ test "an undamaged download is called replaced just when it disagrees with what 
   }
 
   for size in sizes {
-    after = attempt(volume, second.bytes[..size])
+    after = Twins(volume).after_prefix(second.bytes[..size])
     if disagrees(first, size_read, second, size) {
-      expect after.error == :replaced and after.volume.bytes_in() == volume.bytes_in()
-      if size == second.bytes.size { expect_whole_title(after.volume, first) }
+      expect after.error == :replaced and after.plain.bytes_in() == volume.bytes_in()
+      if size == second.bytes.size { expect_whole_title(after.plain, first) }
     } else {
-      expect after.error is none and after.volume.is_complete() == (size == second.bytes.size)
-      if after.volume.is_complete() { expect_whole_title(after.volume, second) }
+      expect after.error is none and after.plain.is_complete() == (size == second.bytes.size)
+      if after.plain.is_complete() { expect_whole_title(after.plain, second) }
 
       // Beside the new index blocks, it may fetch the header and one that it has read.
       indexes = indexes_within(second, size)
       new_indexes = indexes.count(at => at + volume.block_size() > size_read)
       expect after.fetched.size <= new_indexes + 2
-      expect after.fetched.all(at => at == 0 or indexes.has(at))
+      expect after.fetched.all(fetch => fetch.at == 0 or indexes.has(fetch.at))
     }
   }
 }
@@ -197,17 +172,17 @@ test "a new edition's damaged index is named, so that mending it leads to the an
   for at in indexes_within(second, second.bytes.size) {
     var download = copy second.bytes
     download[at + second.layout.block_size - 1] ^= 1
-    expect attempt(volume, download).error == :damaged(at)
+    expect Twins(volume).after_prefix(download).error == :damaged(at)
   }
 }
 
 // The download either passes, or is refused for a block that really is wrong.
 fn expect_only_damaged(volume: Volume, title: Sample, download: [u8]) {
-  after = attempt(volume, download)
+  after = Twins(volume).after_prefix(download)
   error = after.error else return
   :damaged(at) = error else panic("damage was reported as: {error}")
   expect download[at..][..volume.block_size()] != title.bytes[at..][..volume.block_size()]
-  expect after.volume.bytes_in() >= min(volume.bytes_in(), at)
+  expect after.plain.bytes_in() >= min(volume.bytes_in(), at)
 }
 
 test "damage to any block isn't called replaced" (recipe: Recipe, positions: [u16; 3]) {
@@ -237,7 +212,7 @@ test "nor is a download that's resumed from another edition" (
   for join in 1..min(first.bytes.size, second.bytes.size) by 29 {
     if first.bytes[..join] == second.bytes[..join] { continue }
 
-    after = attempt(volume, first.bytes[..join] + second.bytes[join..])
+    after = Twins(volume).after_prefix(first.bytes[..join] + second.bytes[join..])
     expect after.error is none | some(:damaged(_))
   }
 }
@@ -258,24 +233,11 @@ test "nor is a title whose first block is that of a volume inside it" (recipe: R
 
   download = inner.prefix(1) + title.bytes[block_size..]
   expect_only_damaged(arriving.mount(title.bytes), title, download)
-  expect attempt(arriving.mount(title.prefix(1)), download).error is none | some(:damaged(_))
+  expect Twins(arriving.mount(title.prefix(1))).after_prefix(download).error is none
+    | some(:damaged(_))
 }
 
 // ## With gaps
-
-// Catches up a copy of the volume in both ways, with junk in the gaps, and returns the failure.
-fn failure_with_gaps(volume: Volume, bytes: [u8], held: [ByteRange]) -> ReadError? {
-  download = downloads.with_gaps(bytes, held)
-  var plain = copy volume, streamed = copy volume
-  error = failure_of(() => plain.catch_up_ranges(download, held))
-  expect error == failure_of(() => streamed.catch_up_ranges_with(held, (at, edit into) => {
-    downloads.fetch_held(download, held, at, edit into)
-  }))
-
-  expect streamed.bytes_in() == plain.bytes_in()
-  if error is some(:replaced) { expect plain.bytes_in() == volume.bytes_in() }
-  error
-}
 
 fn with_other_byte(title: Sample, at: Size) -> List<u8> {
   var contents = copy title.contents
@@ -293,8 +255,8 @@ test "an edition is called damaged where a gap keeps its difference from being c
     (block_ranges([(0, 0), (1_014, 1_014)]), ReadError.damaged(4_153_344)),
     (block_ranges([(502, 502)]), ReadError.damaged(502 * 4_096)),
   ] {
-    expect failure_with_gaps(volume, edition, held) == error
-    expect failure_of(() => volume.catch_up_ranges(edition, held)) == error
+    expect Twins(volume).after_ranges(edition, held).error == error
+    expect outcome(() => volume.catch_up_ranges(edition, held)) == :refusal(error)
     expect volume.bytes_in() == 12_288
   }
 
@@ -306,7 +268,7 @@ test "a difference before the gap is enough to call it replaced" {
   title = titles.title_l()
   volume = arriving.mount(title.bytes[..each(4_096, 600 * 4_096, title.bytes.size)])
   held = block_ranges([(0, 0), (1_014, 1_014)])
-  expect failure_with_gaps(volume, with_other_byte(title, 0), held) == :replaced
+  expect Twins(volume).after_ranges(with_other_byte(title, 0), held).error == :replaced
 }
 
 test "another volume's first block is a stray if this title's index is beyond the gap" {
@@ -315,16 +277,16 @@ test "another volume's first block is a stray if this title's index is beyond th
   download = other[..4_096] + title.bytes[4_096..]
   volume = arriving.mount(title.bytes[..each(4_096, 600 * 4_096)])
   held = block_ranges([(0, 0), (502, 502)])
-  expect failure_with_gaps(volume, download, held) == :damaged(0)
-  expect failure_with_gaps(volume, other, held) == :replaced
+  expect Twins(volume).after_ranges(download, held).error == :damaged(0)
+  expect Twins(volume).after_ranges(other, held).error == :replaced
 }
 
 test "or if this title's blocks are held past that volume's end" {
   title = titles.title_l()
   download = old_title()[..4_096] + title.bytes[4_096..]
   volume = arriving.mount(title.prefix(1))
-  expect failure_with_gaps(volume, download, block_ranges([(0, 0), (11, 11)])) == :damaged(0)
-  expect failure_with_gaps(volume, download, byte_ranges([(0, 4_096), (50_000, 55_000)]))
+  expect Twins(volume).after_ranges(download, block_ranges([(0, 0), (11, 11)])).error == :damaged(0)
+  expect Twins(volume).after_ranges(download, byte_ranges([(0, 4_096), (50_000, 55_000)])).error
     == :replaced
 }
 
@@ -334,7 +296,7 @@ test "a stray first block is named ahead of a later index block that's rechecked
   download[503 * 4_096 - 1] ^= 1
   volume = arriving.mount_ranges(title.bytes, block_ranges([(0, 0), (502, 502)]))
   held = block_ranges([(0, 0), (502, 503), (1_014, 1_014)])
-  expect failure_with_gaps(volume, download, held) == :damaged(0)
+  expect Twins(volume).after_ranges(download, held).error == :damaged(0)
 }
 
 test "another edition's index block is damage, if this title's follows it" {
@@ -342,7 +304,7 @@ test "another edition's index block is damage, if this title's follows it" {
   download = with_other_byte(title, 3_000_000)[..503 * 4_096] + title.bytes[503 * 4_096..]
   volume = arriving.mount_ranges(title.bytes, titles.indexes_of_l())
   held = titles.indexes_of_l() + block_ranges([(501, 503)])
-  expect failure_with_gaps(volume, download, held) == :damaged(502 * 4_096)
+  expect Twins(volume).after_ranges(download, held).error == :damaged(502 * 4_096)
 }
 
 test "an undamaged edition with gaps is called replaced just when it mounts and disagrees" (
@@ -359,7 +321,7 @@ test "an undamaged edition with gaps is called replaced just when it mounts and 
     range => ByteRange { ..range, end: min(range.end, second.bytes.size) }
   )
 
-  error = failure_with_gaps(arriving.mount(first.bytes[..size_read]), second.bytes, held)
+  error = Twins(arriving.mount(first.bytes[..size_read])).after_ranges(second.bytes, held).error
 
   // A fresh mount reads the index blocks that a prefix of `reached` bytes has.
   is_held = model.held_blocks(second, held)
@@ -390,7 +352,7 @@ test "damage to any block isn't called replaced, whatever the gaps" (
     flipped[block_size - 1 - Int(positions[1]) % block_size] ^= 1
     for wrong in [flipped[..], blocks[Int(positions[2]) % blocks.size]] {
       download[n * block_size..][..block_size].copy_from(wrong)
-      if failure_with_gaps(volume, download, held) is some(error) {
+      if Twins(volume).after_ranges(download, held).error is some(error) {
         expect error == :damaged(n * block_size)
       }
     }

@@ -1,20 +1,11 @@
-// The `_with` calls have loops of their own, so they're compared with the calls on bytes in memory.
+// The `_with` calls get their bytes in their own way, so they're compared with the calls on memory.
 
-import arriving { BlockSize, ReadError }
+import arriving { BlockSize }
 
+import ./downloads { Twins, fetch_from, outcome }
 import ./recipes { Recipe }
 import ./samples { Sample }
 import ./titles { block_ranges, byte_ranges, indexes_of_l }
-
-fn fetch_from(download: [u8], at: Size, edit into: [u8]) fails ReadError {
-  into.copy_from(download.slice(at, at + into.size) else fail :not_ready)
-}
-
-type Outcome<T> = answer(T) | refusal(ReadError)
-
-fn outcome<T>(call: fn() -> T fails ReadError) -> Outcome<T> {
-  :answer(call() catch error { return :refusal(error) })
-}
 
 fn expect_same_writing(sample: Sample) {
   var streamed = List<u8>()
@@ -27,15 +18,10 @@ fn expect_same_writing(sample: Sample) {
 }
 
 fn expect_same_reading(sample: Sample, download: [u8]) {
-  var plain = arriving.mount(download[..20])
-  var streamed = arriving.mount_with(20, (at, edit into) => fetch_from(download, at, edit into))
-  expect outcome(
-    () => streamed.catch_up_with(
-      download.size,
-      (at, edit into) => fetch_from(download, at, edit into),
-    )
-  ) == outcome(() => plain.catch_up(download))
-  expect streamed.bytes_in() == plain.bytes_in()
+  Twins { plain, streamed, .. } = Twins {
+    plain: arriving.mount(download[..20]),
+    streamed: arriving.mount_with(20, (at, edit into) => fetch_from(download, at, edit into)),
+  }.after_prefix(download)
 
   for file in sample.files {
     ready = samples.ready_size(plain, file.path) else 0

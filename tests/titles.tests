@@ -1,8 +1,19 @@
 // The fixed titles that tests use, and ways to write down ranges of them.
 
-import arriving { ByteRange, File }
+import arriving { BlockSize, ByteRange, File, Rate }
 
 import ./samples { Sample, of_files }
+
+// The bytes of a title that has one file, which is needed from the start.
+pub fn title_of(
+  path: Str,
+  contents: List<u8>,
+  rate: Rate? = 64_000,
+  block_size: BlockSize = 4_096,
+) -> List<u8> {
+  file = File { path, size: contents.size, first_needed: 0s, rate }
+  arriving.plan([file], [], block_size).write([contents])
+}
 
 // A short book, whose only index is block 0. The cover is blocks 1 and 2, one.opus is 3 to 7 and 9
 // to 13, the map is 8, and two.opus is 14 to 23.
