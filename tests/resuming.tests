@@ -1,12 +1,39 @@
 // What to download, and how long to wait, to start listening anywhere.
 
-import arriving { ByteRange, File }
+import arriving { ByteRange, File, Volume }
 
 import ./downloads
 import ./model { DataBlock }
 import ./recipes { Holding, Recipe, Speed }
 import ./samples { Sample, played_at }
 import ./titles { block_ranges, byte_ranges, indexes_of_l }
+
+// A listener's download of a title, with junk in its gaps, and the volume that follows it.
+type Player { title: read Sample, held: List<ByteRange>, download: List<u8>, volume: Volume }
+
+fn Player.new(title: Sample, held: [ByteRange]) -> Player {
+  from title
+
+  download = downloads.with_gaps(title.bytes, held)
+  Player { title, held, volume: arriving.mount_ranges(download, held), download }
+}
+
+// Downloads these ranges as well, and catches up.
+fn Player.get(edit self, ranges: [ByteRange]) {
+  @held.extend(ranges)
+  @download = downloads.with_gaps(@title.bytes, @held)
+  @volume.catch_up_ranges(@download, @held)
+}
+
+fn Player.get_list(edit self, position: Duration) { @get(@volume.to_download(position)) }
+
+// Returns false if some of a file's bytes aren't ready, and otherwise expects the right ones.
+fn Player.can_read(self, file: Size, at: Size, size: Size) -> Bool {
+  path = @title.files[file].path
+  bytes = @volume.read(@download, path, at, size) catch :not_ready { return false }
+  expect bytes == @title.contents[file][at..at + size]
+  true
+}
 
 test "the list has the cover, a chapter's first block, and what's played from the position on" {
   volume = arriving.mount(titles.title_b().prefix(1))
@@ -39,14 +66,12 @@ test "a block is needed until its last byte has finished" {
 
 test "the byte that's playing is listed, even if it's the last of its block" {
   title = titles.title_l()
-  var volume = arriving.mount_ranges(title.bytes, indexes_of_l())
-  expect volume.to_download(499.9999s) == block_ranges([(1, 1), (500, 1_202)])
-  expect volume.resuming_delay(499.9999s, 65_536) == 1.4999s
+  var player = Player(title, indexes_of_l())
+  expect player.volume.to_download(499.9999s) == block_ranges([(1, 1), (500, 1_202)])
+  expect player.volume.resuming_delay(499.9999s, 65_536) == 1.4999s
 
-  held = indexes_of_l() + volume.to_download(499.9999s)
-  download = downloads.with_gaps(title.bytes, held)
-  volume.catch_up_ranges(download, held)
-  expect volume.read(download, "long.opus", 2_047_999, 1) == [title.contents[0][2_047_999]]
+  player.get_list(499.9999s)
+  expect player.can_read(0, 2_047_999, 1)
 }
 
 test "the list leaves out what's held, and has what's been dropped" {
@@ -65,17 +90,16 @@ test "the list leaves out what's held, and has what's been dropped" {
 }
 
 test "the index blocks come first, one at a time" {
-  bytes = titles.title_l().bytes
-  var held = byte_ranges([(0, 20)]), volume = arriving.mount_ranges(bytes, held)
+  title = titles.title_l()
+  var player = Player(title, byte_ranges([(0, 20)]))
   for block in [0, 502, 1_014] {
-    expect volume.to_download(1_100s) == block_ranges([(block, block)])
-    expect volume.resuming_delay(1_100s, 32_768) fails :not_ready
-    held.extend(volume.to_download(1_100s))
-    volume.catch_up_ranges(downloads.with_gaps(bytes, held), held)
+    expect player.volume.to_download(1_100s) == block_ranges([(block, block)])
+    expect player.volume.resuming_delay(1_100s, 32_768) fails :not_ready
+    player.get_list(1_100s)
   }
 
-  expect volume.to_download(1_100s) == block_ranges([(1, 1), (1_103, 1_202)])
-  expect volume.resuming_delay(1_100s, 32_768) == 2s
+  expect player.volume.to_download(1_100s) == block_ranges([(1, 1), (1_103, 1_202)])
+  expect player.volume.resuming_delay(1_100s, 32_768) == 2s
 }
 
 test "a book with no files is just its index block" {
@@ -121,15 +145,13 @@ test "a damaged index block is listed again" {
 
 test "a row of ranges with index blocks between them is one range, which completes the volume" {
   title = titles.title_l()
-  var volume = arriving.mount_ranges(title.bytes, indexes_of_l())
-  expect volume.to_download(0s) == byte_ranges([(4_096, 4_927_488)])
-  expect volume.resuming_delay(0s, 65_536) == 0.5s
+  var player = Player(title, indexes_of_l())
+  expect player.volume.to_download(0s) == byte_ranges([(4_096, 4_927_488)])
+  expect player.volume.resuming_delay(0s, 65_536) == 0.5s
 
-  held = volume.to_download(0s) + block_ranges([(0, 0)])
-  download = downloads.with_gaps(title.bytes, held)
-  volume.catch_up_ranges(download, held)
-  expect volume.is_complete() and volume.to_download(0s) == []
-  expect volume.read(download, "long.opus", 0, 4_915_200) == title.contents[0]
+  player.get_list(0s)
+  expect player.volume.is_complete() and player.volume.to_download(0s) == []
+  expect player.can_read(0, 0, 4_915_200)
 }
 
 test "an index block is only listed between two ranges" {
@@ -183,30 +205,24 @@ test "a data block that's held or isn't needed doesn't join ranges" {
 
 test "a chapter of variable bit rate is resumed by its byte, where the clock misses it" {
   title = titles.title_v()
-  held = recipes.ranges_of(title, Holding { pieces: [], has_indexes: true })
-  var volume = arriving.mount_ranges(title.bytes, held)
-  expect volume.to_download(660s) == block_ranges([(2_349, 4_697)])
-  expect volume.to_download(330s) == block_ranges([(1, 1), (1_292, 4_697)])
-  expect volume.resuming_delay(330s, 1_000_000) == 65.536ms
+  var player = Player(title, recipes.ranges_of(title, Holding { pieces: [], has_indexes: true }))
+  expect player.volume.to_download(660s) == block_ranges([(2_349, 4_697)])
+  expect player.volume.to_download(330s) == block_ranges([(1, 1), (1_292, 4_697)])
+  expect player.volume.resuming_delay(330s, 1_000_000) == 65.536ms
 
-  more = held + volume.to_download(330s)
-  download = downloads.with_gaps(title.bytes, more)
-  volume.catch_up_ranges(download, more)
-  expect volume.read(download, "1.opus", 5_280_000, 1) == [title.contents[0][5_280_000]]
+  player.get_list(330s)
+  expect player.can_read(0, 5_280_000, 1)
 }
 
 test "a picture that was first needed before the position is listed for its own" {
   title = titles.title_b()
-  var held = block_ranges([(0, 0)]), volume = arriving.mount_ranges(title.bytes, held)
-  held.extend(volume.to_download(6.5s))
-  volume.catch_up_ranges(downloads.with_gaps(title.bytes, held), held)
-  expect volume.read(title.bytes, "map.png", 0, 4_096) fails :not_ready
-  expect volume.to_download(4s) == block_ranges([(7, 9)])
+  var player = Player(title, block_ranges([(0, 0)]))
+  player.get_list(6.5s)
+  expect player.volume.read(title.bytes, "map.png", 0, 4_096) fails :not_ready
+  expect player.volume.to_download(4s) == block_ranges([(7, 9)])
 
-  held.extend(block_ranges([(7, 8)]))
-  download = downloads.with_gaps(title.bytes, held)
-  volume.catch_up_ranges(download, held)
-  expect volume.read(download, "map.png", 0, 4_096) == title.contents[2]
+  player.get(block_ranges([(7, 8)]))
+  expect player.can_read(2, 0, 4_096)
 }
 
 // ## Any tree, ranges and position
@@ -289,27 +305,24 @@ test "the list is just the needed blocks that aren't held, and the index blocks 
 // Downloads the list in order, and returns whether a needed block can't be read when it's due.
 fn stalls(title: Sample, held: [ByteRange], position: Duration, speed: Int, wait: Int) -> Bool {
   start = max(position.micros(), 0)
-  var volume = arriving.mount_ranges(title.bytes, held)
-  list = volume.to_download(position)
+  var player = Player(title, held)
+  list = player.volume.to_download(position)
   for each in needed_blocks(title, start) {
     file = title.files[each.file]
     due = max(played_at(file, each.start) - start, 0)
-    var left = Int(min(i128(wait + due) * speed / 8_000_000, title.bytes.size)), now = copy held
+    var left = Int(min(i128(wait + due) * speed / 8_000_000, title.bytes.size))
+    var sent = List<ByteRange>()
 
     // A listed block is in when all of it has been sent, even if part of it was held before.
     left -= left % title.layout.block_size
     for range in list {
-      now.push(ByteRange { ..range, end: min(range.end, range.start + left) })
+      sent.push(ByteRange { ..range, end: min(range.end, range.start + left) })
       left = max(left - (range.end - range.start), 0)
     }
 
-    download = downloads.with_gaps(title.bytes, now)
-    volume.catch_up_ranges(download, now)
-    bytes = volume.read(download, file.path, each.start, each.end - each.start) catch :not_ready {
-      return true
-    }
-
-    expect bytes == title.contents[each.file][each.start..each.end]
+    // Blocks come in order of their deadlines, so this is never less than was sent before.
+    player.get(sent)
+    if not player.can_read(each.file, each.start, each.end - each.start) { return true }
   }
 
   false
@@ -317,12 +330,9 @@ fn stalls(title: Sample, held: [ByteRange], position: Duration, speed: Int, wait
 
 // Downloads what's listed for a position, and expects that a file's byte then reads rightly.
 fn expect_brought(title: Sample, holding: Holding, position: Duration, file: Size, at: Size) {
-  held = recipes.ranges_of(title, Holding { ..holding, has_indexes: true })
-  var volume = arriving.mount_ranges(title.bytes, held)
-  more = held + volume.to_download(position)
-  download = downloads.with_gaps(title.bytes, more)
-  volume.catch_up_ranges(download, more)
-  expect volume.read(download, title.files[file].path, at, 1) == [title.contents[file][at]]
+  var player = Player(title, recipes.ranges_of(title, Holding { ..holding, has_indexes: true }))
+  player.get_list(position)
+  expect player.can_read(file, at, 1)
 }
 
 test "any byte can be sent for by its own position" (recipe: Recipe, holding: Holding) {
