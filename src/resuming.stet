@@ -2,6 +2,12 @@
 
 part of volume
 
+// Why a block is in the list to download, if it is.
+type Role =
+  | unlisted
+  | wanted(Micros)  // It's needed and isn't in, and is due this long after playing starts.
+  | joining         // It's an index block between two that are wanted, and has no deadline.
+
 // Returns the volume's bytes that are needed to play from `position` on, and aren't held. They're
 // whole blocks, in rising order, with neighbors joined. To save a request, two ranges that have
 // only an index block between them are joined too, with that block.
@@ -29,7 +35,7 @@ pub fn Volume.to_download(self, position: Duration) -> List<ByteRange> fails Rea
   }
 
   if @unread_index() is some(block) { return [@range_of(block)] }
-  @ranges_of(@listed_times(position))
+  @listed_ranges(@roles(position))
 }
 
 // Returns the shortest wait with which no block of `to_download(position)` is late, if that's
@@ -60,8 +66,8 @@ pub fn Volume.resuming_delay(self, position: Duration, speed: Rate) -> Duration?
 
   if @unread_index() is not none { fail :not_ready }
 
-  times = @listed_times(position)
-  demands = demands_of(times, @header.block_size)
+  roles = @roles(position)
+  demands = demands_of(roles, @header.block_size)
   prove every title: Title {
     if @follows(title) {
       every delay: Micros {
@@ -70,7 +76,7 @@ pub fn Volume.resuming_delay(self, position: Duration, speed: Rate) -> Duration?
       }
     }
   } by {
-    times_give_delay(self, times, title, max(position.micros(), 0))
+    roles_give_delay(self, roles, title, max(position.micros(), 0))
   }
 
   (try timing.shortest_delay(demands, speed)) * 1us
@@ -78,58 +84,56 @@ pub fn Volume.resuming_delay(self, position: Duration, speed: Rate) -> Duration?
 
 // Returns the first index block that hasn't been read, or fails if it can't be.
 fn Volume.unread_index(self) -> u32? fails ReadError {
-  if @fault is not none { fail :malformed(@next_index * @header.block_size) }
+  if @fault is not none { fail :malformed(@offset_of(u32(@next_index))) }
   if @next_index < @header.block_count { u32(@next_index) } else { none }
 }
 
-// Returns `due_times`, with each index block that joins two ranges due at the end of time. The list
-// and the wait both go by this, so the wait counts all that's sent.
-fn Volume.listed_times(self, position: Duration) -> List<Micros?> {
+// Returns each block's role. The list and the wait both go by this, so the wait counts all that's
+// sent.
+fn Volume.roles(self, position: Duration) -> List<Role> {
   require @next_index == @header.block_count
   claim result.size == @header.block_count
   claim every title: Title {
-    if @follows(title) { @are_listed_times(result, title, max(position.micros(), 0)) }
+    if @follows(title) { @are_roles(result, title, max(position.micros(), 0)) }
   }
 
   // A data block never joins two ranges, since nobody is sent for one that they hold or don't need.
-  var times = @due_times(position)
+  var roles = @data_roles(position)
   proof indexes_are_known(self)
   for done, index in @indexes {
     invariant every title: Title {
       if @follows(title) {
-        @has_joined(times, @indexes[..done], title, max(position.micros(), 0))
+        @has_joined(roles, @indexes[..done], title, max(position.micros(), 0))
       }
     }
 
     block = Int(index.block)
-    if has_time(times, block - 1) and has_time(times, block + 1) {
-      times[block] = timing.end_of_time
-    }
+    if is_wanted(roles, block - 1) and is_wanted(roles, block + 1) { roles[block] = :joining }
   }
 
-  times
+  roles
 }
 
-fn has_time(times: [Micros?], block: Int) -> Bool {
-  0 <= block < times.size and times[block] is not none
+fn is_wanted(roles: [Role], block: Int) -> Bool {
+  0 <= block < roles.size and roles[block] is :wanted(_)
 }
 
-// Returns how long after playing starts each block is due, or none if it's in or isn't needed.
-fn Volume.due_times(self, position: Duration) -> List<Micros?> {
+// Returns the roles before any ranges are joined, when each block is either wanted or unlisted.
+fn Volume.data_roles(self, position: Duration) -> List<Role> {
   // A header can state any count, so this waits until the maps have borne it out.
   require @next_index == @header.block_count
   claim result.size == @header.block_count
   claim every title: Title {
-    if @follows(title) { @are_due_times(result, title, max(position.micros(), 0)) }
+    if @follows(title) { @are_data_roles(result, title, max(position.micros(), 0)) }
   }
 
   start = max(position, 0s).micros()
-  var times = List<Micros?>.filled(@next_index, none)
+  var roles = List.filled(@next_index, Role.unlisted)
   for number, file in @tree.files {
     invariant every title: Title {
       if @follows(title) {
-        @has_no_wrong_time(times, title, start) and every done in @tree.files[..number] {
-          @has_times_of(times, done.places, title, start)
+        @has_no_wrong_role(roles, title, start) and every done in @tree.files[..number] {
+          @has_roles_of(roles, done.places, title, start)
         }
       }
     }
@@ -137,70 +141,73 @@ fn Volume.due_times(self, position: Duration) -> List<Micros?> {
     for n, place in file.places {
       invariant every title: Title {
         if @follows(title) {
-          @has_no_wrong_time(times, title, start)
+          @has_no_wrong_role(roles, title, start)
             and (every done in @tree.files[..number] {
-              @has_times_of(times, done.places, title, start)
+              @has_roles_of(roles, done.places, title, start)
             })
-            and @has_times_of(times, file.places[..n], title, start)
+            and @has_roles_of(roles, file.places[..n], title, start)
         }
       }
 
       proof place_is_timed(self, number, n, start)
       is_in = @end_of_run(place.block) > place.block
-      times[place.block] = if is_in { none } else { file.track.due(n, @header.block_size, start) }
+      if not is_in and file.track.due(n, @header.block_size, start) is some(due) {
+        roles[place.block] = :wanted(due)
+      }
     }
   }
 
   prove every title: Title {
-    every block, time in times {
-      if @follows(title) and title.needs(block, start) { @is_due_time(time, title, block, start) }
+    every block, role in roles {
+      if @follows(title) and title.needs(block, start) { @is_data_role(role, title, block, start) }
     }
   } by {
     needed_block_is_mapped(self, title, block, start)
   }
 
-  times
+  roles
 }
 
-// Returns the bytes of the blocks that have a time.
-fn Volume.ranges_of(self, times: [Micros?]) -> List<ByteRange> {
-  require times.size == @header.block_count
+// Returns the bytes of the blocks that are listed.
+fn Volume.listed_ranges(self, roles: [Role]) -> List<ByteRange> {
+  require roles.size == @header.block_count
   claim ranges.are_joined(result)
   claim every at: Size {
     covers(result, at)
-      == (at / @header.block_size < times.size and times[at / @header.block_size] is not none)
+      == (at / @header.block_size < roles.size and roles[at / @header.block_size] is not :unlisted)
   }
 
   var list = List<ByteRange>()
-  for block, time in times {
-    if time is not none { ranges.add(edit list, @range_of(u32(block))) }
+  for block, role in roles {
+    if role is not :unlisted { ranges.add(edit list, @range_of(u32(block))) }
   }
 
   list
 }
 
-// Returns what a download of just the blocks that have a time has to meet.
-fn demands_of(times: [Micros?], block_size: BlockSize) -> List<Demand> {
-  require times.size <= u32.max_value()
+// Returns what a download of the listed blocks has to meet. A joining block asks nothing itself,
+// but its bytes are sent ahead of each later block.
+fn demands_of(roles: [Role], block_size: BlockSize) -> List<Demand> {
+  require roles.size <= u32.max_value()
   claim every speed: Rate {
     every delay: Micros {
       timing.are_met(result, speed, delay)
-        == are_on_time(times, times.size, block_size, speed, delay)
+        == meets_deadlines(roles, roles.size, block_size, speed, delay)
     }
   }
 
-  var demands = List<Demand>()
-  for block, time in times {
-    invariant demands.size == timed_among(times, block) and demands.size <= block
+  var demands = List<Demand>(), sent = 0
+  for block, role in roles {
+    invariant sent == sent_among(roles, block) and 0 <= sent <= block
     invariant every speed: Rate {
       every delay: Micros {
-        timing.are_met(demands, speed, delay) == are_on_time(times, block, block_size, speed, delay)
+        timing.are_met(demands, speed, delay)
+          == meets_deadlines(roles, block, block_size, speed, delay)
       }
     }
 
-    if time is some(deadline) {
-      demands.push(Demand { bytes: (demands.size + 1) * block_size, deadline })
-    }
+    if role is not :unlisted { sent += 1 }
+    if role is :wanted(deadline) { demands.push(Demand { bytes: sent * block_size, deadline }) }
   }
 
   demands

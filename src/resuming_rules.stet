@@ -45,76 +45,86 @@ internal spec fn Volume.is_on_time(self, title: Title, start: Int, speed: Int, d
   }
 }
 
-spec fn Volume.is_due_time(self, time: Micros?, title: Title, block: Int, start: Int) -> Bool {
-  if time is some(due) {
-    @wants(title, block, start) and due == title.due(block, start)
-  } else {
-    not @wants(title, block, start)
+// Whether this is a block's role before any ranges are joined.
+spec fn Volume.is_data_role(self, role: Role, title: Title, block: Int, start: Int) -> Bool {
+  match role {
+    :wanted(due) => @wants(title, block, start) and due == title.due(block, start)
+    :unlisted => not @wants(title, block, start)
+    :joining => false
   }
 }
 
-spec fn Volume.are_due_times(self, times: [Micros?], title: Title, start: Int) -> Bool {
-  times.size == title.layout.block_count()
-    and every block, time in times { @is_due_time(time, title, block, start) }
+spec fn Volume.are_data_roles(self, roles: [Role], title: Title, start: Int) -> Bool {
+  roles.size == title.layout.block_count()
+    and every block, role in roles { @is_data_role(role, title, block, start) }
 }
 
-spec fn Volume.are_listed_times(self, times: [Micros?], title: Title, start: Int) -> Bool {
-  times.size == title.layout.block_count() and every block, time in times {
+spec fn Volume.are_roles(self, roles: [Role], title: Title, start: Int) -> Bool {
+  roles.size == title.layout.block_count() and every block, role in roles {
     if @joins(title, block, start) {
-      time == timing.end_of_time
+      role is :joining
     } else {
-      @is_due_time(time, title, block, start)
+      @is_data_role(role, title, block, start)
     }
   }
 }
 
-// Whether these are the due times, but for some joining blocks, which include any of `indexes`.
+// Whether these are the data roles, but for some joining blocks, which include any of `indexes`.
 spec fn Volume.has_joined(
   self,
-  times: [Micros?],
+  roles: [Role],
   indexes: [IndexBlock],
   title: Title,
   start: Int,
 ) -> Bool {
-  times.size == title.layout.block_count()
-    and (every block, time in times {
-      @is_due_time(time, title, block, start)
-        or (@joins(title, block, start) and time == timing.end_of_time)
+  roles.size == title.layout.block_count()
+    and (every block, role in roles {
+      @is_data_role(role, title, block, start) or (@joins(title, block, start) and role is :joining)
     })
     and every index in indexes {
       if @joins(title, index.block, start) {
-        index.block < times.size and times[index.block] == timing.end_of_time
+        index.block < roles.size and roles[index.block] is :joining
       }
     }
 }
 
-// Whether the times so far are right, and those of these places are among them.
-spec fn Volume.has_times_of(
+// Whether each of these places has been given its role.
+spec fn Volume.has_roles_of(
   self,
-  times: [Micros?],
+  roles: [Role],
   places: [Place],
   title: Title,
   start: Int,
 ) -> Bool {
   every place in places {
-    place.block < times.size and @is_due_time(times[place.block], title, place.block, start)
+    place.block < roles.size and @is_data_role(roles[place.block], title, place.block, start)
   }
 }
 
-spec fn Volume.has_no_wrong_time(self, times: [Micros?], title: Title, start: Int) -> Bool {
-  every block, time in times { time is none or @is_due_time(time, title, block, start) }
+spec fn Volume.has_no_wrong_role(self, roles: [Role], title: Title, start: Int) -> Bool {
+  every block, role in roles {
+    role is :unlisted or @is_data_role(role, title, block, start)
+  }
 }
 
-// How many of the first `count` blocks have a time.
-spec fn timed_among(times: [Micros?], count: Int) -> Int {
+// How many of the first `count` blocks are sent, going by their roles.
+spec fn sent_among(roles: [Role], count: Int) -> Int {
   if count <= 0 { return 0 }
-  timed_among(times, count - 1) + Int(count <= times.size and times[count - 1] is not none)
+  sent_among(roles, count - 1) + Int(count <= roles.size and roles[count - 1] is not :unlisted)
 }
 
-spec fn are_on_time(times: [Micros?], count: Int, block_size: Int, speed: Int, delay: Int) -> Bool {
-  every block, time in times {
-    if block < count and time is some(due) {
-      timed_among(times, block + 1) * block_size * 8 * 1_000_000 <= (delay + due) * speed
+// Whether each of the first `count` roles that has a deadline meets it. This goes by the roles
+// alone, and `roles_give_delay` ties it to a title.
+spec fn meets_deadlines(
+  roles: [Role],
+  count: Int,
+  block_size: Int,
+  speed: Int,
+  delay: Int,
+) -> Bool {
+  every block, role in roles {
+    if block < count and role is :wanted(due) {
+      sent_among(roles, block + 1) * block_size * 8 * 1_000_000 <= (delay + due) * speed
     }
   }
 }
@@ -178,25 +188,16 @@ proof fn indexes_are_known(volume: Volume) {
   }
 }
 
-proof fn times_give_delay(volume: Volume, times: [Micros?], title: Title, start: Int) {
-  require volume.are_listed_times(times, title, start)
+proof fn roles_give_delay(volume: Volume, roles: [Role], title: Title, start: Int) {
+  require volume.are_roles(roles, title, start)
   claim every speed: Rate {
     every delay: Micros {
-      are_on_time(times, times.size, volume.header.block_size, speed, delay)
+      meets_deadlines(roles, roles.size, volume.header.block_size, speed, delay)
         == volume.is_on_time(title, start, speed, delay)
     }
   }
 
-  prove every block in 0..times.size {
-    timed_among(times, block + 1) == volume.listed_among(title, block + 1, start)
-  }
-
-  // A joining block is sent before the next block, which is due no later than the end of time.
-  prove every block in 0..times.size {
-    if volume.joins(title, block, start) {
-      times.get(block + 1) is some(some(_))
-        and not volume.joins(title, block + 1, start)
-        and timed_among(times, block + 1) <= timed_among(times, block + 2)
-    }
+  prove every block in 0..roles.size {
+    sent_among(roles, block + 1) == volume.listed_among(title, block + 1, start)
   }
 }
