@@ -118,9 +118,9 @@ pub spec fn playing_byte(file: File, rate: Rate, time: Int) -> Int {
   max(time - file.first_needed.micros(), 0) * rate / (8 * 1_000_000)
 }
 
-// Whether a listener who begins at `start` reads a file's byte: because it's playing then or later,
+// Whether a listener who begins at `start` needs a file's byte: because it's playing then or later,
 // or is of a cover, or is in the block where a decoder starts.
-pub spec fn is_read(file: File, at: Int, block_size: Int, start: Int) -> Bool {
+pub spec fn listener_needs(file: File, at: Int, block_size: Int, start: Int) -> Bool {
   if at < 0 or at >= file.size { return false }
 
   rate = file.rate else return file.first_needed.micros() >= start or file.first_needed == 0s
@@ -150,7 +150,7 @@ pub proof fn resuming_never_stalls(
   spec start = max(position.micros(), 0)
   spec now = max(playing_time(book.files[file], at), start)
 
-  require is_read(book.files[file], at, title.layout.block_size, start)
+  require listener_needs(book.files[file], at, title.layout.block_size, start)
   require every block in 0..title.layout.block_count() {
     if title.needs(block, now)
         and (volume.is_in(block)
@@ -163,8 +163,8 @@ pub proof fn resuming_never_stalls(
   claim later.read(download, book.files[file].path, at, 1) == [title.contents[file][at]]
 
   block = title.block_of(file, at / title.layout.block_size)
-  read_byte_is_needed(book, title, file, at, start)
-  read_byte_is_needed(book, title, file, at, now)
+  needed_byte_is_in_needed_block(book, title, file, at, start)
+  needed_byte_is_in_needed_block(book, title, file, at, now)
   prove volume.is_on_time(title, start, speed, delay.micros())
   prove title.due(block, start) <= now - start
   prove title.is_covered(block, held)
@@ -176,9 +176,15 @@ pub proof fn resuming_never_stalls(
   reads_give_just_what_is_in(book, title, later, download, held, file, at, 1)
 }
 
-proof fn read_byte_is_needed(book: Book, title: Title, file: Size, at: Size, start: Int) {
+proof fn needed_byte_is_in_needed_block(
+  book: Book,
+  title: Title,
+  file: Size,
+  at: Size,
+  start: Int,
+) {
   require is_published(book, title) and file < book.files.size
-  require is_read(book.files[file], at, title.layout.block_size, start)
+  require listener_needs(book.files[file], at, title.layout.block_size, start)
 
   spec block = title.block_of(file, at / title.layout.block_size)
   claim 0 <= block < title.layout.block_count() and title.needs(block, start)
@@ -192,7 +198,8 @@ proof fn read_byte_is_needed(book: Book, title: Title, file: Size, at: Size, sta
 
 // ## Nobody is sent for a data block that they hold or don't need
 
-pub proof fn listed_data_is_missing_and_read(
+// This goes by the publisher's files, and holds while an index block is unread too.
+pub proof fn listed_block_is_needed_data_or_an_index(
   book: Book,
   title: Title,
   volume: Volume,
@@ -210,13 +217,13 @@ pub proof fn listed_data_is_missing_and_read(
   claim block < title.layout.block_count() and (is_joining or not title.is_covered(block, held))
 
   // It's an index block that joins two ranges or is the first unread one, or else the listener
-  // reads its last byte.
+  // needs its last byte.
   spec file = title.layout.packing.owners[block]
   claim if is_joining {
     file == packing.no_file
   } else if volume.has_all_indexes() {
     file < book.files.size
-      and is_read(
+      and listener_needs(
         book.files[file],
         min((title.blocks_of(file, block) + 1) * block_size, book.files[file].size) - 1,
         block_size,
@@ -231,14 +238,15 @@ pub proof fn listed_data_is_missing_and_read(
   volumes.ranges_are_in(volume, title, download, held)
 }
 
-// ## The list leaves out no needed block, and has nothing of a gap of two or more
+// ## Once the index is read, the list is just what's lacking and the index blocks that join it
 
 // Whether a listener needs a block, and doesn't hold all of it.
 pub spec fn is_lacking(title: Title, held: [ByteRange], block: Int, position: Duration) -> Bool {
   title.needs(block, max(position.micros(), 0)) and not title.is_covered(block, held)
 }
 
-pub proof fn only_a_lone_index_is_added(
+// So no needed block is left out, and nothing of a gap of two or more blocks is listed.
+pub proof fn list_is_just_lacking_and_joining_blocks(
   title: Title,
   volume: Volume,
   download: [u8],
@@ -279,7 +287,7 @@ pub proof fn any_byte_can_be_sent_for(
   spec block = title.block_of(file, at / title.layout.block_size)
   claim volume.to_download(position) returns list and title.is_covered(block, list)
 
-  read_byte_is_needed(book, title, file, at, position.micros())
+  needed_byte_is_in_needed_block(book, title, file, at, position.micros())
 }
 
 // ## The list brings the byte that's playing
@@ -310,7 +318,7 @@ pub proof fn playing_byte_can_be_read(
   claim later.read(download, book.files[file].path, at, 1) == [title.contents[file][at]]
 
   block = title.block_of(file, at / title.layout.block_size)
-  read_byte_is_needed(book, title, file, at, max(position.micros(), 0))
+  needed_byte_is_in_needed_block(book, title, file, at, max(position.micros(), 0))
   prove title.is_covered(block, held)
 
   held_blocks_are_in(title, later, download, held, block)

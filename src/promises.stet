@@ -316,6 +316,7 @@ pub fn stream_from(
   volume.read_with(path, start, size, (at, edit into) => fetch_from(download, at, edit into))
 }
 
+// The tests have one like this, but a claim can't use theirs.
 fn fetch_from(download: [u8], at: Size, edit into: [u8]) fails ReadError {
   into.copy_from(download.slice(at, at + into.size) else fail :not_ready)
 }

@@ -2,9 +2,9 @@
 
 part of volume
 
-// Returns exactly `size` bytes of a file, from offset `at`. `prefix` is all that has arrived, with
+// Returns exactly `size` bytes of a file, from offset `at`. `download` has what has arrived, with
 // each byte at its offset in the volume. Its gaps, if it has any, aren't looked at.
-pub fn Volume.read(self, prefix: [u8], path: Str, at: Size, size: Size) -> List<u8>
+pub fn Volume.read(self, download: [u8], path: Str, at: Size, size: Size) -> List<u8>
     fails ReadError {
   claim never panics
   claim terminates
@@ -13,11 +13,11 @@ pub fn Volume.read(self, prefix: [u8], path: Str, at: Size, size: Size) -> List<
   // A title's files give only their own bytes, and all of those that have arrived.
   claim every title: Title {
     every file: Size {
-      if @is_reading(title, prefix, path, file) {
+      if @is_reading(title, download, path, file) {
         if succeeds {
           appears_at(title.contents[file], result, at)
         } else {
-          not @has_arrived(title, prefix, file, at, size)
+          not @has_arrived(title, download, file, at, size)
         }
       }
     }
@@ -26,8 +26,8 @@ pub fn Volume.read(self, prefix: [u8], path: Str, at: Size, size: Size) -> List<
   // If nothing is damaged, a range that's within a file is only refused for now.
   claim every title: Title {
     every file: Size {
-      if @is_reading(title, prefix, path, file)
-          and @is_undamaged_in(prefix, title)
+      if @is_reading(title, download, path, file)
+          and @is_undamaged_in(download, title)
           and at + size <= title.contents[file].size {
         succeeds or fails :not_ready
       }
@@ -38,10 +38,10 @@ pub fn Volume.read(self, prefix: [u8], path: Str, at: Size, size: Size) -> List<
   if size == 0 { return [] }
 
   proof places_hold_file(self, places, at / @header.block_size)
-  trim(copy_blocks(prefix, places, @header.block_size), @header.block_size, at, size)
+  trim(copy_blocks(download, places, @header.block_size), @header.block_size, at, size)
 }
 
-// The same, for a prefix that's kept elsewhere. `fetch` is asked once for each run of neighboring
+// The same, for a download that's kept elsewhere. `fetch` is asked once for each run of neighboring
 // blocks.
 pub fn Volume.read_with<E>(
   self,
@@ -53,12 +53,12 @@ pub fn Volume.read_with<E>(
   claim if succeeds { result.size == size }
   claim every title: Title {
     every file: Size {
-      every prefix: List<u8> {
-        if @is_reading(title, prefix, path, file) and is_fetched_from(prefix) {
+      every download: List<u8> {
+        if @is_reading(title, download, path, file) and is_fetched_from(download) {
           if succeeds {
             appears_at(title.contents[file], result, at)
           } else {
-            not @has_arrived(title, prefix, file, at, size)
+            not @has_arrived(title, download, file, at, size)
           }
         }
       }
@@ -167,21 +167,22 @@ fn Volume.places_in(self, file: MappedFile, at: Size, size: Size) -> [Place]? {
 }
 
 // Returns whole blocks, and only if each has its checksum.
-fn copy_blocks(prefix: [u8], places: [Place], block_size: BlockSize) -> List<u8> fails ReadError {
+fn copy_blocks(download: [u8], places: [Place], block_size: BlockSize) -> List<u8> fails ReadError {
   require places.size * block_size <= 2 * timing.max_file_size
-  claim succeeds == are_intact(prefix, places, block_size)
+  claim succeeds == are_intact(download, places, block_size)
   claim if succeeds {
-    result.size == places.size * block_size and are_blocks_of(prefix, result, places, block_size)
+    result.size == places.size * block_size and are_blocks_of(download, result, places, block_size)
   }
 
   var bytes = List<u8>()
   bytes.reserve(places.size * block_size)
   for i, place in places {
-    // The bytes so far are the prefix's own, from the places that are done.
-    invariant bytes.size == i * block_size and are_blocks_of(prefix, bytes, places[..i], block_size)
+    // The bytes so far are the download's own, from the places that are done.
+    invariant bytes.size == i * block_size
+      and are_blocks_of(download, bytes, places[..i], block_size)
 
     start = place.block * block_size
-    block = prefix.slice(start, start + block_size) else fail :not_ready
+    block = download.slice(start, start + block_size) else fail :not_ready
     if blocks.data_checksum(block) != place.checksum { fail :damaged(start) }
     bytes.extend(block)
   }
@@ -189,7 +190,7 @@ fn copy_blocks(prefix: [u8], places: [Place], block_size: BlockSize) -> List<u8>
   bytes
 }
 
-// The same, for a prefix that's kept elsewhere.
+// The same, for a download that's kept elsewhere.
 fn fetch_blocks<E>(
   places: [Place],
   block_size: BlockSize,
@@ -199,12 +200,12 @@ fn fetch_blocks<E>(
   claim if succeeds { result.size == places.size * block_size }
   claim if succeeds { have_checksums(result, places, block_size) }
 
-  claim every prefix: List<u8> {
-    if is_fetched_from(prefix) {
+  claim every download: List<u8> {
+    if is_fetched_from(download) {
       if succeeds {
-        are_blocks_of(prefix, result, places, block_size)
+        are_blocks_of(download, result, places, block_size)
       } else {
-        not are_intact(prefix, places, block_size)
+        not are_intact(download, places, block_size)
       }
     }
   }
@@ -215,9 +216,9 @@ fn fetch_blocks<E>(
     invariant 0 <= run_start <= i and (i < places.size or run_start == i)
     invariant are_neighbors(places[run_start..min(i + 1, places.size)])
     invariant have_checksums(bytes, places[..run_start], block_size)
-    invariant every prefix: List<u8> {
-      if is_fetched_from(prefix) {
-        are_blocks_of(prefix, bytes, places[..run_start], block_size)
+    invariant every download: List<u8> {
+      if is_fetched_from(download) {
+        are_blocks_of(download, bytes, places[..run_start], block_size)
       }
     }
 
@@ -248,12 +249,12 @@ fn fetch_run<E>(
   require places.size > 0 and run.size == places.size * block_size
   proved require are_neighbors(places)
   claim if succeeds { have_checksums(run, places, block_size) }
-  claim every prefix: List<u8> {
-    if is_fetched_from(prefix) {
+  claim every download: List<u8> {
+    if is_fetched_from(download) {
       if succeeds {
-        are_blocks_of(prefix, run, places, block_size)
+        are_blocks_of(download, run, places, block_size)
       } else {
-        not are_intact(prefix, places, block_size)
+        not are_intact(download, places, block_size)
       }
     }
   }

@@ -2,9 +2,15 @@
 
 part of volume
 
-internal spec fn Volume.is_reading(self, title: Title, prefix: [u8], path: Str, file: Int) -> Bool {
+internal spec fn Volume.is_reading(
+  self,
+  title: Title,
+  download: [u8],
+  path: Str,
+  file: Int,
+) -> Bool {
   @follows(title) and title.has_file_at(path, file) and every block: u32 {
-    if @is_in(block) { title.shows_damage_at(prefix, block) }
+    if @is_in(block) { title.shows_damage_at(download, block) }
   }
 }
 
@@ -12,12 +18,12 @@ internal spec fn Volume.is_reading(self, title: Title, prefix: [u8], path: Str, 
 internal spec fn Volume.has_arrived(
   self,
   title: Title,
-  prefix: [u8],
+  download: [u8],
   file: Int,
   at: Int,
   size: Int,
 ) -> Bool {
-  size > 0 and @has_bytes(title, file, at, at + size) and @is_undamaged_in(prefix, title)
+  size > 0 and @has_bytes(title, file, at, at + size) and @is_undamaged_in(download, title)
 }
 
 // Whether a download has the title's own bytes in each block that's in.
@@ -44,17 +50,17 @@ spec fn have_checksums(bytes: [u8], places: [Place], block_size: Int) -> Bool {
   }
 }
 
-spec fn are_blocks_of(prefix: [u8], bytes: [u8], places: [Place], block_size: Int) -> Bool {
+spec fn are_blocks_of(download: [u8], bytes: [u8], places: [Place], block_size: Int) -> Bool {
   every i, place in places {
-    (place.block + 1) * block_size <= prefix.size
-      and block_at(bytes, block_size, i) == block_at(prefix, block_size, place.block)
+    (place.block + 1) * block_size <= download.size
+      and block_at(bytes, block_size, i) == block_at(download, block_size, place.block)
   }
 }
 
-spec fn are_intact(prefix: [u8], places: [Place], block_size: Int) -> Bool {
+spec fn are_intact(download: [u8], places: [Place], block_size: Int) -> Bool {
   every place in places {
-    (place.block + 1) * block_size <= prefix.size
-      and blocks.data_checksum_of(block_at(prefix, block_size, place.block)) == place.checksum
+    (place.block + 1) * block_size <= download.size
+      and blocks.data_checksum_of(block_at(download, block_size, place.block)) == place.checksum
   }
 }
 

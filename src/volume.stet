@@ -6,7 +6,7 @@ part block_math, fetching
 part reading_rules, resuming_rules, volume_rules
 
 // `must not panic` would cover a caller's `fetch` too, and refuse their program unless they proved
-// it. So the calls that take a prefix in memory claim that for themselves.
+// it. So the calls that take a download in memory claim that for themselves.
 must only panic explicitly
 
 import cursor { Cursor }

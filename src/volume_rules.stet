@@ -96,10 +96,10 @@ spec fn is_entry(entry: MapEntry, tracks: [Track], title: Title, block: Int) -> 
     and tracks.get(entry.file) == track
 }
 
-// Whether each fetch so far gave what's in `prefix`, or failed because it went past the end.
-pub spec fn is_fetched_from(prefix: [u8]) -> Bool {
-  (every call_fetch(at, into, _) returned _ { appears_at(prefix, into, at) })
-    and every call_fetch(at, into, _) failed _ { at + into.size > prefix.size }
+// Whether each fetch so far gave what's in `download`, or failed because it went past the end.
+pub spec fn is_fetched_from(download: [u8]) -> Bool {
+  (every call_fetch(at, into, _) returned _ { appears_at(download, into, at) })
+    and every call_fetch(at, into, _) failed _ { at + into.size > download.size }
 }
 
 internal spec fn Volume.has_block(self, held: [ByteRange], block: Int) -> Bool {
