@@ -4,44 +4,25 @@
 set -eu
 
 package=$PWD
-program=$(mktemp -d)
-trap 'rm -rf "$program"' EXIT
-cd "$program"
+. "$package/test/readme/examples.sh"
+folder=$(mktemp -d)
+trap 'rm -rf "$folder"' EXIT
+cd "$folder"
 
 cp "$package/package.stet" .
 mkdir src
 echo 'fn main() {}' > src/main.stet
 stet add "$package" you/arriving
 
-example() {
-  awk -v wanted="$1" '/^```/ { inside = /stet/ && ++count == wanted; next } inside' "$package/README.md"
-}
-
-example 1 > src/main.stet
+program 1 > src/main.stet
 stet prove
-test "$(stet run src/main.stet)" = "wait 1.792s
-73728 bytes can be played"
+for number in 1 2 3; do
+  program $number > src/main.stet
+  check_output $number src/main.stet
+done
 
-example 2 > src/main.stet
-test "$(stet run src/main.stet)" = "index 20480, wait 65.536ms
-4096 bytes from 0
-480768 bytes from 479232"
-
-example 3 > src/main.stet
-test "$(stet run src/main.stet)" = "1.opus from 330s: 1000 bytes
-map.png from 300s: 20000 bytes"
-
-example 4 > src/main.stet
-cat >> src/main.stet <<'END'
-
-fn main() {
-  publish("book", [File { path: "a", size: 5, first_needed: 0s, rate: none }], "title")
-  Console.print(read_ready(io.open("title"), "a").utf8_lossy())
-}
-END
-
-mkdir book
-printf hello > book/a
+# Only this one uses files, and passes a `fetch` of its own.
+program 4 > src/main.stet
 stet needs src/main.stet --fix
 stet prove
-test "$(stet run src/main.stet)" = hello
+check_output 4 src/main.stet
