@@ -66,6 +66,7 @@ README.md explains "index block", "held", "in" and "the list".
 - Another volume's header is `damaged(0)`, and not `replaced`, if the latest index block that was
   read and is held is still in its place, or if a whole block of this title is held past that
   volume's end.
-- This title's own index is found beyond a gap, which keeps an edition from being `replaced`, if the
-  latest index block that was read and is held is there, or the first unread one is.
-- Where a gap hides the reason for a difference, `damaged` names the block that differs.
+- Beyond a gap, only two blocks count as this title's own index, and so keep an edition from being
+  `replaced`. They're the latest index block that was read and is held, and the first unread one.
+- Where a gap hides the reason for a difference, `damaged` names the block that differs, and the
+  Volume is left as it was.

@@ -6,8 +6,10 @@ example() {
   awk -v wanted="$1" '/^```/ { inside = /stet/ && ++count == wanted; next } inside' "$package/README.md"
 }
 
-# Prints a program that runs an example.
+# Prints a program that runs an example. The third replaces the second's `main`, and the fourth has
+# none of its own.
 program() {
+  if [ "$1" = 3 ]; then example 2 | sed '/^fn main/,$d'; fi
   example "$1"
   if [ "$1" = 4 ]; then
     cat <<'END'
