@@ -5,7 +5,8 @@
 
 part of volume
 
-// Where a download isn't what was read, going by its header and its latest index block.
+// Where a download isn't what was read, going by its header and its latest index block. A stray
+// header is damage, as when the first block is that of a volume that's inside this one.
 type Difference =
   | nowhere
   | stray_header      // In the header, though this title's latest index block is still there.
