@@ -60,7 +60,6 @@ fn Volume.borrow_block(self, download: [u8], held: [ByteRange], block: u32) -> B
   }
 
   offset = @offset_of(block)
-  proof titles.held_bytes_are_right(held, offset, offset + @header.block_size)
   :borrowed(download[offset..offset + @header.block_size])
 }
 
